@@ -1,0 +1,85 @@
+// Builds a Hotel from the text of its files. A row that can't be understood stops the load, since
+// skipping it could put two guests in one room.
+import unicode
+import ./hotel { Door, Hotel, Room, RoomIndex }
+import ./sheet { Row }
+
+const list_separators = ascii_set(";,")
+
+// Reads the room list, which has the columns room and floor, and may have features and connects.
+pub fn rooms(text: Str) -> Hotel {
+  rows = sheet.rows(text, ["room", "floor"])
+  if rows.is_empty() {
+    fail sheet.Mistake { line: 1, message: "no rooms are listed" }
+  }
+
+  var seen = Set<Text>(), listed = List<(Room, Row)>()
+  for row in rows {
+    room = read_room(row)
+    if not seen.add(unicode.name_key(room.number)) {
+      fail row.mistake("room {room.number} is listed twice")
+    }
+
+    listed.push((room, row))
+  }
+
+  listed.sort_by(((room, _)) => (room.floor, number_order(room.number)))
+  in_order = listed.map(((room, _)) => room)
+  Hotel { rooms: in_order, doors: read_doors(listed.map(((_, row)) => row), Directory(in_order)) }
+}
+
+fn read_room(row: Row) -> Room {
+  number = row.cell("room")
+  if number.is_empty() { fail row.mistake("the room has no number") }
+  if number.chars.any(char => char.is_unsafe_to_print()) {
+    fail row.mistake("the room's number has a character that can't be printed")
+  }
+
+  floor = row.cell("floor").to_int() else fail row.mistake("the floor isn't a whole number")
+  Room { number, floor, features: items(row.cell("features")) }
+}
+
+// A door may be listed from either side, or from both.
+fn read_doors(rows: [Row], directory: Directory) -> List<Door> {
+  var ends = Set<(RoomIndex, RoomIndex)>()
+  for room, row in rows {
+    for number in items(row.cell("connects")) {
+      other = directory.find(number, row)
+      if other == room { fail row.mistake("room {number} connects to itself") }
+      _ = ends.add((min(room, other), max(room, other)))
+    }
+  }
+
+  ends.keys().sorted().map(((first, second)) => Door { first, second })
+}
+
+fn items(cell: Str) -> List<Text> {
+  var found = List<Text>()
+  for part in cell.split_in(list_separators) {
+    item = unicode.trim(part)
+    if not item.is_empty() { found.push(item) }
+  }
+
+  found
+}
+
+// Compares the first run of digits as a number, to give the order 9, 10, 10A, 11.
+fn number_order(number: Str) -> (Text, Int, Text, Text) {
+  (prefix, rest) = unicode.split_prefix_where(number, char => not char.is_digit())
+  (digits, suffix) = unicode.split_prefix_where(rest, char => char.is_digit())
+  (prefix, digits.size, digits, suffix)
+}
+
+// Finds rooms by their numbers, in upper or lower case.
+type Directory { by_number: Map<Text, RoomIndex> }
+
+fn Directory.new(listed: [Room]) -> Directory {
+  var by_number = Map<Text, RoomIndex>()
+  for index, room in listed { by_number[unicode.name_key(room.number)] = index }
+  Directory { by_number }
+}
+
+fn Directory.find(self, number: Str, named_by: Row) -> RoomIndex {
+  @by_number.get(unicode.name_key(number))
+    else fail named_by.mistake("room \"{number}\" isn't in the room list")
+}

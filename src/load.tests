@@ -1,0 +1,47 @@
+import ./sheet { Mistake }
+
+fn room_mistake(text: Str) -> Text {
+  _ = rooms(text) catch e { return "{e.line}: {e.message}" }
+  "accepted"
+}
+
+test "a room has a number, a floor and features" {
+  loaded = rooms("room,floor,features\n101,1,bathtub; sea view;\n102,1,\n")
+  expect loaded.rooms == [
+    Room { number: "101", floor: 1, features: ["bathtub", "sea view"] },
+    Room { number: "102", floor: 1 },
+  ]
+}
+
+test "a spreadsheet's export is read, with its extra columns and blank rows" {
+  loaded = rooms("\u{feff}Rate; Floor ;ROOM;Features\r\n90; -1 ; B2 ;desk, safe\r\n;;;\r\n")
+  expect loaded.rooms == [Room { number: "B2", floor: -1, features: ["desk", "safe"] }]
+}
+
+test "rooms are put in corridor order" {
+  loaded = rooms("room,floor\n1,2\n11,1\n10A,1\n9,1\n10,1\n")
+  expect loaded.rooms.map(room => room.number) == ["9", "10", "10A", "11", "1"]
+}
+
+test "a door is found once, whichever side lists it" {
+  loaded = rooms("room,floor,connects\n3,1,2a\n2A,1,1\n1,1,2A\n")
+  expect loaded.doors == [Door { first: 0, second: 1 }, Door { first: 1, second: 2 }]
+}
+
+test "a mistake in the room list is reported with its line" {
+  expect room_mistake("") == "1: there's no column called room"
+  expect room_mistake("room,level\n1,1") == "1: there's no column called floor"
+  expect room_mistake("room,floor\n") == "1: no rooms are listed"
+  expect room_mistake("room,floor\n1a,1\n\n1A,2") == "4: room 1A is listed twice"
+  expect room_mistake("room,floor\n,1") == "2: the room has no number"
+  expect room_mistake("room,floor\n1,top") == "2: the floor isn't a whole number"
+  expect room_mistake("room,floor\n1\x1b,1")
+    == "2: the room's number has a character that can't be printed"
+  expect room_mistake("room,floor,connects\n1,1,2") == "2: room \"2\" isn't in the room list"
+  expect room_mistake("room,floor,connects\n1,1,1") == "2: room 1 connects to itself"
+  expect rooms("room,floor\n1,1\n2,1,3") fails Mistake { line: 3, .. }
+}
+
+test "any room list is either read or refused" (body: Text) {
+  _ = room_mistake("room,floor,features,connects\n1,1,,\n{body}")
+}

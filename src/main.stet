@@ -1,0 +1,65 @@
+// room-picker ROOMS
+//
+// Loads the hotel, and shows it on the terminal until the user quits.
+import cli
+import io
+import screen_io { ScreenIo }
+import system
+import terminal
+import extra/term_ui as ui
+import ./hotel { Hotel }
+import ./load
+import ./sheet { Mistake }
+import ./view
+
+// Finds a room for a stay.
+data Options { rooms: cli.File }
+
+Options is cli.Cli { rooms as "ROOMS" }
+
+// How long the program has to finish after a signal such as SIGTERM.
+const time_to_stop = 5s
+
+// Why the program can't do its job.
+type Failure { message: LogLine }
+
+fn read_file(file: cli.File, parse: fn(Str) fails Mistake) {
+  text = io.read_text(file.path()) catch e { fail Failure { message: "{e}" } }
+  parse(text) catch e {
+    fail Failure { message: "{file.path()}, line {e.line}: {system.unquoted_line(e.message)}" }
+  }
+}
+
+fn load_hotel(options: Options) -> Hotel {
+  var loaded = Hotel { rooms: [] }
+  read_file(options.rooms, text => { loaded = load.rooms(text) })
+  loaded
+}
+
+// Takes over the terminal, runs the view until it ends, and then puts the terminal back.
+fn run_on_screen(hotel: Hotel, edit selected: Size) -> ui.Ending {
+  (ending, received) = terminal.full_screen(time_to_stop, screen => with ScreenIo = screen.io() {
+    ui.run(edit selected, (edit draft, edit provider) => with ui.View = edit provider {
+      view.show(hotel, edit draft)
+    })
+  }) catch e {
+    fail Failure { message: "can't use the terminal: {e}" }
+  }
+
+  // If a signal stopped the program, it exits by that signal once main has returned.
+  if received is some(signal) { Signals.exit_with_signal(signal) }
+  ending
+}
+
+fn run(options: Options) -> u8 {
+  var selected: Size = 0
+  match run_on_screen(load_hotel(options), edit selected) {
+    :quit => 0
+    :interrupted => 130  // as a shell reports Ctrl-C
+  }
+}
+
+fn main() -> u8 {
+  options = cli.read<Options>("room-picker") catch e { return cli.report(e) }
+  run(options) catch failure { io.report(2, "room-picker: {failure.message}") }
+}

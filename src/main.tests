@@ -1,0 +1,64 @@
+// These tests run the real main on a simulated machine.
+import extra/tui
+import server/scenarios { HostProcess, becomes_true, run_command, start_command, write_file }
+
+const room_list = "room,floor,features,connects\n101,1,shower,102\n102,1,bathtub,\n201,2,shower,\n"
+
+fn screen(picker: HostProcess) -> Text {
+  var pane = tui.Pane.new(80, 24, 0)
+  _ = pane.push(picker.terminal_output().bytes)
+  pane.frame(0).text()
+}
+
+// Types the keys, and waits for the screen to show the text.
+fn press(picker: HostProcess, keys: Str, expected: Str) {
+  picker.type_text(keys)
+  expect becomes_true(1s, () => screen(picker).contains(expected))
+}
+
+fn start_picker() -> HostProcess {
+  write_file("rooms.csv", room_list)
+  picker = start_command("rooms.csv", has_terminal: true)
+  press(picker, "", "bathtub")
+  picker
+}
+
+test "Esc quits" with scenarios {
+  scenarios.run(main, autostart: false, () => {
+    picker = start_picker()
+    picker.type_text("\x1b")
+    expect picker.wait_for_exit(1s) == 0
+  })
+}
+
+test "Ctrl-C isn't a success" with scenarios {
+  scenarios.run(main, autostart: false, () => {
+    picker = start_picker()
+    picker.type_text("\x03")
+    expect picker.wait_for_exit(1s) == 130
+  })
+}
+
+test "the terminal is put back after SIGTERM" with scenarios {
+  scenarios.run(main, autostart: false, () => {
+    picker = start_picker()
+    picker.signal(:term)
+    expect picker.wait_for_exit(1s) == 143 and not screen(picker).contains("bathtub")
+  })
+}
+
+test "it says why it can't start" with scenarios {
+  scenarios.run(main, autostart: false, () => {
+    expect failure_of("rooms.csv") == "\"rooms.csv\": no such file or folder"
+    write_file("rooms.csv", "room,floor\n1,1\n1,1\n")
+    expect failure_of("rooms.csv") == "\"rooms.csv\", line 3: room 1 is listed twice"
+    write_file("rooms.csv", room_list)
+    expect failure_of("rooms.csv").starts_with("can't use the terminal")
+  })
+}
+
+fn failure_of(arguments: Str) -> Text {
+  ended = run_command(arguments)
+  expect ended.exit_code == 2 and ended.stdout.is_empty()
+  ended.stderr.trim().trim_prefix("room-picker: ")
+}
