@@ -1,7 +1,9 @@
 // Builds a Hotel from the text of its files. A row that can't be understood stops the load, since
 // skipping it could put two guests in one room.
+import time
 import unicode
-import ./hotel { Door, Hotel, Room, RoomIndex }
+import ./hotel { Door, Hotel, Reservation, Room, RoomIndex }
+import ./nights { Night, Span }
 import ./sheet { Row }
 
 const list_separators = ascii_set(";,")
@@ -26,6 +28,28 @@ pub fn rooms(text: Str) -> Hotel {
   listed.sort_by(((room, _)) => (room.floor, number_order(room.number)))
   in_order = listed.map(((room, _)) => room)
   Hotel { rooms: in_order, doors: read_doors(listed.map(((_, row)) => row), Directory(in_order)) }
+}
+
+// Reads the reservations, which have the columns room, arrive and depart, and may have guest.
+pub fn reservations(edit into: Hotel, text: Str) {
+  directory = Directory(into.rooms)
+  for row in sheet.rows(text, ["room", "arrive", "depart"]) {
+    room = directory.find(row.cell("room"), row)
+    into.rooms[room].reservations.push(read_reservation(row))
+  }
+}
+
+fn read_reservation(row: Row) -> Reservation {
+  from = read_date(row, "arrive")
+  to = read_date(row, "depart")
+  if to <= from { fail row.mistake("depart has to be later than arrive") }
+  Reservation { span: Span { from, to }, guest: row.cell("guest") }
+}
+
+fn read_date(row: Row, column: Str) -> Night {
+  date = time.Date.parse(row.cell(column))
+    else fail row.mistake("{column} isn't a date such as 2027-01-31")
+  date.day_number()
 }
 
 fn read_room(row: Row) -> Room {

@@ -45,3 +45,33 @@ test "a mistake in the room list is reported with its line" {
 test "any room list is either read or refused" (body: Text) {
   _ = room_mistake("room,floor,features,connects\n1,1,,\n{body}")
 }
+
+fn with_reservations(rows: Str) -> Hotel {
+  var loaded = rooms("room,floor\n2,1\n1a,1\n")
+  reservations(edit loaded, "Guest,Room,Arrive,Depart\n{rows}")
+  loaded
+}
+
+fn reservation_mistake(rows: Str) -> Text {
+  _ = with_reservations(rows) catch e { return "{e.line}: {e.message}" }
+  "accepted"
+}
+
+test "each reservation goes to its room" {
+  loaded = with_reservations("\"Li, Wen\",2,1970-01-02,1970-01-05\n,1A,1970-01-31,1970-02-01\n")
+  expect loaded.rooms.map(room => room.reservations) == [
+    [Reservation { span: Span { from: 30, to: 31 } }],
+    [Reservation { span: Span { from: 1, to: 4 }, guest: "Li, Wen" }],
+  ]
+}
+
+test "a reservation that can't be placed is never skipped" {
+  expect reservation_mistake("") == "accepted"
+  expect reservation_mistake("A,3,2027-01-01,2027-01-02") == `2: room "3" isn't in the room list`
+  expect reservation_mistake("A,,2027-01-01,2027-01-02") == `2: room "" isn't in the room list`
+  expect reservation_mistake("A,2,2027-02-29,2027-03-02")
+    == "2: arrive isn't a date such as 2027-01-31"
+  expect reservation_mistake("A,2,2027-01-01,") == "2: depart isn't a date such as 2027-01-31"
+  expect reservation_mistake("A,2,2027-01-02,{each("2027-01-01", "2027-01-02")}")
+    == "2: depart has to be later than arrive"
+}

@@ -1,4 +1,4 @@
-// room-picker ROOMS
+// room-picker ROOMS RESERVATIONS
 //
 // Loads the hotel, and shows it on the terminal until the user quits.
 import cli
@@ -13,9 +13,9 @@ import ./sheet { Mistake }
 import ./view
 
 // Finds a room for a stay.
-data Options { rooms: cli.File }
+data Options { rooms: cli.File, reservations: cli.File }
 
-Options is cli.Cli { rooms as "ROOMS" }
+Options is cli.Cli { rooms as "ROOMS", reservations as "RESERVATIONS" }
 
 // How long the program has to finish after a signal such as SIGTERM.
 const time_to_stop = 5s
@@ -33,6 +33,7 @@ fn read_file(file: cli.File, parse: fn(Str) fails Mistake) {
 fn load_hotel(options: Options) -> Hotel {
   var loaded = Hotel { rooms: [] }
   read_file(options.rooms, text => { loaded = load.rooms(text) })
+  read_file(options.reservations, text => load.reservations(edit loaded, text))
   loaded
 }
 

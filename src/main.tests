@@ -4,6 +4,11 @@ import server/scenarios { HostProcess, becomes_true, run_command, start_command,
 
 const room_list = "room,floor,features,connects\n101,1,shower,102\n102,1,bathtub,\n201,2,shower,\n"
 
+const reservation_list =
+  "room,arrive,depart\n101,2027-01-05,2027-01-07\n201,2027-01-09,2027-01-12\n"
+
+const files = "rooms.csv reservations.csv"
+
 fn screen(picker: HostProcess) -> Text {
   var pane = tui.Pane.new(80, 24, 0)
   _ = pane.push(picker.terminal_output().bytes)
@@ -18,7 +23,8 @@ fn press(picker: HostProcess, keys: Str, expected: Str) {
 
 fn start_picker() -> HostProcess {
   write_file("rooms.csv", room_list)
-  picker = start_command("rooms.csv", has_terminal: true)
+  write_file("reservations.csv", reservation_list)
+  picker = start_command(files, has_terminal: true)
   press(picker, "", "bathtub")
   picker
 }
@@ -49,11 +55,14 @@ test "the terminal is put back after SIGTERM" with scenarios {
 
 test "it says why it can't start" with scenarios {
   scenarios.run(main, autostart: false, () => {
-    expect failure_of("rooms.csv") == "\"rooms.csv\": no such file or folder"
+    expect failure_of(files) == "\"rooms.csv\": no such file or folder"
     write_file("rooms.csv", "room,floor\n1,1\n1,1\n")
-    expect failure_of("rooms.csv") == "\"rooms.csv\", line 3: room 1 is listed twice"
+    expect failure_of(files) == "\"rooms.csv\", line 3: room 1 is listed twice"
     write_file("rooms.csv", room_list)
-    expect failure_of("rooms.csv").starts_with("can't use the terminal")
+    write_file("reservations.csv", "room,arrive,depart\n7,2027-01-05,2027-01-07\n")
+    expect failure_of(files) == `"reservations.csv", line 2: room "7" isn't in the room list`
+    write_file("reservations.csv", reservation_list)
+    expect failure_of(files).starts_with("can't use the terminal")
   })
 }
 

@@ -27,7 +27,9 @@ fn main() {
   }
 
   io.save("rooms.csv", "room,floor,features\n101,1,bathtub\n")
-  :started(child) = exec.start("{program} rooms.csv", options) else panic("it didn't start")
+  io.save("reservations.csv", "room,arrive,depart\n")
+  :started(child) =
+    exec.start("{program} rooms.csv reservations.csv", options) else panic("it didn't start")
   terminal = Exec.stream(child, :input) else panic("it has no terminal")
   var screen = tui.Pane.new(80, 24, 0)
   wait_for(terminal, edit screen, "bathtub")
