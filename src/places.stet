@@ -1,0 +1,51 @@
+// Where a party can sleep, and when.
+import ./hotel { Hotel, RoomIndex }
+import ./nights { Night, Span }
+
+pub table Need | title: Str {
+  one_room     | "one room"
+  connecting   | "two connecting"
+}
+
+// The rooms that a party has at one time.
+pub type Place = List<RoomIndex>
+
+// A stretch of a stay with no room change in it.
+pub data Leg { place: Place, span: Span }
+
+pub spec fn suits(hotel: Hotel, need: Need, place: [RoomIndex]) -> Bool {
+  match need {
+    :one_room => place.size == 1 and place[0] < hotel.rooms.size
+    :connecting => place.size == 2
+      and any door in hotel.doors { door.first == place[0] and door.second == place[1] }
+  }
+}
+
+// Lists the places that suit this need, in corridor order.
+pub fn all(hotel: Hotel, need: Need) -> List<Place> {
+  claim every place in result { suits(hotel, need, place) }
+
+  match need {
+    :one_room => List.filled_by(hotel.rooms.size, room => [room])
+    :connecting => hotel.doors.map(door => [door.first, door.second])
+  }
+}
+
+// Every room of the place exists, and nobody has it on this night.
+pub spec fn is_free(hotel: Hotel, place: [RoomIndex], night: Int) -> Bool {
+  every room in place {
+    room < hotel.rooms.size and not hotel.rooms[room].is_taken(night)
+  }
+}
+
+// The first night of `wanted` on which any room of the place is taken, or else the day of
+// departure.
+pub fn free_until(hotel: Hotel, place: Place, wanted: Span) -> Night {
+  claim wanted.from <= result <= wanted.to
+  claim every night in wanted.from..result { is_free(hotel, place, night) }
+  claim result == wanted.to or not is_free(hotel, place, result)
+
+  var until = wanted.to
+  for room in place { until = min(until, hotel.rooms[room].free_until(wanted)) }
+  until
+}
