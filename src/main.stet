@@ -6,16 +6,27 @@ import io
 import screen_io { ScreenIo }
 import system
 import terminal
+import time
+import zone
 import extra/term_ui as ui
+import ./app { App, Desk }
+import ./dates
 import ./hotel { Hotel }
 import ./load
+import ./nights { Night }
 import ./sheet { Mistake }
 import ./view
 
 // Finds a room for a stay.
-data Options { rooms: cli.File, reservations: cli.File }
+data Options {
+  rooms: cli.File,
+  reservations: cli.File,
+  today: time.Date?,  // the hotel's date, in place of this computer's
+}
 
-Options is cli.Cli { rooms as "ROOMS", reservations as "RESERVATIONS" }
+Options is cli.Cli {
+  rooms as "ROOMS", reservations as "RESERVATIONS", today as "--today DATE"
+}
 
 // How long the program has to finish after a signal such as SIGTERM.
 const time_to_stop = 5s
@@ -37,11 +48,17 @@ fn load_hotel(options: Options) -> Hotel {
   loaded
 }
 
+fn tonight(options: Options) -> Night {
+  if options.today is some(date) { return date.day_number() }
+  here = zone.local(system.time_zone()) catch e { fail Failure { message: "{e}" } }
+  dates.tonight(here.to_local(Clock.now()))
+}
+
 // Takes over the terminal, runs the view until it ends, and then puts the terminal back.
-fn run_on_screen(hotel: Hotel, edit selected: Size) -> ui.Ending {
+fn run_on_screen(desk: Desk, edit state: App) -> ui.Ending {
   (ending, received) = terminal.full_screen(time_to_stop, screen => with ScreenIo = screen.io() {
-    ui.run(edit selected, (edit draft, edit provider) => with ui.View = edit provider {
-      view.show(hotel, edit draft)
+    ui.run(edit state, (edit draft, edit provider) => with ui.View = edit provider {
+      view.show(desk, edit draft)
     })
   }) catch e {
     fail Failure { message: "can't use the terminal: {e}" }
@@ -53,8 +70,9 @@ fn run_on_screen(hotel: Hotel, edit selected: Size) -> ui.Ending {
 }
 
 fn run(options: Options) -> u8 {
-  var selected: Size = 0
-  match run_on_screen(load_hotel(options), edit selected) {
+  desk = Desk(load_hotel(options), tonight(options))
+  var state = App(desk)
+  match run_on_screen(desk, edit state) {
     :quit => 0
     :interrupted => 130  // as a shell reports Ctrl-C
   }

@@ -7,7 +7,7 @@ const room_list = "room,floor,features,connects\n101,1,shower,102\n102,1,bathtub
 const reservation_list =
   "room,arrive,depart\n101,2027-01-05,2027-01-07\n201,2027-01-09,2027-01-12\n"
 
-const files = "rooms.csv reservations.csv"
+const files = "rooms.csv reservations.csv --today 2027-01-07"
 
 fn screen(picker: HostProcess) -> Text {
   var pane = tui.Pane.new(80, 24, 0)

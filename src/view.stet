@@ -1,15 +1,134 @@
 // What the screen shows, and what each key does.
 import extra/term_ui as ui
-import ./hotel { Hotel }
+import extra/tui { Run, Style }
+import ./app { App, Desk, Form, Results }
+import ./dates
+import ./offers { Offer }
+import ./places { Need }
+import ./wording
 
-pub fn show(hotel: Hotel, edit selected: Size) {
-  ui.panel("Rooms", () => {
-    selected = ui.list("rooms", hotel.rooms.size, selected, index => {
-      room = hotel.rooms[index]
-      ui.label("{room.number}  {room.features.join(", ")}")
+const warning = Style { color: :yellow }
+const muted = Style { dim: true }
+
+const offer_columns = [
+  ui.TableColumn { title: "Room", width: :at_most(32) },
+  ui.TableColumn { title: "Lacks", width: :at_most(24) },
+  ui.TableColumn { title: "Strands", width: :fixed(8) },
+  ui.TableColumn { title: "Features" },
+]
+
+// This runs again after every key, so the state changes only in answer to one.
+pub fn show(desk: Desk, edit state: App) {
+  var form = copy state.form
+  stay_form(edit form)
+  state.fill_in(desk, form)
+
+  match state.outcome {
+    :found(results) => {
+      summary(results)
+      state.selected = offer_list(desk, results, state.selected)
+    }
+    :unreadable(problem) =>
+      ui.column(height: :fill, padding: (1, 0), () => { ui.text(problem.message, style: warning) })
+  }
+
+  if ui.is_pressed(:escape) { ui.quit() }
+  ui.label(" Tab next field   ↑↓ select   Esc quit", style: muted)
+}
+
+fn stay_form(edit form: Form) {
+  ui.panel("Front Desk Room Picker", height: :fit, padding: (1, 0), () => {
+    field("Arrive", () => { _ = ui.text_input("arrive", edit form.arrive, "tonight") })
+    field("Depart", () => {
+      _ = ui.text_input("depart", edit form.depart, "a date, or a number of nights")
+    })
+
+    field("Rooms", () => {
+      var tab = Size(Int(form.need))
+      ui.tabs("need", Need.all.map(need => need.title), edit tab)
+      form.need = Need.all[tab]
+    })
+
+    field("Features", () => {
+      _ = ui.text_input("features", edit form.features, "such as bathtub, high floor")
     })
   })
+}
 
-  if ui.is_pressed(:escape, help: "quit") { ui.quit() }
-  ui.key_help()
+fn field(title: Str, input: fn()) {
+  ui.row(height: :fixed(1), () => {
+    ui.label(title, width: :fixed(10))
+    input()
+  })
+}
+
+// Says how the form was understood.
+fn summary(results: Results) {
+  request = results.request
+  past = if request.stay.from < request.tonight { "  Begins in the past!" } else { "" }
+  ui.styled_text(
+    runs: [
+      Run { text: " {dates.describe(request.stay)}", style: Style { bold: true } },
+      Run { text: past, style: warning },
+    ],
+    wraps: false,
+  )
+
+  ui.styled_text(
+    runs: [
+      Run { text: listing("No room has", results.unknown_words), style: warning },
+      Run { text: listing("Looking for", request.wishes.map(wish => wish.name)) },
+    ],
+    wraps: false,
+  )
+}
+
+fn listing(title: Str, items: [Text]) -> Text {
+  if items.is_empty() { "" } else { " {title}: {items.join(", ")}." }
+}
+
+// The focus stays in the form, so the list can be moved through while typing.
+fn offer_list(desk: Desk, results: Results, selected: Size) -> Size {
+  var now_selected = selected
+  ui.panel(list_title(results), height: :fill, padding: (1, 0), () => {
+    if results.offers.is_empty() { return ui.text(why_nothing(desk, results), style: warning) }
+    now_selected = ui.table_list(
+      "offers",
+      offer_columns,
+      results.offers.size,
+      selected,
+      takes_focus: false,
+      cell: (row, column) => offer_cell(desk, results, results.offers[row], column),
+    )
+  })
+
+  now_selected
+}
+
+fn list_title(results: Results) -> Text {
+  if results.offers.is_empty() { return "Nothing to offer" }
+  "{results.offers.size} free for the whole stay"
+}
+
+fn why_nothing(desk: Desk, results: Results) -> Text {
+  if results.request.need is :connecting and desk.hotel.doors.is_empty() {
+    return "The room list has no connecting rooms."
+  }
+
+  "Nothing is free for the whole stay."
+}
+
+fn offer_cell(desk: Desk, results: Results, offer: Offer, column: Size) {
+  match column {
+    0 => ui.label(wording.route(desk.hotel, offer))
+    1 => ui.label(wording.lacks(results.request, offer), style: warning)
+    2 => ui.label(wording.stranded(offer), style: stranded_style(offer))
+    else => ui.label(wording.features(desk.hotel, offer))
+  }
+}
+
+fn stranded_style(offer: Offer) -> Style {
+  Style {
+    color: if offer.stranded > 0 { :red } else if offer.stranded < 0 { :green } else { :usual },
+  }
 }

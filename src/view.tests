@@ -1,0 +1,100 @@
+// A Session runs the view with no terminal.
+import extra/tui { Frame }
+import ./load
+
+const up = "\x1b[A"
+const down = "\x1b[B"
+const right = "\x1b[C"
+
+const room_list = """
+  room,floor,features,connects
+  101,1,shower,102
+  102,1,bathtub,
+  103,1,shower,
+  201,2,shower,202
+  202,2,bathtub;balcony,
+  """
+
+const reservation_list = """
+  room,arrive,depart,guest
+  101,2027-01-05,2027-01-07,Okafor
+  102,2027-01-12,2027-01-14,Lindqvist
+  103,2027-01-08,2027-01-12,Haddad
+  201,2027-01-11,2027-01-13,Moreau
+  202,2027-01-11,2027-01-13,Moreau
+  101,2027-01-13,2027-01-20,Sato
+  """
+
+fn small_desk() -> Desk {
+  var building = load.rooms(room_list) catch _ { panic("the rooms are valid") }
+  load.reservations(edit building, reservation_list) catch _ { panic("the reservations are valid") }
+  Desk(building, 20_825)  // 2027-01-07
+}
+
+type Picker { desk: Desk, state: App, session: ui.Session }
+
+fn Picker.new(size: (Int, Int) = (80, 24)) -> Picker {
+  desk = small_desk()
+  state = App(desk)
+  Picker { desk, state, session: ui.Session.new(size) }
+}
+
+fn Picker.press(edit self, keys: Str) -> Frame {
+  @session.send_keys(keys)
+  @session.render((edit provider) => with ui.View = edit provider { show(@desk, edit @state) })
+}
+
+// The screen's lines without borders, and with one space between words.
+fn lines_of(frame: Frame) -> List<Text> {
+  frame.text().lines().map(line => line.replace("│", " ").words().list().join(" "))
+}
+
+fn screen_after(keys: Str) -> Text {
+  var picker = Picker()
+  lines_of(picker.press(keys)).join("\n")
+}
+
+test "it opens on the rooms that are free tonight" {
+  screen = screen_after("")
+  expect screen.contains("Thu 7 Jan 2027 to Fri 8 Jan 2027, 1 night\n")
+  expect screen.contains("5 free for the whole stay")
+  expect screen.contains("Features\n103 fills 1 shower\n101 none shower\n")
+}
+
+test "the list follows the dates and the features as they're typed" {
+  screen = screen_after("\t4\t\tbath sauna")
+  expect screen.contains("No room has: sauna. Looking for: bathtub.")
+  expect screen.contains("""
+    202 none bathtub, balcony
+    102 1 night bathtub
+    101 bathtub none shower
+    201 bathtub none shower
+    """)
+}
+
+test "connecting rooms are listed in pairs" {
+  expect screen_after("\t4\t{right}")
+    .contains("201+202 none shower, bathtub, balcony\n101+102 1 night shower, bathtub\n")
+}
+
+test "dates that can't be read leave no offers on the screen" {
+  screen = screen_after("soon")
+  expect screen.contains("For Arrive, type a date") and not screen.contains("101")
+}
+
+test "a stay in the past is pointed out" {
+  expect screen_after("2027-01-06").contains("Begins in the past!")
+}
+
+test "the arrows move through the list, and typing goes back to its top" {
+  var picker = Picker()
+  _ = picker.press("{down}{down}{down}{up}")
+  expect picker.state.selected == 2
+  _ = picker.press("\t2")
+  expect picker.state.selected == 0
+}
+
+test "a screen of any size can be drawn" (columns: u8, rows: u8) {
+  var picker = Picker((Int(columns), Int(rows)))
+  _ = picker.press("\t4\t\tbath")
+}

@@ -1,0 +1,38 @@
+// Puts offers into words.
+import ./hotel { Hotel }
+import ./offers { Offer, Request }
+import ./places { Place }
+
+// As in "301+302".
+pub fn place(hotel: Hotel, rooms: Place) -> Text {
+  rooms.map(room => hotel.rooms[room].number).join("+")
+}
+
+pub fn route(hotel: Hotel, offer: Offer) -> Text {
+  offer.legs.map(leg => place(hotel, leg.place)).join(" > ")
+}
+
+// The wishes that the offer doesn't grant on every night.
+pub fn lacks(request: Request, offer: Offer) -> Text {
+  request.wishes
+    .filter(wish => offer.legs.any(leg => not wish.is_granted_by(leg.place)))
+    .map(wish => wish.name)
+    .join(", ")
+}
+
+pub fn stranded(offer: Offer) -> Text {
+  match offer.stranded.sign() {
+    0 => "none"
+    1 => offer.stranded.with_noun("night", "nights")
+    else => "fills {-offer.stranded}"
+  }
+}
+
+pub fn features(hotel: Hotel, offer: Offer) -> Text {
+  var listed = Set<Text>()
+  for leg in offer.legs {
+    for room in leg.place { listed.extend(hotel.rooms[room].features) }
+  }
+
+  listed.keys().join(", ")
+}
