@@ -20,8 +20,16 @@ pub data Form { arrive: Text = "", depart: Text = "", need: Need = :one_room, fe
 pub data Results { request: Request, unknown_words: List<Text>, offers: List<Offer> }
 pub type Outcome = found(Frozen<Results>) | unreadable(dates.Problem)
 
+// An offer whose calendar is on the screen.
+pub data Opened { request: Request, offer: Offer, nights_scrolled: Int = 0 }
+
 // `outcome` is always the answer to `form`, so nothing can be chosen from an earlier search.
-pub type App { pub readonly form: Form, pub readonly outcome: Outcome, pub selected: Size = 0 }
+pub type App {
+  pub readonly form: Form,
+  pub readonly outcome: Outcome,
+  pub selected: Size = 0,
+  pub opened: Opened? = none,
+}
 
 pub fn App.new(desk: Desk) -> App { App { form: Form {}, outcome: search(desk, Form {}) } }
 
@@ -30,6 +38,13 @@ pub fn App.fill_in(edit self, desk: Desk, take form: Form) {
   if form == @form { return }
   outcome = search(desk, form)
   self = App { form, outcome }
+}
+
+// Does nothing if there are no offers.
+pub fn App.open_selected(edit self) {
+  if @outcome is :found(results) and results.offers.get(@selected) is some(offer) {
+    @opened = Opened { request: results.request, offer }
+  }
 }
 
 fn search(desk: Desk, form: Form) -> Outcome {

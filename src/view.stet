@@ -3,6 +3,7 @@ import extra/term_ui as ui
 import extra/tui { Run, Style }
 import ./app { App, Desk, Form, Results }
 import ./dates
+import ./detail
 import ./offers { Offer }
 import ./places { Need }
 import ./wording
@@ -20,7 +21,7 @@ const offer_columns = [
 // This runs again after every key, so the state changes only in answer to one.
 pub fn show(desk: Desk, edit state: App) {
   var form = copy state.form
-  stay_form(edit form)
+  is_submitted = stay_form(edit form)
   state.fill_in(desk, form)
 
   match state.outcome {
@@ -32,16 +33,26 @@ pub fn show(desk: Desk, edit state: App) {
       ui.column(height: :fill, padding: (1, 0), () => { ui.text(problem.message, style: warning) })
   }
 
+  if is_submitted or ui.is_pressed(:enter) { state.open_selected() }
   if ui.is_pressed(:escape) { ui.quit() }
-  ui.label(" Tab next field   ↑↓ select   Esc quit", style: muted)
+  ui.label(" Tab next field   ↑↓ select   Enter open   Esc quit", style: muted)
+
+  if edit state.opened is some(opened) {
+    match detail.show(desk, edit opened) {
+      :still_looking => {}
+      :go_back => state.opened = none
+    }
+  }
 }
 
-fn stay_form(edit form: Form) {
+// Returns true when Enter is pressed in one of the inputs.
+fn stay_form(edit form: Form) -> Bool {
+  var is_submitted = false
   ui.panel("Front Desk Room Picker", height: :fit, padding: (1, 0), () => {
-    field("Arrive", () => { _ = ui.text_input("arrive", edit form.arrive, "tonight") })
-    field("Depart", () => {
-      _ = ui.text_input("depart", edit form.depart, "a date, or a number of nights")
-    })
+    if text_field("Arrive", edit form.arrive, "tonight") { is_submitted = true }
+    if text_field("Depart", edit form.depart, "a date, or a number of nights") {
+      is_submitted = true
+    }
 
     field("Rooms", () => {
       var tab = Size(Int(form.need))
@@ -49,10 +60,18 @@ fn stay_form(edit form: Form) {
       form.need = Need.all[tab]
     })
 
-    field("Features", () => {
-      _ = ui.text_input("features", edit form.features, "such as bathtub, high floor")
-    })
+    if text_field("Features", edit form.features, "such as bathtub, high floor") {
+      is_submitted = true
+    }
   })
+
+  is_submitted
+}
+
+fn text_field(title: Str, edit value: Text, placeholder: Str) -> Bool {
+  var is_submitted = false
+  field(title, () => { is_submitted = ui.text_input(title, edit value, placeholder) })
+  is_submitted
 }
 
 fn field(title: Str, input: fn()) {

@@ -4,6 +4,8 @@ import ./load
 
 const up = "\x1b[A"
 const down = "\x1b[B"
+const escape = "\x1b"
+const left = "\x1b[D"
 const right = "\x1b[C"
 
 const room_list = """
@@ -94,7 +96,36 @@ test "the arrows move through the list, and typing goes back to its top" {
   expect picker.state.selected == 0
 }
 
+test "Enter opens the selected offer's calendar, from any field" {
+  screen = screen_after("\t4{each("", "\t", "\t\t", "\t\t\t")}{down}{down}{down}\r")
+  expect screen.contains("Strands: 1 night\n102: floor 1, bathtub\n")
+  expect screen.contains("\n5 6 7 8 9 10 11 12 13 ")
+  expect screen.contains("\n101 ░Okafor · · · · · · ░Sato░")
+  expect screen.contains("\n> 102 · · ███████████████ ! ░Lindq… · ")
+  expect not screen.contains("201")
+}
+
+test "Left and Right move the calendar by a night" {
+  expect screen_after("\r{right}{right}{right}{left}").contains("\n7 8 9 10 ")
+}
+
+test "Esc goes back to the search as it was left" {
+  var picker = Picker()
+  before = picker.press("\t4{down}").text()
+  _ = picker.press("\rtyped")
+  expect picker.press(escape).text() == before and not picker.session.has_quit()
+  _ = picker.press("0")
+  expect picker.state.form == Form { depart: "40" }
+}
+
+test "there's nothing to open if there are no offers" {
+  var picker = Picker()
+  _ = picker.press(each("soon\r", "\t8\t{right}\r"))
+  expect picker.state.opened is none
+}
+
 test "a screen of any size can be drawn" (columns: u8, rows: u8) {
   var picker = Picker((Int(columns), Int(rows)))
   _ = picker.press("\t4\t\tbath")
+  _ = picker.press("\r")
 }

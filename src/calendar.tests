@@ -1,0 +1,33 @@
+import ./charts { charted, span }
+
+fn drawn(building: Hotel, legs: [Leg], first: Int, columns: Size) -> Text {
+  rooms = rooms_around(building, legs)
+  grid = Grid(building, rooms, first, columns)
+  outlook = Outlook { hotel: building, first_night: 0, legs }
+  rows = rooms.map(room => grid.row(outlook, room).map(run => run.text).join(""))
+  (grid.headings() + rows).map(line => "|{line.trim_end()}").join("\n")
+}
+
+test "a calendar shows the stay, the other guests and the nights that it strands" {
+  var building = charted(["###.#", "#...#"])
+  building.rooms[0].reservations[0].guest = "Sato"
+  building.rooms[0].reservations[1].guest = "Lindqvist"
+  expect drawn(building, [Leg { place: [1], span: span(1, 3) }], first: -1, columns: 30) == """
+    |    Dec Jan
+    |    Wed Thu Fri Sat Sun Mon
+    |    31  1   2   3   4   5
+    |  A  ·  ░Sato░░░░░░  ·  ░L…
+    |> B  ·  ░░░ ███████  !  ░░░
+    """
+}
+
+test "neighbors are on the same floor, or through a door" {
+  var building = charted(["", "", "", "", "", "", "", ""], [(2, 7)])
+  building.rooms[0].floor = 0
+  expect rooms_around(building, [Leg { place: [2], span: span(0, 1) }]) == [1, 2, 3, 4, 7]
+}
+
+test "the calendar stops at the last date that there is" {
+  grid = Grid(charted([""]), [0], 2_932_895, 80)
+  expect grid.headings()[2].trim() == "30  31"
+}

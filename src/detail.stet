@@ -1,0 +1,60 @@
+// The screen for an offer that's been opened.
+import extra/term_ui as ui
+import extra/tui { Style }
+import ./app { Desk, Opened }
+import ./calendar { Grid }
+import ./dates
+import ./stranded { Outlook }
+import ./wording
+
+// Two nights are enough to see whether the one before the stay is stranded.
+const nights_before = 2
+
+pub type Answer = still_looking | go_back
+
+// This is a dialog so that the form below it keeps its focus and its cursors.
+pub fn show(desk: Desk, edit opened: Opened) -> Answer {
+  var answer: Answer = :still_looking
+  ui.dialog("offer", wording.route(desk.hotel, opened.offer), width: :fill, height: :fill, () => {
+    facts(desk, opened)
+    calendar_pane(desk, opened)
+    ui.styled_text(calendar.legend(), wraps: false)
+    ui.label("←→ earlier, later   ↑↓ more rooms   Esc back", style: Style { dim: true })
+    if ui.is_pressed(:left) { opened.nights_scrolled -= 1 }
+    if ui.is_pressed(:right) { opened.nights_scrolled += 1 }
+    if ui.is_pressed(:escape) { answer = :go_back }
+  })
+
+  answer
+}
+
+fn facts(desk: Desk, opened: Opened) {
+  ui.label(dates.describe(opened.request.stay), style: Style { bold: true })
+  ui.column(height: :at_most(6), () => {
+    lacks = wording.lacks(opened.request, opened.offer)
+    if not lacks.is_empty() { ui.text("Lacks: {lacks}", style: Style { color: :yellow }) }
+    ui.label("Strands: {wording.stranded(opened.offer)}")
+    for room in Set.of(opened.offer.legs.flat_map(leg => leg.place)) {
+      listed = desk.hotel.rooms[room]
+      ui.label("{listed.number}: {(["floor {listed.floor}"] + listed.features).join(", ")}")
+    }
+  })
+}
+
+fn calendar_pane(desk: Desk, opened: Opened) {
+  legs = opened.offer.legs
+  outlook = Outlook { hotel: desk.hotel, first_night: opened.request.first_night(), legs }
+  rooms = calendar.rooms_around(desk.hotel, legs)
+  first = opened.request.stay.from - nights_before + opened.nights_scrolled
+  ui.separator()
+  ui.with_size((columns, _) => {
+    // One column is left for the scroll bar.
+    grid = Grid(desk.hotel, rooms, first, max(columns - 1, 0))
+    for heading in grid.headings() { ui.label(heading) }
+    ui.scroll_list(
+      "rooms",
+      rooms.size,
+      at => ui.styled_text(grid.row(outlook, rooms[at]), wraps: false),
+    )
+  })
+}
