@@ -29,6 +29,7 @@ pub type App {
   pub readonly outcome: Outcome,
   pub selected: Size = 0,
   pub opened: Opened? = none,
+  pub chosen: Offer? = none,
 }
 
 pub fn App.new(desk: Desk) -> App { App { form: Form {}, outcome: search(desk, Form {}) } }

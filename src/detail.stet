@@ -10,7 +10,7 @@ import ./wording
 // Two nights are enough to see whether the one before the stay is stranded.
 const nights_before = 2
 
-pub type Answer = still_looking | go_back
+pub type Answer = still_looking | go_back | choose
 
 // This is a dialog so that the form below it keeps its focus and its cursors.
 pub fn show(desk: Desk, edit opened: Opened) -> Answer {
@@ -19,9 +19,13 @@ pub fn show(desk: Desk, edit opened: Opened) -> Answer {
     facts(desk, opened)
     calendar_pane(desk, opened)
     ui.styled_text(calendar.legend(), wraps: false)
-    ui.label("←→ earlier, later   ↑↓ more rooms   Esc back", style: Style { dim: true })
+    ui.label("←→ earlier, later   ↑↓ more rooms   Enter print and quit   Esc back", style: Style {
+      dim: true,
+    })
+
     if ui.is_pressed(:left) { opened.nights_scrolled -= 1 }
     if ui.is_pressed(:right) { opened.nights_scrolled += 1 }
+    if ui.is_pressed(:enter) { answer = :choose }
     if ui.is_pressed(:escape) { answer = :go_back }
   })
 

@@ -1,6 +1,6 @@
 // room-picker ROOMS RESERVATIONS
 //
-// Loads the hotel, and shows it on the terminal until the user quits.
+// Loads the hotel, lets the receptionist choose an offer on the terminal, and prints it.
 import cli
 import io
 import screen_io { ScreenIo }
@@ -15,6 +15,7 @@ import ./hotel { Hotel }
 import ./load
 import ./nights { Night }
 import ./sheet { Mistake }
+import ./slip
 import ./view
 
 // Finds a room for a stay.
@@ -54,11 +55,14 @@ fn tonight(options: Options) -> Night {
   dates.tonight(here.to_local(Clock.now()))
 }
 
-// Takes over the terminal, runs the view until it ends, and then puts the terminal back.
+// Takes over the terminal, runs the view until it ends, and then puts the terminal back. Standard
+// output gets only the choice, so it can be a pipe or a file.
 fn run_on_screen(desk: Desk, edit state: App) -> ui.Ending {
-  (ending, received) = terminal.full_screen(time_to_stop, screen => with ScreenIo = screen.io() {
-    ui.run(edit state, (edit draft, edit provider) => with ui.View = edit provider {
-      view.show(desk, edit draft)
+  (ending, received) = terminal.take_over_output(() => {
+    terminal.full_screen(time_to_stop, screen => with ScreenIo = screen.io() {
+      ui.run(edit state, (edit draft, edit provider) => with ui.View = edit provider {
+        view.show(desk, edit draft)
+      })
     })
   }) catch e {
     fail Failure { message: "can't use the terminal: {e}" }
@@ -72,10 +76,13 @@ fn run_on_screen(desk: Desk, edit state: App) -> ui.Ending {
 fn run(options: Options) -> u8 {
   desk = Desk(load_hotel(options), tonight(options))
   var state = App(desk)
-  match run_on_screen(desk, edit state) {
-    :quit => 0
-    :interrupted => 130  // as a shell reports Ctrl-C
+  if run_on_screen(desk, edit state) is :interrupted { return 130 }  // as a shell reports Ctrl-C
+  offer = state.chosen else return 1
+  io.write_stdout(slip.text(desk.hotel, offer.legs)) catch e {
+    fail Failure { message: "can't print the choice: {e}" }
   }
+
+  0
 }
 
 fn main() -> u8 {

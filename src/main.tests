@@ -24,24 +24,55 @@ fn press(picker: HostProcess, keys: Str, expected: Str) {
 fn start_picker() -> HostProcess {
   write_file("rooms.csv", room_list)
   write_file("reservations.csv", reservation_list)
-  picker = start_command(files, has_terminal: true)
+  picker = start_command(files, has_piped_output: true, has_terminal: true)
   press(picker, "", "bathtub")
   picker
 }
 
-test "Esc quits" with scenarios {
+test "the offer that was opened is the one that's printed" with scenarios {
   scenarios.run(main, autostart: false, () => {
     picker = start_picker()
-    picker.type_text("\x1b")
+    press(picker, "\t4\t\tbathtub\x1b[B\r", "101: floor 1, shower")
+    picker.type_text("\r")
     expect picker.wait_for_exit(1s) == 0
+    expect picker.stdout() == """
+      Room  Arrive      Depart      Nights
+      101   2027-01-07  2027-01-11       4
+
+      """
+  })
+}
+
+test "connecting rooms are printed on a line each, even if the keys are typed ahead"
+    with scenarios {
+  scenarios.run(main, autostart: false, () => {
+    picker = start_picker()
+    picker.type_text("tomorrow\tmon\t\x1b[C\r\r")
+    expect picker.wait_for_exit(1s) == 0
+    expect picker.stdout() == """
+      Room  Arrive      Depart      Nights
+      101   2027-01-08  2027-01-11       3
+      102   2027-01-08  2027-01-11       3
+
+      """
+  })
+}
+
+test "Esc quits without printing anything" with scenarios {
+  scenarios.run(main, autostart: false, () => {
+    picker = start_picker()
+    press(picker, "\r", "Esc back")
+    press(picker, "\x1b", "Esc quit")
+    picker.type_text("\x1b")
+    expect picker.wait_for_exit(1s) == 1 and picker.stdout().is_empty()
   })
 }
 
 test "Ctrl-C isn't a success" with scenarios {
   scenarios.run(main, autostart: false, () => {
     picker = start_picker()
-    picker.type_text("\x03")
-    expect picker.wait_for_exit(1s) == 130
+    picker.type_text("\r\x03")
+    expect picker.wait_for_exit(1s) == 130 and picker.stdout().is_empty()
   })
 }
 

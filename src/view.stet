@@ -41,6 +41,10 @@ pub fn show(desk: Desk, edit state: App) {
     match detail.show(desk, edit opened) {
       :still_looking => {}
       :go_back => state.opened = none
+      :choose => {
+        state.chosen = opened.offer
+        ui.quit()
+      }
     }
   }
 }

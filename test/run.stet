@@ -33,7 +33,10 @@ fn main() {
   terminal = Exec.stream(child, :input) else panic("it has no terminal")
   var screen = tui.Pane.new(80, 24, 0)
   wait_for(terminal, edit screen, "bathtub")
-  terminal.add("\x1b".bytes)
+  terminal.add("2040-01-07\t4\r".bytes)
+  wait_for(terminal, edit screen, "this stay")
+  terminal.add("\r".bytes)
+  wait_for(terminal, edit screen, "101   2040-01-07  2040-01-11       4")
 
   // Read to the end, since it can't end while the terminal's buffer is full.
   while tasks.limit_waits(10s, () => terminal.next()) is not none {}
