@@ -2,8 +2,9 @@
 import ./dates
 import ./hotel { Hotel }
 import ./nights { Night }
-import ./offers { Offer, Request }
+import ./offers { Offer }
 import ./places { Need }
+import ./request { Request }
 import ./wishes { Catalog }
 
 // What stays the same while the program runs.
@@ -17,7 +18,14 @@ pub fn Desk.new(take hotel: Hotel, tonight: Night) -> Desk {
 // The search, as it's typed.
 pub data Form { arrive: Text = "", depart: Text = "", need: Need = :one_room, features: Text = "" }
 
-pub data Results { request: Request, unknown_words: List<Text>, offers: List<Offer> }
+// `full_night` says why there are no offers.
+pub data Results {
+  request: Request,
+  unknown_words: List<Text>,
+  offers: List<Offer> = [],
+  full_night: Night? = none,
+}
+
 pub type Outcome = found(Frozen<Results>) | unreadable(dates.Problem)
 
 // An offer whose calendar is on the screen.
@@ -55,6 +63,11 @@ fn search(desk: Desk, form: Form) -> Outcome {
 
   reading = desk.catalog.read(form.features)
   request = Request { stay, need: form.need, wishes: reading.wishes, tonight: desk.tonight }
-  found = offers.find(desk.hotel, request)
-  :found(Frozen.of(Results { request, unknown_words: reading.unknown_words, offers: found }))
+  var results = Results { request, unknown_words: reading.unknown_words }
+  results.offers = offers.find(desk.hotel, request) catch full {
+    results.full_night = full.night
+    []
+  }
+
+  :found(Frozen.of(results))
 }

@@ -1,4 +1,7 @@
 import ./charts { charted, span }
+import ./moves { Full }
+import ./places { Need }
+import ./wishes { Wish }
 
 fn request_for(from: Int, to: Int, need: Need = :one_room) -> Request {
   Request { stay: span(from, to), need, tonight: 0 }
@@ -29,7 +32,7 @@ test "only rooms that are free for the whole stay are offered" {
 test "rooms that strand fewer nights come first, and ties are in corridor order" {
   building = charted([".#...#", "....#.", ".....#", "......", "..#.#.", "..#..."])
   expect nightly_rooms(building, request_for(3, 4)) == ["E", "B", "D", "F", "C", "A"]
-  expect find(building, request_for(3, 4)).map(offer => offer.stranded) == [-1, 0, 0, 0, 1, 2]
+  expect find(building, request_for(3, 4)).map(offer => offer.score.stranded) == [-1, 0, 0, 0, 1, 2]
 }
 
 test "a better match comes first, whatever it strands" {
@@ -49,6 +52,44 @@ test "connecting rooms both have to be free, and both count for stranded nights"
 }
 
 test "nothing is offered if the hotel is full on one night" {
-  expect find(charted([".#.", ".#."]), request_for(0, 3)).is_empty()
-  expect find(charted(["...", "..."]), request_for(0, 3, :connecting)).is_empty()
+  expect find(charted([".#.", ".#."]), request_for(0, 3)) fails Full { night: 1 }
+  expect find(charted(["...", "..."]), request_for(0, 3, :connecting)) fails Full { night: 0 }
+}
+
+test "a room change is offered only if no room is free throughout, even to grant a wish" {
+  building = charted(["..##", "##..", "...."])
+  expect nightly_rooms(building, request_for(0, 4).wishing([[0, 1]])) == ["C C C C"]
+}
+
+test "only stays with the fewest room changes are offered" {
+  building = charted([".###", "#.##", "..##", "##.."])
+  expect nightly_rooms(building, request_for(0, 4)) == ["C C D D"]
+}
+
+test "the move is on a morning that strands no night in either pair" {
+  building = charted([".....#", "......#", "#......", "#......"], [(0, 1), (2, 3)])
+  expect nightly_rooms(building, request_for(0, 7, :connecting)) == ["AB AB AB CD CD CD CD"]
+}
+
+test "the party spends as long as it can in the room that it wished for" {
+  building = charted(["....#", "#...."])
+  expect nightly_rooms(building, request_for(0, 5).wishing([[0]])) == ["A A A A B"]
+  expect nightly_rooms(building, request_for(0, 5).wishing([[1]])) == ["A B B B B"]
+}
+
+test "a party can move back to a room" {
+  expect nightly_rooms(charted([".#.", "#.#"]), request_for(0, 3)) == ["A B A"]
+}
+
+test "a pair moves to another pair, which may share a room with it" {
+  building = charted([".#", "..", "#."], [(0, 1), (1, 2)])
+  expect nightly_rooms(building, request_for(0, 2, :connecting)) == ["AB BC"]
+}
+
+test "a stay can run from the first date that there is to the last" {
+  var building = charted(["#", ""])
+  building.rooms[1].reservations.push(hotel.Reservation { span: span(-719_528, -719_527) })
+  found = find(building, request_for(-719_528, 2_932_896))
+  expect found.map(offer => offer.legs.map(leg => leg.span))
+    == [[span(-719_528, 0), span(0, 2_932_896)]]
 }

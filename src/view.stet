@@ -4,6 +4,7 @@ import extra/tui { Run, Style }
 import ./app { App, Desk, Form, Results }
 import ./dates
 import ./detail
+import ./nights { Night }
 import ./offers { Offer }
 import ./places { Need }
 import ./wording
@@ -114,7 +115,10 @@ fn listing(title: Str, items: [Text]) -> Text {
 fn offer_list(desk: Desk, results: Results, selected: Size) -> Size {
   var now_selected = selected
   ui.panel(list_title(results), height: :fill, padding: (1, 0), () => {
-    if results.offers.is_empty() { return ui.text(why_nothing(desk, results), style: warning) }
+    if results.full_night is some(night) {
+      return ui.text(why_nothing(desk, results.request.need, night), style: warning)
+    }
+
     now_selected = ui.table_list(
       "offers",
       offer_columns,
@@ -129,16 +133,19 @@ fn offer_list(desk: Desk, results: Results, selected: Size) -> Size {
 }
 
 fn list_title(results: Results) -> Text {
-  if results.offers.is_empty() { return "Nothing to offer" }
-  "{results.offers.size} free for the whole stay"
+  best = results.offers.first() else return "Nothing to offer"
+  if best.room_changes() == 0 { return "{results.offers.size} free for the whole stay" }
+  changes = best.room_changes().with_noun("room change", "room changes")
+  "Nothing is free throughout. {results.offers.size} with {changes}"
 }
 
-fn why_nothing(desk: Desk, results: Results) -> Text {
-  if results.request.need is :connecting and desk.hotel.doors.is_empty() {
-    return "The room list has no connecting rooms."
+fn why_nothing(desk: Desk, need: Need, full_night: Night) -> Text {
+  when = "on the night of {dates.format("%a %-d %b %Y", full_night)}"
+  match need {
+    :one_room => "No room is free {when}."
+    :connecting if desk.hotel.doors.is_empty() => "The room list has no connecting rooms."
+    :connecting => "No two connecting rooms are free {when}."
   }
-
-  "Nothing is free for the whole stay."
 }
 
 fn offer_cell(desk: Desk, results: Results, offer: Offer, column: Size) {
@@ -152,6 +159,12 @@ fn offer_cell(desk: Desk, results: Results, offer: Offer, column: Size) {
 
 fn stranded_style(offer: Offer) -> Style {
   Style {
-    color: if offer.stranded > 0 { :red } else if offer.stranded < 0 { :green } else { :usual },
+    color: if offer.score.stranded > 0 {
+      :red
+    } else if offer.score.stranded < 0 {
+      :green
+    } else {
+      :usual
+    },
   }
 }

@@ -79,6 +79,19 @@ test "connecting rooms are listed in pairs" {
     .contains("201+202 none shower, bathtub, balcony\n101+102 1 night shower, bathtub\n")
 }
 
+test "stays with a room change are listed if nothing is free throughout" {
+  screen = screen_after("\t7")
+  expect screen.contains("Nothing is free throughout. 2 with 1 room change")
+  expect screen.contains(
+    "\n101 (6) > 201 (1) none shower\n102 (5) > 103 (2) none bathtub, shower\n"
+  )
+}
+
+test "it names the night that makes a stay impossible" {
+  expect screen_after("\t8\t{right}")
+    .contains("No two connecting rooms are free on the night of Tue 12 Jan 2027.")
+}
+
 test "dates that can't be read leave no offers on the screen" {
   screen = screen_after("soon")
   expect screen.contains("For Arrive, type a date") and not screen.contains("101")

@@ -1,15 +1,18 @@
 // Puts offers into words.
 import ./hotel { Hotel }
-import ./offers { Offer, Request }
+import ./offers { Offer }
 import ./places { Place }
+import ./request { Request }
 
 // As in "301+302".
 pub fn place(hotel: Hotel, rooms: Place) -> Text {
   rooms.map(room => hotel.rooms[room].number).join("+")
 }
 
+// As in "301", or with the nights in each place if there are several: "301 (2) > 204 (1)".
 pub fn route(hotel: Hotel, offer: Offer) -> Text {
-  offer.legs.map(leg => place(hotel, leg.place)).join(" > ")
+  if offer.legs is [only] { return place(hotel, only.place) }
+  offer.legs.map(leg => "{place(hotel, leg.place)} ({leg.span.nights()})").join(" > ")
 }
 
 // The wishes that the offer doesn't grant on every night.
@@ -21,10 +24,10 @@ pub fn lacks(request: Request, offer: Offer) -> Text {
 }
 
 pub fn stranded(offer: Offer) -> Text {
-  match offer.stranded.sign() {
+  match offer.score.stranded.sign() {
     0 => "none"
-    1 => offer.stranded.with_noun("night", "nights")
-    else => "fills {-offer.stranded}"
+    1 => offer.score.stranded.with_noun("night", "nights")
+    else => "fills {-offer.score.stranded}"
   }
 }
 
