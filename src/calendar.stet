@@ -96,7 +96,7 @@ fn cell_at(outlook: Outlook, room: RoomIndex, night: Night) -> Cell {
   reservations = outlook.hotel.rooms[room].reservations
   if reservations.find_where(held => held.span.covers(night)) is some(at) { return :booked(at) }
   if outlook.is_offered(room, night) { return :offered }
-  if outlook.change_on(room, night) > 0 { :newly_stranded } else { :free }
+  if outlook.strands(room, night) { :newly_stranded } else { :free }
 }
 
 // A bar begins with its fill and ends in a gap, so that a one-night stay or a turnover stands out.

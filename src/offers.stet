@@ -11,6 +11,6 @@ pub fn Offer.room_changes(self) -> Int { @legs.size - 1 }
 // Returns the offers, best first. Those that tie are in corridor order.
 pub fn find(hotel: Hotel, request: Request) -> List<Offer> {
   routes.best(hotel, request)
-    .map(route => Offer { legs: route.legs, score: request.score(hotel, route.legs) })
+    .map(route => Offer { legs: route.legs, score: route.score })
     .sorted_by(offer => offer.score.key())
 }

@@ -81,6 +81,11 @@ test "a party can move back to a room" {
   expect nightly_rooms(charted([".#.", "#.#"]), request_for(0, 3)) == ["A B A"]
 }
 
+test "a pair doesn't move back if that would strand one of its rooms" {
+  building = charted([".#.", "...", "#.#", "#.#", "##.", "##."], [(0, 1), (2, 3), (4, 5)])
+  expect nightly_rooms(building, request_for(0, 3, :connecting)) == ["AB CD EF"]
+}
+
 test "a pair moves to another pair, which may share a room with it" {
   building = charted([".#", "..", "#."], [(0, 1), (1, 2)])
   expect nightly_rooms(building, request_for(0, 2, :connecting)) == ["AB BC"]

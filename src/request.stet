@@ -24,8 +24,12 @@ pub fn Score.plus(self, other: Score) -> Score {
   Score { missed: @missed + other.missed, stranded: @stranded + other.stranded }
 }
 
-pub fn Request.score(self, hotel: Hotel, legs: [Leg]) -> Score {
-  missed =
-    legs.sum(leg => leg.span.nights() * @wishes.count(wish => not wish.is_granted_by(leg.place)))
-  Score { missed, stranded: Outlook { hotel, first_night: @first_night(), legs }.change() }
+// What `leg` adds to the score of the legs that follow it.
+pub fn Request.score(self, hotel: Hotel, leg: Leg, later_legs: [Leg]) -> Score {
+  // A leg can't strand a night that's further off than the next two legs.
+  outlook = Outlook { hotel, first_night: @first_night(), legs: later_legs.first_items(2) }
+  Score {
+    missed: leg.span.nights() * @wishes.count(wish => not wish.is_granted_by(leg.place)),
+    stranded: outlook.change_from(leg),
+  }
 }

@@ -1,73 +1,97 @@
 // Chooses the places and the mornings for a stay's room changes.
 //
 // There can be far too many ways to list, so this works backward from the departure, a leg at a
-// time, and keeps only the best way to finish from each morning.
-import ./hotel { Hotel }
+// time. Of the ways to finish that look the same to the earlier legs, it keeps only the best.
+import ./hotel { Hotel, RoomIndex }
 import ./moves
 import ./nights { Night, Span }
-import ./places { Leg, Place }
+import ./places { Leg }
 import ./request { Request, Score }
 
-// A way to spend the nights from `from` to the end of the stay. `score` is the sum of the legs' own
-// scores, so it's only an estimate if two legs share one room of a pair.
+// A way to spend the nights from `from` to the end of the stay.
 pub data Route { from: Night, legs: List<Leg>, score: Score }
 
-// A place, and the route that the party takes when it leaves there.
-data Step { place: Place, onward: Route }
+// What tells routes apart: their first night, and certain rooms on that night and the next.
+data Opening { from: Night, first_night: List<RoomIndex>, second_night: List<RoomIndex> = [] }
 
 // For each place in which a stay with the fewest room changes can begin, returns the best such
-// stay.
+// stay. They're in corridor order.
 pub fn best(hotel: Hotel, request: Request) -> List<Route> {
   starts = moves.latest_starts(hotel, request.need, request.stay)
-  options = places.all(hotel, request.need)
   var onward: List<Route> = [Route { from: request.stay.to, legs: [], score: Score {} }]
   for leg in reverse 1..starts.size {
-    steps = best_steps(hotel, request, options, starts[leg], onward)
-    onward = mornings_to_try(hotel, after: starts[leg - 1], latest: starts[leg])
-      .filter_map(morning => {
-        routes_from(hotel, request, morning, steps).min_by(route => route.score.key())
-      })
+    mornings = mornings_to_try(hotel, after: starts[leg - 1], latest: starts[leg])
+    shared = rooms_that_outlast_a_move(hotel, request, starts[max(leg - 2, 0)..=leg])
+    onward = one_leg_earlier(hotel, request, mornings, onward, shared)
   }
 
-  first_steps = best_steps(hotel, request, options, request.stay.from, onward)
-  routes_from(hotel, request, request.stay.from, first_steps)
+  one_leg_earlier(hotel, request, [request.stay.from], onward, none)
 }
 
-// Pairs each place that's free on the night `from` with the best onward route that it can reach.
-// That route is the best however much earlier the party arrives in the place.
-fn best_steps(
+// Tries a new leg in every place, from each morning up to each onward route.
+fn one_leg_earlier(
   hotel: Hotel,
   request: Request,
-  options: [Place],
-  from: Night,
+  mornings: [Night],
   onward: [Route],
-) -> List<Step> {
-  options.filter_map(place => {
-    until = places.free_until(hotel, place, Span { from, to: request.stay.to })
-    next = try onward.filter(route => from < route.from <= until).min_by(route => {
-      leg = Leg { place: copy place, span: Span { from, to: route.from } }
-      score_through(hotel, request, leg, route).key()
-    })
-
-    Step { place, onward: next }
-  })
-}
-
-// Leaves out the steps whose places aren't free from as early as `from`.
-fn routes_from(hotel: Hotel, request: Request, from: Night, steps: [Step]) -> List<Route> {
-  steps.filter_map(step => {
-    leg = Leg { place: step.place, span: Span { from, to: step.onward.from } }
-    if places.free_until(hotel, leg.place, leg.span) < leg.span.to { return none }
-    Route {
-      from,
-      legs: [leg] + step.onward.legs,
-      score: score_through(hotel, request, leg, step.onward),
+  shared: Set<RoomIndex>?,
+) -> List<Route> {
+  options = places.all(hotel, request.need)
+  var kept = Map<Opening, Route>()
+  for from in mornings {
+    for place in options {
+      until = places.free_until(hotel, place, Span { from, to: request.stay.to })
+      for next in onward {
+        if next.from > until { continue }
+        leg = Leg { place: copy place, span: Span { from, to: next.from } }
+        route = next.preceded_by(hotel, request, leg)
+        keep_if_better(edit kept, route.opening(shared), route)
+      }
     }
-  })
+  }
+
+  kept.values()
 }
 
-fn score_through(hotel: Hotel, request: Request, leg: Leg, onward: Route) -> Score {
-  request.score(hotel, [leg]).plus(onward.score)
+fn Route.preceded_by(self, hotel: Hotel, request: Request, take leg: Leg) -> Route {
+  score = @score.plus(request.score(hotel, leg, @legs))
+  Route { from: leg.span.from, legs: [leg] + @legs, score }
+}
+
+fn keep_if_better(edit kept: Map<Opening, Route>, take opening: Opening, take route: Route) {
+  if kept.get(opening) is some(rival) and rival.score.key() <= route.score.key() { return }
+  kept[opening] = route
+}
+
+// What an earlier leg strands depends on a route only if that has one of the same rooms within two
+// nights. `shared` has the rooms for which that can happen. It's none if there's no earlier leg,
+// and then each first place is an offer of its own.
+fn Route.opening(self, shared: Set<RoomIndex>?) -> Opening {
+  rooms = shared else return Opening { from: @from, first_night: @legs[0].place }
+  Opening {
+    from: @from,
+    first_night: @rooms_on(@from).filter(room => rooms.has(room)),
+    second_night: @rooms_on(@from + 1).filter(room => rooms.has(room)),
+  }
+}
+
+fn Route.rooms_on(self, night: Int) -> [RoomIndex] {
+  if @legs.first_where(leg => leg.span.covers(night)) is some(leg) { leg.place } else { [] }
+}
+
+// The rooms that are still free when the next leg has to start. Only one room of a pair can be, or
+// there would be no need to move.
+fn rooms_that_outlast_a_move(hotel: Hotel, request: Request, starts: [Night]) -> Set<RoomIndex> {
+  var found = Set<RoomIndex>()
+  for at in 1..starts.size {
+    rest = Span { from: starts[at - 1], to: request.stay.to }
+    for place in places.all(hotel, request.need) {
+      if places.free_until(hotel, place, rest) == rest.from { continue }
+      found.extend(place.filter(room => hotel.rooms[room].free_until(rest) > starts[at]))
+    }
+  }
+
+  found
 }
 
 // The best morning for a move is the one on which the new room is vacated, or else within two

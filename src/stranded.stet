@@ -1,7 +1,7 @@
 // Stranded nights: a room's single empty nights, which can only be sold to someone who wants
 // exactly that one.
 import ./hotel { Hotel, RoomIndex }
-import ./nights { Night }
+import ./nights { Night, Span }
 import ./places { Leg }
 
 // The hotel as it would be if `legs` were booked too. Nights before `first_night` have gone, so
@@ -24,21 +24,19 @@ fn Outlook.is_stranded(self, room: RoomIndex, night: Int) -> Bool {
     and not @is_for_sale(room, night + 1)
 }
 
-// Returns 1 if the legs strand this night, -1 if it was stranded and they fill it, and otherwise 0.
-pub fn Outlook.change_on(self, room: RoomIndex, night: Int) -> Int {
+// The night isn't stranded now, but would be with the legs.
+pub fn Outlook.strands(self, room: RoomIndex, night: Int) -> Bool {
   as_it_is = Outlook { ..self, legs: [] }
-  Int(@is_stranded(room, night)) - Int(as_it_is.is_stranded(room, night))
+  @is_stranded(room, night) and not as_it_is.is_stranded(room, night)
 }
 
-// How many more stranded nights the hotel would have. The legs' nights have to be free.
-pub fn Outlook.change(self) -> Int {
-  // A leg can only strand the nights on either side of it, and only fill its first.
-  var affected = Set<(RoomIndex, Int)>()
-  for leg in @legs {
-    for room in leg.place {
-      affected.extend([(room, leg.span.from - 1), (room, leg.span.from), (room, leg.span.to)])
-    }
-  }
-
-  affected.keys().sum(((room, night)) => @change_on(room, night))
+// How many more stranded nights the hotel would have with this leg too. Its nights have to be for
+// sale.
+pub fn Outlook.change_from(self, leg: Leg) -> Int {
+  Span { from, to } = leg.span
+  leg.place.sum(room => {
+    strands_night_before = @is_for_sale(room, from - 1) and not @is_for_sale(room, from - 2)
+    strands_night_after = @is_for_sale(room, to) and not @is_for_sale(room, to + 1)
+    Int(strands_night_before) + Int(strands_night_after) - Int(@is_stranded(room, from))
+  })
 }

@@ -3,7 +3,12 @@ import ./charts { charted, span }
 fn change_in(chart: Str, stays: [(Int, Int)], first_night: Night = 0) -> Int {
   building = charted([chart])
   legs = stays.map(((from, to)) => Leg { place: [0], span: span(from, to) })
-  Outlook { hotel: building, first_night, legs }.change()
+  var change = 0
+  for at, leg in legs {
+    change += Outlook { hotel: building, first_night, legs: legs[..at] }.change_from(leg)
+  }
+
+  change
 }
 
 test "one empty night beside a stay is stranded, and two aren't" {

@@ -1,0 +1,175 @@
+// Compares the search with a slow model, which is written from the spec's words. The model tries
+// every way to spend each night, and counts the stranded nights of the whole hotel.
+import random
+import ./charts { charted, span }
+import ./offers { Offer }
+import ./request { Request }
+import ./wishes { Wish }
+
+// The rooms that the party has on each night of its stay.
+type Plan = List<List<Size>>
+
+data World {
+  chart: List<Text>,
+  doors: List<(Size, Size)>,
+  wants_pair: Bool,
+  wishes: List<List<Size>>,
+  tonight: Int,
+  arrive: Int,
+  depart: Int,
+}
+
+const chart_nights = 16
+
+fn World.new(seed: u64, doors: [(Size, Size)]) -> World {
+  var rng = random.new(seed)
+  room_count = if doors.is_empty() { 4 } else { 6 }
+  one_taken_in = 3 + rng.below(8)
+  var chart = List<Text>(), wishes = List<List<Size>>()
+  for _ in 0..room_count {
+    var line = ""
+    for _ in 0..chart_nights {
+      line.add(if rng.below(one_taken_in) == 0 { "#" } else { "." })
+    }
+
+    chart.push(line)
+  }
+
+  for _ in 0..rng.below(3) { wishes.push([rng.below(room_count), rng.below(room_count)]) }
+  arrive = rng.below(4)
+  depart = arrive + 1 + rng.below(10)
+  World {
+    chart,
+    doors,
+    wants_pair: not doors.is_empty(),
+    wishes,
+    tonight: rng.below(4),
+    arrive,
+    depart,
+  }
+}
+
+fn World.is_booked(self, room: Size, night: Int) -> Bool { @chart[room].get(night) == '#' }
+
+fn World.choices(self, night: Int) -> List<List<Size>> {
+  var all = List<List<Size>>()
+  if @wants_pair {
+    for (first, second) in @doors { all.push([first, second]) }
+  } else {
+    for room in 0..@chart.size { all.push([room]) }
+  }
+
+  all.filter(rooms => rooms.all(room => not @is_booked(room, night)))
+}
+
+fn changes(plan: Plan) -> Int {
+  var count = 0
+  for at in 1..plan.size { count += Int(plan[at] != plan[at - 1]) }
+  count
+}
+
+fn World.plans_within(self, most_changes: Int) -> List<Plan> {
+  var plans: List<Plan> = [[]]
+  for night in @arrive..@depart {
+    var longer = List<Plan>()
+    for plan in plans {
+      for rooms in @choices(night) { longer.push(plan + [copy rooms]) }
+    }
+
+    plans = longer.filter(plan => changes(plan) <= most_changes)
+  }
+
+  plans
+}
+
+fn World.plans_with_fewest_changes(self) -> List<Plan> {
+  for night in @arrive..@depart {
+    if @choices(night).is_empty() { return [] }
+  }
+
+  var most_changes = 0
+  while @plans_within(most_changes).is_empty() { most_changes += 1 }
+  @plans_within(most_changes)
+}
+
+// Draws each room's nights with the plan booked, and counts the gaps of one night.
+fn World.stranded_with(self, plan: Plan) -> Int {
+  var count = 0
+  for room in 0..@chart.size {
+    var line = ""
+    for night in min(@tonight, @arrive)..chart_nights + 2 {
+      is_ours = plan.get(night - @arrive) is some(rooms) and rooms.has(room)
+      line.add(if is_ours or @is_booked(room, night) { "#" } else { "." })
+    }
+
+    count += line.split('#').filter(gap => gap == ".").size
+  }
+
+  count
+}
+
+fn World.score(self, plan: Plan) -> (Int, Int) {
+  missed = plan.sum(rooms => @wishes.count(granting => not rooms.any(room => granting.has(room))))
+  (missed, @stranded_with(plan) - @stranded_with([]))
+}
+
+fn World.search(self) -> List<Offer> {
+  request = Request {
+    stay: span(@arrive, @depart),
+    need: if @wants_pair { :connecting } else { :one_room },
+    wishes: @wishes.map(rooms => Wish { name: "", rooms: Set.of(rooms) }),
+    tonight: @tonight,
+  }
+
+  offers.find(charted(@chart.map(line => line[..]), @doors), request) catch _ { [] }
+}
+
+fn World.plan_of(self, offer: Offer) -> Plan {
+  var plan: Plan = []
+  for leg in offer.legs {
+    expect leg.span.from == @arrive + plan.size
+    for _ in leg.span.from..leg.span.to { plan.push(copy leg.place) }
+  }
+
+  plan
+}
+
+// Returns the model's plans and the plans that were offered.
+fn World.check_offers(self) -> (List<Plan>, List<Plan>) {
+  allowed = @plans_with_fewest_changes()
+  found = @search()
+  offered = found.map(offer => @plan_of(offer))
+  for at, plan in offered {
+    expect allowed.has(plan) and found[at].room_changes() == changes(plan)
+    expect (found[at].score.missed, found[at].score.stranded) == @score(plan)
+  }
+
+  expect offered.map(plan => (@score(plan), copy plan[0])).is_sorted()
+  expect offered.map(plan => plan[0]).sorted()
+    == Set.of(allowed.map(plan => plan[0])).keys().sorted()
+  (allowed, offered)
+}
+
+fn World.check_offers_are_the_best(self) {
+  (allowed, offered) = @check_offers()
+  for plan in offered {
+    rivals = allowed.filter(rival => rival[0] == plan[0])
+    expect rivals.map(rival => @score(rival)).min() == @score(plan)
+  }
+}
+
+test "offers of one room agree with the model" {
+  for seed in u64(0)..1500 { World(seed, []).check_offers_are_the_best() }
+}
+
+test "offers of connecting rooms agree with the model" {
+  for seed in u64(0)..1500 {
+    World(seed, [(0, 1), (2, 3), (4, 5)]).check_offers_are_the_best()
+  }
+}
+
+test "offers agree with the model when a room has several doors" {
+  for seed in u64(0)..1500 {
+    World(seed, [(0, 1), (1, 2), (2, 3), (3, 5), (4, 5)]).check_offers_are_the_best()
+  }
+}
