@@ -1,9 +1,12 @@
 // Compares the search with a slow model, which is written from the spec's words. The model tries
 // every way to spend each night, and counts the stranded nights of the whole hotel.
 import random
+import time
 import ./charts { charted, span }
+import ./hotel { Hotel }
 import ./offers { Offer }
 import ./request { Request }
+import ./slip
 import ./wishes { Wish }
 
 // The rooms that the party has on each night of its stay.
@@ -113,6 +116,8 @@ fn World.score(self, plan: Plan) -> (Int, Int) {
   (missed, @stranded_with(plan) - @stranded_with([]))
 }
 
+fn World.hotel(self) -> Hotel { charted(@chart.map(line => line[..]), @doors) }
+
 fn World.search(self) -> List<Offer> {
   request = Request {
     stay: span(@arrive, @depart),
@@ -121,7 +126,7 @@ fn World.search(self) -> List<Offer> {
     tonight: @tonight,
   }
 
-  offers.find(charted(@chart.map(line => line[..]), @doors), request) catch _ { [] }
+  offers.find(@hotel(), request) catch _ { [] }
 }
 
 fn World.plan_of(self, offer: Offer) -> Plan {
@@ -134,6 +139,23 @@ fn World.plan_of(self, offer: Offer) -> Plan {
   plan
 }
 
+// Reads the printed slip back, as the booking system would be given it.
+fn World.printed_plan(self, offer: Offer) -> Plan {
+  var plan = List.filled(@depart - @arrive, List<Size>())
+  for line in slip.text(@hotel(), offer.legs).lines()[1..] {
+    [room, arrive, depart, _] = line.words().list() else panic("a line has four columns")
+    for night in day_number(arrive)..day_number(depart) {
+      plan[night - @arrive].push(Size(room[0] - 'A'))
+    }
+  }
+
+  plan.map(rooms => rooms.sorted())
+}
+
+fn day_number(date: Str) -> Int {
+  (time.Date.parse(date) else panic("it's a date")).day_number()
+}
+
 // Returns the model's plans and the plans that were offered.
 fn World.check_offers(self) -> (List<Plan>, List<Plan>) {
   allowed = @plans_with_fewest_changes()
@@ -142,6 +164,7 @@ fn World.check_offers(self) -> (List<Plan>, List<Plan>) {
   for at, plan in offered {
     expect allowed.has(plan) and found[at].room_changes() == changes(plan)
     expect (found[at].score.missed, found[at].score.stranded) == @score(plan)
+    expect @printed_plan(found[at]) == plan
   }
 
   expect offered.map(plan => (@score(plan), copy plan[0])).is_sorted()
