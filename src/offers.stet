@@ -8,8 +8,22 @@ pub data Offer { legs: List<Leg>, score: Score }
 
 pub fn Offer.room_changes(self) -> Int { @legs.size - 1 }
 
+spec fn is_better(one: Score, other: Score) -> Bool {
+  one.missed < other.missed or (one.missed == other.missed and one.stranded < other.stranded)
+}
+
 // Returns the offers, best first. Those that tie are in corridor order.
 pub fn find(hotel: Hotel, request: Request) -> List<Offer> {
+  claim if succeeds {
+    every offer in result {
+      places.is_stay(hotel, request.need, offer.legs, request.stay.from, request.stay.to)
+    }
+  }
+
+  claim if succeeds {
+    every at in 1..result.size { not is_better(result[at].score, result[at - 1].score) }
+  }
+
   routes.best(hotel, request)
     .map(route => Offer { legs: route.legs, score: route.score })
     .sorted_by(offer => offer.score.key())

@@ -23,7 +23,7 @@ pub spec fn suits(hotel: Hotel, need: Need, place: [RoomIndex]) -> Bool {
 
 // Lists the places that suit this need, in corridor order.
 pub fn all(hotel: Hotel, need: Need) -> List<Place> {
-  claim every place in result { suits(hotel, need, place) }
+  claim every place: Place { result.has(place) == suits(hotel, need, place) }
 
   match need {
     :one_room => List.filled_by(hotel.rooms.size, room => [room])
@@ -48,4 +48,20 @@ pub fn free_until(hotel: Hotel, place: Place, wanted: Span) -> Night {
   var until = wanted.to
   for room in place { until = min(until, hotel.rooms[room].free_until(wanted)) }
   until
+}
+
+pub spec fn is_available(hotel: Hotel, need: Need, leg: Leg) -> Bool {
+  suits(hotel, need, leg.place)
+    and every night in leg.span.from..leg.span.to { is_free(hotel, leg.place, night) }
+}
+
+pub spec fn beds_on(legs: [Leg], night: Int) -> Int {
+  legs.count(leg => leg.span.from <= night and night < leg.span.to)
+}
+
+// The legs cover each of these nights exactly once, and no other, in places that are free.
+pub spec fn is_stay(hotel: Hotel, need: Need, legs: [Leg], from: Int, to: Int) -> Bool {
+  (every leg in legs { is_available(hotel, need, leg) }) and every night: Int {
+    beds_on(legs, night) == if from <= night < to { 1 } else { 0 }
+  }
 }

@@ -11,12 +11,22 @@ import ./request { Request, Score }
 // A way to spend the nights from `from` to the end of the stay.
 pub data Route { from: Night, legs: List<Leg>, score: Score }
 
+pub spec fn Route.is_sound(self, hotel: Hotel, request: Request) -> Bool {
+  @from <= request.stay.to and places.is_stay(hotel, request.need, @legs, @from, request.stay.to)
+}
+
 // What tells routes apart: their first night, and certain rooms on that night and the next.
 data Opening { from: Night, first_night: List<RoomIndex>, second_night: List<RoomIndex> = [] }
 
 // For each place in which a stay with the fewest room changes can begin, returns the best such
 // stay. They're in corridor order.
 pub fn best(hotel: Hotel, request: Request) -> List<Route> {
+  claim if succeeds {
+    every route in result {
+      route.from == request.stay.from and route.is_sound(hotel, request)
+    }
+  }
+
   starts = moves.latest_starts(hotel, request.need, request.stay)
   var onward: List<Route> = [Route { from: request.stay.to, legs: [], score: Score {} }]
   for leg in reverse 1..starts.size {
@@ -36,6 +46,9 @@ fn one_leg_earlier(
   onward: [Route],
   shared: Set<RoomIndex>?,
 ) -> List<Route> {
+  proved require every next in onward { next.is_sound(hotel, request) }
+  claim every route in result { mornings.has(route.from) and route.is_sound(hotel, request) }
+
   options = places.all(hotel, request.need)
   var kept = Map<Opening, Route>()
   for from in mornings {
@@ -54,6 +67,10 @@ fn one_leg_earlier(
 }
 
 fn Route.preceded_by(self, hotel: Hotel, request: Request, take leg: Leg) -> Route {
+  proved require @is_sound(hotel, request)
+  proved require leg.span.to == @from and places.is_available(hotel, request.need, leg)
+  claim result.is_sound(hotel, request) and result.from == (old leg).span.from
+
   score = @score.plus(request.score(hotel, leg, @legs))
   Route { from: leg.span.from, legs: [leg] + @legs, score }
 }
