@@ -1,27 +1,109 @@
 // When a party has to change rooms.
 import ./hotel { Hotel }
 import ./nights { Night, Span }
-import ./places { Need }
+import ./places { Leg, Need, Place }
 
 // No place is free on this night, so the stay isn't possible even with room changes.
 pub data Full { night: Night }
 
+pub spec fn is_full(hotel: Hotel, need: Need, night: Int) -> Bool {
+  every place: Place {
+    if places.suits(hotel, need, place) { not places.is_free(hotel, place, night) }
+  }
+}
+
+// No leg can have both of these nights.
+pub spec fn forces_a_move(hotel: Hotel, need: Need, first: Int, last: Int) -> Bool {
+  first < last and every place: Place {
+    if places.suits(hotel, need, place) {
+      any night in first..=last { not places.is_free(hotel, place, night) }
+    }
+  }
+}
+
 // The first night of each leg, for a party that always takes the place it can keep the longest. No
 // stay has fewer legs, and none with as few begins any of them later.
 pub fn latest_starts(hotel: Hotel, need: Need, stay: Span) -> List<Night> {
-  options = places.all(hotel, need)
+  claim if fails Full(full) { stay.covers(full.night) and is_full(hotel, need, full.night) }
+  claim if succeeds {
+    result.size >= 1 and result[0] == stay.from and every start in result { stay.covers(start) }
+  }
+
+  claim if succeeds {
+    every at in 1..result.size { forces_a_move(hotel, need, result[at - 1], result[at]) }
+  }
+
   var starts = List<Night>(), night = stay.from
   while night < stay.to {
-    rest = Span { from: night, to: stay.to }
-    var furthest = night
-    for place in options {
-      furthest = max(furthest, places.free_until(hotel, place, rest))
+    invariant stay.from <= night and every start in starts { stay.covers(start) }
+    invariant (starts.first() else night) == stay.from
+    invariant every at in 1..starts.size { forces_a_move(hotel, need, starts[at - 1], starts[at]) }
+    invariant if starts.last() is some(last) and night < stay.to {
+      forces_a_move(hotel, need, last, night)
     }
 
+    furthest = furthest_without_moving(hotel, need, Span { from: night, to: stay.to })
     if furthest == night { fail Full { night } }
     starts.push(night)
     night = furthest
   }
 
   starts
+}
+
+// The latest morning until which any one place is free.
+fn furthest_without_moving(hotel: Hotel, need: Need, rest: Span) -> Night {
+  claim rest.from <= result <= rest.to
+  claim if result == rest.from { is_full(hotel, need, rest.from) }
+  claim if rest.from < result < rest.to { forces_a_move(hotel, need, rest.from, result) }
+
+  options = places.all(hotel, need)
+  var furthest = rest.from
+  for at, place in options {
+    invariant rest.from <= furthest <= rest.to
+    invariant furthest == rest.to or every tried in options[..at] {
+      any night in rest.from..=furthest { not places.is_free(hotel, tried, night) }
+    }
+
+    furthest = max(furthest, places.free_until(hotel, place, rest))
+  }
+
+  furthest
+}
+
+// Every stay has a different leg on each of these nights.
+pub proof fn no_stay_has_fewer_legs(
+  hotel: Hotel,
+  need: Need,
+  stay: Span,
+  starts: [Night],
+  legs: [Leg],
+) {
+  require starts.size >= 1, every start in starts { stay.covers(start) }
+  require every at in 1..starts.size { forces_a_move(hotel, need, starts[at - 1], starts[at]) }
+  require places.is_stay(hotel, need, legs, stay.from, stay.to)
+  claim legs.count(leg => leg.span.from <= starts[starts.size - 1]) >= starts.size
+
+  last = starts[starts.size - 1]
+  prove places.beds_on(legs, last) == 1
+  if starts.size > 1 {
+    before = starts[starts.size - 2]
+    no_stay_has_fewer_legs(hotel, need, stay, starts[..starts.size - 1], legs)
+    prove forces_a_move(hotel, need, before, last)
+    prove every leg in legs {
+      if leg.span.from <= last < leg.span.to { leg.span.from > before }
+    }
+
+    begun_by(legs, before, last)
+  }
+}
+
+proof fn begun_by(legs: [Leg], before: Int, last: Int) {
+  require before < last
+  require every leg in legs {
+    if leg.span.from <= last < leg.span.to { leg.span.from > before }
+  }
+
+  claim legs.count(leg => leg.span.from <= last)
+    >= legs.count(leg => leg.span.from <= before) + places.beds_on(legs, last)
 }

@@ -1,5 +1,6 @@
 // Finds the offers for a stay, and ranks them.
 import ./hotel { Hotel }
+import ./moves
 import ./places { Leg }
 import ./request { Request, Score }
 import ./routes
@@ -22,6 +23,14 @@ pub fn find(hotel: Hotel, request: Request) -> List<Offer> {
 
   claim if succeeds {
     every at in 1..result.size { not is_better(result[at].score, result[at - 1].score) }
+  }
+
+  claim if succeeds {
+    every offer in result { routes.has_fewest_legs(hotel, request, offer.legs.size) }
+  }
+
+  claim if fails moves.Full(full) {
+    request.stay.covers(full.night) and moves.is_full(hotel, request.need, full.night)
   }
 
   routes.best(hotel, request)

@@ -15,6 +15,14 @@ pub spec fn Route.is_sound(self, hotel: Hotel, request: Request) -> Bool {
   @from <= request.stay.to and places.is_stay(hotel, request.need, @legs, @from, request.stay.to)
 }
 
+pub spec fn has_fewest_legs(hotel: Hotel, request: Request, count: Int) -> Bool {
+  every other: List<Leg> {
+    if places.is_stay(hotel, request.need, other, request.stay.from, request.stay.to) {
+      count <= other.size
+    }
+  }
+}
+
 // What tells routes apart: their first night, and certain rooms on that night and the next.
 data Opening { from: Night, first_night: List<RoomIndex>, second_night: List<RoomIndex> = [] }
 
@@ -27,9 +35,27 @@ pub fn best(hotel: Hotel, request: Request) -> List<Route> {
     }
   }
 
+  claim if succeeds {
+    every route in result { has_fewest_legs(hotel, request, route.legs.size) }
+  }
+
+  claim if fails moves.Full(full) {
+    request.stay.covers(full.night) and moves.is_full(hotel, request.need, full.night)
+  }
+
   starts = moves.latest_starts(hotel, request.need, request.stay)
+  prove every legs: List<Leg> {
+    if places.is_stay(hotel, request.need, legs, request.stay.from, request.stay.to) {
+      legs.size >= starts.size
+    }
+  } by {
+    moves.no_stay_has_fewer_legs(hotel, request.need, request.stay, starts, legs)
+  }
+
   var onward: List<Route> = [Route { from: request.stay.to, legs: [], score: Score {} }]
   for leg in reverse 1..starts.size {
+    invariant every next in onward { next.legs.size == starts.size - leg }
+
     mornings = mornings_to_try(hotel, after: starts[leg - 1], latest: starts[leg])
     shared = rooms_that_outlast_a_move(hotel, request, starts[max(leg - 2, 0)..=leg])
     onward = one_leg_earlier(hotel, request, mornings, onward, shared)
@@ -48,6 +74,9 @@ fn one_leg_earlier(
 ) -> List<Route> {
   proved require every next in onward { next.is_sound(hotel, request) }
   claim every route in result { mornings.has(route.from) and route.is_sound(hotel, request) }
+  claim every route in result {
+    any next in onward { route.legs.size == next.legs.size + 1 }
+  }
 
   options = places.all(hotel, request.need)
   var kept = Map<Opening, Route>()
@@ -70,6 +99,7 @@ fn Route.preceded_by(self, hotel: Hotel, request: Request, take leg: Leg) -> Rou
   proved require @is_sound(hotel, request)
   proved require leg.span.to == @from and places.is_available(hotel, request.need, leg)
   claim result.is_sound(hotel, request) and result.from == (old leg).span.from
+  claim result.legs == [old leg] + @legs
 
   score = @score.plus(request.score(hotel, leg, @legs))
   Route { from: leg.span.from, legs: [leg] + @legs, score }
