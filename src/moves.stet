@@ -33,6 +33,12 @@ pub fn latest_starts(hotel: Hotel, need: Need, stay: Span) -> List<Night> {
     every at in 1..result.size { forces_a_move(hotel, need, result[at - 1], result[at]) }
   }
 
+  claim if succeeds {
+    every at in 0..result.size {
+      places.has_vacancy(hotel, need, result[at], result.get(at + 1) else stay.to)
+    }
+  }
+
   var starts = List<Night>(), night = stay.from
   while night < stay.to {
     invariant stay.from <= night and every start in starts { stay.covers(start) }
@@ -40,6 +46,10 @@ pub fn latest_starts(hotel: Hotel, need: Need, stay: Span) -> List<Night> {
     invariant every at in 1..starts.size { forces_a_move(hotel, need, starts[at - 1], starts[at]) }
     invariant if starts.last() is some(last) and night < stay.to {
       forces_a_move(hotel, need, last, night)
+    }
+
+    invariant every at in 0..starts.size {
+      places.has_vacancy(hotel, need, starts[at], starts.get(at + 1) else night)
     }
 
     furthest = furthest_without_moving(hotel, need, Span { from: night, to: stay.to })
@@ -56,11 +66,13 @@ fn furthest_without_moving(hotel: Hotel, need: Need, rest: Span) -> Night {
   claim rest.from <= result <= rest.to
   claim if result == rest.from { is_full(hotel, need, rest.from) }
   claim if rest.from < result < rest.to { forces_a_move(hotel, need, rest.from, result) }
+  claim result == rest.from or places.has_vacancy(hotel, need, rest.from, result)
 
   options = places.all(hotel, need)
   var furthest = rest.from
   for at, place in options {
     invariant rest.from <= furthest <= rest.to
+    invariant furthest == rest.from or places.has_vacancy(hotel, need, rest.from, furthest)
     invariant furthest == rest.to or every tried in options[..at] {
       any night in rest.from..=furthest { not places.is_free(hotel, tried, night) }
     }

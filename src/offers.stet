@@ -1,7 +1,7 @@
 // Finds the offers for a stay, and ranks them.
 import ./hotel { Hotel }
 import ./moves
-import ./places { Leg }
+import ./places { Leg, Place }
 import ./request { Request, Score }
 import ./routes
 
@@ -27,6 +27,15 @@ pub fn find(hotel: Hotel, request: Request) -> List<Offer> {
 
   claim if succeeds {
     every offer in result { routes.has_fewest_legs(hotel, request, offer.legs.size) }
+  }
+
+  claim if succeeds { not result.is_empty() }
+  claim if succeeds {
+    every place: Place {
+      if places.is_available(hotel, request.need, place, request.stay.from, request.stay.to) {
+        any offer in result { offer.legs.size == 1 and offer.legs[0].place == place }
+      }
+    }
   }
 
   claim if fails moves.Full(full) {

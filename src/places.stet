@@ -50,9 +50,12 @@ pub fn free_until(hotel: Hotel, place: Place, wanted: Span) -> Night {
   until
 }
 
-pub spec fn is_available(hotel: Hotel, need: Need, leg: Leg) -> Bool {
-  suits(hotel, need, leg.place)
-    and every night in leg.span.from..leg.span.to { is_free(hotel, leg.place, night) }
+pub spec fn is_available(hotel: Hotel, need: Need, place: [RoomIndex], from: Int, to: Int) -> Bool {
+  suits(hotel, need, place) and every night in from..to { is_free(hotel, place, night) }
+}
+
+pub spec fn has_vacancy(hotel: Hotel, need: Need, from: Int, to: Int) -> Bool {
+  from < to and any place: Place { is_available(hotel, need, place, from, to) }
 }
 
 pub spec fn beds_on(legs: [Leg], night: Int) -> Int {
@@ -61,7 +64,10 @@ pub spec fn beds_on(legs: [Leg], night: Int) -> Int {
 
 // The legs cover each of these nights exactly once, and no other, in places that are free.
 pub spec fn is_stay(hotel: Hotel, need: Need, legs: [Leg], from: Int, to: Int) -> Bool {
-  (every leg in legs { is_available(hotel, need, leg) }) and every night: Int {
-    beds_on(legs, night) == if from <= night < to { 1 } else { 0 }
-  }
+  (every leg in legs {
+    is_available(hotel, need, leg.place, leg.span.from, leg.span.to)
+  })
+    and every night: Int {
+      beds_on(legs, night) == if from <= night < to { 1 } else { 0 }
+    }
 }

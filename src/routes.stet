@@ -5,7 +5,7 @@
 import ./hotel { Hotel, RoomIndex }
 import ./moves
 import ./nights { Night, Span }
-import ./places { Leg }
+import ./places { Leg, Place }
 import ./request { Request, Score }
 
 // A way to spend the nights from `from` to the end of the stay.
@@ -13,6 +13,22 @@ pub data Route { from: Night, legs: List<Leg>, score: Score }
 
 pub spec fn Route.is_sound(self, hotel: Hotel, request: Request) -> Bool {
   @from <= request.stay.to and places.is_stay(hotel, request.need, @legs, @from, request.stay.to)
+}
+
+pub spec fn Route.begins_in(self, place: [RoomIndex]) -> Bool {
+  @legs.size > 0 and @legs[0].place == place
+}
+
+spec fn can_reach(
+  hotel: Hotel,
+  request: Request,
+  place: [RoomIndex],
+  from: Int,
+  onward: [Route],
+) -> Bool {
+  any next in onward {
+    places.is_available(hotel, request.need, place, from, next.from)
+  }
 }
 
 pub spec fn has_fewest_legs(hotel: Hotel, request: Request, count: Int) -> Bool {
@@ -39,6 +55,15 @@ pub fn best(hotel: Hotel, request: Request) -> List<Route> {
     every route in result { has_fewest_legs(hotel, request, route.legs.size) }
   }
 
+  claim if succeeds { not result.is_empty() }
+  claim if succeeds {
+    every place: Place {
+      if places.is_available(hotel, request.need, place, request.stay.from, request.stay.to) {
+        any route in result { route.legs.size == 1 and route.begins_in(place) }
+      }
+    }
+  }
+
   claim if fails moves.Full(full) {
     request.stay.covers(full.night) and moves.is_full(hotel, request.need, full.night)
   }
@@ -55,6 +80,7 @@ pub fn best(hotel: Hotel, request: Request) -> List<Route> {
   var onward: List<Route> = [Route { from: request.stay.to, legs: [], score: Score {} }]
   for leg in reverse 1..starts.size {
     invariant every next in onward { next.legs.size == starts.size - leg }
+    invariant any next in onward { next.from == (starts.get(leg) else request.stay.to) }
 
     mornings = mornings_to_try(hotel, after: starts[leg - 1], latest: starts[leg])
     shared = rooms_that_outlast_a_move(hotel, request, starts[max(leg - 2, 0)..=leg])
@@ -78,12 +104,45 @@ fn one_leg_earlier(
     any next in onward { route.legs.size == next.legs.size + 1 }
   }
 
+  claim every from in mornings {
+    every place: Place {
+      if can_reach(hotel, request, place, from, onward) {
+        any route in result {
+          route.from == from and (shared is not none or route.begins_in(place))
+        }
+      }
+    }
+  }
+
   options = places.all(hotel, request.need)
   var kept = Map<Opening, Route>()
-  for from in mornings {
-    for place in options {
+  for morning_at, from in mornings {
+    invariant are_filed_right(kept, shared)
+    invariant every earlier in mornings[..morning_at] {
+      every place in options {
+        if can_reach(hotel, request, place, earlier, onward) {
+          has_route(kept, earlier, place, shared)
+        }
+      }
+    }
+
+    spec by_morning = kept
+    for place_at, place in options {
+      invariant are_filed_right(kept, shared)
+        and every opening, _ in by_morning { kept.has(opening) }
+      invariant every tried in options[..place_at] {
+        if can_reach(hotel, request, tried, from, onward) { has_route(kept, from, tried, shared) }
+      }
+
       until = places.free_until(hotel, place, Span { from, to: request.stay.to })
-      for next in onward {
+      spec by_place = kept
+      for next_at, next in onward {
+        invariant are_filed_right(kept, shared)
+          and every opening, _ in by_place { kept.has(opening) }
+        invariant if (any tried in onward[..next_at] { tried.from <= until }) {
+          has_route(kept, from, place, shared)
+        }
+
         if next.from > until { continue }
         leg = Leg { place: copy place, span: Span { from, to: next.from } }
         route = next.preceded_by(hotel, request, leg)
@@ -95,9 +154,27 @@ fn one_leg_earlier(
   kept.values()
 }
 
+spec fn are_filed_right(kept: Map<Opening, Route>, shared: Set<RoomIndex>?) -> Bool {
+  every opening, route in kept {
+    route.from == opening.from and (shared is not none or route.begins_in(opening.first_night))
+  }
+}
+
+spec fn has_route(
+  kept: Map<Opening, Route>,
+  from: Int,
+  place: [RoomIndex],
+  shared: Set<RoomIndex>?,
+) -> Bool {
+  any opening, _ in kept {
+    opening.from == from and (shared is not none or opening.first_night == place)
+  }
+}
+
 fn Route.preceded_by(self, hotel: Hotel, request: Request, take leg: Leg) -> Route {
   proved require @is_sound(hotel, request)
-  proved require leg.span.to == @from and places.is_available(hotel, request.need, leg)
+  proved require leg.span.to == @from
+    and places.is_available(hotel, request.need, leg.place, leg.span.from, leg.span.to)
   claim result.is_sound(hotel, request) and result.from == (old leg).span.from
   claim result.legs == [old leg] + @legs
 
@@ -145,6 +222,8 @@ fn rooms_that_outlast_a_move(hotel: Hotel, request: Request, starts: [Night]) ->
 // nights of the old room's next arrival. Trying only those keeps a stay of any length quick. Later
 // mornings come first, so they win ties.
 fn mornings_to_try(hotel: Hotel, after: Night, latest: Night) -> List<Night> {
+  claim result.has(latest)
+
   var mornings = Set<Night>()
   for room in hotel.rooms {
     for held in room.reservations {
