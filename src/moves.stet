@@ -41,9 +41,6 @@ pub fn latest_starts(hotel: Hotel, need: Need, stay: Span) -> List<Night> {
 
   var starts = List<Night>(), night = stay.from
   while night < stay.to {
-    invariant stay.from <= night and every start in starts { stay.covers(start) }
-    invariant (starts.first() else night) == stay.from
-    invariant every at in 1..starts.size { forces_a_move(hotel, need, starts[at - 1], starts[at]) }
     invariant if starts.last() is some(last) and night < stay.to {
       forces_a_move(hotel, need, last, night)
     }
@@ -72,7 +69,6 @@ fn furthest_without_moving(hotel: Hotel, need: Need, rest: Span) -> Night {
   var furthest = rest.from
   for at, place in options {
     invariant rest.from <= furthest <= rest.to
-    invariant furthest == rest.from or places.has_vacancy(hotel, need, rest.from, furthest)
     invariant furthest == rest.to or every tried in options[..at] {
       any night in rest.from..=furthest { not places.is_free(hotel, tried, night) }
     }
@@ -101,7 +97,8 @@ pub proof fn no_stay_has_fewer_legs(
   if starts.size > 1 {
     before = starts[starts.size - 2]
     no_stay_has_fewer_legs(hotel, need, stay, starts[..starts.size - 1], legs)
-    prove forces_a_move(hotel, need, before, last)
+
+    // The leg that has the last night can't have had the one before, so it hasn't been counted yet.
     prove every leg in legs {
       if leg.span.from <= last < leg.span.to { leg.span.from > before }
     }

@@ -11,34 +11,6 @@ import ./request { Request, Score }
 // A way to spend the nights from `from` to the end of the stay.
 pub data Route { from: Night, legs: List<Leg>, score: Score }
 
-pub spec fn Route.is_sound(self, hotel: Hotel, request: Request) -> Bool {
-  @from <= request.stay.to and places.is_stay(hotel, request.need, @legs, @from, request.stay.to)
-}
-
-pub spec fn Route.begins_in(self, place: [RoomIndex]) -> Bool {
-  @legs.size > 0 and @legs[0].place == place
-}
-
-spec fn can_reach(
-  hotel: Hotel,
-  request: Request,
-  place: [RoomIndex],
-  from: Int,
-  onward: [Route],
-) -> Bool {
-  any next in onward {
-    places.is_available(hotel, request.need, place, from, next.from)
-  }
-}
-
-pub spec fn has_fewest_legs(hotel: Hotel, request: Request, count: Int) -> Bool {
-  every other: List<Leg> {
-    if places.is_stay(hotel, request.need, other, request.stay.from, request.stay.to) {
-      count <= other.size
-    }
-  }
-}
-
 // What tells routes apart: their first night, and certain rooms on that night and the next.
 data Opening { from: Night, first_night: List<RoomIndex>, second_night: List<RoomIndex> = [] }
 
@@ -117,7 +89,7 @@ fn one_leg_earlier(
   options = places.all(hotel, request.need)
   var kept = Map<Opening, Route>()
   for morning_at, from in mornings {
-    invariant are_filed_right(kept, shared)
+    invariant are_filed_right(kept, mornings, shared)
     invariant every earlier in mornings[..morning_at] {
       every place in options {
         if can_reach(hotel, request, place, earlier, onward) {
@@ -128,7 +100,7 @@ fn one_leg_earlier(
 
     spec by_morning = kept
     for place_at, place in options {
-      invariant are_filed_right(kept, shared)
+      invariant are_filed_right(kept, mornings, shared)
         and every opening, _ in by_morning { kept.has(opening) }
       invariant every tried in options[..place_at] {
         if can_reach(hotel, request, tried, from, onward) { has_route(kept, from, tried, shared) }
@@ -137,7 +109,7 @@ fn one_leg_earlier(
       until = places.free_until(hotel, place, Span { from, to: request.stay.to })
       spec by_place = kept
       for next_at, next in onward {
-        invariant are_filed_right(kept, shared)
+        invariant are_filed_right(kept, mornings, shared)
           and every opening, _ in by_place { kept.has(opening) }
         invariant if (any tried in onward[..next_at] { tried.from <= until }) {
           has_route(kept, from, place, shared)
@@ -152,23 +124,6 @@ fn one_leg_earlier(
   }
 
   kept.values()
-}
-
-spec fn are_filed_right(kept: Map<Opening, Route>, shared: Set<RoomIndex>?) -> Bool {
-  every opening, route in kept {
-    route.from == opening.from and (shared is not none or route.begins_in(opening.first_night))
-  }
-}
-
-spec fn has_route(
-  kept: Map<Opening, Route>,
-  from: Int,
-  place: [RoomIndex],
-  shared: Set<RoomIndex>?,
-) -> Bool {
-  any opening, _ in kept {
-    opening.from == from and (shared is not none or opening.first_night == place)
-  }
 }
 
 fn Route.preceded_by(self, hotel: Hotel, request: Request, take leg: Leg) -> Route {
@@ -234,4 +189,57 @@ fn mornings_to_try(hotel: Hotel, after: Night, latest: Night) -> List<Night> {
   }
 
   [latest] + mornings.keys().sorted().reversed()
+}
+
+// The rest of this file defines the terms that the claims above use.
+
+pub spec fn Route.is_sound(self, hotel: Hotel, request: Request) -> Bool {
+  @from <= request.stay.to and places.is_stay(hotel, request.need, @legs, @from, request.stay.to)
+}
+
+pub spec fn Route.begins_in(self, place: [RoomIndex]) -> Bool {
+  @legs.size > 0 and @legs[0].place == place
+}
+
+spec fn can_reach(
+  hotel: Hotel,
+  request: Request,
+  place: [RoomIndex],
+  from: Int,
+  onward: [Route],
+) -> Bool {
+  any next in onward {
+    places.is_available(hotel, request.need, place, from, next.from)
+  }
+}
+
+pub spec fn has_fewest_legs(hotel: Hotel, request: Request, count: Int) -> Bool {
+  every other: List<Leg> {
+    if places.is_stay(hotel, request.need, other, request.stay.from, request.stay.to) {
+      count <= other.size
+    }
+  }
+}
+
+spec fn are_filed_right(
+  kept: Map<Opening, Route>,
+  mornings: [Night],
+  shared: Set<RoomIndex>?,
+) -> Bool {
+  every opening, route in kept {
+    mornings.has(opening.from)
+      and route.from == opening.from
+      and (shared is not none or route.begins_in(opening.first_night))
+  }
+}
+
+spec fn has_route(
+  kept: Map<Opening, Route>,
+  from: Int,
+  place: [RoomIndex],
+  shared: Set<RoomIndex>?,
+) -> Bool {
+  any opening, _ in kept {
+    opening.from == from and (shared is not none or opening.first_night == place)
+  }
 }
