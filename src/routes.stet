@@ -11,8 +11,8 @@ import ./request { Request, Score }
 // A way to spend the nights from `from` to the end of the stay.
 pub data Route { from: Night, legs: List<Leg>, score: Score }
 
-// What tells routes apart: their first night, and certain rooms on that night and the next.
-data Opening { from: Night, first_night: List<RoomIndex>, second_night: List<RoomIndex> = [] }
+// What tells apart the routes from one morning: certain rooms on their first two nights.
+data Opening { first_night: List<RoomIndex>, second_night: List<RoomIndex> = [] }
 
 // For each place in which a stay with the fewest room changes can begin, returns the best such
 // stay. They're in corridor order.
@@ -71,59 +71,71 @@ fn one_leg_earlier(
   shared: Set<RoomIndex>?,
 ) -> List<Route> {
   proved require every next in onward { next.is_sound(hotel, request) }
-  claim every route in result { mornings.has(route.from) and route.is_sound(hotel, request) }
   claim every route in result {
-    any next in onward { route.legs.size == next.legs.size + 1 }
+    mornings.has(route.from) and route.extends(hotel, request, onward)
   }
 
   claim every from in mornings {
-    every place: Place {
-      if can_reach(hotel, request, place, from, onward) {
-        any route in result {
-          route.from == from and (shared is not none or route.begins_in(place))
-        }
-      }
-    }
+    has_every_start(hotel, request, result, from, onward, shared is none)
   }
+
+  var found = List<Route>()
+  for at, from in mornings {
+    invariant every route in found {
+      mornings.has(route.from) and route.extends(hotel, request, onward)
+    }
+
+    invariant every tried in mornings[..at] {
+      has_every_start(hotel, request, found, tried, onward, shared is none)
+    }
+
+    found.append(best_of_each_opening(routes_from(hotel, request, from, onward), shared))
+  }
+
+  found
+}
+
+// Every route that begins on the night `from`, and goes on by one of `onward` after one leg.
+fn routes_from(hotel: Hotel, request: Request, from: Night, onward: [Route]) -> List<Route> {
+  proved require every next in onward { next.is_sound(hotel, request) }
+  claim every route in result { route.from == from and route.extends(hotel, request, onward) }
+  claim has_every_start(hotel, request, result, from, onward, true)
 
   options = places.all(hotel, request.need)
-  var kept = Map<Opening, Route>()
-  for morning_at, from in mornings {
-    invariant are_filed_right(kept, mornings, shared)
-    invariant every earlier in mornings[..morning_at] {
-      every place in options {
-        if can_reach(hotel, request, place, earlier, onward) {
-          has_route(kept, earlier, place, shared)
-        }
+  var found = List<Route>()
+  for at, place in options {
+    invariant every route in found { route.from == from and route.extends(hotel, request, onward) }
+    invariant every tried in options[..at] {
+      if can_reach(hotel, request, tried, from, onward) {
+        any route in found { route.begins_in(tried) }
       }
     }
 
-    spec by_morning = kept
-    for place_at, place in options {
-      invariant are_filed_right(kept, mornings, shared)
-        and every opening, _ in by_morning { kept.has(opening) }
-      invariant every tried in options[..place_at] {
-        if can_reach(hotel, request, tried, from, onward) { has_route(kept, from, tried, shared) }
-      }
-
-      until = places.free_until(hotel, place, Span { from, to: request.stay.to })
-      spec by_place = kept
-      for next_at, next in onward {
-        invariant are_filed_right(kept, mornings, shared)
-          and every opening, _ in by_place { kept.has(opening) }
-        invariant if (any tried in onward[..next_at] { tried.from <= until }) {
-          has_route(kept, from, place, shared)
-        }
-
-        if next.from > until { continue }
-        leg = Leg { place: copy place, span: Span { from, to: next.from } }
-        route = next.preceded_by(hotel, request, leg)
-        keep_if_better(edit kept, route.opening(shared), route)
-      }
-    }
+    found.append(routes_through(hotel, request, place, from, onward))
   }
 
-  kept.values()
+  found
+}
+
+fn routes_through(
+  hotel: Hotel,
+  request: Request,
+  place: Place,
+  from: Night,
+  onward: [Route],
+) -> List<Route> {
+  proved require places.suits(hotel, request.need, place)
+  proved require every next in onward { next.is_sound(hotel, request) }
+  claim every route in result {
+    route.from == from and route.begins_in(place) and route.extends(hotel, request, onward)
+  }
+
+  claim if can_reach(hotel, request, place, from, onward) { not result.is_empty() }
+
+  until = places.free_until(hotel, place, Span { from, to: request.stay.to })
+  onward.filter(next => next.from <= until).map(next => {
+    next.preceded_by(hotel, request, Leg { place: copy place, span: Span { from, to: next.from } })
+  })
 }
 
 fn Route.preceded_by(self, hotel: Hotel, request: Request, take leg: Leg) -> Route {
@@ -137,18 +149,37 @@ fn Route.preceded_by(self, hotel: Hotel, request: Request, take leg: Leg) -> Rou
   Route { from: leg.span.from, legs: [leg] + @legs, score }
 }
 
-fn keep_if_better(edit kept: Map<Opening, Route>, take opening: Opening, take route: Route) {
-  if kept.get(opening) is some(rival) and rival.score.key() <= route.score.key() { return }
-  kept[opening] = route
+// Of routes that tie, the first is kept.
+fn best_of_each_opening(routes: [Route], shared: Set<RoomIndex>?) -> List<Route> {
+  claim every route in result { routes.has(route) }
+  claim every route in routes {
+    any kept in result { shared is not none or kept.begins_in(route.legs[0].place) }
+  }
+
+  var kept = Map<Opening, Route>()
+  for at, route in routes {
+    invariant every opening, held in kept {
+      routes.has(held) and (shared is not none or held.begins_in(opening.first_night))
+    }
+
+    invariant every seen in routes[..at] {
+      any opening, _ in kept { shared is not none or seen.begins_in(opening.first_night) }
+    }
+
+    opening = route.opening(shared)
+    if kept.get(opening) is some(rival) and rival.score.key() <= route.score.key() { continue }
+    kept[opening] = route
+  }
+
+  kept.values()
 }
 
 // What an earlier leg strands depends on a route only if that has one of the same rooms within two
 // nights. `shared` has the rooms for which that can happen. It's none if there's no earlier leg,
 // and then each first place is an offer of its own.
 fn Route.opening(self, shared: Set<RoomIndex>?) -> Opening {
-  rooms = shared else return Opening { from: @from, first_night: @legs[0].place }
+  rooms = shared else return Opening { first_night: @legs[0].place }
   Opening {
-    from: @from,
     first_night: @rooms_on(@from).filter(room => rooms.has(room)),
     second_night: @rooms_on(@from + 1).filter(room => rooms.has(room)),
   }
@@ -221,25 +252,25 @@ pub spec fn has_fewest_legs(hotel: Hotel, request: Request, count: Int) -> Bool 
   }
 }
 
-spec fn are_filed_right(
-  kept: Map<Opening, Route>,
-  mornings: [Night],
-  shared: Set<RoomIndex>?,
-) -> Bool {
-  every opening, route in kept {
-    mornings.has(opening.from)
-      and route.from == opening.from
-      and (shared is not none or route.begins_in(opening.first_night))
-  }
+spec fn Route.extends(self, hotel: Hotel, request: Request, onward: [Route]) -> Bool {
+  @is_sound(hotel, request) and any next in onward { @legs.size == next.legs.size + 1 }
 }
 
-spec fn has_route(
-  kept: Map<Opening, Route>,
+// If a route can begin on the night `from`, one of these does. With `by_place`, that's so for each
+// place that it can begin in.
+spec fn has_every_start(
+  hotel: Hotel,
+  request: Request,
+  routes: [Route],
   from: Int,
-  place: [RoomIndex],
-  shared: Set<RoomIndex>?,
+  onward: [Route],
+  by_place: Bool,
 ) -> Bool {
-  any opening, _ in kept {
-    opening.from == from and (shared is not none or opening.first_night == place)
+  every place: Place {
+    if can_reach(hotel, request, place, from, onward) {
+      any route in routes {
+        route.from == from and (not by_place or route.begins_in(place))
+      }
+    }
   }
 }
