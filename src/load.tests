@@ -65,6 +65,12 @@ test "each reservation goes to its room" {
   ]
 }
 
+test "a hotel can have no reservations" {
+  var loaded = rooms("room,floor\n1,1\n")
+  reservations(edit loaded, ["room", "arrive", "depart"].join(each(",", ";", "\t")))
+  expect loaded.rooms[0].reservations.is_empty()
+}
+
 test "a reservation that can't be placed is never skipped" {
   expect reservation_mistake("") == "accepted"
   expect reservation_mistake("A,3,2027-01-01,2027-01-02") == `2: room "3" isn't in the room list`

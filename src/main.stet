@@ -36,8 +36,10 @@ const time_to_stop = 5s
 type Failure { message: LogLine }
 
 fn read_file(file: cli.File, parse: fn(Str) fails Mistake) {
-  text = io.read_text(file.path()) catch e { fail Failure { message: "{e}" } }
-  parse(text) catch e {
+  bytes = io.read(file.path()) catch e { fail Failure { message: "{e}" } }
+
+  // An accent in an older encoding, as in one guest's name, shouldn't stop the front desk.
+  parse(bytes.utf8_lossy()) catch e {
     fail Failure { message: "{file.path()}, line {e.line}: {system.unquoted_line(e.message)}" }
   }
 }

@@ -58,6 +58,20 @@ test "connecting rooms are printed on a line each, even if the keys are typed ah
   })
 }
 
+test "a guest's name can't stop the load, or send codes to the terminal" with scenarios {
+  scenarios.run(main, autostart: false, () => {
+    write_file("rooms.csv", room_list)
+    name = concat(["M", [0xfc], "ller\x1b[2J"])
+    write_file("reservations.csv", concat([
+      "room;arrive;depart;guest\n102;2027-01-08;2027-01-18;",
+      name,
+    ]))
+    picker = start_command(files, has_terminal: true)
+    press(picker, "\r", "M\u{fffd}ller")
+    expect not picker.terminal_output().contains("ller\x1b[2J")
+  })
+}
+
 test "Esc quits without printing anything" with scenarios {
   scenarios.run(main, autostart: false, () => {
     picker = start_picker()

@@ -87,6 +87,12 @@ test "stays with a room change are listed if nothing is free throughout" {
   )
 }
 
+test "a stay with a room change says for how many nights it lacks a feature" {
+  expect screen_after("\t7\t\tbathtub").contains(
+    "\n102 (5) > 103 (2) bathtub (2) none bathtub, shower\n101 (6) > 202 (1) bathtub (6) none"
+  )
+}
+
 test "it names the night that makes a stay impossible" {
   expect screen_after("\t8\t{right}")
     .contains("No two connecting rooms are free on the night of Tue 12 Jan 2027.")
@@ -141,4 +147,23 @@ test "a screen of any size can be drawn" (columns: u8, rows: u8) {
   var picker = Picker((Int(columns), Int(rows)))
   _ = picker.press("\t4\t\tbath")
   _ = picker.press("\r")
+}
+
+const some_keys = ["\t", "\t", "\r", "2", "7", "sat", "b", "\x7f", up, down, left, right, escape]
+
+test "whatever is typed, what's chosen is the selected offer for the form on the screen" (
+  choices: List<u8>,
+) {
+  var picker = Picker()
+  for choice in choices.first_items(60) {
+    _ = picker.press(some_keys[choice % some_keys.size])
+    if picker.session.has_quit() { break }
+  }
+
+  var fresh = App(picker.desk)
+  fresh.fill_in(picker.desk, picker.state.form)
+  expect fresh.outcome == picker.state.outcome
+  if picker.state.chosen is some(offer) {
+    expect fresh.outcome is :found(results) and results.offers[picker.state.selected] == offer
+  }
 }

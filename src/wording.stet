@@ -15,11 +15,15 @@ pub fn route(hotel: Hotel, offer: Offer) -> Text {
   offer.legs.map(leg => "{place(hotel, leg.place)} ({leg.span.nights()})").join(" > ")
 }
 
-// The wishes that the offer doesn't grant on every night.
+// The wishes that the offer doesn't grant, with the number of nights if it's only some of them.
 pub fn lacks(request: Request, offer: Offer) -> Text {
   request.wishes
-    .filter(wish => offer.legs.any(leg => not wish.is_granted_by(leg.place)))
-    .map(wish => wish.name)
+    .filter_map(wish => {
+      nights =
+        offer.legs.sum(leg => if wish.is_granted_by(leg.place) { 0 } else { leg.span.nights() })
+      if nights == 0 { return none }
+      if nights == request.stay.nights() { copy wish.name } else { "{wish.name} ({nights})" }
+    })
     .join(", ")
 }
 
