@@ -18,3 +18,28 @@
 5. If I ask for connecting rooms, I get two rooms with a door between them, every night.
 6. Better matches come first, and among equal matches, those that strand fewer single nights.
 7. What's printed is the offer that I chose.
+
+## Other rules
+- Until 5 in the morning, "tonight" is the night that began the evening before. It's fixed when the
+  program starts.
+- A night that has gone can't be stranded. Tonight is stranded if it's empty and tomorrow is taken.
+- A stay may begin in the past, with a warning. Its stranded nights are then counted from its arrival.
+- A weekday, or a date with no year, is the next such day: from tonight for an arrival, and after the
+  arrival for a departure.
+- Either of two connecting rooms can grant a wish. All wishes weigh the same, and a stay with room
+  changes misses a wish once for each night without it.
+- A typed word means the feature with that whole name, or else those that begin with it, or else
+  those with a later word that does, apart from "no …" and "non-…". One that fits nothing is
+  reported and ignored.
+- High floors are the top third of the floors that have rooms, and low floors the bottom third,
+  unless the room list gives that feature itself.
+- Stays with room changes are listed once for each room or pair that they can begin in, with the best
+  way to go on from there.
+- A pair's move is one room change, even if it keeps one of its rooms. The kept room is printed as
+  one reservation.
+- Offers that tie are in order of floor and then room number.
+- A room's neighbors are the two on each side of it by number on its floor, and those it connects to.
+- A row that can't be read stops the load, with its line number. That includes a reservation for an
+  unknown room, for no room or for no nights. Overlapping reservations are accepted.
+- Every row of the reservations counts as booked, so canceled ones have to be left out of the file.
+- Room numbers and headings ignore case. A byte that isn't UTF-8 is shown as a replacement character.
