@@ -102,17 +102,5 @@ pub proof fn no_stay_has_fewer_legs(
     prove every leg in legs {
       if leg.span.from <= last < leg.span.to { leg.span.from > before }
     }
-
-    begun_by(legs, before, last)
   }
-}
-
-proof fn begun_by(legs: [Leg], before: Int, last: Int) {
-  require before < last
-  require every leg in legs {
-    if leg.span.from <= last < leg.span.to { leg.span.from > before }
-  }
-
-  claim legs.count(leg => leg.span.from <= last)
-    >= legs.count(leg => leg.span.from <= before) + places.beds_on(legs, last)
 }

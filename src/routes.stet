@@ -80,15 +80,7 @@ fn one_leg_earlier(
   }
 
   var found = List<Route>()
-  for at, from in mornings {
-    invariant every route in found {
-      mornings.has(route.from) and route.extends(hotel, request, onward)
-    }
-
-    invariant every tried in mornings[..at] {
-      has_every_start(hotel, request, found, tried, onward, shared is none)
-    }
-
+  for from in mornings {
     found.append(best_of_each_opening(routes_from(hotel, request, from, onward), shared))
   }
 
@@ -104,7 +96,6 @@ fn routes_from(hotel: Hotel, request: Request, from: Night, onward: [Route]) -> 
   options = places.all(hotel, request.need)
   var found = List<Route>()
   for at, place in options {
-    invariant every route in found { route.from == from and route.extends(hotel, request, onward) }
     invariant every tried in options[..at] {
       if can_reach(hotel, request, tried, from, onward) {
         any route in found { route.begins_in(tried) }
