@@ -27,16 +27,20 @@ const reservation_list = """
   101,2027-01-13,2027-01-20,Sato
   """
 
-fn small_desk() -> Desk {
-  var building = load.rooms(room_list) catch _ { panic("the rooms are valid") }
-  load.reservations(edit building, reservation_list) catch _ { panic("the reservations are valid") }
+fn small_desk(rooms: Str, reservations: Str) -> Desk {
+  var building = load.rooms(rooms) catch _ { panic("the rooms are valid") }
+  load.reservations(edit building, reservations) catch _ { panic("the reservations are valid") }
   Desk(building, 20_825)  // 2027-01-07
 }
 
 type Picker { desk: Desk, state: App, session: ui.Session }
 
-fn Picker.new(size: (Int, Int) = (80, 24)) -> Picker {
-  desk = small_desk()
+fn Picker.new(
+  size: (Int, Int) = (80, 24),
+  rooms: Str = room_list,
+  reservations: Str = reservation_list,
+) -> Picker {
+  desk = small_desk(rooms, reservations)
   state = App(desk)
   Picker { desk, state, session: ui.Session.new(size) }
 }
@@ -166,4 +170,97 @@ test "whatever is typed, what's chosen is the selected offer for the form on the
   if picker.state.chosen is some(offer) {
     expect fresh.outcome is :found(results) and results.offers[picker.state.selected] == offer
   }
+}
+
+const one_smoking_room = """
+  room,floor,features,connects
+  101,1,smoking,102
+  102,1,bathtub,
+  201,2,shower,202
+  202,2,bathtub,
+  """
+
+const for_one_room = "\t\t\t"
+const for_two_rooms = "\t\t{right}\t"
+
+// How the features were understood, and then the offers.
+fn answer_to(keys: Str, rooms: Str = one_smoking_room, booked: Str = "") -> List<Text> {
+  var picker = Picker(rooms: rooms, reservations: "room,arrive,depart\n{booked}")
+  lines = lines_of(picker.press(keys))
+  heading = lines.find("Room Lacks Strands Features") else panic("there are offers")
+  [copy lines[heading - 2]] + lines[heading + 1..].filter(line => line.contains(" none "))
+}
+
+test "a smoking room comes last for a guest who asks for no smoking" {
+  typed = each("non-smoking", "no smoking", "NOT smok", "without smoking")
+  expect answer_to("{for_one_room}{typed}") == [
+    "Looking for: no smoking.",
+    "102 none bathtub",
+    "201 none shower",
+    "202 none bathtub",
+    "101 no smoking none smoking",
+  ]
+}
+
+test "any feature can be avoided" {
+  expect answer_to("{for_one_room}{each("no bathtub", "without a bathtub")}") == [
+    "Looking for: no bathtub.",
+    "101 none smoking",
+    "201 none shower",
+    "102 no bathtub none bathtub",
+    "202 no bathtub none bathtub",
+  ]
+}
+
+test "only the next feature is avoided, and that weighs the same as another wish" {
+  expect answer_to("{for_one_room}no smoking bathtub") == [
+    "Looking for: no smoking, bathtub.",
+    "102 none bathtub",
+    "202 none bathtub",
+    "201 bathtub none shower",
+    "101 no smoking, bathtub none smoking",
+  ]
+}
+
+test "connecting rooms both have to be without what's avoided" {
+  expect answer_to("{for_two_rooms}no smoking") == [
+    "Looking for: no smoking.",
+    "201+202 none shower, bathtub",
+    "101+102 no smoking none smoking, bathtub",
+  ]
+}
+
+test "avoiding what no room has is reported and ignored" {
+  expect answer_to("{for_one_room}no sauna, bathtub") == [
+    "No room has: sauna. Looking for: bathtub.",
+    "102 none bathtub",
+    "202 none bathtub",
+    "101 bathtub none smoking",
+    "201 bathtub none shower",
+  ]
+}
+
+test "the room list's own name for being without a feature is used" {
+  rooms = one_smoking_room.replace("102,1,bathtub", "102,1,non-smoking")
+  typed = each("no smoking", "non-smoking")
+  expect answer_to("{for_one_room}{typed}", rooms) == [
+    "Looking for: non smoking.",
+    "102 none non-smoking",
+    "101 non smoking none smoking",
+    "201 non smoking none shower",
+    "202 non smoking none bathtub",
+  ]
+
+  expect answer_to("{for_two_rooms}{typed}", rooms) == [
+    "Looking for: non smoking.",
+    "101+102 non smoking none smoking, non-smoking",
+    "201+202 non smoking none shower, bathtub",
+  ]
+}
+
+test "a stay with a room change says for how many nights it has what's avoided" {
+  rooms = one_smoking_room.lines()[..3].join("\n")
+  booked = "102,2027-01-07,2027-01-08\n101,2027-01-10,2027-01-11"
+  expect answer_to("\t4\t\tno smoking", rooms, booked)
+    == ["Looking for: no smoking.", "101 (1) > 102 (3) no smoking (1) none smoking, bathtub"]
 }
