@@ -1,0 +1,90 @@
+// Types wishes to avoid something into drawn hotels, and checks what each one adds to each offer's
+// count of missed features. That covers all that's between the keys and the ranking.
+import random
+import ./app { App, Desk, Form }
+import ./hotel { Door, Hotel, Room }
+import ./places { Need, Place }
+
+const negations = ["no ", "non-", "NOT ", "without ", "without a ", "not on the "]
+
+// What's typed first. Some of these could run on into "sofa nook" or "shower without a step".
+const openings = ["", "sofa ", "sofa, ", "shower ", "sauna ", "not on floor 1 ", "no sauna; "]
+const bystanders = ["sofa", "sofa nook", "shower", "shower without a step", "north facing"]
+
+// `kinds` are the listed features that are this thing, and `opposite` says that a room is without
+// it.
+table Thing  | short: Str | kinds: List<Text>           | opposite: Str {
+  smoking    | "smok"     | ["smoking"]                 | "non-smoking"
+  view       | "vi"       | ["sea view", "garden view"] | "no view"
+  bathtub    | "bath"     | ["bathtub"]                 | "without a bathtub"
+  accessible | "acc"      | ["accessible"]              | "not accessible"
+}
+
+// Any room may have any features, even ones that contradict each other.
+fn drawn_desk(seed: u64) -> Desk {
+  var rng = random.new(seed), features = List<Text>(), rooms = List<Room>()
+  for feature in bystanders { features.push(feature) }
+  for thing in Thing.all { features.append(thing.kinds + ["{thing.opposite}"]) }
+  for number in 0..4 {
+    var room = Room { number: "{number}", floor: 1 }
+    for feature in features {
+      if rng.below(5) == 0 { room.features.push(feature) }
+    }
+
+    rooms.push(room)
+  }
+
+  doors = List.filled_by(3, first => Door { first, second: first + 1 })
+  Desk(Hotel { rooms, doors }, 0)
+}
+
+const nights = 2
+
+fn missed(desk: Desk, need: Need, features: Str) -> Map<Place, Int> {
+  var state = App(desk)
+  state.fill_in(desk, Form { depart: "{nights}", need, features })
+  :found(results) = state.outcome else panic("the dates are valid")
+  Map.of(results.offers, offer => (copy offer.legs[0].place, offer.score.missed))
+}
+
+// How much more each place misses once `unwanted` has been typed after one of the four words.
+fn cost_of_avoiding(desk: Desk, need: Need, unwanted: Str, seed: u64) -> List<(Place, Int)> {
+  var rng = random.new(seed + 1000)
+  opening = openings[rng.below(openings.size)]
+  before = missed(desk, need, opening)
+  after = missed(desk, need, "{opening}{negations[rng.below(negations.size)]}{unwanted}")
+  after.map((place, count) => (copy place, count - (before.get(place) else panic("it's free"))))
+}
+
+test "a room or a pair that has what's avoided always misses that wish" {
+  need = each(Need.all)
+  for seed in u64(0)..100 {
+    desk = drawn_desk(seed)
+    for index, room in desk.hotel.rooms {
+      for feature in room.features {
+        for (place, cost) in cost_of_avoiding(desk, need, feature, seed) {
+          if place.has(index) { expect cost == nights }
+        }
+      }
+    }
+  }
+}
+
+fn Thing.is_avoided_by(self, room: Room, hotel: Hotel) -> Bool {
+  has_own_name = hotel.rooms.any(other => other.features.has("{@opposite}"))
+  if has_own_name and not room.features.has("{@opposite}") { return false }
+  not room.features.any(feature => @kinds.has(feature))
+}
+
+test "a wish to avoid something is missed once a night, unless every room of the place grants it" {
+  need = each(Need.all)
+  thing = each(Thing.all)
+  for seed in u64(0)..100 {
+    desk = drawn_desk(seed)
+    typed = if seed % 2 == 0 { thing.name } else { thing.short }
+    for (place, cost) in cost_of_avoiding(desk, need, typed, seed) {
+      is_granted = place.all(room => thing.is_avoided_by(desk.hotel.rooms[room], desk.hotel))
+      expect cost == if is_granted { 0 } else { nights }
+    }
+  }
+}
