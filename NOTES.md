@@ -1,13 +1,11 @@
 # Notes
 
 ## Open questions about the spec
-- **Are typed features wishes or demands?** The spec ranks "among equal matches", so they're wishes:
-  a free room that lacks one is listed lower, and says what it lacks. So a stay with room changes
-  isn't offered just to get a feature, even one such as "accessible".
-- **Does filling a stranded night count in a room's favor?** It does here. Offers are compared by
-  how many stranded nights the whole hotel would be left with.
-- **Can a party need three or more connecting rooms?** The spec speaks only of two, so a search is
-  for one room or for two with a door between them.
+- **Should a `no` reach past a word that fits nothing?** It doesn't here, so `no sauna bathtub` asks
+  for a bathtub whether or not the hotel has a sauna. But then so does `no big bathtub`.
+- **Should `balcony` find a room listed as `without balcony` or `not balcony`?** It does if no
+  feature begins with "balcony", since a search with no negation has to keep its offers. Names that
+  begin with "no" or "non" are never found that way.
 
 ## Rules that must always hold
 1. I'm offered a bed for every night of my stay, exactly once, and for no other night.
@@ -18,19 +16,30 @@
 5. If I ask for connecting rooms, I get two rooms with a door between them, every night.
 6. Better matches come first, and among equal matches, those that strand fewer single nights.
 7. What's printed is the offer that I chose.
+8. Asking not to have something never counts in favor of a room that has it.
+9. The rule for `no`, `non`, `not` and `without` has no effect on a search with none of those words.
 
 ## Other rules
+- Typed features are wishes. A free room that lacks one is listed lower, and says what it lacks. A
+  stay with room changes isn't offered just to get a feature, even one such as "accessible".
+- Filling a stranded night counts in a room's favor: offers are compared by how many stranded nights
+  the whole hotel would be left with.
+- A search is for one room, or for two with a door between them.
 - Until 5 in the morning, "tonight" is the night that began the evening before. It's fixed when the
   program starts.
 - A night that has gone can't be stranded. Tonight is stranded if it's empty and tomorrow is taken.
 - A stay may begin in the past, with a warning. Its stranded nights are then counted from its arrival.
 - A weekday, or a date with no year, is the next such day: from tonight for an arrival, and after the
   arrival for a departure.
-- Either of two connecting rooms can grant a wish. All wishes weigh the same, and a stay with room
-  changes misses a wish once for each night without it.
+- Either of two connecting rooms can grant a wish to have something. All wishes weigh the same, and
+  a stay with room changes misses a wish once for each night without it.
 - A typed word means the feature with that whole name, or else those that begin with it, or else
   those with a later word that does, apart from "no …" and "non-…". One that fits nothing is
   reported and ignored.
+- A room that's listed both ways, as in `no view; garden view`, has the thing, so it lacks `no view`.
+- If the room list has several names for being without one thing, any of them will do.
+- `not non-smoking` avoids the rooms listed as `non-smoking`. If two negations in a row aren't part
+  of a listed name, the first is reported and ignored.
 - High floors are the top third of the floors that have rooms, and low floors the bottom third,
   unless the room list gives that feature itself.
 - Stays with room changes are listed once for each room or pair that they can begin in, with the best

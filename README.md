@@ -23,7 +23,7 @@ and Enter again prints this on standard output:
 | Arrive | `2027-01-31`, `31 jan`, `sat` or `tomorrow`. Blank is tonight. |
 | Depart | The same, or a number of nights. Blank is one night. |
 | Rooms | Left and Right choose one room or two connecting rooms. |
-| Features | Any from the room list, or the start of one. Also `high floor`, `low floor` and `floor 3`. |
+| Features | Any from the room list, or the start of one. Also `high floor`, `low floor` and `floor 3`. Put `no` before one to avoid it. |
 
 Tab moves between the fields, Up and Down select an offer, and Esc goes back or quits. In the
 calendar, the arrows scroll. `102 (5) > 201 (2)` means five nights in 102 and then two in 201. A
@@ -31,6 +31,29 @@ night is *stranded* if it's empty and the nights on both sides of it can't be so
 
 The exit code is 0 if a choice was printed, 1 if you quit without one, 2 for a problem with a file,
 an option or the terminal, and 130 after Ctrl-C.
+
+## Asking not to have something
+
+`no`, `non`, `not` or `without`, followed by a feature before the next comma or semicolon, is one
+wish to avoid that feature, as in `non-smoking`, `without a bathtub` or `not on a high floor`.
+
+- If the room list has its own name for this, such as `non-smoking` or `no view`, all four words mean
+  that listed feature, and only the rooms that are listed with it grant the wish.
+- Otherwise a room grants it by not having the feature, and it's shown as `no smoking`.
+- Two connecting rooms grant it only if both do.
+- It weighs the same as any other wish, and is missed once for each night. So a room that has the
+  feature is still offered, and can come first if it grants more of your other wishes.
+
+The rule has limits, so check the line that says "Looking for":
+
+- It covers one feature. `no smoking or bathtub` asks *for* a bathtub: type `no smoking, no bathtub`.
+- The feature may be shortened as usual. `no bath` avoids both `bathtub` and `bathrobe`, but if
+  `king` is a whole name, `no king` doesn't avoid `king sofa`.
+- If the next word fits nothing, it's reported and ignored, and the `no` goes with it. So
+  `no big bathtub` asks *for* a bathtub.
+- With nothing after it, each of the four is an ordinary word, which may be the start of a feature.
+- No other word negates, whether it's typed or listed. `nonsmoking` and `smoke-free` are features
+  like any other, so `no smoke` would avoid `smoke-free`.
 
 ## The files
 

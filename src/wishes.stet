@@ -5,26 +5,47 @@ import ./places { Place }
 
 const separators = ascii_set(",;")
 const filler_words = ["a", "an", "and", "on", "or", "the", "with"]
+const negations = ["no", "non", "not", "without"]
 
 // `rooms` are the ones that grant the wish.
-pub data Wish { name: Text, rooms: Set<RoomIndex> }
+pub data Wish { name: Text, rooms: Set<RoomIndex>, is_to_avoid: Bool = false }
 
-// One of two connecting rooms is enough, since the party shares them.
-pub fn Wish.is_granted_by(self, place: Place) -> Bool { place.any(room => @rooms.has(room)) }
+// The party shares two connecting rooms, so it has whatever either of them has.
+pub fn Wish.is_granted_by(self, place: Place) -> Bool {
+  if @is_to_avoid {
+    place.all(room => @rooms.has(room))
+  } else {
+    place.any(room => @rooms.has(room))
+  }
+}
 
 pub data Reading { wishes: List<Wish> = [], unknown_words: List<Text> = [] }
 
-// The rooms that have each feature, which is spelled as `plain_words` leaves it.
-pub type Catalog { rooms_with: Map<Text, Set<RoomIndex>> = Map() }
+// A wish that's typed twice counts once. "non" by itself can have the same name as "non smoking",
+// which asks for more, so that's the one to keep.
+fn Reading.add(edit self, take wish: Wish) {
+  at = @wishes.find_where(earlier => earlier.name == wish.name) else return @wishes.push(wish)
+  if wish.is_to_avoid { @wishes[at] = wish }
+}
+
+// Features are spelled as `plain_words` leaves them.
+pub type Catalog {
+  all_rooms: Set<RoomIndex> = Set(),
+  rooms_with: Map<Text, Set<RoomIndex>> = Map(),
+  // The room list's own names for being without something, such as "non smoking" for "smoking".
+  opposites: Map<Text, List<Text>> = Map(),
+}
 
 pub fn Catalog.new(hotel: Hotel) -> Catalog {
   var catalog = Catalog {}
   for index, room in hotel.rooms {
+    catalog.all_rooms.add(index)
     for feature in room.features { catalog.add(feature, index) }
     catalog.add("floor {room.floor}", index)
   }
 
   catalog.add_heights(hotel.rooms)
+  catalog.add_opposites()
   catalog
 }
 
@@ -45,6 +66,12 @@ fn Catalog.add_heights(edit self, rooms: [Room]) {
   }
 }
 
+fn Catalog.add_opposites(edit self) {
+  for feature in @rooms_with.keys() {
+    if denied_by(feature) is some(thing) { @opposites.get_or_insert(thing, []).push(feature) }
+  }
+}
+
 // Commas are optional. Each wish takes as many words as go on naming a feature.
 pub fn Catalog.read(self, typed: Str) -> Reading {
   var reading = Reading {}
@@ -59,37 +86,138 @@ pub fn Catalog.read(self, typed: Str) -> Reading {
 
 // Reads the phrase that `words` begins with, and returns how many words it took.
 fn Catalog.read_phrase(self, words: [Text], edit reading: Reading) -> Int {
-  if filler_words.any(filler => filler == words[0]) { return 1 }
+  if is_filler(words[0]) { return 1 }
+  if start_of_negated(words) is some(start) { return @read_negation(words, start, edit reading) }
 
-  var size = 0
-  while size < words.size and not @features_meant_by(words[..=size]).is_empty() { size += 1 }
+  size = phrase_size(words, phrase => @features_meant_by(phrase))
   if size == 0 {
     reading.unknown_words.push(words[0])
     return 1
   }
 
-  features = @features_meant_by(words[..size])
-  var wish = Wish { name: features.join("/"), rooms: Set() }
-  for feature, rooms in @rooms_with {
-    if features.has(feature) { wish.rooms.add_all(rooms) }
-  }
-
-  if not reading.wishes.any(earlier => earlier.name == wish.name) { reading.wishes.push(wish) }
+  features = @features_meant_by(words[..size].join(" "))
+  reading.add(Wish { name: features.join("/"), rooms: @rooms_with_any(features) })
   size
 }
 
-// Takes the closest fit that there is: the whole name, the start of it, or the start of a later
-// word. So "view" means any view, but "smoking" never means "non-smoking".
-fn Catalog.features_meant_by(self, words: [Text]) -> List<Text> {
-  phrase = words.join(" ")
-  if @rooms_with.has(phrase) { return [phrase] }
+// The same for a phrase such as "without a bathtub", whose feature is at `start`.
+fn Catalog.read_negation(self, words: [Text], start: Int, edit reading: Reading) -> Int {
+  things = Set.of(@rooms_with.keys() + @opposites.keys()).into_list()
+  rest = words[start..]
+  size = phrase_size(rest, phrase => unwanted_by(phrase, things))
+  if size > 0 {
+    reading.add(@wish_to_avoid(unwanted_by(rest[..size].join(" "), things)))
+    return start + size
+  }
 
-  features = @rooms_with.keys()
-  begun = features.filter(feature => feature.starts_with(phrase))
-  if not begun.is_empty() { return begun }
-  features.filter(feature => feature.contains(" {phrase}") and not is_negative(feature))
+  // To skip the second "no" of "no no smoking" would leave a wish for smoking.
+  if start_of_negated(rest) is not none {
+    reading.unknown_words.push(words[0])
+    return start
+  }
+
+  reading.unknown_words.push(rest[0])
+  start + 1
 }
 
+// A shortened name can fit several things, and a room has to be without them all.
+fn Catalog.wish_to_avoid(self, things: [Text]) -> Wish {
+  var names = List<Text>(), unnamed = List<Text>(), rooms = @all_rooms
+  for thing in things {
+    if @opposites.get(thing) is some(listed) {
+      names.extend(listed)
+      rooms.retain_all(@rooms_true_to(listed))
+    } else {
+      unnamed.push(thing)
+    }
+  }
+
+  if not unnamed.is_empty() { names.push("no {unnamed.join("/")}") }
+  Wish {
+    name: names.join("/"),
+    rooms: rooms.difference(@rooms_with_any(unnamed)),
+    is_to_avoid: true,
+  }
+}
+
+// The rooms that have a feature such as "no view", unless they have a "garden view" as well.
+fn Catalog.rooms_true_to(self, features: [Text]) -> Set<RoomIndex> {
+  others = @rooms_with.keys().filter(other => not features.has(other))
+  unwanted = features.filter_map(denied_by).flat_map(thing => unwanted_by(thing, others))
+  @rooms_with_any(features).difference(@rooms_with_any(unwanted))
+}
+
+fn Catalog.rooms_with_any(self, features: [Text]) -> Set<RoomIndex> {
+  var found = Set<RoomIndex>()
+  for feature, rooms in @rooms_with {
+    if features.has(feature) { found.add_all(rooms) }
+  }
+
+  found
+}
+
+// How many of the words go on naming something. That stops short of a negation that it would part
+// from its feature, so the "no" of "sofa no smoking" isn't taken for the start of "sofa nook".
+fn phrase_size(words: [Text], meant_by: fn(Str) -> List<Text>) -> Int {
+  var size = 0
+  while size < words.size and not meant_by(words[..=size].join(" ")).is_empty() { size += 1 }
+  for at in 0..size {
+    if start_of_negated(words[at..]) is some(start) and at + start >= size { return at }
+  }
+
+  size
+}
+
+// "view" means any view, but "smoking" never means "non-smoking".
+fn Catalog.features_meant_by(self, phrase: Str) -> List<Text> {
+  closest_fits(
+    phrase,
+    @rooms_with.keys(),
+    name => name.contains(" {phrase}") and not is_negative(name),
+  )
+}
+
+// A room with "shower without a step" has a shower to avoid, but no step.
+fn unwanted_by(phrase: Str, names: [Text]) -> List<Text> {
+  closest_fits(
+    phrase,
+    names,
+    name => name.contains(" {phrase}") and affirmed_by(name).contains(" {phrase}"),
+  )
+}
+
+// Takes the closest fit that there is: the whole name, the start of it, or the start of a later
+// word.
+fn closest_fits(phrase: Str, names: [Text], fits_later_word: fn(Str) -> Bool) -> List<Text> {
+  if names.any(name => name == phrase) { return [phrase] }
+
+  begun = names.filter(name => name.starts_with(phrase))
+  if not begun.is_empty() { return begun }
+  names.filter(name => fits_later_word(name))
+}
+
+// If the words begin with a negation that has something after it, returns where that starts.
+fn start_of_negated(words: [Text]) -> Int? {
+  if not is_negation(try words.first()) { return none }
+  1 + try words[1..].find_where(word => not is_filler(word))
+}
+
+// The part of a feature that comes before any negation.
+fn affirmed_by(feature: Str) -> Text {
+  words = plain_words(feature)
+  words[..words.find_where(word => is_negation(word)) else words.size].join(" ")
+}
+
+// What a feature says that a room is without, such as "bathtub" for "without a bathtub".
+fn denied_by(feature: Str) -> Text? {
+  words = plain_words(feature)
+  words[try start_of_negated(words)..].join(" ")
+}
+
+fn is_filler(word: Str) -> Bool { filler_words.any(filler => filler == word) }
+fn is_negation(word: Str) -> Bool { negations.any(negation => negation == word) }
+
+// Adding "not" and "without" here would change searches that have no negation in them.
 fn is_negative(feature: Str) -> Bool { feature.starts_with("no ") or feature.starts_with("non ") }
 
 // Splits at spaces and hyphens, and ignores case. The sign in "floor -1" is kept.

@@ -50,4 +50,48 @@ test "high and low floors are worked out, unless the room list names them" {
   expect meaning("high", "room,floor,features\n1,1,High floor\n2,2,") == "high floor [0]"
 }
 
+test "a shortened name avoids every feature that it fits, and a whole name only its own" {
+  expect meaning("no bath") == "no bathtub/bathrobe [0, 4]"
+  expect meaning("no king") == "no king [0, 1, 2, 4]"
+  expect meaning("no king sofa, no sea") == "no king sofa [0, 1, 2, 3], no sea view [0, 2, 3, 4]"
+  expect meaning("not on a high floor") == "no high floor [0, 1, 2]"
+  expect meaning("no s") == "non smoking/no sea view [0]"
+}
+
+test "all four words find the room list's own name, whichever of them it uses" {
+  typed = "{each("no", "non", "not", "without")} {each("pets", "pe")}"
+  name = each("no pets", "non pets", "not pets", "without the pets")
+  expect meaning(typed, "room,floor,features\n1,1,{name}\n2,1,") == "{name} [0]"
+  expect meaning(typed, "room,floor,features\n1,1,no pets\n2,1,Non-pets\n3,1,")
+    == "no pets/non pets [0, 1]"
+}
+
+test "a room that's listed both with and without something counts as having it" {
+  expect meaning("no view") == "no view []"
+  expect meaning("no view", "{room_list}\n6,8,no view") == "no view [5]"
+}
+
+test "a negation ends at a comma, a semicolon or a word that fits nothing" {
+  expect meaning("not{each(",", ";")} king") == "king [3], not?"
+  expect meaning("no sauna king") == "king [3], sauna?"
+}
+
+test "a negation with nothing after it is an ordinary word" {
+  expect meaning("no") == "non smoking/no view [0, 2]"
+  expect meaning("non") == "non smoking [0]"
+  expect meaning(each("king without", "king without a")) == "king [3], without?"
+}
+
+test "of two negations, the second belongs to a listed name or else to the feature" {
+  expect meaning("not non-smoking") == "no non smoking [1, 2, 3, 4]"
+  expect meaning("not no king") == "no king [0, 1, 2, 4], not?"
+}
+
+test "a wish to avoid something counts once, and still takes both rooms" {
+  expect meaning("no king, without a king") == "no king [0, 1, 2, 4]"
+  typed = each("non, no smoking", "no smoking, non")
+  expect Catalog(load.rooms(room_list)).read(typed).wishes.map(wish => wish.is_granted_by([0, 1]))
+    == [false]
+}
+
 test "any text can be typed" (typed: Text) { _ = meaning(typed) }
