@@ -66,9 +66,14 @@ fn Catalog.add_heights(edit self, rooms: [Room]) {
   }
 }
 
+// One room's "shower no bathtub" doesn't speak for the whole hotel if others list a "bathtub".
 fn Catalog.add_opposites(edit self) {
-  for feature in @rooms_with.keys() {
-    if denied_by(feature) is some(thing) { @opposites.get_or_insert(thing, []).push(feature) }
+  features = @rooms_with.keys()
+  for feature in features {
+    thing = denied_by(feature) else continue
+    if affirmed_by(feature).is_empty() or unwanted_by(thing, features).is_empty() {
+      @opposites.get_or_insert(thing, []).push(feature)
+    }
   }
 }
 
@@ -95,8 +100,11 @@ fn Catalog.read_phrase(self, words: [Text], edit reading: Reading) -> Int {
     return 1
   }
 
-  features = @features_meant_by(words[..size].join(" "))
-  reading.add(Wish { name: features.join("/"), rooms: @rooms_with_any(features) })
+  phrase = words[..size].join(" ")
+  features = @features_meant_by(phrase)
+  is_to_avoid = denied_by(phrase) is not none  // As in "king non smoking".
+  rooms = if is_to_avoid { @rooms_true_to(features) } else { @rooms_with_any(features) }
+  reading.add(Wish { name: features.join("/"), rooms, is_to_avoid })
   size
 }
 
@@ -211,7 +219,8 @@ fn affirmed_by(feature: Str) -> Text {
 // What a feature says that a room is without, such as "bathtub" for "without a bathtub".
 fn denied_by(feature: Str) -> Text? {
   words = plain_words(feature)
-  words[try start_of_negated(words)..].join(" ")
+  rest = words[try words.find_where(word => is_negation(word))..]
+  rest[try start_of_negated(rest)..].join(" ")
 }
 
 fn is_filler(word: Str) -> Bool { filler_words.any(filler => filler == word) }

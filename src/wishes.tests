@@ -94,4 +94,29 @@ test "a wish to avoid something counts once, and still takes both rooms" {
     == [false]
 }
 
+const room_types = """
+  room,floor,features
+  1,1,king smoking
+  2,1,king non-smoking
+  3,1,shower without a step
+  4,1,king non-smoking;smoking balcony
+  """
+
+test "a negation inside a listed name covers only the words after it" {
+  expect meaning("no king", room_types) == "no king smoking/king non smoking [2]"
+  expect meaning("no smoking", room_types.replace(";smoking balcony", ""))
+    == "no king smoking [1, 2, 3]"
+}
+
+test "such a name is the list's own for being without something that it has no other name for" {
+  typed = each("no step", "without a step", "shower without a step")
+  expect meaning(typed, room_types) == "shower without a step [2]"
+}
+
+test "a typed name with a negation inside it never favors a room or a pair that has the thing" {
+  expect meaning("king non-smoking", room_types) == "king non smoking [1]"
+  [wish] = Catalog(load.rooms(room_types)).read("king non-smoking").wishes else panic("one wish")
+  expect wish.is_granted_by([1]) and not wish.is_granted_by([0, 1])
+}
+
 test "any text can be typed" (typed: Text) { _ = meaning(typed) }
