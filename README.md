@@ -81,7 +81,8 @@ These hold for any loaded hotel and any stay, whenever the search returns (src/o
 ## What's only tested
 
 The counts, the choice of the best rooms and mornings for a move, and the printed slip are compared
-with a brute-force model on 4,500 small hotels (src/model.tests). Reading the files, the dates and
-the features, the calendar, the keys, and that the offer you opened is the one printed have example
-tests, and some have generated ones. A script runs a year's stay in a hotel of 3,000 rooms. Indexes
-and sums are checked at run time where they aren't proved.
+with a brute-force model on 4,500 small hotels (src/model.tests). That asking not to have something
+never favors a room that has it is tested from typed words on drawn hotels (src/avoiding.tests).
+Reading the files, the dates and the features, the calendar, the keys, and that the offer you opened
+is the one printed have example tests, and some have generated ones. A script runs a year's stay in
+a hotel of 3,000 rooms. Indexes and sums are checked at run time where they aren't proved.

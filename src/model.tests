@@ -20,6 +20,8 @@ data World {
   tonight: Int,
   arrive: Int,
   depart: Int,
+  // The rooms that have each thing that the party asked not to have.
+  unwanted: List<List<Size>>,
 }
 
 const chart_nights = 16
@@ -49,6 +51,7 @@ fn World.new(seed: u64, doors: [(Size, Size)]) -> World {
     tonight: rng.below(4),
     arrive,
     depart,
+    unwanted: List.filled_by(rng.below(2), _ => [rng.below(room_count), rng.below(room_count)]),
   }
 }
 
@@ -113,16 +116,24 @@ fn World.stranded_with(self, plan: Plan) -> Int {
 
 fn World.score(self, plan: Plan) -> (Int, Int) {
   missed = plan.sum(rooms => @wishes.count(granting => not rooms.any(room => granting.has(room))))
-  (missed, @stranded_with(plan) - @stranded_with([]))
+  endured = plan.sum(rooms => @unwanted.count(having => rooms.any(room => having.has(room))))
+  (missed + endured, @stranded_with(plan) - @stranded_with([]))
 }
 
 fn World.hotel(self) -> Hotel { charted(@chart.map(line => line[..]), @doors) }
 
 fn World.search(self) -> List<Offer> {
+  all_rooms = Set.of(List.filled_by(@chart.size, room => Size(room)))
+  to_avoid = @unwanted.map(having => Wish {
+    name: "",
+    rooms: all_rooms.difference(Set.of(having)),
+    is_to_avoid: true,
+  })
+
   request = Request {
     stay: span(@arrive, @depart),
     need: if @wants_pair { :connecting } else { :one_room },
-    wishes: @wishes.map(rooms => Wish { name: "", rooms: Set.of(rooms) }),
+    wishes: @wishes.map(rooms => Wish { name: "", rooms: Set.of(rooms) }) + to_avoid,
     tonight: @tonight,
   }
 

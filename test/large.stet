@@ -31,6 +31,7 @@ fn main() {
   var picker = driver.start()
   picker.press("2040-01-01\t366", "366 nights")
   picker.press("\t\x1b[C\thi", "Looking for: high floor")
+  picker.press(" no bath", "Looking for: high floor, no bathtub")
   picker.press("", "room changes")
   picker.press("\r", "this stay")
   picker.press("\r", "2041-01-01")
