@@ -62,6 +62,13 @@ pub spec fn beds_on(legs: [Leg], night: Int) -> Int {
   legs.count(leg => leg.span.from <= night and night < leg.span.to)
 }
 
+// The party has this room on this night.
+pub spec fn is_held(legs: [Leg], room: Int, night: Int) -> Bool {
+  any leg in legs {
+    leg.span.from <= night and night < leg.span.to and any held in leg.place { held == room }
+  }
+}
+
 // The legs cover each of these nights exactly once, and no other, in places that are free.
 pub spec fn is_stay(hotel: Hotel, need: Need, legs: [Leg], from: Int, to: Int) -> Bool {
   (every leg in legs {
