@@ -13,6 +13,15 @@ spec fn is_better(one: Score, other: Score) -> Bool {
   one.missed < other.missed or (one.missed == other.missed and one.stranded < other.stranded)
 }
 
+// Goes by the legs alone, and doesn't look at the offers' scores.
+spec fn may_come_before(hotel: Hotel, request: Request, one: [Leg], other: [Leg]) -> Bool {
+  one_misses = request.wishes_missed(one, request.stay.from)
+  other_misses = request.wishes_missed(other, request.stay.from)
+  one_misses < other_misses
+    or (one_misses == other_misses
+      and request.nights_stranded(hotel, one) <= request.nights_stranded(hotel, other))
+}
+
 // Returns the offers, best first. Those that tie are in corridor order.
 pub fn find(hotel: Hotel, request: Request) -> List<Offer> {
   claim if succeeds {
@@ -22,7 +31,26 @@ pub fn find(hotel: Hotel, request: Request) -> List<Offer> {
   }
 
   claim if succeeds {
+    every offer in result { places.is_in_order(offer.legs, request.stay.from) }
+  }
+
+  claim if succeeds {
+    every offer in result {
+      request.is_true_score(hotel, offer.legs, request.stay.from, offer.score)
+    }
+  }
+
+  claim if succeeds {
     every at in 1..result.size { not is_better(result[at].score, result[at - 1].score) }
+  }
+
+  // Better matches come first, and among equal matches, those that leave fewer stranded nights.
+  claim if succeeds {
+    every later in 0..result.size {
+      every earlier in 0..later {
+        may_come_before(hotel, request, result[earlier].legs, result[later].legs)
+      }
+    }
   }
 
   claim if succeeds {

@@ -78,3 +78,17 @@ pub spec fn is_stay(hotel: Hotel, need: Need, legs: [Leg], from: Int, to: Int) -
       beds_on(legs, night) == if from <= night < to { 1 } else { 0 }
     }
 }
+
+// Each leg begins on the morning that the one before it ends.
+pub spec fn is_in_order(legs: [Leg], from: Int) -> Bool {
+  every at, leg in legs {
+    leg.span.from == if at == 0 { from } else { legs[at - 1].span.to }
+  }
+}
+
+pub proof fn later_legs_begin_later(legs: [Leg], from: Int) {
+  require is_in_order(legs, from)
+  claim every at, leg in legs { leg.span.from >= from + at }
+
+  if legs.size > 0 { later_legs_begin_later(legs[..legs.size - 1], from) }
+}

@@ -70,6 +70,7 @@ fn one_leg_earlier(
   onward: [Route],
   shared: Set<RoomIndex>?,
 ) -> List<Route> {
+  proved require every from in mornings { from >= request.stay.from }
   proved require every next in onward { next.is_sound(hotel, request) }
   claim every route in result {
     mornings.has(route.from) and route.extends(hotel, request, onward)
@@ -89,6 +90,7 @@ fn one_leg_earlier(
 
 // Every route that begins on the night `from`, and goes on by one of `onward` after one leg.
 fn routes_from(hotel: Hotel, request: Request, from: Night, onward: [Route]) -> List<Route> {
+  proved require from >= request.stay.from
   proved require every next in onward { next.is_sound(hotel, request) }
   claim every route in result { route.from == from and route.extends(hotel, request, onward) }
   claim has_every_start(hotel, request, result, from, onward, true)
@@ -115,7 +117,7 @@ fn routes_through(
   from: Night,
   onward: [Route],
 ) -> List<Route> {
-  proved require places.suits(hotel, request.need, place)
+  proved require from >= request.stay.from and places.suits(hotel, request.need, place)
   proved require every next in onward { next.is_sound(hotel, request) }
   claim every route in result {
     route.from == from and route.begins_in(place) and route.extends(hotel, request, onward)
@@ -131,7 +133,8 @@ fn routes_through(
 
 fn Route.preceded_by(self, hotel: Hotel, request: Request, take leg: Leg) -> Route {
   proved require @is_sound(hotel, request)
-  proved require leg.span.to == @from
+  proved require leg.span.from >= request.stay.from
+    and leg.span.to == @from
     and places.is_available(hotel, request.need, leg.place, leg.span.from, leg.span.to)
   claim result.is_sound(hotel, request) and result.from == (old leg).span.from
   claim result.legs == [old leg] + @legs
@@ -199,12 +202,18 @@ fn rooms_that_outlast_a_move(hotel: Hotel, request: Request, starts: [Night]) ->
 // nights of the old room's next arrival. Trying only those keeps a stay of any length quick. Later
 // mornings come first, so they win ties.
 fn mornings_to_try(hotel: Hotel, after: Night, latest: Night) -> List<Night> {
-  claim result.has(latest)
+  claim result.has(latest) and every morning in result { morning == latest or morning > after }
 
   var mornings = Set<Night>()
   for room in hotel.rooms {
+    invariant every found in mornings { found > after }
+
     for held in room.reservations {
+      invariant every found in mornings { found > after }
+
       for morning in [held.span.to, held.span.from, held.span.from - 1, held.span.from - 2] {
+        invariant every found in mornings { found > after }
+
         if after < morning < latest { _ = mornings.add(morning) }
       }
     }
@@ -216,7 +225,10 @@ fn mornings_to_try(hotel: Hotel, after: Night, latest: Night) -> List<Night> {
 // The rest of this file defines the terms that the claims above use.
 
 pub spec fn Route.is_sound(self, hotel: Hotel, request: Request) -> Bool {
-  @from <= request.stay.to and places.is_stay(hotel, request.need, @legs, @from, request.stay.to)
+  request.stay.from <= @from <= request.stay.to
+    and places.is_stay(hotel, request.need, @legs, @from, request.stay.to)
+    and places.is_in_order(@legs, @from)
+    and request.is_true_score(hotel, @legs, @from, @score)
 }
 
 pub spec fn Route.begins_in(self, place: [RoomIndex]) -> Bool {

@@ -103,10 +103,11 @@ proof fn sums_differ_at_two(
 
 pub proof fn change_in_hotel(hotel: Hotel, need: places.Need, first: Int, leg: Leg, legs: [Leg]) {
   require places.is_available(hotel, need, leg.place, leg.span.from, leg.span.to)
-  require first <= leg.span.from, every later in legs { later.span.from >= leg.span.to }
+  require first <= leg.span.from, places.is_in_order(legs, leg.span.to)
   claim count_in_hotel(hotel, first, [leg] + legs) - count_in_hotel(hotel, first, legs)
     == leg.place.sum(room => change_at_ends(hotel, first, legs, room, leg.span))
 
+  places.later_legs_begin_later(legs, leg.span.to)
   one = leg.place[0]
   other = leg.place[leg.place.size - 1]
   prove every room in 0..hotel.rooms.size {
@@ -127,4 +128,24 @@ pub proof fn change_in_hotel(hotel: Hotel, need: places.Need, first: Int, leg: L
     room => count_in_room(hotel, first, [leg] + legs, room),
     room => count_in_room(hotel, first, legs, room),
   )
+}
+
+pub proof fn two_legs_are_enough(hotel: Hotel, first: Int, leg: Leg, legs: [Leg]) {
+  require places.is_in_order(legs, leg.span.to)
+  claim leg.place.sum(
+    room => change_at_ends(hotel, first, legs[..min(2, legs.size)], room, leg.span)
+  ) == leg.place.sum(room => change_at_ends(hotel, first, legs, room, leg.span))
+
+  places.later_legs_begin_later(legs, leg.span.to)
+  next_two = legs[..min(2, legs.size)]
+  prove every room in leg.place {
+    every night in leg.span.from - 2..leg.span.to + 2 {
+      places.is_held(next_two, room, night) == places.is_held(legs, room, night)
+    }
+  }
+
+  prove every room in leg.place {
+    change_at_ends(hotel, first, next_two, room, leg.span)
+      == change_at_ends(hotel, first, legs, room, leg.span)
+  }
 }

@@ -1,0 +1,24 @@
+// Why the wishes that are missed can be counted a leg at a time.
+part of request
+
+proof fn missed_in_first_leg(request: Request, leg: Leg, later_legs: [Leg]) {
+  require leg.span.to <= request.stay.to, places.is_in_order(later_legs, leg.span.to)
+  claim request.wishes_missed([leg] + later_legs, leg.span.from)
+    == (leg.span.to - leg.span.from) * request.wishes.count(wish => not wish.is_met_in(leg.place))
+      + request.wishes_missed(later_legs, leg.span.to)
+
+  Span { from, to } = leg.span
+  legs = [leg] + later_legs
+  each_night = request.wishes.count(wish => not wish.is_met_in(leg.place))
+  places.later_legs_begin_later(later_legs, to)
+  prove every night in from..to { request.missed_on(legs, night) == each_night }
+  prove every night in to..request.stay.to {
+    request.missed_on(legs, night) == request.missed_on(later_legs, night)
+  }
+
+  range_list_join(from, to, request.stay.to)
+  prove range_list(from, to).sum(night => request.missed_on(legs, night))
+    == (to - from) * each_night
+  prove range_list(to, request.stay.to).sum(night => request.missed_on(legs, night))
+    == request.wishes_missed(later_legs, to)
+}
