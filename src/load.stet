@@ -6,6 +6,8 @@ import ./hotel { Door, Hotel, Reservation, Room, RoomIndex }
 import ./nights { Night, Span }
 import ./sheet { Row }
 
+part proofs/load
+
 const list_separators = ascii_set(";,")
 
 // Reads the room list, which has the columns room and floor, and may have features and connects.
@@ -32,14 +34,35 @@ pub fn rooms(text: Str) -> Hotel {
 
 // Reads the reservations, which have the columns room, arrive and depart, and may have guest.
 pub fn reservations(edit into: Hotel, text: Str) {
+  claim if succeeds and has_distinct_numbers(old into.rooms) {
+    has_booked(old into, into, reservation_rows(text))
+  }
+
+  book(edit into, reservation_rows(text))
+}
+
+pub fn reservation_rows(text: Str) -> List<Row> { sheet.rows(text, ["room", "arrive", "depart"]) }
+
+fn book(edit into: Hotel, rows: [Row]) {
+  claim if succeeds and has_distinct_numbers(old into.rooms) { has_booked(old into, into, rows) }
+
   directory = Directory(into.rooms)
-  for row in sheet.rows(text, ["room", "arrive", "depart"]) {
+  for at, row in rows {
+    invariant if has_distinct_numbers(old into.rooms) { has_booked(old into, into, rows[..at]) }
+
     room = directory.find(row.cell("room"), row)
-    into.rooms[room].reservations.push(read_reservation(row))
+    held = read_reservation(row)
+    spec before = into
+    spec added = held
+    into.rooms[room].reservations.push(held)
+    prove room < (old into).rooms.size and is_about(row, (old into).rooms[room])
+    proof one_more_row(old into, before, into, rows, at, room, added)
   }
 }
 
 fn read_reservation(row: Row) -> Reservation {
+  claim if succeeds { has_dates(row, result.span.from, result.span.to) }
+
   from = read_date(row, "arrive")
   to = read_date(row, "depart")
   if to <= from { fail row.mistake("depart has to be later than arrive") }
@@ -98,6 +121,10 @@ fn number_order(number: Str) -> (Text, Int, Text, Text) {
 type Directory { by_number: Map<Text, RoomIndex> }
 
 fn Directory.new(listed: [Room]) -> Directory {
+  claim every key, index in result.by_number {
+    index < listed.size and unicode.name_key(listed[index].number) == key
+  }
+
   var by_number = Map<Text, RoomIndex>()
   for index, room in listed { by_number[unicode.name_key(room.number)] = index }
   Directory { by_number }
@@ -106,4 +133,51 @@ fn Directory.new(listed: [Room]) -> Directory {
 fn Directory.find(self, number: Str, named_by: Row) -> RoomIndex {
   @by_number.get(unicode.name_key(number))
     else fail named_by.mistake("room \"{number}\" isn't in the room list")
+}
+
+// The rest of this file defines the terms that the claims above use.
+
+pub spec fn has_distinct_numbers(listed: [Room]) -> Bool {
+  opaque
+  every later in 0..listed.size {
+    every earlier in 0..later {
+      unicode.name_key(listed[earlier].number) != unicode.name_key(listed[later].number)
+    }
+  }
+}
+
+pub spec fn is_about(row: Row, room: Room) -> Bool {
+  unicode.name_key(row.cell("room")) == unicode.name_key(room.number)
+}
+
+spec fn has_dates(row: Row, from: Int, to: Int) -> Bool {
+  time.Date.parse(row.cell("arrive")) is some(arrive)
+    and arrive.day_number() == from
+    and time.Date.parse(row.cell("depart")) is some(depart)
+    and depart.day_number() == to
+}
+
+pub spec fn has_night(row: Row, night: Int) -> Bool {
+  time.Date.parse(row.cell("arrive")) is some(arrive)
+    and time.Date.parse(row.cell("depart")) is some(depart)
+    and arrive.day_number() <= night < depart.day_number()
+}
+
+pub spec fn has_booked(before: Hotel, after: Hotel, rows: [Row]) -> Bool {
+  opaque
+  after.doors == before.doors
+    and after.rooms.size == before.rooms.size
+    and (every row in rows {
+      any room in before.rooms { is_about(row, room) }
+    })
+    and every at, room in before.rooms {
+      after.rooms[at].number == room.number
+        and after.rooms[at].floor == room.floor
+        and after.rooms[at].features == room.features
+        and every night: Int {
+          after.rooms[at].is_taken(night)
+            == (room.is_taken(night)
+              or any row in rows { is_about(row, room) and has_night(row, night) })
+        }
+    }
 }
