@@ -12,13 +12,56 @@ const list_separators = ascii_set(";,")
 
 // Reads the room list, which has the columns room and floor, and may have features and connects.
 pub fn rooms(text: Str) -> Hotel {
-  rows = sheet.rows(text, ["room", "floor"])
+  claim if succeeds { has_distinct_numbers(result.rooms) }
+  claim if succeeds { has_listed_rooms(result.rooms, room_rows(text)) }
+  claim if succeeds { has_only_listed_doors(result, room_rows(text)) }
+  claim if succeeds { has_every_listed_door(result, room_rows(text)) }
+
+  rows = room_rows(text)
+  listed = read_rooms(rows)
+  in_order = listed.map(((room, _)) => room)
+  Hotel { rooms: in_order, doors: read_doors(listed.map(((_, row)) => row), in_order) }
+}
+
+pub fn room_rows(text: Str) -> List<Row> { sheet.rows(text, ["room", "floor"]) }
+
+// Returns each room with its row, in corridor order.
+fn read_rooms(rows: [Row]) -> List<(Room, Row)> {
+  claim if succeeds {
+    every (room, row) in result {
+      is_read_from(row, room) and any source in rows { identical(source, row) }
+    }
+  }
+
+  claim if succeeds {
+    every row in rows {
+      any pair in result { identical(pair.1, row) }
+    }
+  }
+
+  claim if succeeds {
+    every later in 0..result.size {
+      every earlier in 0..later {
+        unicode.name_key(result[earlier].0.number) != unicode.name_key(result[later].0.number)
+      }
+    }
+  }
+
   if rows.is_empty() {
     fail sheet.Mistake { line: 1, message: "no rooms are listed" }
   }
 
   var seen = Set<Text>(), listed = List<(Room, Row)>()
-  for row in rows {
+  for at, row in rows {
+    invariant listed.size == at
+      and every i, pair in listed { identical(pair.1, rows[i]) and is_read_from(pair.1, pair.0) }
+    invariant every pair in listed { seen.has(unicode.name_key(pair.0.number)) }
+    invariant every later in 0..listed.size {
+      every earlier in 0..later {
+        unicode.name_key(listed[earlier].0.number) != unicode.name_key(listed[later].0.number)
+      }
+    }
+
     room = read_room(row)
     if not seen.add(unicode.name_key(room.number)) {
       fail row.mistake("room {room.number} is listed twice")
@@ -28,8 +71,7 @@ pub fn rooms(text: Str) -> Hotel {
   }
 
   listed.sort_by(((room, _)) => (room.floor, number_order(room.number)))
-  in_order = listed.map(((room, _)) => room)
-  Hotel { rooms: in_order, doors: read_doors(listed.map(((_, row)) => row), Directory(in_order)) }
+  listed
 }
 
 // Reads the reservations, which have the columns room, arrive and depart, and may have guest.
@@ -76,6 +118,8 @@ fn read_date(row: Row, column: Str) -> Night {
 }
 
 fn read_room(row: Row) -> Room {
+  claim if succeeds { is_read_from(row, result) }
+
   number = row.cell("room")
   if number.is_empty() { fail row.mistake("the room has no number") }
   if number.chars.any(char => char.is_unsafe_to_print()) {
@@ -87,10 +131,48 @@ fn read_room(row: Row) -> Room {
 }
 
 // A door may be listed from either side, or from both.
-fn read_doors(rows: [Row], directory: Directory) -> List<Door> {
+fn read_doors(rows: [Row], listed: [Room]) -> List<Door> {
+  proved require rows.size == listed.size
+  claim if succeeds {
+    every door in result {
+      door.second < listed.size and is_listed(rows, listed, door.first, door.second)
+    }
+  }
+
+  claim if succeeds and has_distinct_numbers(listed) {
+    every room, row in rows {
+      every other in 0..listed.size {
+        if connects_to(row, listed[other]) { has_door(result, room, other) }
+      }
+    }
+  }
+
+  directory = Directory(listed)
   var ends = Set<(RoomIndex, RoomIndex)>()
   for room, row in rows {
-    for number in items(row.cell("connects")) {
+    invariant every (first, second) in ends {
+      first < second < listed.size and is_listed(rows, listed, first, second)
+    }
+
+    invariant if has_distinct_numbers(listed) { has_ends(ends, rows[..room], listed) }
+
+    numbers = items(row.cell("connects"))
+    for at, number in numbers {
+      invariant if has_distinct_numbers(listed) { has_ends(ends, rows[..room], listed) }
+      invariant if has_distinct_numbers(listed) {
+        every named in numbers[..at] {
+          every other in 0..listed.size {
+            if unicode.name_key(named) == unicode.name_key(listed[other].number) {
+              ends.has((min(room, other), max(room, other)))
+            }
+          }
+        }
+      }
+
+      invariant every (first, second) in ends {
+        first < second < listed.size and is_listed(rows, listed, first, second)
+      }
+
       other = directory.find(number, row)
       if other == room { fail row.mistake("room {number} connects to itself") }
       _ = ends.add((min(room, other), max(room, other)))
@@ -180,4 +262,57 @@ pub spec fn has_booked(before: Hotel, after: Hotel, rows: [Row]) -> Bool {
               or any row in rows { is_about(row, room) and has_night(row, night) })
         }
     }
+}
+
+spec fn is_read_from(row: Row, room: Room) -> Bool {
+  room.number == row.cell("room")
+    and row.cell("floor").to_int() == room.floor
+    and room.features == items(row.cell("features"))
+    and room.reservations.is_empty()
+}
+
+// Each row is a room, and each room is a row.
+pub spec fn has_listed_rooms(listed: [Room], rows: [Row]) -> Bool {
+  (every row in rows {
+    any room in listed { is_read_from(row, room) }
+  })
+    and every room in listed {
+      any row in rows { is_read_from(row, room) }
+    }
+}
+
+spec fn connects_to(row: Row, room: Room) -> Bool {
+  any number in items(row.cell("connects")) {
+    unicode.name_key(number) == unicode.name_key(room.number)
+  }
+}
+
+spec fn is_listed(rows: [Row], listed: [Room], first: Int, second: Int) -> Bool {
+  connects_to(rows[first], listed[second]) or connects_to(rows[second], listed[first])
+}
+
+spec fn lists_door(rows: [Row], from: Room, to: Room) -> Bool {
+  any row in rows { row.cell("room") == from.number and connects_to(row, to) }
+}
+
+// The room list gives each door, from one side or the other.
+pub spec fn has_only_listed_doors(loaded: Hotel, rows: [Row]) -> Bool {
+  every door in loaded.doors {
+    lists_door(rows, loaded.rooms[door.first], loaded.rooms[door.second])
+      or lists_door(rows, loaded.rooms[door.second], loaded.rooms[door.first])
+  }
+}
+
+spec fn has_door(doors: [Door], one: Int, other: Int) -> Bool {
+  any door in doors {
+    door.first == min(one, other) and door.second == max(one, other)
+  }
+}
+
+pub spec fn has_every_listed_door(loaded: Hotel, rows: [Row]) -> Bool {
+  every one, from in loaded.rooms {
+    every other, to in loaded.rooms {
+      if lists_door(rows, from, to) { has_door(loaded.doors, one, other) }
+    }
+  }
 }

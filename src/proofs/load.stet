@@ -43,3 +43,13 @@ proof fn one_more_row(
     }
   }
 }
+
+spec fn has_ends(ends: Set<(RoomIndex, RoomIndex)>, rows: [Row], listed: [Room]) -> Bool {
+  every room, row in rows {
+    every other in 0..listed.size {
+      if connects_to(row, listed[other]) {
+        any (first, second) in ends { first == min(room, other) and second == max(room, other) }
+      }
+    }
+  }
+}
