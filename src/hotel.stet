@@ -1,4 +1,5 @@
 // The hotel's rooms, the doors between them, and when each room is free.
+import unicode
 import ./nights { Night, Span }
 
 // A position in `Hotel.rooms`.
@@ -20,6 +21,16 @@ pub data Door { first: RoomIndex, second: RoomIndex } where first < second
 // The rooms are in corridor order: by floor, and then by number.
 pub data Hotel { rooms: List<Room>, doors: List<Door> = [] }
   where every door in doors { door.second < rooms.size }
+
+// No two rooms have the same number, even in a different case.
+pub spec fn has_distinct_numbers(listed: [Room]) -> Bool {
+  opaque
+  every later in 0..listed.size {
+    every earlier in 0..later {
+      unicode.name_key(listed[earlier].number) != unicode.name_key(listed[later].number)
+    }
+  }
+}
 
 // Someone sleeps here on this night: they've arrived, and don't leave until a later morning.
 pub spec fn Room.is_taken(self, night: Int) -> Bool {

@@ -2,7 +2,7 @@
 // skipping it could put two guests in one room.
 import time
 import unicode
-import ./hotel { Door, Hotel, Reservation, Room, RoomIndex }
+import ./hotel { Door, Hotel, Reservation, Room, RoomIndex, has_distinct_numbers }
 import ./nights { Night, Span }
 import ./sheet { Row }
 
@@ -218,15 +218,6 @@ fn Directory.find(self, number: Str, named_by: Row) -> RoomIndex {
 }
 
 // The rest of this file defines the terms that the claims above use.
-
-pub spec fn has_distinct_numbers(listed: [Room]) -> Bool {
-  opaque
-  every later in 0..listed.size {
-    every earlier in 0..later {
-      unicode.name_key(listed[earlier].number) != unicode.name_key(listed[later].number)
-    }
-  }
-}
 
 pub spec fn is_about(row: Row, room: Room) -> Bool {
   unicode.name_key(row.cell("room")) == unicode.name_key(room.number)

@@ -13,6 +13,13 @@ pub type Place = List<RoomIndex>
 // A stretch of a stay with no room change in it.
 pub data Leg { place: Place, span: Span }
 
+pub spec fn room_count(need: Need) -> Int {
+  match need {
+    :one_room => 1
+    :connecting => 2
+  }
+}
+
 pub spec fn suits(hotel: Hotel, need: Need, place: [RoomIndex]) -> Bool {
   match need {
     :one_room => place.size == 1 and place[0] < hotel.rooms.size
