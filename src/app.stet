@@ -29,34 +29,65 @@ pub data Results {
 pub type Outcome = found(Frozen<Results>) | unreadable(dates.Problem)
 
 // An offer whose calendar is on the screen.
-pub data Opened { request: Request, offer: Offer, nights_scrolled: Int = 0 }
+pub data Opened { request: Request, offer: Offer }
 
-// `outcome` is always the answer to `form`, so nothing can be chosen from an earlier search.
 pub type App {
+  pub readonly desk: ProofOnly<Desk>,
   pub readonly form: Form,
   pub readonly outcome: Outcome,
   pub selected: Size = 0,
-  pub opened: Opened? = none,
-  pub chosen: Offer? = none,
+  pub readonly opened: Opened? = none,
+  pub nights_scrolled: Int = 0,
+  pub readonly chosen: Offer? = none,
 }
+  // `outcome` is always the answer to `form`, so nothing can be chosen from an earlier search.
+  claim answers(@desk, @form, @outcome)
+  claim if @opened is some(opened) {
+    @outcome is :found(results)
+      and identical(results.request, opened.request)
+      and results.offers.has(opened.offer)
+  }
+  claim if @chosen is some(offer) { @outcome is :found(results) and results.offers.has(offer) }
 
-pub fn App.new(desk: Desk) -> App { App { form: Form {}, outcome: search(desk, Form {}) } }
+pub fn App.new(desk: Desk) -> App {
+  claim identical(result.desk, desk)
+
+  App { desk: proof_only(desk), form: Form {}, outcome: search(desk, Form {}) }
+}
 
 // A change to the form searches again, and selects the best offer.
 pub fn App.fill_in(edit self, desk: Desk, take form: Form) {
+  claim @form == old form
+  claim if identical(old @desk, desk) { identical(@desk, desk) }
+
   if form == @form { return }
   outcome = search(desk, form)
-  self = App { form, outcome }
+  self = App { desk: proof_only(desk), form, outcome }
 }
 
 // Does nothing if there are no offers.
 pub fn App.open_selected(edit self) {
+  claim if @outcome is :found(results) and @selected < results.offers.size {
+    @opened is some(opened) and opened.offer == results.offers[@selected]
+  }
+
   if @outcome is :found(results) and results.offers.get(@selected) is some(offer) {
     @opened = Opened { request: results.request, offer }
+    @nights_scrolled = 0
   }
 }
 
+pub fn App.go_back(edit self) { @opened = none }
+
+pub fn App.choose_opened(edit self) {
+  claim @chosen == (old @opened)?.offer
+
+  @chosen = @opened?.offer
+}
+
 fn search(desk: Desk, form: Form) -> Outcome {
+  claim answers(desk, form, result)
+
   stay = dates.read_stay(form.arrive, form.depart, desk.tonight) catch problem {
     return :unreadable(problem)
   }
@@ -70,4 +101,26 @@ fn search(desk: Desk, form: Form) -> Outcome {
   }
 
   :found(Frozen.of(results))
+}
+
+// The request is what the form asks for, and the offers are all that the search finds for it.
+spec fn answers(desk: Desk, form: Form, outcome: Outcome) -> Bool {
+  match outcome {
+    :unreadable(_) => dates.read_stay(form.arrive, form.depart, desk.tonight) fails _
+    :found(results) => {
+      request = results.request
+      (dates.read_stay(form.arrive, form.depart, desk.tonight) returns stay
+          and stay == request.stay)
+        and request.need == form.need
+        and request.tonight == desk.tonight
+        and identical(request.wishes, desk.catalog.read(form.features).wishes)
+        and if results.full_night is some(night) {
+          results.offers.is_empty()
+            and offers.find(desk.hotel, request) fails full
+            and full.night == night
+        } else {
+          offers.find(desk.hotel, request) returns found and found == results.offers
+        }
+    }
+  }
 }

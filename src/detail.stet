@@ -13,18 +13,18 @@ const nights_before = 2
 pub type Answer = still_looking | go_back | choose
 
 // This is a dialog so that the form below it keeps its focus and its cursors.
-pub fn show(desk: Desk, edit opened: Opened) -> Answer {
+pub fn show(desk: Desk, opened: Opened, edit nights_scrolled: Int) -> Answer {
   var answer: Answer = :still_looking
   ui.dialog("offer", wording.route(desk.hotel, opened.offer), width: :fill, height: :fill, () => {
     facts(desk, opened)
-    calendar_pane(desk, opened)
+    calendar_pane(desk, opened, nights_scrolled)
     ui.styled_text(calendar.legend(), wraps: false)
     ui.label("←→ earlier, later   ↑↓ more rooms   Enter print and quit   Esc back", style: Style {
       dim: true,
     })
 
-    if ui.is_pressed(:left) { opened.nights_scrolled -= 1 }
-    if ui.is_pressed(:right) { opened.nights_scrolled += 1 }
+    if ui.is_pressed(:left) { nights_scrolled -= 1 }
+    if ui.is_pressed(:right) { nights_scrolled += 1 }
     if ui.is_pressed(:enter) { answer = :choose }
     if ui.is_pressed(:escape) { answer = :go_back }
   })
@@ -45,11 +45,11 @@ fn facts(desk: Desk, opened: Opened) {
   })
 }
 
-fn calendar_pane(desk: Desk, opened: Opened) {
+fn calendar_pane(desk: Desk, opened: Opened, nights_scrolled: Int) {
   legs = opened.offer.legs
   outlook = Outlook { hotel: desk.hotel, first_night: opened.request.first_night(), legs }
   rooms = calendar.rooms_around(desk.hotel, legs)
-  first = opened.request.stay.from - nights_before + opened.nights_scrolled
+  first = opened.request.stay.from - nights_before + nights_scrolled
   ui.separator()
   ui.with_size((columns, _) => {
     // One column is left for the scroll bar.

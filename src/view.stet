@@ -21,6 +21,8 @@ const offer_columns = [
 
 // This runs again after every key, so the state changes only in answer to one.
 pub fn show(desk: Desk, edit state: App) {
+  claim if identical(old state.desk, desk) { identical(state.desk, desk) }
+
   var form = copy state.form
   is_submitted = stay_form(edit form)
   state.fill_in(desk, form)
@@ -38,12 +40,12 @@ pub fn show(desk: Desk, edit state: App) {
   if ui.is_pressed(:escape) { ui.quit() }
   ui.label(" Tab next field   ↑↓ select   Enter open   Esc quit", style: muted)
 
-  if edit state.opened is some(opened) {
-    match detail.show(desk, edit opened) {
+  if state.opened is some(opened) {
+    match detail.show(desk, opened, edit state.nights_scrolled) {
       :still_looking => {}
-      :go_back => state.opened = none
+      :go_back => state.go_back()
       :choose => {
-        state.chosen = opened.offer
+        state.choose_opened()
         ui.quit()
       }
     }
