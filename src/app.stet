@@ -114,6 +114,9 @@ spec fn answers(desk: Desk, form: Form, outcome: Outcome) -> Bool {
         and request.need == form.need
         and request.tonight == desk.tonight
         and identical(request.wishes, desk.catalog.read(form.features).wishes)
+        and (every offer in results.offers {
+          places.is_stay(desk.hotel, form.need, offer.legs, request.stay.from, request.stay.to)
+        })
         and if results.full_night is some(night) {
           results.offers.is_empty()
             and offers.find(desk.hotel, request) fails full

@@ -14,9 +14,12 @@ import ./dates
 import ./hotel { Hotel }
 import ./load
 import ./nights { Night }
+import ./places
 import ./sheet { Mistake }
 import ./slip
 import ./view
+
+part promises
 
 // Finds a room for a stay.
 data Options {
@@ -44,7 +47,22 @@ fn read_file(file: cli.File, parse: fn(Str) fails Mistake) {
   }
 }
 
+spec fn was_read(file: cli.File, text: Str) -> Bool {
+  any io.read(path, _) returned bytes { path == file.path() and text == bytes.utf8_lossy() }
+}
+
 fn load_hotel(options: Options) -> Hotel {
+  // The rooms are read from one file, and then booked from the other.
+  claim if succeeds {
+    any load.rooms(room_list) returned empty {
+      was_read(options.rooms, room_list) and any load.reservations(_, reservation_list) returned _ {
+        was_read(options.reservations, reservation_list)
+          and load.reservation_rows(reservation_list) returns rows
+          and load.has_booked(empty, result, rows)
+      }
+    }
+  }
+
   var loaded = Hotel { rooms: [] }
   read_file(options.rooms, text => { loaded = load.rooms(text) })
   read_file(options.reservations, text => load.reservations(edit loaded, text))

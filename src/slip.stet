@@ -75,6 +75,25 @@ pub proof fn covers_each_night_once(hotel: Hotel, need: Need, stay: Span, legs: 
   same_rooms_each_night(hotel, need, legs)
 }
 
+pub proof fn books_no_taken_night(hotel: Hotel, need: Need, stay: Span, legs: [Leg]) {
+  require has_distinct_numbers(hotel.rooms), places.is_stay(hotel, need, legs, stay.from, stay.to)
+  claim if lines(hotel, legs) returns cells {
+    every room in hotel.rooms {
+      every night: Int {
+        every line in cells {
+          not (books(line, room.number, night) and room.is_taken(night))
+        }
+      }
+    }
+  }
+
+  prove every at, room in hotel.rooms {
+    every night: Int {
+      if room.is_taken(night) { times_held(legs, at, night) == 0 }
+    }
+  }
+}
+
 pub fn text(hotel: Hotel, legs: [Leg]) -> Text {
   headings: List<Text> = ["Room", "Arrive", "Depart", "Nights"]
   unicode.format_table([headings] + lines(hotel, legs), [:left, :left, :left, :right])

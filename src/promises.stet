@@ -1,0 +1,47 @@
+// Joins the proofs of the loader, the search, the interface's state and the slip, so that each
+// one's claims are known to be all that the next one needs. Nothing here is built into the program.
+part of main
+
+// The slip has one room or one pair for each night between the dates that were typed, and no
+// others.
+pub proof fn slip_covers_the_typed_stay(state: App) {
+  claim if state.chosen is some(offer) and slip.lines(state.desk.hotel, offer.legs) returns lines {
+    dates.read_stay(state.form.arrive, state.form.depart, state.desk.tonight) returns stay
+      and slip.covers(lines, state.form.need, stay)
+  }
+
+  if state.chosen is some(offer) and state.outcome is :found(results) {
+    slip.covers_each_night_once(state.desk.hotel, state.form.need, results.request.stay, offer.legs)
+  }
+}
+
+// No line of the slip has a room on a night that a row of the reservations has it.
+pub proof fn slip_never_double_books(empty: Hotel, rows: [sheet.Row], state: App) {
+  // These are what `load.rooms` and `load.reservations` claim.
+  require hotel.has_distinct_numbers(empty.rooms), load.has_booked(empty, state.desk.hotel, rows)
+  claim if state.chosen is some(offer) and slip.lines(state.desk.hotel, offer.legs) returns lines {
+    every room in empty.rooms {
+      every night: Int {
+        if any row in rows { load.is_about(row, room) and load.has_night(row, night) } {
+          every line in lines { not slip.books(line, room.number, night) }
+        }
+      }
+    }
+  }
+
+  if state.chosen is some(offer) and state.outcome is :found(results) {
+    building = state.desk.hotel
+    prove building.rooms.size == empty.rooms.size
+      and every at, room in empty.rooms { building.rooms[at].number == room.number }
+    prove every at, room in empty.rooms {
+      every night: Int {
+        if any row in rows { load.is_about(row, room) and load.has_night(row, night) } {
+          building.rooms[at].is_taken(night)
+        }
+      }
+    }
+
+    prove hotel.has_distinct_numbers(building.rooms)
+    slip.books_no_taken_night(building, state.form.need, results.request.stay, offer.legs)
+  }
+}
