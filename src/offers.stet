@@ -24,6 +24,7 @@ spec fn may_come_before(hotel: Hotel, request: Request, one: [Leg], other: [Leg]
 
 // Returns the offers, best first. Those that tie are in corridor order.
 pub fn find(hotel: Hotel, request: Request) -> List<Offer> {
+  claim terminates
   claim if succeeds {
     every offer in result {
       places.is_stay(hotel, request.need, offer.legs, request.stay.from, request.stay.to)

@@ -45,6 +45,10 @@ pub type Catalog {
   opposites: Map<Text, List<Text>> = Map(),
 }
 
+spec fn Catalog.lists(self, feature: Text, room: RoomIndex) -> Bool {
+  @rooms_with.get(feature) is some(rooms) and rooms.has(room)
+}
+
 pub fn Catalog.new(hotel: Hotel) -> Catalog {
   var catalog = Catalog {}
   for index, room in hotel.rooms {
@@ -88,6 +92,8 @@ fn Catalog.add_opposites(edit self) {
 
 // Commas are optional. Each wish takes as many words as go on naming a feature.
 pub fn Catalog.read(self, typed: Str) -> Reading {
+  claim terminates
+
   var reading = Reading {}
   for part in typed.split_in(separators) {
     words = plain_words(part)
@@ -139,6 +145,13 @@ fn Catalog.read_negation(self, words: [Text], start: Int, edit reading: Reading)
 
 // A shortened name can fit several things, and a room has to be without them all.
 fn Catalog.wish_to_avoid(self, things: [Text]) -> Wish {
+  // A room or a pair that has any of the things never grants the wish.
+  claim every thing in things {
+    every place: Place {
+      if any room in place { @lists(thing, room) } { not result.is_met_in(place) }
+    }
+  }
+
   var names = List<Text>(), unnamed = List<Text>(), rooms = @all_rooms
   for thing in things {
     if @opposites.get(thing) is some(listed) {
@@ -152,7 +165,7 @@ fn Catalog.wish_to_avoid(self, things: [Text]) -> Wish {
   if not unnamed.is_empty() { names.push("no {unnamed.join("/")}") }
   Wish {
     name: names.join("/"),
-    rooms: rooms.difference(@rooms_with_any(unnamed)),
+    rooms: rooms.difference(@rooms_with_any(things)),
     is_to_avoid: true,
   }
 }
@@ -165,8 +178,16 @@ fn Catalog.rooms_true_to(self, features: [Text]) -> Set<RoomIndex> {
 }
 
 fn Catalog.rooms_with_any(self, features: [Text]) -> Set<RoomIndex> {
+  claim every room: RoomIndex {
+    result.has(room) == any feature in features { @lists(feature, room) }
+  }
+
   var found = Set<RoomIndex>()
   for feature, rooms in @rooms_with {
+    invariant every room: RoomIndex {
+      found.has(room) == any done in features { not _rest.has(done) and @lists(done, room) }
+    }
+
     if features.has(feature) { found.add_all(rooms) }
   }
 
