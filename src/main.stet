@@ -97,6 +97,21 @@ fn run(options: Options) -> u8 {
   desk = Desk(load_hotel(options), tonight(options))
   var state = App(desk)
   if run_on_screen(desk, edit state) is :interrupted { return 130 }  // as a shell reports Ctrl-C
+  print_choice(desk, state)
+}
+
+// Returns the exit code.
+fn print_choice(desk: Desk, state: App) -> u8 {
+  claim before io.write_stdout(printed) {
+    state.chosen is some(offer) and printed == slip.text(desk.hotel, offer.legs).bytes
+  }
+
+  claim if succeeds {
+    result == if io.write_stdout returned _ { 0 } else { 1 }
+  }
+
+  claim if succeeds { io.write_stdout.calls.size == Int(state.chosen is not none) }
+
   offer = state.chosen else return 1
   io.write_stdout(slip.text(desk.hotel, offer.legs)) catch e {
     fail Failure { message: "can't print the choice: {e}" }

@@ -1,4 +1,5 @@
 // These tests run the real main on a simulated machine.
+import random
 import extra/tui
 import server/scenarios { HostProcess, becomes_true, run_command, start_command, write_file }
 
@@ -55,6 +56,123 @@ test "connecting rooms are printed on a line each, even if the keys are typed ah
       102   2027-01-08  2027-01-11       3
 
       """
+  })
+}
+
+// A hotel of four rooms in a row, with a door between each and the next.
+const drawn_rooms = ["A", "B", "C", "D"]
+const drawn_room_list = "room,floor,connects\nA,1,B\nB,1,C\nC,1,D\nD,1,\n"
+
+// A row of the reservations or a line of the slip, with its dates as days of March 2027.
+data Booking { room: Text, arrive: Int, depart: Int }
+
+fn rooms_on(bookings: [Booking], night: Int) -> List<Text> {
+  bookings.filter(held => held.arrive <= night < held.depart).map(held => held.room).sorted()
+}
+
+fn march(day: Int) -> Text { "2027-03-{day.zero_pad(2)}" }
+
+fn read_slip(printed: Str) -> List<Booking> {
+  printed.lines()[1..].map(line => {
+    [room, arrive, depart, count] = line.words().list() else panic("a line has four columns")
+    booking = Booking { room, arrive: day_of_march(arrive), depart: day_of_march(depart) }
+    expect count.to_int() == booking.depart - booking.arrive
+    booking
+  })
+}
+
+fn day_of_march(date: Str) -> Int {
+  date.strip_prefix("2027-03-")?.to_int() else panic("{date} isn't in March")
+}
+
+// As the screen shows it, such as "A+B (2) > B+C (1)".
+fn route_of(nightly_rooms: [List<Text>]) -> Text {
+  legs = nightly_rooms.map(rooms => rooms.join("+")).chunks_by(place => place)
+  if legs.size == 1 { return legs[0][0] }
+  legs.map(leg => "{leg[0]} ({leg.size})").join(" > ")
+}
+
+// The Room column of the list of offers.
+fn listed_routes(picker: HostProcess) -> List<Text> {
+  shown = screen(picker)
+  framed = shown.lines().filter_map(line => line.strip_prefix("│"))
+  heading = framed.find_where(line => line.contains("Strands")) else return []
+  width = framed[heading].find_bytes("Lacks") else panic("there's a Lacks column")
+  framed[heading + 1..].map(line => copy line.first_bytes(width).trim()).filter(cell => cell != "")
+}
+
+test "from the files to the slip, the selected offer is printed, and overlaps no row"
+    with scenarios {
+  scenarios.run(main, autostart: false, () => {
+    var printed_moves = 0
+    for seed in u64(0)..40 {
+      var rng = random.new(seed)
+      var booked = List<Booking>()
+      for room in drawn_rooms {
+        arrive = 3 + rng.below(4)
+        booked.push(Booking { room, arrive, depart: arrive + 1 })
+        booked.push(Booking { room, arrive: 1, depart: 2 + rng.below(2) })
+      }
+
+      rng.shuffle(edit booked)
+      rows = booked.map(held => "{held.room},{march(held.arrive)},{march(held.depart)}\n")
+      write_file("rooms.csv", drawn_room_list)
+      write_file("reservations.csv", "room,arrive,depart\n{rows.join("")}")
+      room_count = 1 + rng.below(2)
+      picker =
+        start_command("rooms.csv reservations.csv", has_piped_output: true, has_terminal: true)
+
+      // The word that fits nothing shows when the last key has been read.
+      press(picker, "3 mar\t3\t{"\x1b[C".repeat(room_count - 1)}\tsauna", "No room has: sauna")
+      routes = listed_routes(picker)
+      if routes.is_empty() {
+        expect screen(picker).contains("Nothing to offer")
+        picker.signal(:kill)
+        continue
+      }
+
+      selected = rng.below(routes.size)
+      press(picker, "{"\x1b[B".repeat(selected)}\r", "Esc back")
+      expect screen(picker).contains(" {routes[selected]} ─")
+      picker.type_text("\r")
+      expect picker.wait_for_exit(1s) == 0
+
+      printed = read_slip(picker.stdout())
+      for night in 1..=31 {
+        ours = rooms_on(printed, night)
+        expect ours.size == if 3 <= night < 6 { room_count } else { 0 }
+        expect not ours.any(room => rooms_on(booked, night).has(room))
+      }
+
+      expect route_of([3, 4, 5].map(night => rooms_on(printed, night))) == routes[selected]
+      printed_moves += Int(printed.size > room_count)
+    }
+
+    expect printed_moves >= 10
+  })
+}
+
+test "without --today, tonight comes from the computer's clock" with scenarios {
+  scenarios.run(main, autostart: false, () => {
+    write_file("rooms.csv", room_list)
+    write_file("reservations.csv", reservation_list)
+
+    // The simulated clock starts just after 09:00 on Monday 1 March.
+    for (later_by, night) in [(0h, "Mon 1 Mar"), (19h, "Mon 1 Mar"), (1h, "Tue 2 Mar")] {
+      scenarios.move_clock(later_by)
+      picker = start_command("rooms.csv reservations.csv", has_terminal: true)
+      press(picker, "", "{night} 2027 to ")
+      picker.signal(:kill)
+    }
+  })
+}
+
+test "a choice that can't be printed isn't a success" with scenarios {
+  scenarios.run(main, autostart: false, () => {
+    picker = start_picker()
+    picker.close_output()
+    picker.type_text("\r\r")
+    expect picker.wait_for_exit(1s) == 2
   })
 }
 
