@@ -93,6 +93,10 @@ pub fn Grid.row(self, outlook: Outlook, room: RoomIndex) -> List<Run> {
 }
 
 fn cell_at(outlook: Outlook, room: RoomIndex, night: Night) -> Cell {
+  claim (result is :booked(_)) == outlook.hotel.rooms[room].is_taken(night)
+  claim result is :booked(_) or (result is :offered) == places.is_held(outlook.legs, room, night)
+  claim (result is :newly_stranded) == outlook.strands(room, night)
+
   reservations = outlook.hotel.rooms[room].reservations
   if reservations.find_where(held => held.span.covers(night)) is some(at) { return :booked(at) }
   if outlook.is_offered(room, night) { return :offered }

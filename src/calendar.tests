@@ -31,3 +31,17 @@ test "the calendar stops at the last date that there is" {
   grid = Grid(charted([""]), [0], 2_932_895, 80)
   expect grid.headings()[2].trim() == "30  31"
 }
+
+test "a stay with a room change shows each of its rooms among their own neighbors" {
+  var building = charted(["..#", "...", "#...#"])
+  building.rooms[2].floor = 2
+  legs = [Leg { place: [0], span: span(0, 2) }, Leg { place: [2], span: span(2, 3) }]
+  expect drawn(building, legs, first: 0, columns: 26) == """
+    |    Jan
+    |    Thu Fri Sat Sun Mon
+    |    1   2   3   4   5
+    |> A ███████ ░░░  ·   ·
+    |  B  ·   ·   ·   ·   ·
+    |> C ░░░  !  ███  !  ░░░
+    """
+}

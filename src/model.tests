@@ -8,6 +8,7 @@ import ./offers { Offer }
 import ./request { Request }
 import ./slip
 import ./wishes { Wish }
+import ./wording
 
 // The rooms that the party has on each night of its stay.
 type Plan = List<List<Size>>
@@ -122,22 +123,47 @@ fn World.score(self, plan: Plan) -> (Int, Int) {
 
 fn World.hotel(self) -> Hotel { charted(@chart.map(line => line[..]), @doors) }
 
-fn World.search(self) -> List<Offer> {
+fn World.request(self) -> Request {
   all_rooms = Set.of(List.filled_by(@chart.size, room => Size(room)))
   to_avoid = @unwanted.map(having => Wish {
-    name: "",
+    name: "avoided",
     rooms: all_rooms.difference(Set.of(having)),
     is_to_avoid: true,
   })
 
-  request = Request {
+  Request {
     stay: span(@arrive, @depart),
     need: if @wants_pair { :connecting } else { :one_room },
-    wishes: @wishes.map(rooms => Wish { name: "", rooms: Set.of(rooms) }) + to_avoid,
+    wishes: @wishes.map(rooms => Wish { name: "wanted", rooms: Set.of(rooms) }) + to_avoid,
     tonight: @tonight,
   }
+}
 
-  offers.find(@hotel(), request) catch _ { [] }
+fn World.search(self) -> List<Offer> {
+  offers.find(@hotel(), @request()) catch _ { [] }
+}
+
+// What the Lacks column has to say.
+fn World.lacks(self, plan: Plan) -> Text {
+  wanted = @wishes.map(
+    granting => ("wanted", plan.count(rooms => not rooms.any(room => granting.has(room))))
+  )
+  avoided =
+    @unwanted.map(having => ("avoided", plan.count(rooms => rooms.any(room => having.has(room)))))
+  (wanted + avoided)
+    .filter(((_, count)) => count > 0)
+    .map(((name, count)) => if count == plan.size { "{name}" } else { "{name} ({count})" })
+    .join(", ")
+}
+
+// Reads the Strands column back.
+fn strands_shown(offer: Offer) -> Int? {
+  match wording.stranded(offer).words().list() {
+    ["none"] => 0
+    ["fills", count] => -(try count.to_int())
+    [count, "night" | "nights"] => count.to_int()
+    else => none
+  }
 }
 
 fn World.plan_of(self, offer: Offer) -> Plan {
@@ -176,6 +202,8 @@ fn World.check_offers(self) -> (List<Plan>, List<Plan>) {
     expect allowed.has(plan) and found[at].room_changes() == changes(plan)
     expect (found[at].score.missed, found[at].score.stranded) == @score(plan)
     expect @printed_plan(found[at]) == plan
+    expect wording.lacks(@request(), found[at]) == @lacks(plan)
+    expect strands_shown(found[at]) == @score(plan).1
   }
 
   expect offered.map(plan => (@score(plan), copy plan[0])).is_sorted()

@@ -102,6 +102,13 @@ test "it names the night that makes a stay impossible" {
     .contains("No two connecting rooms are free on the night of Tue 12 Jan 2027.")
 }
 
+test "it says why there's nothing in a hotel that's full, or has no connecting rooms" {
+  var picker =
+    Picker(rooms: "room,floor\n1,1", reservations: "room,arrive,depart\n1,2027-01-08,2027-01-09")
+  expect picker.press("\t3").text().contains("No room is free on the night of Fri 8 Jan 2027.")
+  expect picker.press("\t{right}").text().contains("The room list has no connecting rooms.")
+}
+
 test "dates that can't be read leave no offers on the screen" {
   screen = screen_after("soon")
   expect screen.contains("For Arrive, type a date") and not screen.contains("101")
@@ -130,6 +137,20 @@ test "Enter opens the selected offer's calendar, from any field" {
 
 test "Left and Right move the calendar by a night" {
   expect screen_after("\r{right}{right}{right}{left}").contains("\n7 8 9 10 ")
+}
+
+test "a calendar opens at its stay, wherever the last one was left" {
+  var picker = Picker()
+  first = picker.press("\r").text()
+  _ = picker.press("{right}{right}")
+  _ = picker.press(escape)
+  expect picker.press("\r").text() == first
+}
+
+test "the calendar marks a night that's stranded before the stay" {
+  screen = screen_after("tomorrow\t5\r")
+  expect screen.contains("Strands: 1 night\n101: floor 1, shower\n")
+  expect screen.contains("\n> 101 ░O… ! ███████████████████ ░Sato░")
 }
 
 test "Esc goes back to the search as it was left" {
