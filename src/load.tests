@@ -28,6 +28,12 @@ test "a door is found once, whichever side lists it" {
   expect loaded.doors == [Door { first: 0, second: 1 }, Door { first: 1, second: 2 }]
 }
 
+// Pairs that tie are offered in this order.
+test "doors are put in corridor order" {
+  loaded = rooms("room,floor,connects\n1,1,\n2,1,3\n3,1,\n4,1,2;1\n")
+  expect loaded.doors.map(door => (door.first, door.second)) == [(0, 3), (1, 2), (1, 3)]
+}
+
 test "a mistake in the room list is reported with its line" {
   expect room_mistake("") == "1: there's no column called room"
   expect room_mistake("room,level\n1,1") == "1: there's no column called floor"

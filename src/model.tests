@@ -235,3 +235,19 @@ test "offers agree with the model when a room has several doors" {
     World(seed, [(0, 1), (1, 2), (2, 3), (3, 5), (4, 5)]).check_offers_are_the_best()
   }
 }
+
+// The fixed seeds above never change, and have doors only in a row. Here any rooms may connect, and
+// `stet test --for` goes on to new hotels.
+test "offers agree with the model wherever the doors are" (seed: u64) {
+  var rng = random.new(seed)
+  for _ in 0..5 {
+    var doors = List<(Size, Size)>()
+    for first in 0..6 {
+      for second in first + 1..6 {
+        if rng.below(4) == 0 { doors.push((first, second)) }
+      }
+    }
+
+    World(u64(rng.below(1 << 40)), doors).check_offers_are_the_best()
+  }
+}
