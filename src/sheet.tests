@@ -1,0 +1,47 @@
+// The proofs of the loader begin at the rows, so these check that a file's rows all get that far.
+import random
+
+// Cells that a reader could take for a comment, a heading, a separator or the end of a row.
+const awkward_cells = [
+  "", "101", "#2", "// late", "-", "room", "Li, Wen", "a;b;c;d;e", "a|b", "a\tb", "6\" bed",
+  "\"Bud\"", "two\nlines", "two\r\n\r\nlines", "=1+1", "Müller",
+]
+
+const headings: List<Text> = ["room", "arrive", "guest"]
+
+test "every row of an export is read, in order, with its own cells and line" (seed: u64) {
+  var rng = random.new(seed)
+  separator: csv.Separator = each(',', ';', '\t', '|')
+  var out = csv.Writer.for_programs(separator, line_ending: each(:lf, :crlf))
+  out.write_row(headings)
+  var text = "{each("", "\u{feff}")}{out.take_text()}", expected = List<(Int, List<Text>)>()
+  for _ in 0..rng.below(30) {
+    cells = headings.map(_ => copy awkward_cells[rng.below(awkward_cells.size)])
+    if cells.any(cell => cell != "") { expected.push((text.count("\n") + 1, copy cells)) }
+    out.write_row(cells)
+    text.add(out.take_text())
+    if rng.below(8) == 0 { text.add("\n") }
+  }
+
+  if rng.below(2) == 0 { text = text.trim_suffix("\n").trim_suffix("\r") }
+  found = rows(text, ["room"])
+  expect found.map(row => (row.line, headings.map(heading => copy row.cell(heading)))) == expected
+}
+
+test "any kind of space around a cell is dropped" {
+  space = each(" ", "\u{a0}", "\u{3000}")
+  expect rows("room,floor\n{space}101{space},1", ["room"]).map(row => copy row.cell("room"))
+    == ["101"]
+}
+
+test "a damaged row stops the load, and doesn't end it early" {
+  damaged = each("2", "2,1,1", "2,\"1", "2,1\"", "2,\"1\"x", "2,1\r3,1")
+  expect rows("room,floor\n1,1\n{damaged}\n4,1\n", ["room"]) fails Mistake { line: 3, .. }
+}
+
+test "a heading that's given twice is refused, since either column could be meant" {
+  expect rows("room,arrive,{each("arrive", " Arrive")}\n1,2,3", ["room"]) fails Mistake {
+    line: 1,
+    ..,
+  }
+}
