@@ -1,0 +1,89 @@
+// Compares searches that have none of "no", "non", "not" and "without" with a model that knows
+// nothing of wishes to avoid things. The room lists do have those words.
+import random
+import ./hotel { Hotel, Room }
+import ./wishes { Catalog }
+
+const listed_features = [
+  "smoking",
+  "non smoking",
+  "king",
+  "king sofa",
+  "king non smoking",
+  "sea view",
+  "no view",
+  "nook",
+  "balcony",
+  "without balcony",
+  "not accessible",
+  "shower without a step",
+  "step stool",
+]
+
+const fillers = ["a", "and", "with"]
+
+const typed_words = [
+  "smoking", "smok", "king", "sofa", "s", "view", "n", "noo", "balcony", "witho", "accessible",
+  "shower", "step", "sauna",
+]
+
+// The whole name, or else those that begin with the phrase, or else those with a later word that
+// does, apart from "no …" and "non …".
+fn fits(phrase: Str, names: [Text]) -> List<Text> {
+  whole = names.filter(name => name == phrase)
+  begun = names.filter(name => name.starts_with(phrase))
+  later = names.filter(name => name.contains(" {phrase}") and name.cut(' ').0 is not "no" | "non")
+  if not whole.is_empty() { whole } else if not begun.is_empty() { begun } else { later }
+}
+
+// The names that each wish means, and the words that fit nothing.
+fn model_reading(words: [Text], names: [Text]) -> (List<List<Text>>, List<Text>) {
+  var meant = List<List<Text>>(), unknown = List<Text>(), start = 0
+  while start < words.size {
+    var end = start + 1
+    if fillers.has(words[start]) {
+      // It's skipped.
+    } else if fits(words[start], names).is_empty() {
+      unknown.push(words[start])
+    } else {
+      while end < words.size and not fits(words[start..=end].join(" "), names).is_empty() {
+        end += 1
+      }
+
+      meant.push_unique(fits(words[start..end].join(" "), names))
+    }
+
+    start = end
+  }
+
+  (meant, unknown)
+}
+
+test "a search with no negation in it asks for features, and either of two rooms will do" (
+  seed: u64,
+) {
+  var rng = random.new(seed), rooms = List<Room>()
+  for number in 0..4 {
+    features = listed_features.filter(_ => rng.below(4) == 0).map(name => copy name)
+    rooms.push(Room { number: "{number}", floor: 1, features })
+  }
+
+  catalog = Catalog(Hotel { rooms })
+  names = Set.of(rooms.flat_map(room => room.features)).keys()
+  choices = typed_words[..] + fillers
+  for _ in 0..20 {
+    words = List.filled_by(1 + rng.below(4), _ => copy choices[rng.below(choices.size)])
+    (meant, unknown) = model_reading(words, names)
+    reading = catalog.read(words.join(" "))
+    expect reading.unknown_words == unknown
+    expect reading.wishes.map(wish => wish.name) == meant.map(features => features.join("/"))
+    for at, wish in reading.wishes {
+      for first in 0..rooms.size {
+        for second in first..rooms.size {
+          features = rooms[first].features + rooms[second].features
+          expect wish.is_granted_by([first, second]) == features.any(name => meant[at].has(name))
+        }
+      }
+    }
+  }
+}
