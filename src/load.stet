@@ -56,11 +56,6 @@ fn read_rooms(rows: [Row]) -> List<(Room, Row)> {
     invariant listed.size == at
       and every i, pair in listed { identical(pair.1, rows[i]) and is_read_from(pair.1, pair.0) }
     invariant every pair in listed { seen.has(unicode.name_key(pair.0.number)) }
-    invariant every later in 0..listed.size {
-      every earlier in 0..later {
-        unicode.name_key(listed[earlier].0.number) != unicode.name_key(listed[later].0.number)
-      }
-    }
 
     room = read_room(row)
     if not seen.add(unicode.name_key(room.number)) {

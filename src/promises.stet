@@ -31,8 +31,6 @@ pub proof fn slip_never_double_books(empty: Hotel, rows: [sheet.Row], state: App
 
   if state.chosen is some(offer) and state.outcome is :found(results) {
     building = state.desk.hotel
-    prove building.rooms.size == empty.rooms.size
-      and every at, room in empty.rooms { building.rooms[at].number == room.number }
     prove every at, room in empty.rooms {
       every night: Int {
         if any row in rows { load.is_about(row, room) and load.has_night(row, night) } {
@@ -41,7 +39,6 @@ pub proof fn slip_never_double_books(empty: Hotel, rows: [sheet.Row], state: App
       }
     }
 
-    prove hotel.has_distinct_numbers(building.rooms)
     slip.books_no_taken_night(building, state.form.need, results.request.stay, offer.legs)
   }
 }

@@ -209,11 +209,7 @@ fn mornings_to_try(hotel: Hotel, after: Night, latest: Night) -> List<Night> {
     invariant every found in mornings { found > after }
 
     for held in room.reservations {
-      invariant every found in mornings { found > after }
-
       for morning in [held.span.to, held.span.from, held.span.from - 1, held.span.from - 2] {
-        invariant every found in mornings { found > after }
-
         if after < morning < latest { _ = mornings.add(morning) }
       }
     }

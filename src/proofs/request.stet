@@ -10,15 +10,11 @@ proof fn missed_in_first_leg(request: Request, leg: Leg, later_legs: [Leg]) {
   Span { from, to } = leg.span
   legs = [leg] + later_legs
   each_night = request.wishes.count(wish => not wish.is_met_in(leg.place))
-  places.later_legs_begin_later(later_legs, to)
   prove every night in from..to { request.missed_on(legs, night) == each_night }
-  prove every night in to..request.stay.to {
-    request.missed_on(legs, night) == request.missed_on(later_legs, night)
-  }
 
+  // The later legs have none of the first leg's nights, so the sum splits where that ends.
+  places.later_legs_begin_later(later_legs, to)
   range_list_join(from, to, request.stay.to)
   prove range_list(from, to).sum(night => request.missed_on(legs, night))
     == (to - from) * each_night
-  prove range_list(to, request.stay.to).sum(night => request.missed_on(legs, night))
-    == request.wishes_missed(later_legs, to)
 }

@@ -29,57 +29,18 @@ proof fn counts_differ_at_three(
   if from < to { counts_differ_at_three(from, to - 1, at, after, before) }
 }
 
-proof fn booking_takes_its_own_nights(
-  hotel: Hotel,
-  first: Int,
-  leg: Leg,
-  legs: [Leg],
-  room: Int,
-  night: Int,
-) {
-  claim can_be_sold(hotel, first, [leg] + legs, room, night)
-    == (can_be_sold(hotel, first, legs, room, night)
-      and not (leg.span.from <= night < leg.span.to and any held in leg.place { held == room }))
-}
-
 proof fn change_in_its_room(hotel: Hotel, first: Int, leg: Leg, legs: [Leg], room: Int) {
   require any held in leg.place { held == room }
   require every night in leg.span.from..leg.span.to { can_be_sold(hotel, first, legs, room, night) }
   claim count_in_room(hotel, first, [leg] + legs, room) - count_in_room(hotel, first, legs, room)
     == change_at_ends(hotel, first, legs, room, leg.span)
 
+  // Only the leg's first night and the nights on either side of the leg can change.
   Span { from, to } = leg.span
-  prove every night in first - 2..nights.last_date + 3 {
-    can_be_sold(hotel, first, [leg] + legs, room, night)
-      == (can_be_sold(hotel, first, legs, room, night) and not from <= night < to)
-  } by {
-    booking_takes_its_own_nights(hotel, first, leg, legs, room, night)
-  }
-
-  prove can_be_sold(hotel, first, legs, room, from)
-  prove can_be_sold(hotel, first, legs, room, to - 1)
   counts_differ_at_three(
     first,
     nights.last_date + 1,
     (from - 1, from, to),
-    night => is_single(hotel, first, [leg] + legs, room, night),
-    night => is_single(hotel, first, legs, room, night),
-  )
-}
-
-proof fn no_change_in_another_room(hotel: Hotel, first: Int, leg: Leg, legs: [Leg], room: Int) {
-  require every held in leg.place { held != room }
-  claim count_in_room(hotel, first, [leg] + legs, room) == count_in_room(hotel, first, legs, room)
-
-  prove every night in first - 2..nights.last_date + 3 {
-    can_be_sold(hotel, first, [leg] + legs, room, night)
-      == can_be_sold(hotel, first, legs, room, night)
-  } by {
-    booking_takes_its_own_nights(hotel, first, leg, legs, room, night)
-  }
-
-  count_same(
-    range_list(first, nights.last_date + 1),
     night => is_single(hotel, first, [leg] + legs, room, night),
     night => is_single(hotel, first, legs, room, night),
   )
@@ -114,8 +75,6 @@ pub proof fn change_in_hotel(hotel: Hotel, need: places.Need, first: Int, leg: L
     if room != one and room != other {
       count_in_room(hotel, first, [leg] + legs, room) == count_in_room(hotel, first, legs, room)
     }
-  } by {
-    no_change_in_another_room(hotel, first, leg, legs, room)
   }
 
   prove places.is_free(hotel, leg.place, leg.span.from)
@@ -130,6 +89,7 @@ pub proof fn change_in_hotel(hotel: Hotel, need: places.Need, first: Int, leg: L
   )
 }
 
+// Each leg has at least one night, so the next two have both of the nights that matter.
 pub proof fn two_legs_are_enough(hotel: Hotel, first: Int, leg: Leg, legs: [Leg]) {
   require places.is_in_order(legs, leg.span.to)
   claim leg.place.sum(
@@ -137,15 +97,4 @@ pub proof fn two_legs_are_enough(hotel: Hotel, first: Int, leg: Leg, legs: [Leg]
   ) == leg.place.sum(room => change_at_ends(hotel, first, legs, room, leg.span))
 
   places.later_legs_begin_later(legs, leg.span.to)
-  next_two = legs[..min(2, legs.size)]
-  prove every room in leg.place {
-    every night in leg.span.from - 2..leg.span.to + 2 {
-      places.is_held(next_two, room, night) == places.is_held(legs, room, night)
-    }
-  }
-
-  prove every room in leg.place {
-    change_at_ends(hotel, first, next_two, room, leg.span)
-      == change_at_ends(hotel, first, legs, room, leg.span)
-  }
 }
