@@ -6,6 +6,9 @@
 - **Should `balcony` find a room listed as `without balcony` or `not balcony`?** It does if no
   feature begins with "balcony", since a search with no negation has to keep its offers. Names that
   begin with "no" or "non" are never found that way.
+- **Should a cell with a line break in it be refused?** It's accepted, as CSV allows. But then a
+  stray `"` at the start of one row's guest and another at the end of a later one make a single cell,
+  and the later rows in it block no room. An export wouldn't do that, but a file typed by hand could.
 
 ## Rules that must always hold
 1. I'm offered a bed for every night of my stay, exactly once, and for no other night.
@@ -18,6 +21,7 @@
 7. What's printed is the offer that I chose.
 8. Asking not to have something never counts in favor of a room that has it.
 9. The rule for `no`, `non`, `not` and `without` has no effect on a search with none of those words.
+10. Every row of the reservations blocks its room on its nights, or else the load stops.
 
 ## Other rules
 - Typed features are wishes. A free room that lacks one is listed lower, and says what it lacks. A

@@ -66,23 +66,69 @@ Both are CSV with a header, as in sample/. Other columns are ignored. They're re
 
 ## What's proved
 
-These hold for any loaded hotel and any stay, whenever the search returns (src/offers.stet):
+Each of these holds for any input, in the calls that return. src/promises.stet joins the parts up:
+the chosen slip covers each night of the typed stay once, and overlaps no row of the reservations.
 
-- Every offer covers each night of the stay exactly once, and no other night.
+**Loading** (src/load.stet), if the files are accepted:
+
+- The hotel has just the rooms and the doors that the room list's rows give, and no number twice.
+- Every row of the reservations blocks its room from the night of arrival until the morning of
+  departure. Nothing else blocks a room.
+
+This begins at a file's rows. Splitting the text into rows and a cell into items, matching numbers
+in either case, corridor order, and that a good file is accepted are only tested.
+
+**The search** (src/offers.stet):
+
+- Every offer covers each night of the stay exactly once, in order, and no other night.
 - Nobody else has an offered room on those nights. Connecting rooms have a door between them.
 - Every room or pair that's free for the whole stay is offered, including one that's vacated on the
   morning of arrival or taken on the evening of departure.
 - No possible stay has fewer room changes than an offer has.
 - There's at least one offer, unless the search names a night of the stay on which no room, or no
   pair, is free.
-- Offers are sorted by their count of missed features, and then by their count of stranded nights.
-  Working out those counts is only tested.
+- An offer's counts are true. One is the wishes that it misses, night by night. The other is how
+  many more stranded nights the hotel would have, counting every room on every date that's for sale.
+- An offer that misses fewer wishes comes first. Of two that miss as many, the one that leaves the
+  hotel fewer stranded nights comes first.
+- The search never loops forever, and nor does reading the typed features.
+
+The order is among the offers that are listed. When there are room changes, that each possible first
+room gets an offer, with the best rooms and mornings to go on by, is only tested. So is the order of
+ties.
+
+**Wishes** (src/wishes.stet):
+
+- One of two connecting rooms is enough to have something, and both are needed to avoid it.
+- The wish that's made to avoid some features is never granted by a room or a pair that has one.
+
+Which features the typed words mean, which rooms have each one, and the reading of a name such as
+`king non-smoking` are only tested.
+
+**Choosing and printing** (src/app.stet, src/slip.stet, src/main.stet, src/calendar.stet):
+
+- The offers are always those for the form as it now stands, and nothing else can be opened or
+  chosen. Opening takes the selected one, and choosing takes the opened one.
+- The slip's cells read back as exactly the offer's rooms on the offer's nights, and each line's
+  count of nights agrees with its dates.
+- The step that prints writes the whole slip of the chosen offer once, or nothing if there's none.
+- A night in the calendar is classed as booked, part of this stay or newly stranded just when it is.
+
+What the typed dates and the keys mean, drawing the screen, laying the slip's cells out in columns,
+and that a kept room is one line are only tested. So is that main gives the screen and the slip the
+hotel that it loaded, and prints from the state that the screen left.
 
 ## What's only tested
 
-The counts, the choice of the best rooms and mornings for a move, and the printed slip are compared
-with a brute-force model on 4,500 small hotels (src/model.tests). That asking not to have something
-never favors a room that has it is tested from typed words on drawn hotels (src/avoiding.tests).
-Reading the files, the dates and the features, the calendar, the keys, and that the offer you opened
-is the one printed have example tests, and some have generated ones. A script runs a year's stay in
-a hotel of 3,000 rooms. Indexes and sums are checked at run time where they aren't proved.
+- src/model.tests compares the offers, the best way to move, the Lacks and Strands columns and the
+  slip with a brute-force model, on 4,500 fixed hotels and on generated ones. They have up to six
+  rooms, and stays of up to ten nights.
+- src/main.tests runs the real main from drawn files and keys to the slip.
+- src/sheet.tests reads generated exports with awkward cells.
+- src/avoiding.tests checks from typed words that avoiding something never favors a room that has
+  it. src/plain_searches.tests compares searches that have no negation with a model.
+- The dates, the calendar and the keys have example tests, and some have generated ones.
+- A script runs a year's stay in a hotel of 3,000 rooms.
+
+It isn't proved that the program never panics. Indexes and sums are checked at run time where they
+aren't proved.

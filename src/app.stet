@@ -32,6 +32,7 @@ pub type Outcome = found(Frozen<Results>) | unreadable(dates.Problem)
 pub data Opened { request: Request, offer: Offer }
 
 pub type App {
+  // The desk that `outcome` was worked out for. Only claims read it.
   pub readonly desk: ProofOnly<Desk>,
   pub readonly form: Form,
   pub readonly outcome: Outcome,

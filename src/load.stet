@@ -231,6 +231,8 @@ pub spec fn has_night(row: Row, night: Int) -> Bool {
     and arrive.day_number() <= night < depart.day_number()
 }
 
+// Each row names a room. A night is taken just if it was before or a row has it, and nothing else
+// about the rooms has changed.
 pub spec fn has_booked(before: Hotel, after: Hotel, rows: [Row]) -> Bool {
   opaque
   after.doors == before.doors
@@ -273,6 +275,7 @@ spec fn connects_to(row: Row, room: Room) -> Bool {
   }
 }
 
+// Here `rows[at]` is the row of the room `listed[at]`.
 spec fn is_listed(rows: [Row], listed: [Room], first: Int, second: Int) -> Bool {
   connects_to(rows[first], listed[second]) or connects_to(rows[second], listed[first])
 }
