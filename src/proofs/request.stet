@@ -15,6 +15,13 @@ proof fn missed_in_first_leg(request: Request, leg: Leg, later_legs: [Leg]) {
   // The later legs have none of the first leg's nights, so the sum splits where that ends.
   places.later_legs_begin_later(later_legs, to)
   range_list_join(from, to, request.stay.to)
-  prove range_list(from, to).sum(night => request.missed_on(legs, night))
-    == (to - from) * each_night
+  sum_of_equal_terms(from, to, night => request.missed_on(legs, night), each_night)
+}
+
+proof fn sum_of_equal_terms(from: Int, to: Int, term: fn(Int) -> Int, value: Int) {
+  decreases to - from
+  require from <= to, every n in from..to { term(n) == value }
+  claim range_list(from, to).sum(term) == (to - from) * value
+
+  if from < to { sum_of_equal_terms(from, to - 1, term, value) }
 }
