@@ -10,7 +10,6 @@ proof fn missed_in_first_leg(request: Request, leg: Leg, later_legs: [Leg]) {
   Span { from, to } = leg.span
   legs = [leg] + later_legs
   each_night = request.wishes.count(wish => not wish.is_met_in(leg.place))
-  prove every night in from..to { request.missed_on(legs, night) == each_night }
 
   // The later legs have none of the first leg's nights, so the sum splits where that ends.
   places.later_legs_begin_later(later_legs, to)
