@@ -87,3 +87,18 @@ test "a reservation that can't be placed is never skipped" {
   expect reservation_mistake("A,2,2027-01-02,{each("2027-01-01", "2027-01-02")}")
     == "2: depart has to be later than arrive"
 }
+
+test "ditto marks don't hide a reservation" {
+  typed = """
+    room,arrive,depart,guest
+    1,2027-01-07,2027-01-09,Smith
+    2,2027-01-07,2027-01-09,"
+    3,2027-01-07,2027-01-09,"
+    """
+  var loaded = rooms("room,floor\n1,1\n2,1\n3,1\n")
+  expect reservations(edit loaded, typed) fails Mistake { line: 3, .. }
+}
+
+test "ditto marks don't hide a room" {
+  expect rooms("room,floor,features\n1,1,king\n2,1,\"\n3,1,\"\n") fails Mistake { line: 3, .. }
+}
