@@ -6,9 +6,6 @@
 - **Should `balcony` find a room listed as `without balcony` or `not balcony`?** It does if no
   feature begins with "balcony", since a search with no negation has to keep its offers. Names that
   begin with "no" or "non" are never found that way.
-- **Should a cell with a line break in it be refused?** It's accepted, as CSV allows. But then a
-  stray `"` at the start of one row's guest and another at the end of a later one make a single cell,
-  and the later rows in it block no room. An export wouldn't do that, but a file typed by hand could.
 
 ## Rules that must always hold
 1. I'm offered a bed for every night of my stay, exactly once, and for no other night.
@@ -56,5 +53,8 @@
 - A room's neighbors are the two on each side of it by number on its floor, and those it connects to.
 - A row that can't be read stops the load, with its line number. That includes a reservation for an
   unknown room, for no room or for no nights. Overlapping reservations are accepted.
+- A quoted cell may take several lines. But if it joins two lines that each look like a row, with
+  enough cells and a date under `arrive` or a number under `floor`, it's taken for a stray quote,
+  and stops the load.
 - Every row of the reservations counts as booked, so canceled ones have to be left out of the file.
 - Room numbers and headings ignore case. A byte that isn't UTF-8 is shown as a replacement character.

@@ -124,7 +124,8 @@ hotel that it loaded, and prints from the state that the screen left.
   slip with a brute-force model, on 4,500 fixed hotels and on generated ones. They have up to six
   rooms, and stays of up to ten nights.
 - src/main.tests runs the real main from drawn files and keys to the slip.
-- src/sheet.tests reads generated exports with awkward cells.
+- src/sheet.tests reads generated exports with awkward cells, and src/stray_quotes.tests reads
+  files with quotes typed by mistake.
 - src/avoiding.tests checks from typed words that avoiding something never favors a room that has
   it. src/plain_searches.tests compares searches that have no negation with a model.
 - The dates, the calendar and the keys have example tests, and some have generated ones.

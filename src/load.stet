@@ -23,7 +23,15 @@ pub fn rooms(text: Str) -> Hotel {
   Hotel { rooms: in_order, doors: read_doors(listed.map(((_, row)) => row), in_order) }
 }
 
-pub fn room_rows(text: Str) -> List<Row> { sheet.rows(text, ["room", "floor"]) }
+pub fn room_rows(text: Str) -> List<Row> {
+  sheet.rows(text, sheet.Layout {
+    required_columns: ["room", "floor"],
+    telltale_column: "floor",
+    is_telltale: is_floor,
+  })
+}
+
+fn is_floor(cell: Str) -> Bool { cell.to_int() is not none }
 
 // Returns each room with its row, in corridor order.
 fn read_rooms(rows: [Row]) -> List<(Room, Row)> {
@@ -78,7 +86,15 @@ pub fn reservations(edit into: Hotel, text: Str) {
   book(edit into, reservation_rows(text))
 }
 
-pub fn reservation_rows(text: Str) -> List<Row> { sheet.rows(text, ["room", "arrive", "depart"]) }
+pub fn reservation_rows(text: Str) -> List<Row> {
+  sheet.rows(text, sheet.Layout {
+    required_columns: ["room", "arrive", "depart"],
+    telltale_column: "arrive",
+    is_telltale: is_date,
+  })
+}
+
+fn is_date(cell: Str) -> Bool { time.Date.parse(cell) is not none }
 
 fn book(edit into: Hotel, rows: [Row]) {
   claim if succeeds and has_distinct_numbers(old into.rooms) { has_booked(old into, into, rows) }

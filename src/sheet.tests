@@ -9,6 +9,14 @@ const awkward_cells = [
 
 const headings: List<Text> = ["room", "arrive", "guest"]
 
+const layout = Layout {
+  required_columns: ["room"],
+  telltale_column: "room",
+  is_telltale: is_number,
+}
+
+fn is_number(cell: Str) -> Bool { cell.to_int() is not none }
+
 test "every row of an export is read, in order, with its own cells and line" (seed: u64) {
   var rng = random.new(seed)
   separator: csv.Separator = each(',', ';', '\t', '|')
@@ -24,24 +32,34 @@ test "every row of an export is read, in order, with its own cells and line" (se
   }
 
   if rng.below(2) == 0 { text = text.trim_suffix("\n").trim_suffix("\r") }
-  found = rows(text, ["room"])
+  found = rows(text, layout)
   expect found.map(row => (row.line, headings.map(heading => copy row.cell(heading)))) == expected
 }
 
 test "any kind of space around a cell is dropped" {
   space = each(" ", "\u{a0}", "\u{3000}")
-  expect rows("room,floor\n{space}101{space},1", ["room"]).map(row => copy row.cell("room"))
+  expect rows("room,floor\n{space}101{space},1", layout).map(row => copy row.cell("room"))
     == ["101"]
 }
 
 test "a damaged row stops the load, and doesn't end it early" {
   damaged = each("2", "2,1,1", "2,\"1", "2,1\"", "2,\"1\"x", "2,1\r3,1")
-  expect rows("room,floor\n1,1\n{damaged}\n4,1\n", ["room"]) fails Mistake { line: 3, .. }
+  expect rows("room,floor\n1,1\n{damaged}\n4,1\n", layout) fails Mistake { line: 3, .. }
 }
 
 test "a heading that's given twice is refused, since either column could be meant" {
-  expect rows("room,arrive,{each("arrive", " Arrive")}\n1,2,3", ["room"]) fails Mistake {
+  expect rows("room,arrive,{each("arrive", " Arrive")}\n1,2,3", layout) fails Mistake {
     line: 1,
     ..,
   }
+}
+
+test "a quote that runs on from the header is reported on the header's line" {
+  expect rows("\n\nroom,\"guest\n1,Li\"\n2,Wen", layout) fails Mistake { line: 3, .. }
+}
+
+test "any text is either read or refused" (body: List<u8>) {
+  pieces = ["\"", "\"", ",", "\n", "\n", "\r\n", "1", "room"]
+  text = body.map(choice => pieces[choice % pieces.size]).join("")
+  _ = rows("{each("", "room,", "room,guest\n")}{text}", layout) catch _ { return }
 }
