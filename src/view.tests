@@ -285,3 +285,15 @@ test "a stay with a room change says for how many nights it has what's avoided" 
   expect answer_to("\t4\t\tno smoking", rooms, booked)
     == ["Looking for: no smoking.", "101 (1) > 102 (3) no smoking (1) none smoking, bathtub"]
 }
+
+test "a smoking room comes last even if the room list has brackets or a slash" {
+  (clean, smoky) =
+    each(("king (non-smoking)", "king (smoking)"), ("king/non-smoking", "king/smoking"))
+  rooms = "room,floor,features\n101,1,{clean}\n102,1,{smoky}"
+  expect answer_to("{for_one_room}no smoking", rooms)[1] == "101 none {clean}"
+}
+
+test "a smoking room comes last even if the search has brackets, a slash or a period" {
+  typed = each("(non-smoking room)", "sauna/non-smoking", "no smoking.")
+  expect answer_to("{for_one_room}{typed}")[4] == "101 no smoking none smoking"
+}
