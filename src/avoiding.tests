@@ -88,3 +88,46 @@ test "a wish to avoid something is missed once a night, unless every room of the
     }
   }
 }
+
+// What may come before and after a feature, in a room list or a search.
+const punctuations = [
+  ("(", ")"),
+  ("[", "]"),
+  ("/", ""),
+  (" / ", "/"),
+  (": ", "."),
+  ("|", "!"),
+  ("+", "?"),
+  (" & ", "*"),
+  ("\"", "\""),
+  ("'", "'"),
+  ("“", "”"),
+  ("（", "）"),
+  (" – ", "…"),
+  ("—", ""),
+]
+
+const hyphens = ["-", "_", "\u{2010}", "\u{2011}", "–"]
+
+fn punctuated(edit rng: random.Rng, feature: Str) -> Text {
+  (before, after) = punctuations[rng.below(punctuations.size)]
+  "king{before}{feature.replace("-", hyphens[rng.below(hyphens.size)])}{after}"
+}
+
+test "punctuation, whether it's listed or typed, never changes which rooms miss a wish" {
+  need = each(Need.all)
+  thing = each(Thing.all)
+  for seed in u64(0)..50 {
+    var rng = random.new(seed), plain = copy drawn_desk(seed).hotel
+    var marked = copy plain
+    for at, room in drawn_desk(seed).hotel.rooms {
+      plain.rooms[at].features = room.features.map(feature => "king {feature}")
+      marked.rooms[at].features = room.features.map(feature => punctuated(edit rng, feature))
+    }
+
+    typed = "{negations[rng.below(negations.size)]}{thing.name}"
+    expected = missed(Desk(plain, 0), need, "king {typed}")
+    expect missed(Desk(marked, 0), need, "king {typed}") == expected
+    expect missed(Desk(plain, 0), need, punctuated(edit rng, typed)) == expected
+  }
+}
