@@ -37,6 +37,8 @@
 - A typed word means the feature with that whole name, or else those that begin with it, or else
   those with a later word that does, apart from "no …" and "non-…". One that fits nothing is
   reported and ignored.
+- Punctuation in a feature counts as a space, whether it's typed or listed, except in a number or a
+  word such as `a/c` or `children's`.
 - A room that's listed both ways, as in `no view; garden view`, has the thing, so it lacks `no view`.
 - A listed name with a negation inside it, such as `king non-smoking`, can be typed whole, and then
   takes both of two connecting rooms. It's what `no smoking` means only if "smoking" fits nothing else.

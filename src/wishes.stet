@@ -1,7 +1,7 @@
 // Turns what the receptionist types, such as "bath, high floor", into the features that it means.
-import unicode
 import ./hotel { Hotel, Room, RoomIndex }
 import ./places { Place }
+import ./spelling { plain_words }
 
 const separators = ascii_set(",;")
 const filler_words = ["a", "an", "and", "on", "or", "the", "with"]
@@ -258,17 +258,3 @@ fn is_negation(word: Str) -> Bool { negations.any(negation => negation == word) 
 
 // Adding "not" and "without" here would change searches that have no negation in them.
 fn is_negative(feature: Str) -> Bool { feature.starts_with("no ") or feature.starts_with("non ") }
-
-// Splits at spaces and hyphens, and ignores case. The sign in "floor -1" is kept.
-fn plain_words(text: Str) -> List<Text> {
-  var words = List<Text>()
-  for word in unicode.words(unicode.fold_full(unicode.nfc(text))) {
-    if word.to_int() is not none {
-      words.push(word)
-    } else {
-      for piece in word.replace("-", " ").words() { words.push(piece) }
-    }
-  }
-
-  words
-}

@@ -1,0 +1,32 @@
+// Splits a feature into words, in the same way whether it's listed or typed.
+import unicode
+
+// Ignores case, and splits at spaces and punctuation.
+pub fn plain_words(text: Str) -> List<Text> {
+  chars = unicode.fold_full(unicode.nfc(text)).char_list()
+  var spaced = ""
+  for at, char in chars {
+    is_kept = not is_mark(char) or belongs_to_word(chars[..at], char, chars[at + 1..])
+    spaced.push_char(if is_kept { char } else { ' ' })
+  }
+
+  unicode.words(spaced).map(word => copy word)
+}
+
+// As in "floor -1", "2.5", "a/c" and "children's".
+fn belongs_to_word(before: [Char], mark: Char, after: [Char]) -> Bool {
+  size_before = before.size - 1 - (before.find_last_where(ends_word) else -1)
+  size_after = after.find_where(ends_word) else after.size
+  if size_after == 0 { return false }
+  if size_before == 0 { return mark == '-' and after[0].is_digit() }
+  if unicode.category(mark) is :dash_punctuation { return false }
+  if before[before.size - 1].is_digit() and after[0].is_digit() { return true }
+  size_after == 1 and (size_before == 1 or mark is '\'' | '’')
+}
+
+fn ends_word(char: Char) -> Bool { char.is_space() or is_mark(char) }
+
+// Other symbols, such as ♿ and €, are like letters.
+fn is_mark(char: Char) -> Bool {
+  unicode.category(char).label.starts_with("P") or unicode.category(char) is :math_symbol
+}
