@@ -297,3 +297,19 @@ test "a smoking room comes last even if the search has brackets, a slash or a pe
   typed = each("(non-smoking room)", "sauna/non-smoking", "no smoking.")
   expect answer_to("{for_one_room}{typed}")[4] == "101 no smoking none smoking"
 }
+
+const room_types = """
+  room,floor,features
+  101,1,smoking king
+  102,1,non-smoking king
+  103,1,non-smoking twin
+  """
+
+test "a smoking room comes last if the names of room types begin with non-smoking" {
+  expect answer_to("{for_one_room}non-smoking", room_types)[1..3]
+    == ["102 none non-smoking king", "103 none non-smoking twin"]
+}
+
+test "a non-smoking king doesn't come first for a guest who asks for no king" {
+  expect answer_to("{for_one_room}no king", room_types)[1] == "103 none non-smoking twin"
+}
