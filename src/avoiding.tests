@@ -131,3 +131,32 @@ test "punctuation, whether it's listed or typed, never changes which rooms miss 
     expect missed(Desk(plain, 0), need, punctuated(edit rng, typed)) == expected
   }
 }
+
+// Ways to put a room's bed and its rule on smoking in its features.
+const type_names = ["RULE BED", "BED RULE", "BED (RULE)", "RULE / BED", "RULE room;BED", "RULE;BED"]
+
+const beds = ["king", "twin", "queen"]
+
+test "however room types are named, just the rooms that have what's avoided miss the wish" {
+  need = each(Need.all)
+  name = each(type_names)
+  for seed in u64(0)..40 {
+    var rng = random.new(seed), building = copy drawn_desk(seed).hotel
+    types = building.rooms.map(
+      _ => (beds[rng.below(3)], if rng.below(3) == 0 { "smoking" } else { "non-smoking" })
+    )
+
+    for at, (bed, rule) in types {
+      building.rooms[at].features =
+        name.replace("BED", bed).replace("RULE", rule).split(';').map(feature => copy feature)
+    }
+
+    desk = Desk(building, 0)
+    for unwanted in ["smoking", "king", "twin"] {
+      for (place, cost) in cost_of_avoiding(desk, need, unwanted[..4], seed) {
+        has_it = place.any(room => types[room].0 == unwanted or types[room].1 == unwanted)
+        expect cost == if has_it { nights } else { 0 }
+      }
+    }
+  }
+}
