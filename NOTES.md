@@ -42,7 +42,8 @@
 - A room that's listed both ways, as in `no view; garden view`, has the thing, so it lacks `no view`.
 - A listed name with a negation inside it, such as `king non-smoking`, can be typed whole, and then
   takes both of two connecting rooms. It's what `no smoking` means only if "smoking" fits nothing else.
-- If the room list has several names for being without one thing, any of them will do.
+- If the room list has several names for being without one thing, any of them will do. So `no smoking`
+  is granted by `non-smoking king` and by `non-smoking twin`. The first is still a king to avoid.
 - `not non-smoking` avoids the rooms listed as `non-smoking`. If two negations in a row aren't part
   of a listed name, the first is reported and ignored.
 - High floors are the top third of the floors that have rooms, and low floors the bottom third,

@@ -84,7 +84,7 @@ fn Catalog.add_opposites(edit self) {
   features = @rooms_with.keys()
   for feature in features {
     thing = denied_by(feature) else continue
-    if affirmed_by(feature).is_empty() or unwanted_by(thing, features).is_empty() {
+    if is_negation(feature.cut(' ').0) or unwanted_by(thing, features).is_empty() {
       @opposites.get_or_insert(thing, []).push(feature)
     }
   }
@@ -129,7 +129,8 @@ fn Catalog.read_negation(self, words: [Text], start: Int, edit reading: Reading)
   rest = words[start..]
   size = phrase_size(rest, phrase => unwanted_by(phrase, things))
   if size > 0 {
-    reading.add(@wish_to_avoid(unwanted_by(rest[..size].join(" "), things)))
+    phrase = rest[..size].join(" ")
+    reading.add(@wish_to_avoid(phrase, unwanted_by(phrase, things)))
     return start + size
   }
 
@@ -144,7 +145,7 @@ fn Catalog.read_negation(self, words: [Text], start: Int, edit reading: Reading)
 }
 
 // A shortened name can fit several things, and a room has to be without them all.
-fn Catalog.wish_to_avoid(self, things: [Text]) -> Wish {
+fn Catalog.wish_to_avoid(self, phrase: Str, things: [Text]) -> Wish {
   // A room or a pair that has any of the things never grants the wish.
   claim every thing in things {
     every place: Place {
@@ -152,14 +153,22 @@ fn Catalog.wish_to_avoid(self, things: [Text]) -> Wish {
     }
   }
 
-  var names = List<Text>(), unnamed = List<Text>(), rooms = @all_rooms
+  // "non smoking king" and "non smoking twin" are two ways to be without smoking, and either will
+  // do. Neither is a way to be without a king or a twin.
+  var ways = Map<Text, List<Text>>(), unnamed = List<Text>()
   for thing in things {
-    if @opposites.get(thing) is some(listed) {
-      names.extend(listed)
-      rooms.retain_all(@rooms_true_to(listed))
-    } else {
+    own_names = (@opposites.get(thing) else []).filter(name => not things.has(name))
+    if not own_names.is_empty() {
+      ways.get_or_insert(as_far_as(phrase, thing), []).extend(own_names)
+    } else if @rooms_with.has(thing) {
       unnamed.push(thing)
     }
+  }
+
+  var names = List<Text>(), rooms = @all_rooms
+  for _, listed in ways {
+    names.extend(listed)
+    rooms.retain_all(@rooms_true_to(listed))
   }
 
   if not unnamed.is_empty() { names.push("no {unnamed.join("/")}") }
@@ -168,6 +177,13 @@ fn Catalog.wish_to_avoid(self, things: [Text]) -> Wish {
     rooms: rooms.difference(@rooms_with_any(things)),
     is_to_avoid: true,
   }
+}
+
+// The name up to the last word that the phrase begins: "smoking" for "smok" and "smoking king".
+fn as_far_as(phrase: Str, name: Str) -> Text {
+  start = " {name}".find_bytes(" {phrase}") else panic("the phrase fits the name")
+  end = start + phrase.size
+  name.first_bytes(end + name.bytes[end..].find_or_end(' '))
 }
 
 // The rooms that have a feature such as "no view", unless they have a "garden view" as well.
@@ -220,7 +236,7 @@ fn unwanted_by(phrase: Str, names: [Text]) -> List<Text> {
   closest_fits(
     phrase,
     names,
-    name => name.contains(" {phrase}") and affirmed_by(name).contains(" {phrase}"),
+    name => name.contains(" {phrase}") and " {affirmed_by(name)}".contains(" {phrase}"),
   )
 }
 
@@ -240,10 +256,17 @@ fn start_of_negated(words: [Text]) -> Int? {
   1 + try words[1..].find_where(word => not is_filler(word))
 }
 
-// The part of a feature that comes before any negation.
+// The words of a feature that aren't denied. "non" covers one word, as in "non smoking king", and
+// the other negations cover all that follow them.
 fn affirmed_by(feature: Str) -> Text {
-  words = plain_words(feature)
-  words[..words.find_where(word => is_negation(word)) else words.size].join(" ")
+  var affirmed = List<Text>(), is_after_non = false
+  for word in plain_words(feature) {
+    if is_negation(word) and word != "non" { break }
+    if word != "non" and not is_after_non { affirmed.push(word) }
+    is_after_non = word == "non"
+  }
+
+  affirmed.join(" ")
 }
 
 // What a feature says that a room is without, such as "bathtub" for "without a bathtub".

@@ -120,3 +120,8 @@ test "a typed name with a negation inside it never favors a room or a pair that 
 }
 
 test "any text can be typed" (typed: Text) { _ = meaning(typed) }
+
+test "a shortened name that fits two things takes the list's own name for being without each" {
+  listed = "room,floor,features\n1,1,no bathtub\n2,1,no bathrobe\n3,1,no bathtub;no bathrobe"
+  expect meaning("no bath", listed) == "no bathtub/no bathrobe [2]"
+}
