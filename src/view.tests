@@ -313,3 +313,9 @@ test "a smoking room comes last if the names of room types begin with non-smokin
 test "a non-smoking king doesn't come first for a guest who asks for no king" {
   expect answer_to("{for_one_room}no king", room_types)[1] == "103 none non-smoking twin"
 }
+
+test "features that are on separate lines of a cell are separate features" {
+  rooms = "room,floor,features\n101,1,\"king\nbathtub\"\n102,1,bathtub\n103,1,shower"
+  expect answer_to("{for_one_room}no bathtub", rooms)[1..]
+    == ["103 none shower", "101 no bathtub none king, bathtub", "102 no bathtub none bathtub"]
+}
