@@ -45,16 +45,18 @@ fn read_rows(text: Str, layout: Layout) -> List<Row> {
 
   // Two stray quotes make one valid cell of all that's between them, even if that's other rows.
   lines = text.lines()
-  if layout.rows_among(lines[reader.line - 1..][..header_size], separator, reader.names) > 0 {
+  later_header_lines = lines[reader.line..][..header_size - 1]
+  if later_header_lines.any(line => layout.has_telltale(line.split(separator).list())) {
     fail Mistake { line: reader.line, message: runs_on }
   }
 
   var found = List<Row>()
   while reader.next() {
-    size = lines_in(reader.row)
-    if size > 1
-        and layout.rows_among(lines[reader.line - 1..][..size], separator, reader.names) > 1 {
-      fail Mistake { line: reader.line, message: runs_on }
+    if reader.row.any(cell => layout.could_hide_a_row(cell, separator)) {
+      taken = lines[reader.line - 1..][..lines_in(reader.row)]
+      if layout.rows_among(taken, separator, reader.names) > 1 {
+        fail Mistake { line: reader.line, message: runs_on }
+      }
     }
 
     if reader.row.all(cell => cell.is_blank()) { continue }
@@ -68,17 +70,25 @@ fn read_rows(text: Str, layout: Layout) -> List<Row> {
 
 fn lines_in(cells: [Text]) -> Int { 1 + cells.sum(cell => cell.count("\n")) }
 
-// How many of the lines would pass for rows if quotes meant nothing.
+fn Layout.could_hide_a_row(self, cell: Str, separator: csv.Separator) -> Bool {
+  cell.has('\n') and cell.lines().any(line => @has_telltale(line.split(separator).list()))
+}
+
+// How many of the lines would pass for rows if quotes didn't join cells.
 fn Layout.rows_among(self, lines: [Str], separator: csv.Separator, headings: [Text]) -> Int {
   column = headings.find(@telltale_column) else panic("the telltale column is required")
   lines.count(line => {
-    cells = line.split(separator).list()
+    pieces = line.split(separator).list()
 
     // Each separator inside a cell, as in "Li, Wen", can move the column along by one.
-    extra = cells.size - headings.size
-    extra >= 0
-      and cells[column..=column + extra].any(
-        cell => (@is_telltale)(unicode.trim(cell.trim_chars("\"")))
-      )
+    extra = pieces.size - headings.size
+    extra >= 0 and @has_telltale(pieces[column..=column + extra])
+  })
+}
+
+fn Layout.has_telltale(self, pieces: [Str]) -> Bool {
+  pieces.any(piece => {
+    unquoted = piece.strip_prefix("\"")?.strip_suffix("\"") else piece
+    (@is_telltale)(unicode.trim(unquoted))
   })
 }

@@ -107,3 +107,24 @@ test "an export whose notes take several lines is read in full" (seed: u64) {
   expect booked_rooms(exported(seed, ["room", "arrive", "depart"])) == room_count
   expect load.rooms(exported(seed, ["room", "floor"])).rooms.size == room_count
 }
+
+test "a quoted list of numbers doesn't make the line that it's on look like a row" {
+  others = "2,1,,\n3,1,,\n4,1,,\n5,1,,"
+  listed = each("2,3,4", "2, 3, 4, 5")
+  expect load.rooms(
+    "room,floor,features,connects\n1,1,\"king\nsofa\",\"{listed}\"\n{others}"
+  ).rooms.size == 5
+}
+
+test "a row that's hidden by an unclosed quote is noticed even if a comma has moved its cells" {
+  expect booked_rooms("""
+    guest,room,arrive,depart
+    "Li, Wen,100,2027-01-07,2027-01-09
+    Sato",101,2027-01-07,2027-01-09
+    """) fails _
+}
+
+test "a quote in the header may be closed in any column, but a heading may take two lines" {
+  expect booked_rooms("arrive,room,guest,depart,\"phone\n2027-01-07,103,\",2027-01-09,Li") fails _
+  expect load.rooms("room,\"Rate\n2027\",floor\n1,90,1").rooms.size == 1
+}
