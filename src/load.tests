@@ -1,3 +1,4 @@
+import random
 import ./sheet { Mistake }
 
 fn room_mistake(text: Str) -> Text {
@@ -101,4 +102,19 @@ test "ditto marks don't hide a reservation" {
 
 test "ditto marks don't hide a room" {
   expect rooms("room,floor,features\n1,1,king\n2,1,\"\n3,1,\"\n") fails Mistake { line: 3, .. }
+}
+
+test "a cell's items are read back, whatever is put between them" (seed: u64) {
+  var rng = random.new(seed)
+  gaps = [";", ",", " ; ", "\n", "\r\n", "\r", ";\n", "\n\n"]
+  var features = "", connects = ""
+  for (feature, number) in [("king", "2"), ("sea view", "3"), ("tea/coffee", "4")] {
+    features.add("{feature}{gaps[rng.below(gaps.size)]}")
+    connects.add("{number}{gaps[rng.below(gaps.size)]}")
+  }
+
+  loaded =
+    rooms("room,floor,features,connects\n1,1,\"{features}\",\"{connects}\"\n2,1,,\n3,1,,\n4,1,,")
+  expect loaded.rooms[0].features == ["king", "sea view", "tea/coffee"]
+  expect loaded.doors.map(door => (door.first, door.second)) == [(0, 1), (0, 2), (0, 3)]
 }
