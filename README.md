@@ -60,7 +60,7 @@ The rule has limits, so check the line that says "Looking for":
 Both are CSV with a header, as in sample/. Other columns are ignored. They're read once, at the start.
 
 - **Rooms** has `room` and `floor`. It may have `features` and `connects`, which are lists
-  separated by semicolons. A door can be listed from either side.
+  separated by semicolons, commas or line breaks. A door can be listed from either side.
 - **Reservations** has `room`, `arrive` and `depart`, with dates such as 2027-01-31. It may have
   `guest`.
 

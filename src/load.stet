@@ -8,7 +8,7 @@ import ./sheet { Row }
 
 part proofs/load
 
-const list_separators = ascii_set(";,")
+const list_separators = ascii_set(";,\r\n")
 
 // Reads the room list, which has the columns room and floor, and may have features and connects.
 pub fn rooms(text: Str) -> Hotel {
