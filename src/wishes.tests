@@ -125,3 +125,8 @@ test "a shortened name that fits two things takes the list's own name for being 
   listed = "room,floor,features\n1,1,no bathtub\n2,1,no bathrobe\n3,1,no bathtub;no bathrobe"
   expect meaning("no bath", listed) == "no bathtub/no bathrobe [2]"
 }
+
+test "floor 1 isn't short for floor 10" {
+  tower = "room,floor\n201,2\n1001,10\n1101,11"
+  expect meaning("floor 1", tower) == "floor 2/floor 10/floor 11 [0, 1, 2], 1?"
+}
