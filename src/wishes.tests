@@ -1,3 +1,4 @@
+import random
 import ./load
 
 const room_list = """
@@ -129,4 +130,22 @@ test "a shortened name that fits two things takes the list's own name for being 
 test "floor 1 isn't short for floor 10" {
   tower = "room,floor\n201,2\n1001,10\n1101,11"
   expect meaning("floor 1", tower) == "floor 2/floor 10/floor 11 [0, 1, 2], 1?"
+}
+
+test "a typed number sets apart the rooms with just that number, or else is reported" (seed: u64) {
+  var rng = random.new(seed)
+  numbers = List.filled_by(6, _ => rng.below(40) - 10).sorted()  // The rooms are put in this order.
+  rows = List.filled_by(6, at => "{at},{numbers[at]},sleeps {numbers[at]} people")
+  catalog = Catalog(load.rooms("room,floor,features\n{rows.join("\n")}"))
+  (before, is_to_avoid) =
+    each(("floor ", false), ("sleeps ", false), ("", false), ("not on floor ", true))
+  for typed in -3..=3 {
+    reading = catalog.read("{before}{typed}")
+    granted = List.filled_by(6, at => reading.wishes.count(wish => wish.is_granted_by([Size(at)])))
+    if numbers.has(typed) {
+      expect granted == numbers.map(number => Int((number == typed) != is_to_avoid))
+    } else {
+      expect reading.unknown_words == ["{typed}"] and granted.all(count => count == granted[0])
+    }
+  }
 }
