@@ -36,7 +36,7 @@
   a stay with room changes misses a wish once for each night without it.
 - A typed word means the feature with that whole name, or else those that begin with it, or else
   those with a later word that does, apart from "no …" and "non-…". One that fits nothing is
-  reported and ignored.
+  reported and ignored. A number can't be shortened, so `floor 1` never means floor 10.
 - Punctuation in a feature counts as a space, whether it's typed or listed, except in a number or a
   word such as `a/c` or `children's`.
 - A room that's listed both ways, as in `no view; garden view`, has the thing, so it lacks `no view`.

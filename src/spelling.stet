@@ -1,4 +1,4 @@
-// Splits a feature into words, in the same way whether it's listed or typed.
+// Splits a feature into words, in the same way whether it's listed or typed, and compares them.
 import unicode
 
 // Ignores case, and splits at spaces and punctuation.
@@ -11,6 +11,21 @@ pub fn plain_words(text: Str) -> List<Text> {
   }
 
   unicode.words(spaced).map(word => copy word)
+}
+
+// A word may be shortened, but a number may not: "floor 1" doesn't begin "floor 10".
+pub fn begins(phrase: Str, name: Str) -> Bool {
+  rest = name.strip_prefix(phrase) else return false
+  ends_in_digit = phrase.bytes.last() is some(last) and last.is_digit()
+  not (ends_in_digit and rest.cut(' ').0.bytes.any(byte => byte.is_digit()))
+}
+
+pub fn begins_later_word(phrase: Str, name: Str) -> Bool {
+  for at, byte in name.bytes {
+    if byte == ' ' and begins(phrase, name.last_bytes(name.size - at - 1)) { return true }
+  }
+
+  false
 }
 
 // As in "floor -1", "2.5", "a/c" and "children's".

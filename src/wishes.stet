@@ -1,7 +1,7 @@
 // Turns what the receptionist types, such as "bath, high floor", into the features that it means.
 import ./hotel { Hotel, Room, RoomIndex }
 import ./places { Place }
-import ./spelling { plain_words }
+import ./spelling { begins, begins_later_word, plain_words }
 
 const separators = ascii_set(",;")
 const filler_words = ["a", "an", "and", "on", "or", "the", "with"]
@@ -227,7 +227,7 @@ fn Catalog.features_meant_by(self, phrase: Str) -> List<Text> {
   closest_fits(
     phrase,
     @rooms_with.keys(),
-    name => name.contains(" {phrase}") and not is_negative(name),
+    name => begins_later_word(phrase, name) and not is_negative(name),
   )
 }
 
@@ -236,7 +236,7 @@ fn unwanted_by(phrase: Str, names: [Text]) -> List<Text> {
   closest_fits(
     phrase,
     names,
-    name => name.contains(" {phrase}") and " {affirmed_by(name)}".contains(" {phrase}"),
+    name => begins_later_word(phrase, name) and begins_later_word(phrase, " {affirmed_by(name)}"),
   )
 }
 
@@ -245,7 +245,7 @@ fn unwanted_by(phrase: Str, names: [Text]) -> List<Text> {
 fn closest_fits(phrase: Str, names: [Text], fits_later_word: fn(Str) -> Bool) -> List<Text> {
   if names.any(name => name == phrase) { return [phrase] }
 
-  begun = names.filter(name => name.starts_with(phrase))
+  begun = names.filter(name => begins(phrase, name))
   if not begun.is_empty() { return begun }
   names.filter(name => fits_later_word(name))
 }
