@@ -118,3 +118,8 @@ test "a cell's items are read back, whatever is put between them" (seed: u64) {
   expect loaded.rooms[0].features == ["king", "sea view", "tea/coffee"]
   expect loaded.doors.map(door => (door.first, door.second)) == [(0, 1), (0, 2), (0, 3)]
 }
+
+test "room 1-2 is next to room 1-1" {
+  loaded = rooms("room,floor\n1-1,1\n1-2,1\n1-10,1\n1-11,1")
+  expect loaded.rooms.map(room => room.number) == ["1-1", "1-2", "1-10", "1-11"]
+}
