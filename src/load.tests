@@ -123,3 +123,18 @@ test "room 1-2 is next to room 1-1" {
   loaded = rooms("room,floor\n1-1,1\n1-2,1\n1-10,1\n1-11,1")
   expect loaded.rooms.map(room => room.number) == ["1-1", "1-2", "1-10", "1-11"]
 }
+
+test "however a corridor's rooms are numbered, they're put back in order" (seed: u64) {
+  var rng = random.new(seed), numbers = List<Text>()
+  pattern = each("#", "a#", "1-#", "b2.#", "west #", "#-1")
+  for position in 1..=12 {
+    for suffix in ["", "a", "b"].first_items(1 + rng.below(3)) {
+      number = "{pattern.replace("#", position.zero_pad(1 + rng.below(3)))}{suffix}"
+      numbers.push(if rng.below(2) == 0 { number.upper_ascii() } else { number })
+    }
+  }
+
+  var rows = numbers.map(number => "{number},1")
+  rng.shuffle(edit rows)
+  expect rooms("room,floor\n{rows.join("\n")}").rooms.map(room => room.number) == numbers
+}
