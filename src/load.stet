@@ -203,11 +203,19 @@ fn items(cell: Str) -> List<Text> {
   found
 }
 
-// Compares the first run of digits as a number, to give the order 9, 10, 10A, 11.
-fn number_order(number: Str) -> (Text, Int, Text, Text) {
-  (prefix, rest) = unicode.split_prefix_where(number, char => not char.is_digit())
-  (digits, suffix) = unicode.split_prefix_where(rest, char => char.is_digit())
-  (prefix, digits.size, digits, suffix)
+// Compares each run of digits as a number, to give the order 9, 10, 10A, 11, or 1-9, 1-10.
+fn number_order(number: Str) -> List<(Text, Int, Text)> {
+  key = unicode.name_key(number)
+  var parts = List<(Text, Int, Text)>(), rest = key[..]
+  while not rest.is_empty() {
+    (prefix, from_digits) = unicode.split_prefix_where(rest, char => not char.is_digit())
+    (digits, after) = unicode.split_prefix_where(from_digits, char => char.is_digit())
+    (_, significant) = unicode.split_prefix_where(digits, char => char == '0')
+    parts.push((prefix, significant.size, significant))
+    rest = after
+  }
+
+  parts
 }
 
 // Finds rooms by their numbers, in upper or lower case.
