@@ -138,3 +138,13 @@ test "however a corridor's rooms are numbered, they're put back in order" (seed:
   rng.shuffle(edit rows)
   expect rooms("room,floor\n{rows.join("\n")}").rooms.map(room => room.number) == numbers
 }
+
+test "two columns that aren't used may have the same heading" {
+  var loaded = rooms("room,floor\n1,1")
+  reservations(edit loaded, "room,arrive,depart,Name,Name\n1,2027-01-07,2027-01-09,Wen,Li")
+  expect loaded.rooms[0].reservations.size == 1
+}
+
+test "a heading may end in a no-break space" {
+  expect rooms("room,floor,features\u{a0}\n1,1,smoking").rooms[0].features == ["smoking"]
+}
