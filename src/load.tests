@@ -148,3 +148,32 @@ test "two columns that aren't used may have the same heading" {
 test "a heading may end in a no-break space" {
   expect rooms("room,floor,features\u{a0}\n1,1,smoking").rooms[0].features == ["smoking"]
 }
+
+// Adds spare columns anywhere, and spells each heading in a drawn way.
+fn with_drawn_header(edit rng: random.Rng, plain: Str) -> Text {
+  var lines = plain.lines().map(line => line.split(',').map(cell => copy cell))
+  for _ in 0..rng.below(6) {
+    at = rng.below(lines[0].size + 1)
+    heading = ["", "name", "Name", "notes"][rng.below(4)]
+    for row, edit cells in lines {
+      cells.insert(at, if row == 0 { heading } else { "x" })
+    }
+  }
+
+  for edit heading in lines[0] {
+    space = ["", " ", "\u{a0}", "\u{3000}"][rng.below(4)]
+    heading = "{space}{if rng.below(2) == 0 { heading.upper_ascii() } else { copy heading }}{space}"
+  }
+
+  lines.map(cells => cells.join(",")).join("\n")
+}
+
+test "spare columns, and the case and spacing of headings, change nothing" (seed: u64) {
+  var rng = random.new(seed)
+  room_list = "room,floor,features,connects\n1,1,king,2\n2,1,twin,"
+  booked = "room,arrive,depart,guest\n2,2027-01-07,2027-01-09,Li"
+  var expected = rooms(room_list), loaded = rooms(with_drawn_header(edit rng, room_list))
+  reservations(edit expected, booked)
+  reservations(edit loaded, with_drawn_header(edit rng, booked))
+  expect loaded == expected
+}
