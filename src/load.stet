@@ -26,6 +26,7 @@ pub fn rooms(text: Str) -> Hotel {
 pub fn room_rows(text: Str) -> List<Row> {
   sheet.rows(text, sheet.Layout {
     required_columns: ["room", "floor"],
+    optional_columns: ["features", "connects"],
     telltale_column: "floor",
     is_telltale: is_floor,
   })
@@ -89,6 +90,7 @@ pub fn reservations(edit into: Hotel, text: Str) {
 pub fn reservation_rows(text: Str) -> List<Row> {
   sheet.rows(text, sheet.Layout {
     required_columns: ["room", "arrive", "depart"],
+    optional_columns: ["guest"],
     telltale_column: "arrive",
     is_telltale: is_date,
   })

@@ -7,7 +7,7 @@ const runs_on = "a quote (\") runs on into a later row, and would hide it"
 // Something wrong on one line of a file.
 pub data Mistake { line: Int, message: Text }
 
-// `cells` is keyed by heading, in lower case.
+// `cells` has the layout's columns, by their names in lower case.
 pub type Row { line: Int, cells: Map<Text, Text> }
 
 // The cell without the spaces around it, which is empty if the file has no such column.
@@ -20,7 +20,8 @@ pub fn Row.mistake(self, message: Str) -> Mistake { Mistake { line: @line, messa
 // What a kind of file looks like.
 pub data Layout {
   required_columns: List<Text>,
-  // One of those columns, and a test that its cells pass. It tells a row from a line of a note.
+  optional_columns: List<Text>,
+  // A required column, and a test that its cells pass. It tells a row from a line of a note.
   telltale_column: Text,
   is_telltale: fn(Str) -> Bool,
 }
@@ -34,41 +35,62 @@ pub fn rows(text: Str, layout: Layout) -> List<Row> {
 
 fn read_rows(text: Str, layout: Layout) -> List<Row> {
   separator = csv.guess_separator(text)
-  var reader = csv.named_reader(text, separator)
-  header_size = lines_in(reader.names)
-  reader.rename_columns(name => name.trim().lower_ascii())
-  for column in layout.required_columns {
-    if not reader.names.has(column) {
-      fail Mistake { line: 1, message: "there's no column called {column}" }
-    }
-  }
-
-  // Two stray quotes make one valid cell of all that's between them, even if that's other rows.
   lines = text.lines()
-  later_header_lines = lines[reader.line..][..header_size - 1]
-  if later_header_lines.any(line => layout.has_telltale(line.split(separator).list())) {
+  var reader = csv.reader(text, separator)
+  headings = if reader.next() { reader.row.map(name => unicode.name_key(name)) } else { [] }
+  columns = layout.columns_in(headings)
+  rest_of_header = lines[reader.line..][..line_breaks_in(reader.row)]
+  if rest_of_header.any(line => layout.has_telltale(line.split(separator).list())) {
     fail Mistake { line: reader.line, message: runs_on }
   }
 
   var found = List<Row>()
   while reader.next() {
+    if reader.row.size != headings.size {
+      fail csv.ParseError { line: reader.line, kind: :wrong_cell_count }
+    }
+
     if reader.row.any(cell => layout.could_hide_a_row(cell, separator)) {
-      taken = lines[reader.line - 1..][..lines_in(reader.row)]
-      if layout.rows_among(taken, separator, reader.names) > 1 {
+      taken = lines[reader.line - 1..][..=line_breaks_in(reader.row)]
+      if layout.rows_among(taken, separator, headings) > 1 {
         fail Mistake { line: reader.line, message: runs_on }
       }
     }
 
     if reader.row.all(cell => cell.is_blank()) { continue }
     var cells = Map<Text, Text>()
-    for at, name in reader.names { cells[name] = unicode.trim(reader.row[at]) }
+    for name, at in columns { cells[name] = unicode.trim(reader.row[at]) }
     found.push(Row { line: reader.line, cells })
   }
 
   found
 }
 
-fn lines_in(cells: [Text]) -> Int { 1 + cells.sum(cell => cell.count("\n")) }
+// The position of each column that's used. The others may have any headings.
+fn Layout.columns_in(self, headings: [Text]) -> Map<Text, Size> {
+  var columns = Map<Text, Size>()
+  for at, name in headings {
+    if not (@required_columns.has(name) or @optional_columns.has(name)) { continue }
+    if columns.has(name) {
+      fail Mistake { line: 1, message: "two columns are called {name}" }
+    }
+
+    columns[name] = at
+  }
+
+  for name in @required_columns {
+    if not columns.has(name) {
+      fail Mistake { line: 1, message: "there's no column called {name}" }
+    }
+  }
+
+  columns
+}
+
+// Two stray quotes make one valid cell of all that's between them, even if that's other rows. The
+// rest of this file tells such a cell from a note that takes several lines.
+
+fn line_breaks_in(cells: [Text]) -> Int { cells.sum(cell => cell.count("\n")) }
 
 fn Layout.could_hide_a_row(self, cell: Str, separator: csv.Separator) -> Bool {
   cell.has('\n') and cell.lines().any(line => @has_telltale(line.split(separator).list()))

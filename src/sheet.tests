@@ -11,6 +11,7 @@ const headings: List<Text> = ["room", "arrive", "guest"]
 
 const layout = Layout {
   required_columns: ["room"],
+  optional_columns: ["arrive", "guest"],
   telltale_column: "room",
   is_telltale: is_number,
 }
