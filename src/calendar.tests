@@ -45,3 +45,10 @@ test "a stay with a room change shows each of its rooms among their own neighbor
     |> C ░░░  !  ███  !  ░░░
     """
 }
+
+test "a name that has a line break doesn't push its bar into the next night" {
+  var building = charted(["##.", "..."])
+  building.rooms[0].reservations[0].guest = "Li\r\nJo"
+  expect drawn(building, [Leg { place: [1], span: span(0, 2) }], first: 0, columns: 16).lines()[3]
+    == "|  A ░Li Jo░  ·"
+}
