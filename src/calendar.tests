@@ -52,3 +52,9 @@ test "a name that has a line break doesn't push its bar into the next night" {
   expect drawn(building, [Leg { place: [1], span: span(0, 2) }], first: 0, columns: 16).lines()[3]
     == "|  A ░Li Jo░  ·"
 }
+
+test "whatever a guest is called, their bar is as wide as their nights" (name: Text, nights: u8) {
+  guest = "{each("", "Li\n", "Li\t", "李", "e\u{301}", "\u{202e}")}{name}"
+  count = 1 + nights % 8
+  expect tui.display_width(bar(guest, '░', count)) == count * night_width
+}
