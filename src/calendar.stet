@@ -106,7 +106,12 @@ fn cell_at(outlook: Outlook, room: RoomIndex, night: Night) -> Cell {
 // A bar begins with its fill and ends in a gap, so that a one-night stay or a turnover stands out.
 fn bar(name: Str, fill: Char, nights: Size) -> Text {
   width = nights * night_width - 1
-  "{unicode.pad_end(unicode.truncate("{fill}{name}", width), width, fill)} "
+  "{unicode.pad_end(unicode.truncate("{fill}{on_one_line(name)}", width), width, fill)} "
+}
+
+// A line break or a tab has no width of its own, but takes up columns when it's drawn.
+fn on_one_line(name: Str) -> Text {
+  unicode.split_where(name, char => char.is_unsafe_to_print()).filter(part => part != "").join(" ")
 }
 
 pub fn legend() -> List<Run> {
