@@ -38,7 +38,8 @@
   those with a later word that does, apart from "no …" and "non-…". One that fits nothing is
   reported and ignored. A number can't be shortened, so `floor 1` never means floor 10.
 - Punctuation in a feature counts as a space, whether it's typed or listed, except in a number or a
-  word such as `a/c` or `children's`.
+  word such as `a/c` or `children's`. But a listed `no` ends with its brackets, or between two
+  slashes, bars or dashes, so `king (no view) smoking` is shown as `king smoking no view`.
 - A room that's listed both ways, as in `no view; garden view`, has the thing, so it lacks `no view`.
 - A listed name with a negation inside it, such as `king non-smoking`, can be typed whole, and then
   takes both of two connecting rooms. It's what `no smoking` means only if "smoking" fits nothing else.

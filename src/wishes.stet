@@ -6,6 +6,7 @@ import ./spelling { begins, begins_later_word, plain_words }
 const separators = ascii_set(",;")
 const filler_words = ["a", "an", "and", "on", "or", "the", "with"]
 const negations = ["no", "non", "not", "without"]
+const enclosures = [("(", ")"), ("[", "]"), ("/", "/"), ("|", "|"), (" - ", " - "), (" – ", " – ")]
 
 // `rooms` are the ones that grant the wish.
 pub data Wish { name: Text, rooms: Set<RoomIndex>, is_to_avoid: Bool = false }
@@ -53,7 +54,7 @@ pub fn Catalog.new(hotel: Hotel) -> Catalog {
   var catalog = Catalog {}
   for index, room in hotel.rooms {
     catalog.all_rooms.add(index)
-    for feature in room.features { catalog.add(feature, index) }
+    for feature in room.features { catalog.add(with_denial_last(feature), index) }
     catalog.add("floor {room.floor}", index)
   }
 
@@ -64,6 +65,22 @@ pub fn Catalog.new(hotel: Hotel) -> Catalog {
 
 fn Catalog.add(edit self, feature: Str, room: RoomIndex) {
   _ = @rooms_with.get_or_insert(plain_words(feature).join(" "), Set()).add(room)
+}
+
+// A negation covers the rest of a name once its punctuation has gone, so "king (no view) smoking"
+// has to become "king smoking no view".
+fn with_denial_last(feature: Str) -> Text {
+  for (open, close) in enclosures {
+    parts = feature.split_text(open).list()
+    for at in 1..parts.size {
+      if start_of_negated(plain_words(parts[at])) is none { continue }
+      rest = parts[at..].join(open)
+      (denial, some(after)) = rest.cut_text(close) else continue
+      return "{parts[..at].join(open)} {after} {denial}"
+    }
+  }
+
+  feature
 }
 
 // The top third of the floors are high and the bottom third are low, unless the room list has its

@@ -149,3 +149,14 @@ test "a typed number sets apart the rooms with just that number, or else is repo
     }
   }
 }
+
+test "a listed negation that's set off on both sides covers nothing after it" {
+  aside = each("(no view)", "[without a view]", "/no view/", "| no view |", "- no view -")
+  listed = "room,floor,features\n1,1,king {aside} smoking\n2,1,twin"
+  expect meaning("no smoking", listed) == "no king smoking {plain_words(aside).join(" ")} [1]"
+  expect meaning("no view", listed).ends_with(" [0]")
+}
+
+test "a negation covers both sides of a slash" {
+  expect meaning("no coffee", "room,floor,features\n1,1,no tea/coffee\n2,1,") == "no tea coffee [0]"
+}
