@@ -1,11 +1,24 @@
 # Notes
 
 ## Open questions about the spec
+- **May the negations in listed names affect a search that has none?** Rule 9 says no, and that can
+  put the wrong room first. `accessible` finds `not accessible` as well as `wheelchair accessible`,
+  unless a name begins with "accessible". `king` finds `smoking king` but not `non-smoking king`.
+  The alternative is to match just the words that a name doesn't deny.
 - **Should a `no` reach past a word that fits nothing?** It doesn't here, so `no sauna bathtub` asks
-  for a bathtub whether or not the hotel has a sauna. But then so does `no big bathtub`.
-- **Should `balcony` find a room listed as `without balcony` or `not balcony`?** It does if no
-  feature begins with "balcony", since a search with no negation has to keep its offers. Names that
-  begin with "no" or "non" are never found that way.
+  for a bathtub. But then so does `no big bathtub`, and `no walk-in shower` can ask for a shower.
+  The alternative is to ignore everything up to the next comma.
+- **Should `no bathtub` avoid every name with that word in it?** It avoids only the closest fit. So
+  if `bathtub` is listed too, a `whirlpool bathtub` grants the wish, and if `smoking balcony` is,
+  `king smoking` grants `no smoking`. Avoiding them all would make `no king` avoid `king sofa`.
+- **Should a listed `pets not allowed` or `smoking: no` mean being without the thing?** It counts as
+  having it, so `no pets` puts that room last.
+- **Should a picker that's left open notice new reservations, or a new day?** It doesn't, so it can
+  offer a room that another desk has since booked. It could read the files again before it prints.
+- **Should a date with no year ever be refused?** It's always the next one. On 7 January, `6 jan` is
+  next year, and `10 jan` to `9 jan` is 364 nights. The screen shows the years, but doesn't warn.
+- **Should the line that says "Looking for" wrap?** It's cut off at the edge of the screen, which can
+  hide a wish that was misread. Wrapping would move the list as you type.
 
 ## Rules that must always hold
 1. I'm offered a bed for every night of my stay, exactly once, and for no other night.
@@ -61,4 +74,5 @@
   enough cells and a date under `arrive` or a number under `floor`, it's taken for a stray quote,
   and stops the load.
 - Every row of the reservations counts as booked, so canceled ones have to be left out of the file.
+- Each run of digits in a room's number is put in order as a number, so 1-9 comes before 1-10.
 - Room numbers and headings ignore case. A byte that isn't UTF-8 is shown as a replacement character.

@@ -60,7 +60,8 @@ The rule has limits, so check the line that says "Looking for":
 Both are CSV with a header, as in sample/. Other columns are ignored. They're read once, at the start.
 
 - **Rooms** has `room` and `floor`. It may have `features` and `connects`, which are lists
-  separated by semicolons, commas or line breaks. A door can be listed from either side.
+  separated by semicolons, commas or line breaks. A door can be listed from either side. Features
+  are matched best one at a time, as in `king; non-smoking`.
 - **Reservations** has `room`, `arrive` and `depart`, with dates such as 2027-01-31. It may have
   `guest`.
 
@@ -75,8 +76,9 @@ the chosen slip covers each night of the typed stay once, and overlaps no row of
 - Every row of the reservations blocks its room from the night of arrival until the morning of
   departure. Nothing else blocks a room.
 
-This begins at a file's rows. Splitting the text into rows and a cell into items, matching numbers
-in either case, corridor order, and that a good file is accepted are only tested.
+This begins at a file's rows. Splitting the text into rows and a cell into items, noticing a stray
+quote that would hide a row, finding the columns, matching numbers in either case, corridor order,
+and that a good file is accepted are only tested.
 
 **The search** (src/offers.stet):
 
@@ -102,8 +104,9 @@ ties.
 - One of two connecting rooms is enough to have something, and both are needed to avoid it.
 - The wish that's made to avoid some features is never granted by a room or a pair that has one.
 
-Which features the typed words mean, which rooms have each one, and the reading of a name such as
-`king non-smoking` are only tested.
+That the other rooms do grant it is only tested. So are which features the typed words mean, which
+rooms have each one, and the reading of a name such as `king non-smoking`. So it isn't proved that
+typing `no smoking` puts the smoking rooms last.
 
 **Choosing and printing** (src/app.stet, src/slip.stet, src/main.stet, src/calendar.stet):
 
@@ -127,7 +130,8 @@ hotel that it loaded, and prints from the state that the screen left.
 - src/sheet.tests reads generated exports with awkward cells, and src/stray_quotes.tests reads
   files with quotes typed by mistake.
 - src/avoiding.tests checks from typed words that avoiding something never favors a room that has
-  it. src/plain_searches.tests compares searches that have no negation with a model.
+  it, within the limits given above. src/plain_searches.tests compares searches that have no
+  negation with a model.
 - The dates, the calendar and the keys have example tests, and some have generated ones.
 - A script runs a year's stay in a hotel of 3,000 rooms.
 
