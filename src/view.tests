@@ -319,3 +319,53 @@ test "features that are on separate lines of a cell are separate features" {
   expect answer_to("{for_one_room}no bathtub", rooms)[1..]
     == ["103 none shower", "101 no bathtub none king, bathtub", "102 no bathtub none bathtub"]
 }
+
+const listed_negations = """
+  room,floor,features,connects
+  101,1,not accessible;smoking king,102
+  102,1,wheelchair accessible;non-smoking king,
+  103,1,non-smoking twin,
+  """
+
+test "a room that's listed as not accessible lacks being accessible" {
+  expect answer_to("{for_one_room}accessible", listed_negations) == [
+    "Looking for: wheelchair accessible.",
+    "102 none wheelchair accessible, non-smoking king",
+    "101 wheelchair accessible none not accessible, smoking king",
+    "103 wheelchair accessible none non-smoking twin",
+  ]
+
+  expect answer_to("{for_one_room}not accessible", listed_negations) == [
+    "Looking for: not accessible.",
+    "101 none not accessible, smoking king",
+    "102 not accessible none wheelchair accessible, non-smoking king",
+    "103 not accessible none non-smoking twin",
+  ]
+}
+
+// Each offer's room, and how many wishes it misses.
+fn misses_after(typed: Str, rooms: Str) -> List<Text> {
+  var picker = Picker(rooms: rooms, reservations: "room,arrive,depart")
+  _ = picker.press("{for_one_room}{typed}")
+  :found(results) = picker.state.outcome else panic("the dates are valid")
+  results.offers.map(offer => "{wording.route(picker.desk.hotel, offer)}: {offer.score.missed}")
+}
+
+test "a non-smoking king is a king" {
+  expect misses_after("king", listed_negations) == ["101: 0", "102: 0", "103: 1"]
+  expect misses_after("king, no smoking", listed_negations) == ["102: 0", "101: 1", "103: 1"]
+}
+
+test "a word that's only listed as denied is reported and ignored" {
+  rooms = """
+    room,floor,features
+    101,1,without balcony
+    102,1,king non-smoking
+    103,1,shower no bathtub
+    """
+
+  typed = each("balcony", "smoking", "bathtub")
+  expect answer_to("{for_one_room}{typed}", rooms)[0] == "No room has: {typed}."
+  expect misses_after(typed, rooms) == ["101: 0", "102: 0", "103: 0"]
+  expect misses_after("shower", rooms) == ["103: 0", "101: 1", "102: 1"]
+}
