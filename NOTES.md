@@ -1,18 +1,6 @@
 # Notes
 
 ## Open questions about the spec
-- **May the negations in listed names affect a search that has none?** Rule 9 says no, and that can
-  put the wrong room first. `accessible` finds `not accessible` as well as `wheelchair accessible`,
-  unless a name begins with "accessible". `king` finds `smoking king` but not `non-smoking king`.
-  The alternative is to match just the words that a name doesn't deny.
-- **Should a `no` reach past a word that fits nothing?** It doesn't here, so `no sauna bathtub` asks
-  for a bathtub. But then so does `no big bathtub`, and `no walk-in shower` can ask for a shower.
-  The alternative is to ignore everything up to the next comma.
-- **Should `no bathtub` avoid every name with that word in it?** It avoids only the closest fit. So
-  if `bathtub` is listed too, a `whirlpool bathtub` grants the wish, and if `smoking balcony` is,
-  `king smoking` grants `no smoking`. Avoiding them all would make `no king` avoid `king sofa`.
-- **Should a listed `pets not allowed` or `smoking: no` mean being without the thing?** It counts as
-  having it, so `no pets` puts that room last.
 - **Should a picker that's left open notice new reservations, or a new day?** It doesn't, so it can
   offer a room that another desk has since booked. It could read the files again before it prints.
 - **Should a date with no year ever be refused?** It's always the next one. On 7 January, `6 jan` is
@@ -30,7 +18,7 @@
 6. Better matches come first, and among equal matches, those that strand fewer single nights.
 7. What's printed is the offer that I chose.
 8. Asking not to have something never counts in favor of a room that has it.
-9. The rule for `no`, `non`, `not` and `without` has no effect on a search with none of those words.
+9. Asking for something never favors a room for being listed as without it.
 10. Every row of the reservations blocks its room on its nights, or else the load stops.
 
 ## Other rules
@@ -47,15 +35,14 @@
   arrival for a departure.
 - Either of two connecting rooms can grant a wish to have something. All wishes weigh the same, and
   a stay with room changes misses a wish once for each night without it.
-- A typed word means the feature with that whole name, or else those that begin with it, or else
-  those with a later word that does, apart from "no …" and "non-…". One that fits nothing is
-  reported and ignored. A number can't be shortened, so `floor 1` never means floor 10.
+- A number can't be shortened, so `floor 1` never means floor 10.
 - Punctuation in a feature counts as a space, whether it's typed or listed, except in a number or a
   word such as `a/c` or `children's`. But a listed `no` ends with its brackets, or between two
   slashes, bars or dashes, so `king (no view) smoking` is shown as `king smoking no view`.
 - A room that's listed both ways, as in `no view; garden view`, has the thing, so it lacks `no view`.
-- A listed name with a negation inside it, such as `king non-smoking`, can be typed whole, and then
-  takes both of two connecting rooms. It's what `no smoking` means only if "smoking" fits nothing else.
+- A listed name with a negation inside it, such as `king non-smoking`, can be typed with that
+  negation, and then takes both of two connecting rooms. It's what `no smoking` means only if
+  "smoking" fits nothing else.
 - If the room list has several names for being without one thing, any of them will do. So `no smoking`
   is granted by `non-smoking king` and by `non-smoking twin`. The first is still a king to avoid.
 - `not non-smoking` avoids the rooms listed as `non-smoking`. If two negations in a row aren't part

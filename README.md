@@ -32,6 +32,14 @@ night is *stranded* if it's empty and the nights on both sides of it can't be so
 The exit code is 0 if a choice was printed, 1 if you quit without one, 2 for a problem with a file,
 an option or the terminal, and 130 after Ctrl-C.
 
+## Asking for something
+
+A typed word means the feature with that whole name, or else those that begin with it, or else those
+with a later word that begins with it and that the name doesn't deny. In a listed name, `non` denies
+the next word, and `no`, `not` and `without` deny all that follow. So `king` finds `non-smoking king`,
+and `accessible` doesn't find `not accessible`. A word that fits nothing, or that only appears
+denied, is reported and ignored.
+
 ## Asking not to have something
 
 `no`, `non`, `not` or `without`, followed by a feature before the next comma or semicolon, is one
@@ -44,14 +52,23 @@ wish to avoid that feature, as in `non-smoking`, `without a bathtub` or `not on 
 - It weighs the same as any other wish, and is missed once for each night. So a room that has the
   feature is still offered, and can come first if it grants more of your other wishes.
 
-The rule has limits, so check the line that says "Looking for":
+## Limits
 
-- It covers one feature. `no smoking or bathtub` asks *for* a bathtub: type `no smoking, no bathtub`.
-- The feature may be shortened as usual. `no bath` avoids both `bathtub` and `bathrobe`, but if
-  `king` is a whole name, `no king` doesn't avoid `king sofa`.
-- If the next word fits nothing, it's reported and ignored, and the `no` goes with it. So
-  `no big bathtub` asks *for* a bathtub.
-- With nothing after it, each of the four is an ordinary word, which may be the start of a feature.
+Check the line that says "Looking for" to see how your wishes were read.
+
+- A `no` covers one feature. `no smoking or bathtub` asks *for* a bathtub: type
+  `no smoking, no bathtub`.
+- A `no` doesn't reach past a word that fits nothing. That word is reported and ignored, and the `no`
+  goes with it. So `no big bathtub` asks *for* a bathtub: type `no bathtub`.
+- A word means only its closest fit. `no bath` avoids both `bathtub` and `bathrobe`. But if `bathtub`
+  is a whole name, neither `bathtub` nor `no bathtub` is about a `whirlpool bathtub`, so a room with
+  one should list `bathtub` too.
+- A negation denies only what follows it. `pets not allowed` counts as having pets: list it as
+  `no pets`.
+- `non` denies just one word. `non-wheelchair accessible` counts as accessible: list it as
+  `not wheelchair accessible`.
+- With nothing after it, each of the four negations is an ordinary word, which may be the start of a
+  feature.
 - No other word negates, whether it's typed or listed. `nonsmoking` and `smoke-free` are features
   like any other, so `no smoke` would avoid `smoke-free`.
 
@@ -130,7 +147,8 @@ hotel that it loaded, and prints from the state that the screen left.
 - src/sheet.tests reads generated exports with awkward cells, and src/stray_quotes.tests reads
   files with quotes typed by mistake.
 - src/avoiding.tests checks from typed words that avoiding something never favors a room that has
-  it, within the limits given above. src/plain_searches.tests compares searches that have no
+  it, within the limits given above. src/asking.tests checks that asking for something never favors
+  a room for being listed as without it. src/plain_searches.tests compares searches that have no
   negation with a model.
 - The dates, the calendar and the keys have example tests, and some have generated ones.
 - A script runs a year's stay in a hotel of 3,000 rooms.

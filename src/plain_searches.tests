@@ -10,6 +10,7 @@ const listed_features = [
   "king",
   "king sofa",
   "king non smoking",
+  "non smoking king",
   "sea view",
   "no view",
   "nook",
@@ -27,12 +28,31 @@ const typed_words = [
   "shower", "step", "sauna",
 ]
 
+// "non" denies the next word, and the other three deny all that follow. None of them is a thing
+// that a room has.
+fn is_had(words: [Str], at: Int) -> Bool {
+  words[at - 1] != "non"
+    and words[at] != "non"
+    and not words[..=at].any(word => word is "no" | "not" | "without")
+}
+
+fn fits_later_word(phrase: Str, name: Str) -> Bool {
+  words = name.words().list()
+  last_typed = phrase.count(" ")
+  for at in 1..words.size {
+    is_begun = words[at..].join(" ").starts_with(phrase)
+    if is_begun and is_had(words, at) and is_had(words, at + last_typed) { return true }
+  }
+
+  false
+}
+
 // The whole name, or else those that begin with the phrase, or else those with a later word that
-// does, apart from "no …" and "non …".
+// does, and that the name doesn't deny.
 fn fits(phrase: Str, names: [Text]) -> List<Text> {
   whole = names.filter(name => name == phrase)
   begun = names.filter(name => name.starts_with(phrase))
-  later = names.filter(name => name.contains(" {phrase}") and name.cut(' ').0 is not "no" | "non")
+  later = names.filter(name => fits_later_word(phrase, name))
   if not whole.is_empty() { whole } else if not begun.is_empty() { begun } else { later }
 }
 

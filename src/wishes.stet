@@ -239,22 +239,24 @@ fn phrase_size(words: [Text], meant_by: fn(Str) -> List<Text>) -> Int {
   size
 }
 
-// "view" means any view, but "smoking" never means "non-smoking".
+// "view" means any view, but "smoking" never means "non-smoking". A phrase can go on into a name's
+// negation by having it too, as "king non smoking" does in "deluxe king non smoking".
 fn Catalog.features_meant_by(self, phrase: Str) -> List<Text> {
+  wanted = affirmed_by(phrase)
   closest_fits(
     phrase,
     @rooms_with.keys(),
-    name => begins_later_word(phrase, name) and not is_negative(name),
+    name => begins_later_word(phrase, name) and affirms(name, wanted),
   )
 }
 
-// A room with "shower without a step" has a shower to avoid, but no step.
 fn unwanted_by(phrase: Str, names: [Text]) -> List<Text> {
-  closest_fits(
-    phrase,
-    names,
-    name => begins_later_word(phrase, name) and begins_later_word(phrase, " {affirmed_by(name)}"),
-  )
+  closest_fits(phrase, names, name => begins_later_word(phrase, name) and affirms(name, phrase))
+}
+
+// A room with "shower without a step" has a shower, but no step.
+fn affirms(name: Str, phrase: Str) -> Bool {
+  not phrase.is_empty() and begins_later_word(phrase, " {affirmed_by(name)}")
 }
 
 // Takes the closest fit that there is: the whole name, the start of it, or the start of a later
@@ -295,6 +297,3 @@ fn denied_by(feature: Str) -> Text? {
 
 fn is_filler(word: Str) -> Bool { filler_words.any(filler => filler == word) }
 fn is_negation(word: Str) -> Bool { negations.any(negation => negation == word) }
-
-// Adding "not" and "without" here would change searches that have no negation in them.
-fn is_negative(feature: Str) -> Bool { feature.starts_with("no ") or feature.starts_with("non ") }

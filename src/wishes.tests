@@ -120,6 +120,17 @@ test "a typed name with a negation inside it never favors a room or a pair that 
   expect wish.is_granted_by([1]) and not wish.is_granted_by([0, 1])
 }
 
+test "such a name can be typed from a later word, unless that's the negation" {
+  listed = "room,floor,features\n1,1,deluxe king smoking\n2,1,deluxe king non-smoking"
+  expect meaning("king non-smoking", listed) == "deluxe king non smoking [1]"
+  expect meaning("non", listed) == "non?"
+}
+
+test "a denied word isn't reached from a word that the name has twice" {
+  expect meaning("sea access", "room,floor,features\n1,1,wide sea view no sea access\n2,1,")
+    == "wide sea view no sea access [0], access?"
+}
+
 test "any text can be typed" (typed: Text) { _ = meaning(typed) }
 
 test "a shortened name that fits two things takes the list's own name for being without each" {
