@@ -234,3 +234,73 @@ fn failure_of(arguments: Str) -> Text {
   expect ended.exit_code == 2 and ended.stdout.is_empty()
   ended.stderr.trim().trim_prefix("room-picker: ")
 }
+
+const three_rooms = """
+  room,floor,features,connects
+  101,1,not accessible;smoking king,102
+  102,1,wheelchair accessible;non-smoking king,
+  103,1,non-smoking twin,
+  """
+
+fn write_reservations(rows: [Str]) {
+  write_file("reservations.csv", "room,arrive,depart\n{rows.join("\n")}")
+}
+
+// Types the keys, and opens the best offer, which has to be `route`.
+fn open_offer(keys: Str, route: Str, rooms: Str = three_rooms, booked: [Str] = []) -> HostProcess {
+  write_file("rooms.csv", rooms)
+  write_reservations(booked)
+  picker = start_command(files, has_piped_output: true, has_terminal: true)
+  press(picker, "", "Esc quit")
+  press(picker, "{keys}\r", " {route} ─")
+  picker
+}
+
+// Chooses the opened offer, and returns what's said in place of a slip.
+fn refusal_from(picker: HostProcess) -> Text {
+  picker.type_text("\r")
+  expect picker.wait_for_exit(1s) == 2 and picker.stdout().is_empty()
+  picker.stderr().trim()
+}
+
+test "there's no slip for a room that was booked while the picker was open" with scenarios {
+  scenarios.run(main, autostart: false, () => {
+    picker = open_offer("\t3\t\x1b[C", "101+102")
+    write_reservations(["101,2027-01-09,2027-01-10", "102,2027-01-08,2027-01-12"])
+    expect refusal_from(picker) == "room-picker: room 102 is now booked on 2027-01-08"
+  })
+}
+
+test "there's no slip if the reservations can no longer be loaded" with scenarios {
+  scenarios.run(main, autostart: false, () => {
+    first = open_offer("\t3\t\x1b[C", "101+102")
+    scenarios.remove_file("reservations.csv")
+    expect refusal_from(first) == `room-picker: "reservations.csv": no such file or folder`
+
+    // The room list isn't read again.
+    second = open_offer("\t3\t\x1b[C", "101+102")
+    write_file("rooms.csv", "{three_rooms}\n999,9,,")
+    write_reservations(["999,2027-02-01,2027-02-02"])
+    expect refusal_from(second)
+      == `room-picker: "reservations.csv", line 2: room "999" isn't in the room list`
+  })
+}
+
+test "a new booking for a night that the offer spends elsewhere makes no difference"
+    with scenarios {
+  scenarios.run(main, autostart: false, () => {
+    booked = ["102,2027-01-07,2027-01-08", "101,2027-01-10,2027-01-11"]
+    two_rooms = three_rooms.lines()[..3].join("\n")
+    picker = open_offer("\t4\t\twheelchair", "101 (1) > 102 (3)", two_rooms, booked)
+    write_reservations(booked[..] + ["101,2027-01-08,2027-01-10", "102,2027-01-11,2027-01-13"])
+    scenarios.remove_file("rooms.csv")
+    picker.type_text("\r")
+    expect picker.wait_for_exit(1s) == 0
+    expect picker.stdout() == """
+      Room  Arrive      Depart      Nights
+      101   2027-01-07  2027-01-08       1
+      102   2027-01-08  2027-01-11       3
+
+      """
+  })
+}
