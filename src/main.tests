@@ -72,6 +72,32 @@ fn rooms_on(bookings: [Booking], night: Int) -> List<Text> {
 
 fn march(day: Int) -> Text { "2027-03-{day.zero_pad(2)}" }
 
+fn drawn_bookings(edit rng: random.Rng) -> List<Booking> {
+  var booked = List<Booking>()
+  for room in drawn_rooms {
+    arrive = 3 + rng.below(4)
+    booked.push(Booking { room, arrive, depart: arrive + 1 })
+    booked.push(Booking { room, arrive: 1, depart: 2 + rng.below(2) })
+  }
+
+  rng.shuffle(edit booked)
+  booked
+}
+
+fn write_bookings(booked: [Booking]) {
+  rows = booked.map(held => "{held.room},{march(held.arrive)},{march(held.depart)}\n")
+  write_file("reservations.csv", "room,arrive,depart\n{rows.join("")}")
+}
+
+// Starts a picker, and asks it for three nights from 3 March.
+fn search_in_march(room_count: Int) -> HostProcess {
+  picker = start_command("rooms.csv reservations.csv", has_piped_output: true, has_terminal: true)
+
+  // The word that fits nothing shows when the last key has been read.
+  press(picker, "3 mar\t3\t{"\x1b[C".repeat(room_count - 1)}\tsauna", "No room has: sauna")
+  picker
+}
+
 fn read_slip(printed: Str) -> List<Booking> {
   printed.lines()[1..].map(line => {
     [room, arrive, depart, count] = line.words().list() else panic("a line has four columns")
@@ -107,23 +133,11 @@ test "from the files to the slip, the selected offer is printed, and overlaps no
     var printed_moves = 0
     for seed in u64(0)..40 {
       var rng = random.new(seed)
-      var booked = List<Booking>()
-      for room in drawn_rooms {
-        arrive = 3 + rng.below(4)
-        booked.push(Booking { room, arrive, depart: arrive + 1 })
-        booked.push(Booking { room, arrive: 1, depart: 2 + rng.below(2) })
-      }
-
-      rng.shuffle(edit booked)
-      rows = booked.map(held => "{held.room},{march(held.arrive)},{march(held.depart)}\n")
+      booked = drawn_bookings(edit rng)
       write_file("rooms.csv", drawn_room_list)
-      write_file("reservations.csv", "room,arrive,depart\n{rows.join("")}")
+      write_bookings(booked)
       room_count = 1 + rng.below(2)
-      picker =
-        start_command("rooms.csv reservations.csv", has_piped_output: true, has_terminal: true)
-
-      // The word that fits nothing shows when the last key has been read.
-      press(picker, "3 mar\t3\t{"\x1b[C".repeat(room_count - 1)}\tsauna", "No room has: sauna")
+      picker = search_in_march(room_count)
       routes = listed_routes(picker)
       if routes.is_empty() {
         expect screen(picker).contains("Nothing to offer")
@@ -302,5 +316,63 @@ test "a new booking for a night that the offer spends elsewhere makes no differe
       102   2027-01-08  2027-01-11       3
 
       """
+  })
+}
+
+// Goes through the nights in order, and for each one down the slip.
+fn expected_refusal(printed: [Booking], booked: [Booking]) -> Text? {
+  for night in 1..=31 {
+    for line in printed {
+      if line.arrive <= night < line.depart and rooms_on(booked, night).has(line.room) {
+        return "room-picker: room {line.room} is now booked on {march(night)}"
+      }
+    }
+  }
+
+  none
+}
+
+// Two desks open the same offer. The first shows what its slip is, and then the file changes.
+test "however the reservations change, the slip is the same, unless it has a night that's now taken"
+    with scenarios {
+  scenarios.run(main, autostart: false, () => {
+    var refused = 0, unchanged = 0
+    write_file("rooms.csv", drawn_room_list)
+    for seed in u64(0)..60 {
+      var rng = random.new(seed), booked = drawn_bookings(edit rng)
+      write_bookings(booked)
+      room_count = 1 + rng.below(2)
+      (first, second) = (search_in_march(room_count), search_in_march(room_count))
+      offer_count = listed_routes(first).size
+      if offer_count == 0 {
+        first.signal(:kill)
+        second.signal(:kill)
+        continue
+      }
+
+      opening = "{"\x1b[B".repeat(rng.below(offer_count))}\r"
+      press(second, opening, "Esc back")
+      first.type_text("{opening}\r")
+      expect first.wait_for_exit(1s) == 0
+
+      booked.retain(_ => rng.below(4) > 0)
+      for _ in 0..rng.below(5) {
+        arrive = 1 + rng.below(6)
+        room = drawn_rooms[rng.below(drawn_rooms.size)]
+        booked.push(Booking { room, arrive, depart: arrive + 1 + rng.below(3) })
+      }
+
+      write_bookings(booked)
+      if expected_refusal(read_slip(first.stdout()), booked) is some(message) {
+        expect refusal_from(second) == message
+        refused += 1
+      } else {
+        second.type_text("\r")
+        expect second.wait_for_exit(1s) == 0 and second.stdout() == first.stdout()
+        unchanged += 1
+      }
+    }
+
+    expect refused >= 10 and unchanged >= 10
   })
 }
