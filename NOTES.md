@@ -1,8 +1,6 @@
 # Notes
 
 ## Open questions about the spec
-- **Should a picker that's left open notice new reservations, or a new day?** It doesn't, so it can
-  offer a room that another desk has since booked. It could read the files again before it prints.
 - **Should a date with no year ever be refused?** It's always the next one. On 7 January, `6 jan` is
   next year, and `10 jan` to `9 jan` is 364 nights. The screen shows the years, but doesn't warn.
 - **Should the line that says "Looking for" wrap?** It's cut off at the edge of the screen, which can
@@ -20,6 +18,7 @@
 8. Asking not to have something never counts in favor of a room that has it.
 9. Asking for something never favors a room for being listed as without it.
 10. Every row of the reservations blocks its room on its nights, or else the load stops.
+11. I never get a slip for a room on a night that the reservations file shows as taken when I choose.
 
 ## Other rules
 - Typed features are wishes. A free room that lacks one is listed lower, and says what it lacks. A
@@ -27,8 +26,7 @@
 - Filling a stranded night counts in a room's favor: offers are compared by how many stranded nights
   the whole hotel would be left with.
 - A search is for one room, or for two with a door between them.
-- Until 5 in the morning, "tonight" is the night that began the evening before. It's fixed when the
-  program starts.
+- Until 5 in the morning, "tonight" is the night that began the evening before.
 - A night that has gone can't be stranded. Tonight is stranded if it's empty and tomorrow is taken.
 - A stay may begin in the past, with a warning. Its stranded nights are then counted from its arrival.
 - A weekday, or a date with no year, is the next such day: from tonight for an arrival, and after the
@@ -60,6 +58,7 @@
 - A quoted cell may take several lines. But if it joins two lines that each look like a row, with
   enough cells and a date under `arrive` or a number under `floor`, it's taken for a stray quote,
   and stops the load.
+- Whether the reservations are a pipe is settled at the start. A socket or a terminal counts as one.
 - Every row of the reservations counts as booked, so canceled ones have to be left out of the file.
 - Each run of digits in a room's number is put in order as a number, so 1-9 comes before 1-10.
 - Room numbers and headings ignore case. A byte that isn't UTF-8 is shown as a replacement character.

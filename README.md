@@ -29,8 +29,17 @@ Tab moves between the fields, Up and Down select an offer, and Esc goes back or 
 calendar, the arrows scroll. `102 (5) > 201 (2)` means five nights in 102 and then two in 201. A
 night is *stranded* if it's empty and the nights on both sides of it can't be sold.
 
-The exit code is 0 if a choice was printed, 1 if you quit without one, 2 for a problem with a file,
-an option or the terminal, and 130 after Ctrl-C.
+The exit code is 0 if a choice was printed, 1 if you quit without one, 2 if its room has since been
+booked or there's a problem with a file, an option or the terminal, and 130 after Ctrl-C.
+
+After you choose, the reservations are read again, against the room list as it was at the start. If
+they can no longer be loaded, or one of the offer's rooms is now taken on a night that you'd have
+it, there's no slip. The message names the earliest such night, and of two rooms the first on the
+slip:
+
+    room-picker: room 101 is now booked on 2027-01-08
+
+Reservations that come through a pipe aren't read again, so give a file to have this check.
 
 ## Asking for something
 
@@ -72,9 +81,12 @@ Check the line that says "Looking for" to see how your wishes were read.
 - No other word negates, whether it's typed or listed. `nonsmoking` and `smoke-free` are features
   like any other, so `no smoke` would avoid `smoke-free`.
 
+Tonight, and the offers on the screen, go by the time and the files at the start. To see a new day, a
+new booking or a cancellation, quit and start the picker again.
+
 ## The files
 
-Both are CSV with a header, as in sample/. Other columns are ignored. They're read once, at the start.
+Both are CSV with a header, as in sample/. Other columns are ignored.
 
 - **Rooms** has `room` and `floor`. It may have `features` and `connects`, which are lists
   separated by semicolons, commas or line breaks. A door can be listed from either side. Features
@@ -132,18 +144,25 @@ typing `no smoking` puts the smoking rooms last.
 - The slip's cells read back as exactly the offer's rooms on the offer's nights, and each line's
   count of nights agrees with its dates.
 - The step that prints writes the whole slip of the chosen offer once, or nothing if there's none.
+- If that step is given the reservations file, it prints only after reading it again, and only if no
+  row has one of the offer's rooms on a night that the offer does.
+- A room and night that are named as now booked are the offer's and are taken, and the offer has no
+  earlier such night.
 - A night in the calendar is classed as booked, part of this stay or newly stranded just when it is.
 
 What the typed dates and the keys mean, drawing the screen, laying the slip's cells out in columns,
 and that a kept room is one line are only tested. So is that main gives the screen and the slip the
-hotel that it loaded, and prints from the state that the screen left.
+hotel that it loaded, and prints from the state that the screen left. Telling a file from a pipe, so
+that a file is read again, is only tested. So are which of two rooms is named, the message's words,
+and that any other change to the file still gets the slip.
 
 ## What's only tested
 
 - src/model.tests compares the offers, the best way to move, the Lacks and Strands columns and the
   slip with a brute-force model, on 4,500 fixed hotels and on generated ones. They have up to six
   rooms, and stays of up to ten nights.
-- src/main.tests runs the real main from drawn files and keys to the slip.
+- src/main.tests runs the real main from drawn files and keys to the slip, and with reservations that
+  change while it's open.
 - src/sheet.tests reads generated exports with awkward cells, and src/stray_quotes.tests reads
   files with quotes typed by mistake.
 - src/avoiding.tests checks from typed words that avoiding something never favors a room that has
@@ -151,7 +170,8 @@ hotel that it loaded, and prints from the state that the screen left.
   a room for being listed as without it. src/plain_searches.tests compares searches that have no
   negation with a model.
 - The dates, the calendar and the keys have example tests, and some have generated ones.
-- A script runs a year's stay in a hotel of 3,000 rooms.
+- A script runs a year's stay in a hotel of 3,000 rooms, and another reads the reservations from a
+  named pipe.
 
 It isn't proved that the program never panics. Indexes and sums are checked at run time where they
 aren't proved.

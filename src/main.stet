@@ -14,7 +14,7 @@ import ./dates
 import ./hotel { Hotel }
 import ./load
 import ./nights { Night }
-import ./places
+import ./places { Leg }
 import ./sheet { Mistake }
 import ./slip
 import ./view
@@ -93,15 +93,63 @@ fn run_on_screen(desk: Desk, edit state: App) -> ui.Ending {
   ending
 }
 
+// A pipe or the like gives its contents only once. If the file can't be looked at, it's left to the
+// read that follows to say why.
+fn is_stream(file: cli.File) -> Bool {
+  found = io.stat(file.path()) catch _ { none }
+  found?.kind is some(:pipe | :socket | :char_device)
+}
+
+// Fails unless the reservations, as they are now, leave the legs' rooms free.
+fn check_still_free(reservations: cli.File, building: Hotel, legs: [Leg]) {
+  claim if succeeds and hotel.has_distinct_numbers(building.rooms) {
+    any load.reservations(_, text) returned _ {
+      was_read(reservations, text)
+        and load.reservation_rows(text) returns rows
+        and leaves_free(rows, building, legs)
+    }
+  }
+
+  // The bookings from the start can stay, since the offer overlaps none of them.
+  var latest = copy building
+  read_file(reservations, text => load.reservations(edit latest, text))
+  clash = slip.first_clash(latest, legs) else return
+  message = "room {latest.rooms[clash.room].number} is now booked on {dates.date_of(clash.night)}"
+  fail Failure { message: system.unquoted_line(message) }
+}
+
+spec fn leaves_free(rows: [sheet.Row], building: Hotel, legs: [Leg]) -> Bool {
+  every at, room in building.rooms {
+    every night: Int {
+      if any row in rows { load.is_about(row, room) and load.has_night(row, night) } {
+        slip.times_held(legs, at, night) == 0
+      }
+    }
+  }
+}
+
 fn run(options: Options) -> u8 {
+  // This is settled first, since a named pipe may be removed once it's been read.
+  to_read_again = if is_stream(options.reservations) { none } else { some(options.reservations) }
   desk = Desk(load_hotel(options), tonight(options))
   var state = App(desk)
   if run_on_screen(desk, edit state) is :interrupted { return 130 }  // as a shell reports Ctrl-C
-  print_choice(desk, state)
+  print_choice(desk, state, to_read_again)
 }
 
 // Returns the exit code.
-fn print_choice(desk: Desk, state: App) -> u8 {
+fn print_choice(desk: Desk, state: App, to_read_again: cli.File?) -> u8 {
+  claim before io.write_stdout(_) {
+    if to_read_again is some(file) {
+      any check_still_free(checked, building, legs) returned _ {
+        checked == file
+          and identical(building, desk.hotel)
+          and state.chosen is some(offer)
+          and legs == offer.legs
+      }
+    }
+  }
+
   claim before io.write_stdout(printed) {
     state.chosen is some(offer) and printed == slip.text(desk.hotel, offer.legs).bytes
   }
@@ -113,6 +161,7 @@ fn print_choice(desk: Desk, state: App) -> u8 {
   claim if succeeds { io.write_stdout.calls.size == Int(state.chosen is not none) }
 
   offer = state.chosen else return 1
+  if to_read_again is some(file) { check_still_free(file, desk.hotel, offer.legs) }
   io.write_stdout(slip.text(desk.hotel, offer.legs)) catch e {
     fail Failure { message: "can't print the choice: {e}" }
   }

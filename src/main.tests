@@ -376,3 +376,12 @@ test "however the reservations change, the slip is the same, unless it has a nig
     expect refused >= 10 and unchanged >= 10
   })
 }
+
+test "quitting without a choice doesn't read the reservations again" with scenarios {
+  scenarios.run(main, autostart: false, () => {
+    picker = start_picker()
+    scenarios.remove_file("reservations.csv")
+    picker.type_text("\x1b")
+    expect picker.wait_for_exit(1s) == 1 and picker.stderr().is_empty()
+  })
+}

@@ -3,7 +3,7 @@ import time
 import unicode
 import ./dates
 import ./hotel { Hotel, RoomIndex, has_distinct_numbers }
-import ./nights { Span }
+import ./nights { Night, Span }
 import ./places { Leg, Need }
 
 part proofs/slip
@@ -97,6 +97,32 @@ pub proof fn books_no_taken_night(hotel: Hotel, need: Need, stay: Span, legs: [L
 pub fn text(hotel: Hotel, legs: [Leg]) -> Text {
   headings: List<Text> = ["Room", "Arrive", "Depart", "Nights"]
   unicode.format_table([headings] + lines(hotel, legs), [:left, :left, :left, :right])
+}
+
+// A night on which the slip would book a room that's taken.
+pub data Clash { room: RoomIndex, night: Night }
+
+// The earliest one, and of two on that night, the one that's first on the slip.
+pub fn first_clash(hotel: Hotel, legs: [Leg]) -> Clash? {
+  claim if result is some(clash) { is_clash(hotel, legs, clash.room, clash.night) }
+  claim every room in 0..hotel.rooms.size {
+    every night: Int {
+      if is_clash(hotel, legs, room, night) { result is some(clash) and clash.night <= night }
+    }
+  }
+
+  entries(legs)
+    .filter_map(entry => {
+      night = hotel.rooms[entry.room].free_until(entry.span)
+      if night < entry.span.to { Clash { room: entry.room, night } } else { none }
+    })
+    .min_by(clash => clash.night)
+}
+
+spec fn is_clash(hotel: Hotel, legs: [Leg], room: Int, night: Int) -> Bool {
+  0 <= room < hotel.rooms.size
+    and times_held(legs, room, night) > 0
+    and hotel.rooms[room].is_taken(night)
 }
 
 // The rest of this file says how the booking system would read a line, for claims.

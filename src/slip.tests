@@ -16,3 +16,10 @@ test "a room that's kept through a move is one line, and a room that's come back
 
     """
 }
+
+test "of two rooms that are taken on one night, the one that's first on the slip is named" {
+  legs = [Leg { place: [1, 2], span: span(0, 1) }, Leg { place: [0, 1], span: span(1, 3) }]
+  expect first_clash(charted(["..#", "..#", ""]), legs) == Clash { room: 1, night: 2 }
+  expect first_clash(charted([".#.", "..#", ""]), legs) == Clash { room: 0, night: 1 }
+  expect first_clash(charted(["#..#", "...#", ".###"]), legs) is none
+}

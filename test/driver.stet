@@ -9,8 +9,15 @@ const patience = 30s
 // `screen` is a terminal emulator, which plays the program's output.
 pub type Picker { child: exec.Child, screen: tui.Pane }
 
-// Starts it on rooms.csv and reservations.csv.
+// Starts it on rooms.csv and reservations.csv, and waits for its first screen.
 pub fn start() -> Picker {
+  var picker = launch()
+  picker.press("", "Esc quit")
+  picker
+}
+
+// The same, without waiting.
+pub fn launch() -> Picker {
   program = settings.program("PROGRAM") else panic("PROGRAM isn't set")
   options = exec.Start {
     input: :terminal,
@@ -22,9 +29,7 @@ pub fn start() -> Picker {
 
   :started(child) =
     exec.start("{program} rooms.csv reservations.csv", options) else panic("it didn't start")
-  var picker = Picker { child, screen: tui.Pane.new(80, 24, 0) }
-  picker.press("", "Esc quit")
-  picker
+  Picker { child, screen: tui.Pane.new(80, 24, 0) }
 }
 
 // Types the keys, and waits for the screen to show the text.
