@@ -369,3 +369,19 @@ test "a word that's only listed as denied is reported and ignored" {
   expect misses_after(typed, rooms) == ["101: 0", "102: 0", "103: 0"]
   expect misses_after("shower", rooms) == ["103: 0", "101: 1", "102: 1"]
 }
+
+test "a day and month that are nearly a year away are pointed out" {
+  expect screen_after(each("6 jan", "4 dec", "10 jan\t9 jan")).contains("Check the year!")
+}
+
+test "nearer dates, and dates that have their year, aren't pointed out" {
+  screen = screen_after(each("3 dec", "2028-01-06", "2028-03-01\t5 mar"))
+  expect screen.contains("free for the whole stay") and not screen.contains("Check")
+}
+
+test "an offer can still be chosen when its year is pointed out" {
+  var picker = Picker()
+  _ = picker.press("6 jan\r\r")
+  expect picker.state.chosen is some(offer)
+    and "{dates.date_of(offer.legs[0].span.from)}" == "2028-01-06"
+}
