@@ -1,6 +1,8 @@
 // A Session runs the view with no terminal.
+import random
 import extra/tui { Frame }
 import ./load
+import ./nights { Span }
 
 const up = "\x1b[A"
 const down = "\x1b[B"
@@ -384,4 +386,31 @@ test "an offer can still be chosen when its year is pointed out" {
   _ = picker.press("6 jan\r\r")
   expect picker.state.chosen is some(offer)
     and "{dates.date_of(offer.legs[0].span.from)}" == "2028-01-06"
+}
+
+// Often close to 330, and never a whole year.
+fn drawn_days(edit rng: random.Rng) -> Int {
+  match rng.below(3) {
+    0 => 1 + rng.below(7)
+    1 => 329 + rng.below(4)
+    else => 1 + rng.below(364)
+  }
+}
+
+const without_a_year = ["%-d %b", " %B %d "]
+const date_patterns = ["%-d %b", " %B %d ", "%Y-%m-%d"]
+
+test "the year is pointed out just when one that wasn't typed is over 330 days on" (seed: u64) {
+  var rng = random.new(seed), picker = Picker((120, 24))
+  picker.desk.tonight = Night(20_825 + rng.below(1500))
+  (wait, length) = (drawn_days(edit rng), drawn_days(edit rng))
+  from = Night(picker.desk.tonight + wait)
+  to = Night(from + length)
+  arrive = date_patterns[rng.below(3)]
+  depart = if rng.below(4) == 0 { "{length}" } else { copy date_patterns[rng.below(3)] }
+  screen = picker.press("{dates.format(arrive, from)}\t{dates.format(depart, to)}").text()
+  expect screen.contains(dates.describe(Span { from, to }))
+  is_due =
+    (without_a_year.has(arrive) and wait > 330) or (without_a_year.has(depart) and length > 330)
+  expect screen.count("Check the year!") == Int(is_due)
 }
