@@ -1,8 +1,6 @@
 # Notes
 
 ## Open questions about the spec
-- **Should a date with no year ever be refused?** It's always the next one. On 7 January, `6 jan` is
-  next year, and `10 jan` to `9 jan` is 364 nights. The screen shows the years, but doesn't warn.
 - **Should the line that says "Looking for" wrap?** It's cut off at the edge of the screen, which can
   hide a wish that was misread. Wrapping would move the list as you type.
 

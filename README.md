@@ -25,6 +25,10 @@ and Enter again prints this on standard output:
 | Rooms | Left and Right choose one room or two connecting rooms. |
 | Features | Any from the room list, or the start of one. Also `high floor`, `low floor` and `floor 3`. Put `no` before one to avoid it. |
 
+A day and month with no year mean the next such date. The screen says `Check the year!` if that's more
+than 330 days after tonight for an arrival, or after the arrival for a departure. You can still
+choose an offer.
+
 Tab moves between the fields, Up and Down select an offer, and Esc goes back or quits. In the
 calendar, the arrows scroll. `102 (5) > 201 (2)` means five nights in 102 and then two in 201. A
 night is *stranded* if it's empty and the nights on both sides of it can't be sold.

@@ -21,6 +21,7 @@ pub data Form { arrive: Text = "", depart: Text = "", need: Need = :one_room, fe
 // `full_night` says why there are no offers.
 pub data Results {
   request: Request,
+  is_year_in_doubt: Bool,
   unknown_words: List<Text>,
   offers: List<Offer> = [],
   full_night: Night? = none,
@@ -95,7 +96,8 @@ fn search(desk: Desk, form: Form) -> Outcome {
 
   reading = desk.catalog.read(form.features)
   request = Request { stay, need: form.need, wishes: reading.wishes, tonight: desk.tonight }
-  var results = Results { request, unknown_words: reading.unknown_words }
+  is_year_in_doubt = dates.is_year_in_doubt(form.arrive, form.depart, desk.tonight, stay)
+  var results = Results { request, is_year_in_doubt, unknown_words: reading.unknown_words }
   results.offers = offers.find(desk.hotel, request) catch full {
     results.full_night = full.night
     []

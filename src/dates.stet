@@ -12,6 +12,9 @@ const morning_hour = 5
 // The longest wait for a given day and month, which is for February 29 around the year 2100.
 const longest_wait_days = 8 * 366
 
+// A day and month that are further off than this were probably meant for the year before.
+const longest_likely_wait_days = 330
+
 pub table Problem | message: Str {
   bad_arrival     | "For Arrive, type a date such as 2027-01-31, 31 jan, sat or tomorrow."
   bad_departure   | "For Depart, type a number of nights, or a date such as 31 jan or sat."
@@ -37,6 +40,13 @@ pub fn read_stay(arrive: Str, depart: Str, tonight_is: Night) -> Span {
   Span { from, to: to.day_number() }
 }
 
+// `stay` is what `read_stay` made of the other arguments.
+pub fn is_year_in_doubt(arrive: Str, depart: Str, tonight_is: Night, stay: Span) -> Bool {
+  [(arrive, stay.from - tonight_is), (depart, stay.nights())].any(
+    ((typed, wait)) => day_and_month(typed) is not none and wait > longest_likely_wait_days
+  )
+}
+
 // A weekday, or a date with no year, means the first one on or after `earliest`.
 fn read_day(typed: Str, tonight_is: Night, earliest: Int) -> Night? {
   if Date.parse(typed) is some(date) { return date.day_number() }
@@ -48,14 +58,21 @@ fn read_day(typed: Str, tonight_is: Night, earliest: Int) -> Night? {
       weekday = try position_among(weekday_names, name)
       first_day_where(earliest, date => date.weekday() == weekday)
     }
-    [first, second] => {
-      day = try (first.to_int() else second.to_int())
-      month =
-        try (position_among(time.month_names, first) else position_among(time.month_names, second))
+    else => {
+      (day, month) = try day_and_month(typed)
       first_day_where(earliest, date => date.day == day and date.month == month)
     }
-    else => none
   }
+}
+
+// As in "31 jan" or "January 31".
+fn day_and_month(typed: Str) -> (Int, Int)? {
+  lower = typed.lower_ascii()
+  [first, second] = lower.words().list() else return none
+  day = try (first.to_int() else second.to_int())
+  month =
+    try (position_among(time.month_names, first) else position_among(time.month_names, second))
+  (day, month)
 }
 
 // Counts from 1. Three letters are enough to tell the names apart.

@@ -92,10 +92,11 @@ fn field(title: Str, input: fn()) {
 fn summary(results: Results) {
   request = results.request
   past = if request.stay.from < request.tonight { "  Begins in the past!" } else { "" }
+  year = if results.is_year_in_doubt { "  Check the year!" } else { "" }
   ui.styled_text(
     runs: [
       Run { text: " {dates.describe(request.stay)}", style: Style { bold: true } },
-      Run { text: past, style: warning },
+      Run { text: "{past}{year}", style: warning },
     ],
     wraps: false,
   )

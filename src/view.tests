@@ -381,6 +381,11 @@ test "nearer dates, and dates that have their year, aren't pointed out" {
   expect screen.contains("free for the whole stay") and not screen.contains("Check")
 }
 
+test "a long stay isn't pointed out if it ends after a number of nights, or tomorrow" {
+  screen = screen_after(each("\t400", "2025-01-07\ttomorrow"))
+  expect screen.contains(" nights") and not screen.contains("Check")
+}
+
 test "an offer can still be chosen when its year is pointed out" {
   var picker = Picker()
   _ = picker.press("6 jan\r\r")
