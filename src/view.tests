@@ -419,3 +419,36 @@ test "the year is pointed out just when one that wasn't typed is over 330 days o
     (without_a_year.has(arrive) and wait > 330) or (without_a_year.has(depart) and length > 330)
   expect screen.count("Check the year!") == Int(is_due)
 }
+
+const sample_rooms: [u8] = embed "../sample/rooms.csv"
+const sample_reservations: [u8] = embed "../sample/reservations.csv"
+
+// The rows between the form and the list.
+fn summary_rows(frame: Frame) -> List<Text> {
+  lines = lines_of(frame)
+  form_end = lines.find_where(line => line.starts_with("╰")) else panic("there's a form")
+  list = lines.find_last_where(line => line.starts_with("╭")) else panic("there's a list")
+  copy lines[form_end + 1..list]
+}
+
+test "a long line of wishes can be read in full, with every offer below it" {
+  var picker =
+    Picker(rooms: sample_rooms.utf8_lossy(), reservations: sample_reservations.utf8_lossy())
+  frame = picker.press(
+    "{for_one_room}king, bathtub, sea view, balcony, high floor, garden view, no big shower"
+  )
+
+  expect summary_rows(frame)[1..] == [
+    "No room has: big. Looking for: king, bathtub, sea view, balcony, high floor,",
+    "garden view, shower.",
+  ]
+
+  offers = lines_of(frame).filter(line => line.cut(' ').0.to_int() is not none)
+  expect offers.size == 9 and offers[0].starts_with("401 ")
+}
+
+test "both warnings about the dates can be read" {
+  var picker = Picker()
+  expect summary_rows(picker.press("2027-01-05\t4 jan"))
+    == ["Tue 5 Jan 2027 to Tue 4 Jan 2028, 364 nights Begins in the past!", "Check the year!", ""]
+}
