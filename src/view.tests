@@ -452,3 +452,39 @@ test "both warnings about the dates can be read" {
   expect summary_rows(picker.press("2027-01-05\t4 jan"))
     == ["Tue 5 Jan 2027 to Tue 4 Jan 2028, 364 nights Begins in the past!", "Check the year!", ""]
 }
+
+const some_wishes = ["king", "bathtub", "view", "no twin", "high floor", "sauna", "floor 2", "acc"]
+const some_dates = ["\t", "2027-01-05\t", "6 jan\t", "2027-01-05\t4 jan"]
+
+// The rows about the dates, and those about the wishes.
+fn summary_at(columns: Int, keys: Str) -> (List<Text>, List<Text>) {
+  var picker = Picker((columns, 24), sample_rooms.utf8_lossy(), "room,arrive,depart")
+  rows = summary_rows(picker.press(keys))
+  wishes = rows.find_where(row => row.starts_with("No room") or row.starts_with("Looking"))
+    else panic("the wishes are shown")
+  (copy rows[..wishes], copy rows[wishes..])
+}
+
+fn expect_wrapped(rows: [Text], line: Str, columns: Int) {
+  (shown, whole) = (rows.join("").replace(" ", ""), line.replace(" ", ""))
+  expect rows.size <= 3 and not rows.has("")
+  if shown != whole {
+    expect rows.size == 3 and shown.ends_with("…") and whole.starts_with(shown.trim_suffix("…"))
+  }
+
+  // The margins and the gaps before two warnings take up to four columns.
+  if line.size + 4 <= columns { expect rows == [line] }
+}
+
+test "at any width, each line about the search is whole, or else is cut off after three rows" (
+  seed: u64,
+) {
+  var rng = random.new(seed)
+  typed = List.filled_by(1 + rng.below(12), _ => some_wishes[rng.below(some_wishes.size)])
+  keys = "{some_dates[rng.below(some_dates.size)]}\t\t{typed.join(",")}"
+  ([dates_line], [wishes_line]) = summary_at(250, keys) else panic("each fits on one row")
+  columns = 16 + rng.below(80)
+  (dates_rows, wishes_rows) = summary_at(columns, keys)
+  expect_wrapped(dates_rows, dates_line, columns)
+  expect_wrapped(wishes_rows, wishes_line, columns)
+}
