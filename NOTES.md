@@ -1,8 +1,7 @@
 # Notes
 
 ## Open questions about the spec
-- **Should the line that says "Looking for" wrap?** It's cut off at the edge of the screen, which can
-  hide a wish that was misread. Wrapping would move the list as you type.
+None.
 
 ## Rules that must always hold
 1. I'm offered a bed for every night of my stay, exactly once, and for no other night.

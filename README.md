@@ -67,7 +67,8 @@ wish to avoid that feature, as in `non-smoking`, `without a bathtub` or `not on 
 
 ## Limits
 
-Check the line that says "Looking for" to see how your wishes were read.
+Check the line that says "Looking for" to see how your wishes were read. It and the line of dates
+each wrap to three lines, and are then cut off, so widen the window if one ends in `…`.
 
 - A `no` covers one feature. `no smoking or bathtub` asks *for* a bathtub: type
   `no smoking, no bathtub`.

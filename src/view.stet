@@ -90,28 +90,30 @@ fn field(title: Str, input: fn()) {
 
 // Says how the form was understood.
 fn summary(results: Results) {
-  request = results.request
-  past = if request.stay.from < request.tonight { "  Begins in the past!" } else { "" }
-  year = if results.is_year_in_doubt { "  Check the year!" } else { "" }
-  ui.styled_text(
-    runs: [
-      Run { text: " {dates.describe(request.stay)}", style: Style { bold: true } },
-      Run { text: "{past}{year}", style: warning },
-    ],
-    wraps: false,
-  )
+  ui.with_size(height: :fit, (columns, _) => summary_line(dates_runs(results, columns - 2)))
+  summary_line([
+    Run { text: listing("No room has", results.unknown_words), style: warning },
+    Run { text: listing("Looking for", results.request.wishes.map(wish => wish.name)) },
+  ])
+}
 
-  ui.styled_text(
-    runs: [
-      Run { text: listing("No room has", results.unknown_words), style: warning },
-      Run { text: listing("Looking for", request.wishes.map(wish => wish.name)) },
-    ],
-    wraps: false,
-  )
+fn summary_line(take runs: List<Run>) {
+  ui.column(height: :at_most(3), padding: (1, 0), () => { ui.styled_text(runs) })
+}
+
+fn dates_runs(results: Results, columns: Int) -> List<Run> {
+  request = results.request
+  stay = dates.describe(request.stay)
+  past = if request.stay.from < request.tonight { "  Begins in the past!" } else { "" }
+  var year = if results.is_year_in_doubt { "  Check the year!" } else { "" }
+
+  // If only this warning doesn't fit, it goes on the next row in one piece.
+  if 0 <= columns - stay.size - past.size < year.size { year = "\n{year.trim()}" }
+  [Run { text: stay, style: Style { bold: true } }, Run { text: "{past}{year}", style: warning }]
 }
 
 fn listing(title: Str, items: [Text]) -> Text {
-  if items.is_empty() { "" } else { " {title}: {items.join(", ")}." }
+  if items.is_empty() { "" } else { "{title}: {items.join(", ")}. " }
 }
 
 // The focus stays in the form, so the list can be moved through while typing.
