@@ -1,7 +1,14 @@
 # Notes
 
 ## Open questions about the spec
-None.
+- **Should rule 9 outrank the rules for reading a name?** They meet in two places, and the program
+  follows the reading. `wi` begins `without wifi`, so it means that and not `free wifi`. And `non`
+  denies one word, so `wheelchair accessible` finds `non-wheelchair accessible`, just as
+  `smoking king` finds `non-smoking king`. The first could be mended by taking a negation only when
+  it's typed in full.
+- **Should every `no` in a listed name end with its brackets?** Only one does, so
+  `king (no view) (no bathtub) sofa` has no sofa to ask for or to avoid. The alternative is to end
+  each, which would also give `king/no view/no tea/coffee` coffee.
 
 ## Rules that must always hold
 1. I'm offered a bed for every night of my stay, exactly once, and for no other night.
@@ -30,6 +37,8 @@ None.
   arrival for a departure.
 - Either of two connecting rooms can grant a wish to have something. All wishes weigh the same, and
   a stay with room changes misses a wish once for each night without it.
+- Two wishes that are shown by the same name count once. So `king, no smoking` is one wish if the
+  only name with either word is `non-smoking king`.
 - A number can't be shortened, so `floor 1` never means floor 10.
 - Punctuation in a feature counts as a space, whether it's typed or listed, except in a number or a
   word such as `a/c` or `children's`. But a listed `no` ends with its brackets, or between two

@@ -82,7 +82,7 @@ each wrap to three lines, and are then cut off, so widen the window if one ends 
 - `non` denies just one word. `non-wheelchair accessible` counts as accessible: list it as
   `not wheelchair accessible`.
 - With nothing after it, each of the four negations is an ordinary word, which may be the start of a
-  feature.
+  feature. So can a part of one: `wi` finds `without wifi` before `free wifi`, so type `wifi`.
 - No other word negates, whether it's typed or listed. `nonsmoking` and `smoke-free` are features
   like any other, so `no smoke` would avoid `smoke-free`.
 
@@ -140,7 +140,7 @@ ties.
 
 That the other rooms do grant it is only tested. So are which features the typed words mean, which
 rooms have each one, and the reading of a name such as `king non-smoking`. So it isn't proved that
-typing `no smoking` puts the smoking rooms last.
+typing `no smoking` puts the smoking rooms last, or that `accessible` passes over `not accessible`.
 
 **Choosing and printing** (src/app.stet, src/slip.stet, src/main.stet, src/calendar.stet):
 
@@ -148,7 +148,8 @@ typing `no smoking` puts the smoking rooms last.
   chosen. Opening takes the selected one, and choosing takes the opened one.
 - The slip's cells read back as exactly the offer's rooms on the offer's nights, and each line's
   count of nights agrees with its dates.
-- The step that prints writes the whole slip of the chosen offer once, or nothing if there's none.
+- The step that prints writes the whole slip of the chosen offer once, unless it ends with an error.
+  It writes nothing if there's no choice.
 - If that step is given the reservations file, it prints only after reading it again, and only if no
   row has one of the offer's rooms on a night that the offer does.
 - A room and night that are named as now booked are the offer's and are taken, and the offer has no
@@ -174,7 +175,8 @@ and that any other change to the file still gets the slip.
   it, within the limits given above. src/asking.tests checks that asking for something never favors
   a room for being listed as without it. src/plain_searches.tests compares searches that have no
   negation with a model.
-- The dates, the calendar and the keys have example tests, and some have generated ones.
+- The dates and their warnings, the wrapped lines, the calendar and the keys have example tests, and
+  some have generated ones.
 - A script runs a year's stay in a hotel of 3,000 rooms, and another reads the reservations from a
   named pipe.
 
