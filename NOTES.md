@@ -1,32 +1,34 @@
 # Notes
 
 ## Open questions about the spec
-- **Should rule 9 outrank the rules for reading a name?** They meet in two places, and the program
-  follows the reading. `wi` begins `without wifi`, so it means that and not `free wifi`. And `non`
-  denies one word, so `wheelchair accessible` finds `non-wheelchair accessible`, just as
-  `smoking king` finds `non-smoking king`. The first could be mended by taking a negation only when
-  it's typed in full.
-- **Should every `no` in a listed name end with its brackets?** Only one does, so
-  `king (no view) (no bathtub) sofa` has no sofa to ask for or to avoid. The alternative is to end
-  each, which would also give `king/no view/no tea/coffee` coffee.
+None.
 
 ## Rules that must always hold
 1. I'm offered a bed for every night of my stay, exactly once, and for no other night.
 2. Nobody else has my room on any night that I'm offered it.
-3. A room that's vacated in the morning can be mine that evening, and no room that's free for my
-   whole stay is left out.
-4. I'm never asked to change rooms more often than I have to.
+3. A room that's vacated in the morning can be mine that evening, and no suitable room that's free
+   for my whole stay is left out.
+4. If a suitable stay is possible I'm offered one, and no suitable stay has fewer room changes.
 5. If I ask for connecting rooms, I get two rooms with a door between them, every night.
 6. Better matches come first, and among equal matches, those that strand fewer single nights.
 7. What's printed is the offer that I chose.
 8. Asking not to have something never counts in favor of a room that has it.
-9. Asking for something never favors a room for being listed as without it.
+9. Asking for something never favors a room for being listed as without it, as its name is read.
+   README.md gives the limits of that reading.
 10. Every row of the reservations blocks its room on its nights, or else the load stops.
 11. I never get a slip for a room on a night that the reservations file shows as taken when I choose.
+12. On every night of every offer, my room or pair meets all of my must-haves and sleeps all of us.
+    That's what *suitable* means.
+13. Saving a spare place never costs a wish or strands a night.
 
 ## Other rules
-- Typed features are wishes. A free room that lacks one is listed lower, and says what it lacks. A
-  stay with room changes isn't offered just to get a feature, even one such as "accessible".
+- What's typed in Features is a wish. A free room that lacks one is listed lower, and says what it
+  lacks. A stay with room changes is offered to get a must-have, but never just to get a wish.
+- A Must have with only punctuation or words such as `the` requires nothing, as if it were blank.
+- Guests and `sleeps` are written in digits alone, so `02` is 2, and `+2` and `2.0` are refused.
+- If Guests isn't a number from 1 to 99 and there's no `sleeps` column either, the first is said.
+- With a must-have or Guests, and nothing to offer, the screen says whether no room or pair is
+  suitable at all, or else names the earliest night on which none is free.
 - Filling a stranded night counts in a room's favor: offers are compared by how many stranded nights
   the whole hotel would be left with.
 - A search is for one room, or for two with a door between them.
@@ -57,7 +59,8 @@
   way to go on from there.
 - A pair's move is one room change, even if it keeps one of its rooms. The kept room is printed as
   one reservation.
-- Offers that tie are in order of floor and then room number.
+- Offers that tie on wishes, stranded nights and spare places are in order of floor and then room
+  number.
 - A room's neighbors are the two on each side of it by number on its floor, and those it connects to.
 - A row that can't be read stops the load, with its line number. That includes a reservation for an
   unknown room, for no room or for no nights. Overlapping reservations are accepted.
