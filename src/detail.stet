@@ -39,8 +39,7 @@ fn facts(desk: Desk, opened: Opened) {
     if not lacks.is_empty() { ui.text("Lacks: {lacks}", style: Style { color: :yellow }) }
     ui.label("Strands: {wording.stranded(opened.offer)}")
     for room in Set.of(opened.offer.legs.flat_map(leg => leg.place)) {
-      listed = desk.hotel.rooms[room]
-      ui.label("{listed.number}: {(["floor {listed.floor}"] + listed.features).join(", ")}")
+      ui.label(wording.room_facts(desk.hotel.rooms[room]))
     }
   })
 }

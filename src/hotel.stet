@@ -5,12 +5,18 @@ import ./nights { Night, Span }
 // A position in `Hotel.rooms`.
 pub type RoomIndex = Size
 
+// How many people a room sleeps, or a party has.
+pub type Headcount = Int where 1 <= it <= 99
+
+pub fn read_headcount(text: Str) -> Headcount? { Headcount.of(try text.parse_digits(10)) }
+
 pub data Reservation { span: Span, guest: Text = "" }
 
 // Reservations are in no order, and may overlap if the hotel has overbooked.
 pub data Room {
   number: Text,
   floor: Int,
+  sleeps: Headcount? = none,
   features: List<Text> = [],
   reservations: List<Reservation> = [],
 }

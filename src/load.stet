@@ -2,7 +2,7 @@
 // skipping it could put two guests in one room.
 import time
 import unicode
-import ./hotel { Door, Hotel, Reservation, Room, RoomIndex, has_distinct_numbers }
+import ./hotel { Door, Hotel, Reservation, Room, RoomIndex, has_distinct_numbers, read_headcount }
 import ./nights { Night, Span }
 import ./sheet { Row }
 
@@ -10,7 +10,8 @@ part proofs/load
 
 const list_separators = ascii_set(";,\r\n")
 
-// Reads the room list, which has the columns room and floor, and may have features and connects.
+// Reads the room list, which has the columns room and floor, and may have sleeps, features and
+// connects.
 pub fn rooms(text: Str) -> Hotel {
   claim if succeeds { has_distinct_numbers(result.rooms) }
   claim if succeeds { has_listed_rooms(result.rooms, room_rows(text)) }
@@ -26,7 +27,7 @@ pub fn rooms(text: Str) -> Hotel {
 pub fn room_rows(text: Str) -> List<Row> {
   sheet.rows(text, sheet.Layout {
     required_columns: ["room", "floor"],
-    optional_columns: ["features", "connects"],
+    optional_columns: ["sleeps", "features", "connects"],
     telltale_column: "floor",
     is_telltale: is_floor,
   })
@@ -140,7 +141,12 @@ fn read_room(row: Row) -> Room {
   }
 
   floor = row.cell("floor").to_int() else fail row.mistake("the floor isn't a whole number")
-  Room { number, floor, features: items(row.cell("features")) }
+  sleeps = read_headcount(row.cell("sleeps"))
+  if sleeps is none and row.has_column("sleeps") {
+    fail row.mistake("sleeps isn't a whole number from 1 to 99")
+  }
+
+  Room { number, floor, sleeps, features: items(row.cell("features")) }
 }
 
 // A door may be listed from either side, or from both.
@@ -269,6 +275,7 @@ pub spec fn has_booked(before: Hotel, after: Hotel, rows: [Row]) -> Bool {
     and every at, room in before.rooms {
       after.rooms[at].number == room.number
         and after.rooms[at].floor == room.floor
+        and after.rooms[at].sleeps == room.sleeps
         and after.rooms[at].features == room.features
         and every night: Int {
           after.rooms[at].is_taken(night)
@@ -281,6 +288,8 @@ pub spec fn has_booked(before: Hotel, after: Hotel, rows: [Row]) -> Bool {
 spec fn is_read_from(row: Row, room: Room) -> Bool {
   room.number == row.cell("room")
     and row.cell("floor").to_int() == room.floor
+    and (room.sleeps is not none) == row.has_column("sleeps")
+    and (if room.sleeps is some(count) { row.cell("sleeps").parse_digits(10) == count })
     and room.features == items(row.cell("features"))
     and room.reservations.is_empty()
 }

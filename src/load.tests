@@ -177,3 +177,17 @@ test "spare columns, and the case and spacing of headings, change nothing" (seed
   reservations(edit loaded, with_drawn_header(edit rng, booked))
   expect loaded == expected
 }
+
+test "a room list may say how many each room sleeps" {
+  loaded = rooms("room,floor,Sleeps\n1,1,1\n2,1, 99 \n3,1,04")
+  expect loaded.rooms.map(room => room.sleeps) == [1, 99, 4]
+  expect rooms("room,floor\n1,1").rooms[0].sleeps is none
+}
+
+test "each cell under sleeps has to be a whole number from 1 to 99" {
+  cell = each("", " ", "0", "100", "-1", "+2", "2+1", "2.0", "two", "18446744073709551618")
+  expect room_mistake("room,floor,sleeps\n1,1,2\n2,1,{cell}")
+    == "3: sleeps isn't a whole number from 1 to 99"
+  expect room_mistake("room,floor,sleeps\n1,1,{cell}")
+    == "2: sleeps isn't a whole number from 1 to 99"
+}

@@ -385,3 +385,23 @@ test "quitting without a choice doesn't read the reservations again" with scenar
     expect picker.wait_for_exit(1s) == 1 and picker.stderr().is_empty()
   })
 }
+
+const sized_rooms = """
+  room,floor,sleeps,features,connects
+  101,1,2,accessible;shower,102
+  102,1,3,bathtub;smoking,
+  103,1,4,accessible;bathtub,104
+  104,1,2,shower,
+  201,2,4,bathtub,
+  202,2,2,bathtub,
+  """
+
+test "it doesn't start if a room doesn't say how many it sleeps" with scenarios {
+  scenarios.run(main, autostart: false, () => {
+    write_reservations([])
+    for cell in ["", "0", "2+1"] {
+      write_file("rooms.csv", sized_rooms.replace("102,1,3", "102,1,{cell}"))
+      expect failure_of(files) == `"rooms.csv", line 3: sleeps isn't a whole number from 1 to 99`
+    }
+  })
+}

@@ -15,6 +15,8 @@ pub fn Row.cell(self, column: Str) -> Str {
   if @cells.get(column) is some(text) { text } else { "" }
 }
 
+pub fn Row.has_column(self, column: Str) -> Bool { @cells.has(column) }
+
 pub fn Row.mistake(self, message: Str) -> Mistake { Mistake { line: @line, message } }
 
 // What a kind of file looks like.

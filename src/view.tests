@@ -488,3 +488,26 @@ test "at any width, each line about the search is whole, or else is cut off afte
   expect_wrapped(dates_rows, dates_line, columns)
   expect_wrapped(wishes_rows, wishes_line, columns)
 }
+
+const sized_rooms = """
+  room,floor,sleeps,features,connects
+  101,1,2,accessible;shower,102
+  102,1,3,bathtub;smoking,
+  103,1,4,accessible;bathtub,104
+  104,1,2,shower,
+  201,2,4,bathtub,
+  202,2,2,bathtub,
+  """
+
+const accessible_rooms_booked = """
+  room,arrive,depart
+  101,2027-01-09,2027-01-12
+  103,2027-01-07,2027-01-09
+  """
+
+test "an opened offer says how many each room sleeps" {
+  var picker = Picker(rooms: sized_rooms, reservations: accessible_rooms_booked)
+  lines = lines_of(picker.press("{for_two_rooms}\r"))
+  expect lines.has("101: floor 1, sleeps 2, accessible, shower")
+  expect lines.has("102: floor 1, sleeps 3, bathtub, smoking")
+}

@@ -1,8 +1,15 @@
 // Puts offers into words.
-import ./hotel { Hotel }
+import ./hotel { Hotel, Room }
 import ./offers { Offer }
 import ./places { Place }
 import ./request { Request }
+
+// As in "101: floor 1, sleeps 2, shower".
+pub fn room_facts(room: Room) -> Text {
+  var facts: List<Text> = ["floor {room.floor}"]
+  if room.sleeps is some(count) { facts.push("sleeps {count}") }
+  "{room.number}: {(facts + room.features).join(", ")}"
+}
 
 // As in "301+302".
 pub fn place(hotel: Hotel, rooms: Place) -> Text {

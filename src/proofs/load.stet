@@ -16,6 +16,7 @@ proof fn one_more_row(
   require every other, listed in before.rooms {
     after.rooms[other].number == listed.number
       and after.rooms[other].floor == listed.floor
+      and after.rooms[other].sleeps == listed.sleeps
       and after.rooms[other].features == listed.features
       and after.rooms[other].reservations
         == if other == room { listed.reservations + [held] } else { listed.reservations }
