@@ -3,7 +3,7 @@ import ./dates
 import ./hotel { Hotel }
 import ./nights { Night }
 import ./offers { Offer }
-import ./places { Need }
+import ./places { Arrangement, Need }
 import ./request { Request }
 import ./wishes { Catalog }
 
@@ -16,7 +16,12 @@ pub fn Desk.new(take hotel: Hotel, tonight: Night) -> Desk {
 }
 
 // The search, as it's typed.
-pub data Form { arrive: Text = "", depart: Text = "", need: Need = :one_room, features: Text = "" }
+pub data Form {
+  arrive: Text = "",
+  depart: Text = "",
+  arrangement: Arrangement = :one_room,
+  features: Text = "",
+}
 
 // `full_night` says why there are no offers.
 pub data Results {
@@ -94,8 +99,9 @@ fn search(desk: Desk, form: Form) -> Outcome {
     return :unreadable(problem)
   }
 
+  need = Need { arrangement: form.arrangement }
   reading = desk.catalog.read(form.features)
-  request = Request { stay, need: form.need, wishes: reading.wishes, tonight: desk.tonight }
+  request = Request { stay, need, wishes: reading.wishes, tonight: desk.tonight }
   is_year_in_doubt = dates.is_year_in_doubt(form.arrive, form.depart, desk.tonight, stay)
   var results = Results { request, is_year_in_doubt, unknown_words: reading.unknown_words }
   results.offers = offers.find(desk.hotel, request) catch full {
@@ -114,11 +120,11 @@ spec fn answers(desk: Desk, form: Form, outcome: Outcome) -> Bool {
       request = results.request
       (dates.read_stay(form.arrive, form.depart, desk.tonight) returns stay
           and stay == request.stay)
-        and request.need == form.need
+        and request.need.arrangement == form.arrangement
         and request.tonight == desk.tonight
         and identical(request.wishes, desk.catalog.read(form.features).wishes)
         and (every offer in results.offers {
-          places.is_stay(desk.hotel, form.need, offer.legs, request.stay.from, request.stay.to)
+          places.is_stay(desk.hotel, request.need, offer.legs, request.stay.from, request.stay.to)
         })
         and if results.full_night is some(night) {
           results.offers.is_empty()

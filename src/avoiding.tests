@@ -3,7 +3,7 @@
 import random
 import ./app { App, Desk, Form }
 import ./hotel { Door, Hotel, Room }
-import ./places { Need, Place }
+import ./places { Arrangement, Place }
 
 const negations = ["no ", "non-", "NOT ", "without ", "without a ", "not on the "]
 
@@ -40,29 +40,34 @@ fn drawn_desk(seed: u64) -> Desk {
 
 const nights = 2
 
-fn missed(desk: Desk, need: Need, features: Str) -> Map<Place, Int> {
+fn missed(desk: Desk, arrangement: Arrangement, features: Str) -> Map<Place, Int> {
   var state = App(desk)
-  state.fill_in(desk, Form { depart: "{nights}", need, features })
+  state.fill_in(desk, Form { depart: "{nights}", arrangement, features })
   :found(results) = state.outcome else panic("the dates are valid")
   Map.of(results.offers, offer => (copy offer.legs[0].place, offer.score.missed))
 }
 
 // How much more each place misses once `unwanted` has been typed after one of the four words.
-fn cost_of_avoiding(desk: Desk, need: Need, unwanted: Str, seed: u64) -> List<(Place, Int)> {
+fn cost_of_avoiding(
+  desk: Desk,
+  arrangement: Arrangement,
+  unwanted: Str,
+  seed: u64,
+) -> List<(Place, Int)> {
   var rng = random.new(seed + 1000)
   opening = openings[rng.below(openings.size)]
-  before = missed(desk, need, opening)
-  after = missed(desk, need, "{opening}{negations[rng.below(negations.size)]}{unwanted}")
+  before = missed(desk, arrangement, opening)
+  after = missed(desk, arrangement, "{opening}{negations[rng.below(negations.size)]}{unwanted}")
   after.map((place, count) => (copy place, count - (before.get(place) else panic("it's free"))))
 }
 
 test "a room or a pair that has what's avoided always misses that wish" {
-  need = each(Need.all)
+  arrangement = each(Arrangement.all)
   for seed in u64(0)..100 {
     desk = drawn_desk(seed)
     for index, room in desk.hotel.rooms {
       for feature in room.features {
-        for (place, cost) in cost_of_avoiding(desk, need, feature, seed) {
+        for (place, cost) in cost_of_avoiding(desk, arrangement, feature, seed) {
           if place.has(index) { expect cost == nights }
         }
       }
@@ -77,12 +82,12 @@ fn Thing.is_avoided_by(self, room: Room, hotel: Hotel) -> Bool {
 }
 
 test "a wish to avoid something is missed once a night, unless every room of the place grants it" {
-  need = each(Need.all)
+  arrangement = each(Arrangement.all)
   thing = each(Thing.all)
   for seed in u64(0)..100 {
     desk = drawn_desk(seed)
     typed = if seed % 2 == 0 { thing.name } else { thing.short }
-    for (place, cost) in cost_of_avoiding(desk, need, typed, seed) {
+    for (place, cost) in cost_of_avoiding(desk, arrangement, typed, seed) {
       is_granted = place.all(room => thing.is_avoided_by(desk.hotel.rooms[room], desk.hotel))
       expect cost == if is_granted { 0 } else { nights }
     }
@@ -115,7 +120,7 @@ fn punctuated(edit rng: random.Rng, feature: Str) -> Text {
 }
 
 test "punctuation, whether it's listed or typed, never changes which rooms miss a wish" {
-  need = each(Need.all)
+  arrangement = each(Arrangement.all)
   thing = each(Thing.all)
   for seed in u64(0)..50 {
     var rng = random.new(seed), plain = copy drawn_desk(seed).hotel
@@ -126,9 +131,9 @@ test "punctuation, whether it's listed or typed, never changes which rooms miss 
     }
 
     typed = "{negations[rng.below(negations.size)]}{thing.name}"
-    expected = missed(Desk(plain, 0), need, "king {typed}")
-    expect missed(Desk(marked, 0), need, "king {typed}") == expected
-    expect missed(Desk(plain, 0), need, punctuated(edit rng, typed)) == expected
+    expected = missed(Desk(plain, 0), arrangement, "king {typed}")
+    expect missed(Desk(marked, 0), arrangement, "king {typed}") == expected
+    expect missed(Desk(plain, 0), arrangement, punctuated(edit rng, typed)) == expected
   }
 }
 
@@ -138,7 +143,7 @@ const type_names = ["RULE BED", "BED RULE", "BED (RULE)", "RULE / BED", "RULE ro
 const beds = ["king", "twin", "queen"]
 
 test "however room types are named, just the rooms that have what's avoided miss the wish" {
-  need = each(Need.all)
+  arrangement = each(Arrangement.all)
   name = each(type_names)
   for seed in u64(0)..40 {
     var rng = random.new(seed), building = copy drawn_desk(seed).hotel
@@ -153,7 +158,7 @@ test "however room types are named, just the rooms that have what's avoided miss
 
     desk = Desk(building, 0)
     for unwanted in ["smoking", "king", "twin"] {
-      for (place, cost) in cost_of_avoiding(desk, need, unwanted[..4], seed) {
+      for (place, cost) in cost_of_avoiding(desk, arrangement, unwanted[..4], seed) {
         has_it = place.any(room => types[room].0 == unwanted or types[room].1 == unwanted)
         expect cost == if has_it { nights } else { 0 }
       }

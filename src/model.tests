@@ -5,6 +5,7 @@ import time
 import ./charts { charted, span }
 import ./hotel { Hotel }
 import ./offers { Offer }
+import ./places { Need }
 import ./request { Request }
 import ./slip
 import ./wishes { Wish }
@@ -133,7 +134,7 @@ fn World.request(self) -> Request {
 
   Request {
     stay: span(@arrive, @depart),
-    need: if @wants_pair { :connecting } else { :one_room },
+    need: Need { arrangement: if @wants_pair { :connecting } else { :one_room } },
     wishes: @wishes.map(rooms => Wish { name: "wanted", rooms: Set.of(rooms) }) + to_avoid,
     tonight: @tonight,
   }

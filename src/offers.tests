@@ -1,10 +1,10 @@
 import ./charts { charted, span }
 import ./moves { Full }
-import ./places { Need }
+import ./places { Arrangement, Need }
 import ./wishes { Wish }
 
-fn request_for(from: Int, to: Int, need: Need = :one_room) -> Request {
-  Request { stay: span(from, to), need, tonight: 0 }
+fn request_for(from: Int, to: Int, arrangement: Arrangement = :one_room) -> Request {
+  Request { stay: span(from, to), need: Need { arrangement }, tonight: 0 }
 }
 
 fn Request.wishing(self, granted_by: [List<Size>]) -> Request {

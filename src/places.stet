@@ -2,10 +2,13 @@
 import ./hotel { Hotel, RoomIndex }
 import ./nights { Night, Span }
 
-pub table Need | title: Str {
-  one_room     | "one room"
-  connecting   | "two connecting"
+pub table Arrangement | title: Str {
+  one_room            | "one room"
+  connecting          | "two connecting"
 }
+
+// What a party can't do without.
+pub data Need { arrangement: Arrangement }
 
 // The rooms that a party has at one time.
 pub type Place = List<RoomIndex>
@@ -13,15 +16,15 @@ pub type Place = List<RoomIndex>
 // A stretch of a stay with no room change in it.
 pub data Leg { place: Place, span: Span }
 
-pub spec fn room_count(need: Need) -> Int {
-  match need {
+pub spec fn room_count(arrangement: Arrangement) -> Int {
+  match arrangement {
     :one_room => 1
     :connecting => 2
   }
 }
 
 pub spec fn suits(hotel: Hotel, need: Need, place: [RoomIndex]) -> Bool {
-  match need {
+  match need.arrangement {
     :one_room => place.size == 1 and place[0] < hotel.rooms.size
     :connecting => place.size == 2
       and any door in hotel.doors { door.first == place[0] and door.second == place[1] }
@@ -32,7 +35,7 @@ pub spec fn suits(hotel: Hotel, need: Need, place: [RoomIndex]) -> Bool {
 pub fn all(hotel: Hotel, need: Need) -> List<Place> {
   claim every place: Place { result.has(place) == suits(hotel, need, place) }
 
-  match need {
+  match need.arrangement {
     :one_room => List.filled_by(hotel.rooms.size, room => [room])
     :connecting => hotel.doors.map(door => [door.first, door.second])
   }

@@ -7,11 +7,12 @@ part of main
 pub proof fn slip_covers_the_typed_stay(state: App) {
   claim if state.chosen is some(offer) and slip.lines(state.desk.hotel, offer.legs) returns lines {
     dates.read_stay(state.form.arrive, state.form.depart, state.desk.tonight) returns stay
-      and slip.covers(lines, state.form.need, stay)
+      and slip.covers(lines, state.form.arrangement, stay)
   }
 
   if state.chosen is some(offer) and state.outcome is :found(results) {
-    slip.covers_each_night_once(state.desk.hotel, state.form.need, results.request.stay, offer.legs)
+    request = results.request
+    slip.covers_each_night_once(state.desk.hotel, request.need, request.stay, offer.legs)
   }
 }
 
@@ -39,6 +40,6 @@ pub proof fn slip_never_double_books(empty: Hotel, rows: [sheet.Row], state: App
       }
     }
 
-    slip.books_no_taken_night(building, state.form.need, results.request.stay, offer.legs)
+    slip.books_no_taken_night(building, results.request.need, results.request.stay, offer.legs)
   }
 }

@@ -4,7 +4,7 @@ import unicode
 import ./dates
 import ./hotel { Hotel, RoomIndex, has_distinct_numbers }
 import ./nights { Night, Span }
-import ./places { Leg, Need }
+import ./places { Arrangement, Leg, Need }
 
 part proofs/slip
 
@@ -70,7 +70,7 @@ pub fn lines(hotel: Hotel, legs: [Leg]) -> List<List<Text>> {
 // A stay's slip books one room or one pair for each of its nights, and nothing for any other.
 pub proof fn covers_each_night_once(hotel: Hotel, need: Need, stay: Span, legs: [Leg]) {
   require places.is_stay(hotel, need, legs, stay.from, stay.to)
-  claim if lines(hotel, legs) returns cells { covers(cells, need, stay) }
+  claim if lines(hotel, legs) returns cells { covers(cells, need.arrangement, stay) }
 
   same_rooms_each_night(hotel, need, legs)
 }
@@ -158,10 +158,10 @@ pub spec fn books(line: [Text], number: Str, night: Int) -> Bool {
   has_night(line, night) and line[0] == number
 }
 
-pub spec fn covers(cells: [List<Text>], need: Need, stay: Span) -> Bool {
+pub spec fn covers(cells: [List<Text>], arrangement: Arrangement, stay: Span) -> Bool {
   every night: Int {
     cells.count(line => has_night(line, night))
-      == if stay.from <= night < stay.to { places.room_count(need) } else { 0 }
+      == if stay.from <= night < stay.to { places.room_count(arrangement) } else { 0 }
   }
 }
 

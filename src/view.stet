@@ -6,7 +6,7 @@ import ./dates
 import ./detail
 import ./nights { Night }
 import ./offers { Offer }
-import ./places { Need }
+import ./places { Arrangement, Need }
 import ./wording
 
 const warning = Style { color: :yellow }
@@ -62,9 +62,9 @@ fn stay_form(edit form: Form) -> Bool {
     }
 
     field("Rooms", () => {
-      var tab = Size(Int(form.need))
-      ui.tabs("need", Need.all.map(need => need.title), edit tab)
-      form.need = Need.all[tab]
+      var tab = Size(Int(form.arrangement))
+      ui.tabs("need", Arrangement.all.map(arrangement => arrangement.title), edit tab)
+      form.arrangement = Arrangement.all[tab]
     })
 
     if text_field("Features", edit form.features, "such as bathtub, high floor") {
@@ -146,7 +146,7 @@ fn list_title(results: Results) -> Text {
 
 fn why_nothing(desk: Desk, need: Need, full_night: Night) -> Text {
   when = "on the night of {dates.format("%a %-d %b %Y", full_night)}"
-  match need {
+  match need.arrangement {
     :one_room => "No room is free {when}."
     :connecting if desk.hotel.doors.is_empty() => "The room list has no connecting rooms."
     :connecting => "No two connecting rooms are free {when}."

@@ -25,7 +25,8 @@ spec fn has_same_nights(found: [Entry], legs: [Leg], begun: Leg?) -> Bool {
 proof fn same_rooms_each_night(hotel: Hotel, need: Need, legs: [Leg]) {
   require every leg in legs { places.suits(hotel, need, leg.place) }
   claim every night: Int {
-    legs.sum(leg => rooms_in(leg, night)) == places.beds_on(legs, night) * places.room_count(need)
+    legs.sum(leg => rooms_in(leg, night))
+      == places.beds_on(legs, night) * places.room_count(need.arrangement)
   }
 
   if legs.size > 0 { same_rooms_each_night(hotel, need, legs[..legs.size - 1]) }
