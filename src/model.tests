@@ -3,7 +3,7 @@
 import random
 import time
 import ./charts { charted, span }
-import ./hotel { Hotel }
+import ./hotel { Headcount, Hotel }
 import ./offers { Offer }
 import ./places { Need }
 import ./request { Request }
@@ -24,6 +24,11 @@ data World {
   depart: Int,
   // The rooms that have each thing that the party asked not to have.
   unwanted: List<List<Size>>,
+  // The rooms that have each thing that the party must have, and each that it mustn't.
+  required: List<List<Size>> = [],
+  ruled_out: List<List<Size>> = [],
+  sleeps: List<Headcount> = [],
+  guests: Headcount? = none,
 }
 
 const chart_nights = 16
@@ -57,6 +62,25 @@ fn World.new(seed: u64, doors: [(Size, Size)]) -> World {
   }
 }
 
+// The same hotel and stay, for a party that may have must-haves and may say how large it is.
+fn World.with_party(self, seed: u64) -> World {
+  var rng = random.new(seed +% 1_000_000)
+  count = @chart.size
+  World {
+    ..self,
+    required: List.filled_by(rng.below(3), _ => List.filled_by(count, _ => rng.below(count))),
+    ruled_out: List.filled_by(rng.below(2), _ => [rng.below(count)]),
+    sleeps: List.filled_by(count, _ => Headcount(1 + rng.below(4))),
+    guests: Headcount.of(rng.below(if @wants_pair { 6 } else { 4 })),
+  }
+}
+
+fn World.is_suitable(self, rooms: [Size]) -> Bool {
+  if @guests is some(guests) and rooms.sum(room => Int(@sleeps[room])) < guests { return false }
+  @required.all(having => rooms.any(room => having.has(room)))
+    and not @ruled_out.any(having => rooms.any(room => having.has(room)))
+}
+
 fn World.is_booked(self, room: Size, night: Int) -> Bool { @chart[room].get(night) == '#' }
 
 fn World.choices(self, night: Int) -> List<List<Size>> {
@@ -67,7 +91,7 @@ fn World.choices(self, night: Int) -> List<List<Size>> {
     for room in 0..@chart.size { all.push([room]) }
   }
 
-  all.filter(rooms => rooms.all(room => not @is_booked(room, night)))
+  all.filter(rooms => @is_suitable(rooms) and rooms.all(room => not @is_booked(room, night)))
 }
 
 fn changes(plan: Plan) -> Int {
@@ -122,26 +146,38 @@ fn World.score(self, plan: Plan) -> (Int, Int) {
   (missed + endured, @stranded_with(plan) - @stranded_with([]))
 }
 
-fn World.hotel(self) -> Hotel { charted(@chart.map(line => line[..]), @doors) }
+fn World.hotel(self) -> Hotel { charted(@chart.map(line => line[..]), @doors, @sleeps) }
 
-fn World.request(self) -> Request {
+fn World.as_wishes(self, wanted: [List<Size>], unwanted: [List<Size>]) -> List<Wish> {
   all_rooms = Set.of(List.filled_by(@chart.size, room => Size(room)))
-  to_avoid = @unwanted.map(having => Wish {
+  to_avoid = unwanted.map(having => Wish {
     name: "avoided",
     rooms: all_rooms.difference(Set.of(having)),
     is_to_avoid: true,
   })
 
+  wanted.map(rooms => Wish { name: "wanted", rooms: Set.of(rooms) }) + to_avoid
+}
+
+fn World.request(self) -> Request {
   Request {
     stay: span(@arrive, @depart),
-    need: Need { arrangement: if @wants_pair { :connecting } else { :one_room } },
-    wishes: @wishes.map(rooms => Wish { name: "wanted", rooms: Set.of(rooms) }) + to_avoid,
+    need: Need {
+      arrangement: if @wants_pair { :connecting } else { :one_room },
+      must_haves: @as_wishes(@required, @ruled_out),
+      guests: @guests,
+    },
+    wishes: @as_wishes(@wishes, @unwanted),
     tonight: @tonight,
   }
 }
 
 fn World.search(self) -> List<Offer> {
-  offers.find(@hotel(), @request()) catch _ { [] }
+  offers.find(@hotel(), @request()) catch full {
+    expect @choices(full.night).is_empty()
+    for night in @arrive..full.night { expect not @choices(night).is_empty() }
+    []
+  }
 }
 
 // What the Lacks column has to say.
@@ -237,6 +273,19 @@ test "offers agree with the model when a room has several doors" {
   }
 }
 
+const door_plans: List<List<(Size, Size)>> = [
+  [],
+  [(0, 1), (2, 3), (4, 5)],
+  [(0, 1), (1, 2), (2, 3), (3, 5), (4, 5)],
+]
+
+test "offers for a party with must-haves or guests agree with the model" {
+  doors = door_plans[each(0..door_plans.size)]
+  for seed in u64(0)..1500 {
+    World(seed, doors).with_party(seed).check_offers_are_the_best()
+  }
+}
+
 // The fixed seeds above never change, and have doors only in a row. Here any rooms may connect, and
 // `stet test --for` goes on to new hotels.
 test "offers agree with the model wherever the doors are" (seed: u64) {
@@ -249,6 +298,8 @@ test "offers agree with the model wherever the doors are" (seed: u64) {
       }
     }
 
-    World(u64(rng.below(1 << 40)), doors).check_offers_are_the_best()
+    world = World(u64(rng.below(1 << 40)), doors)
+    world.check_offers_are_the_best()
+    world.with_party(u64(rng.below(1 << 40))).check_offers_are_the_best()
   }
 }

@@ -3,7 +3,7 @@ import ./hotel { Hotel }
 import ./nights { Night, Span }
 import ./places { Leg, Need, Place }
 
-// No place is free on this night, so the stay isn't possible even with room changes.
+// No suitable place is free on this night, so the stay isn't possible even with room changes.
 pub data Full { night: Night }
 
 pub spec fn is_full(hotel: Hotel, need: Need, night: Int) -> Bool {
@@ -25,6 +25,10 @@ pub spec fn forces_a_move(hotel: Hotel, need: Need, first: Int, last: Int) -> Bo
 // stay has fewer legs, and none with as few begins any of them later.
 pub fn latest_starts(hotel: Hotel, need: Need, stay: Span) -> List<Night> {
   claim if fails Full(full) { stay.covers(full.night) and is_full(hotel, need, full.night) }
+  claim if fails Full(full) {
+    every night in stay.from..full.night { not is_full(hotel, need, night) }
+  }
+
   claim if succeeds {
     result.size >= 1 and result[0] == stay.from and every start in result { stay.covers(start) }
   }
@@ -48,6 +52,8 @@ pub fn latest_starts(hotel: Hotel, need: Need, stay: Span) -> List<Night> {
     invariant every at in 0..starts.size {
       places.has_vacancy(hotel, need, starts[at], starts.get(at + 1) else night)
     }
+
+    invariant every earlier in stay.from..night { not is_full(hotel, need, earlier) }
 
     furthest = furthest_without_moving(hotel, need, Span { from: night, to: stay.to })
     if furthest == night { fail Full { night } }

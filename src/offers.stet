@@ -71,6 +71,13 @@ pub fn find(hotel: Hotel, request: Request) -> List<Offer> {
     request.stay.covers(full.night) and moves.is_full(hotel, request.need, full.night)
   }
 
+  // A party is turned away only if no suitable stay is possible.
+  claim if fails {
+    every legs: List<Leg> {
+      not places.is_stay(hotel, request.need, legs, request.stay.from, request.stay.to)
+    }
+  }
+
   routes.best(hotel, request)
     .map(route => Offer { legs: route.legs, score: route.score })
     .sorted_by(offer => offer.score.key())

@@ -1,4 +1,5 @@
 import ./charts { charted, span }
+import ./hotel { Headcount }
 import ./moves { Full }
 import ./places { Arrangement, Need }
 import ./wishes { Wish }
@@ -9,6 +10,14 @@ fn request_for(from: Int, to: Int, arrangement: Arrangement = :one_room) -> Requ
 
 fn Request.wishing(self, granted_by: [List<Size>]) -> Request {
   Request { ..self, wishes: granted_by.map(rooms => Wish { name: "", rooms: Set.of(rooms) }) }
+}
+
+fn Request.requiring(self, granted_by: [List<Size>]) -> Request {
+  Request { ..self, need: Need { ..@need, must_haves: @wishing(granted_by).wishes } }
+}
+
+fn Request.for_guests(self, guests: Headcount) -> Request {
+  Request { ..self, need: Need { ..@need, guests } }
 }
 
 // Writes each offer as the rooms of each night, as in "AB AB".
@@ -97,4 +106,23 @@ test "a stay can run from the first date that there is to the last" {
   found = find(building, request_for(-719_528, 2_932_896))
   expect found.map(offer => offer.legs.map(leg => leg.span))
     == [[span(-719_528, 0), span(0, 2_932_896)]]
+}
+
+test "a party changes rooms for a must-have, or to fit, even if another room is free throughout" {
+  building = charted(["..##", "##..", "...."], sleeps: [3, 3, 2])
+  expect nightly_rooms(building, request_for(0, 4).requiring([[0, 1]])) == ["A A B B"]
+  expect nightly_rooms(building, request_for(0, 4).for_guests(3)) == ["A A B B"]
+}
+
+test "two connecting rooms sleep their sum, and can each meet a different must-have" {
+  building = charted([".", ".", "."], [(0, 1), (1, 2)], [2, 3, 1])
+  request = request_for(0, 1, :connecting)
+  expect nightly_rooms(building, request.for_guests(5)) == ["AB"]
+  expect nightly_rooms(building, request.requiring([[1], [2]])) == ["BC"]
+  expect find(building, request.requiring([[2]]).for_guests(5)) fails Full { night: 0 }
+}
+
+test "a room that can't be used doesn't make up for a night with no suitable one" {
+  building = charted([".#.#", "...."])
+  expect find(building, request_for(0, 4).requiring([[0]])) fails Full { night: 1 }
 }

@@ -1,6 +1,7 @@
 // Where a party can sleep, and when.
-import ./hotel { Hotel, RoomIndex }
+import ./hotel { Headcount, Hotel, RoomIndex }
 import ./nights { Night, Span }
+import ./wishes { Wish }
 
 pub table Arrangement | title: Str {
   one_room            | "one room"
@@ -8,7 +9,7 @@ pub table Arrangement | title: Str {
 }
 
 // What a party can't do without.
-pub data Need { arrangement: Arrangement }
+pub data Need { arrangement: Arrangement, must_haves: List<Wish> = [], guests: Headcount? = none }
 
 // The rooms that a party has at one time.
 pub type Place = List<RoomIndex>
@@ -24,18 +25,45 @@ pub spec fn room_count(arrangement: Arrangement) -> Int {
 }
 
 pub spec fn suits(hotel: Hotel, need: Need, place: [RoomIndex]) -> Bool {
-  match need.arrangement {
+  is_arranged(hotel, need.arrangement, place)
+    and (every must_have in need.must_haves { must_have.is_met_in(place) })
+    and if need.guests is some(guests) { sleeps_in(hotel, place) >= guests }
+}
+
+spec fn is_arranged(hotel: Hotel, arrangement: Arrangement, place: [RoomIndex]) -> Bool {
+  match arrangement {
     :one_room => place.size == 1 and place[0] < hotel.rooms.size
     :connecting => place.size == 2
       and any door in hotel.doors { door.first == place[0] and door.second == place[1] }
   }
 }
 
+// A room isn't counted on for anyone unless it's listed as sleeping them.
+pub spec fn sleeps_in(hotel: Hotel, place: [RoomIndex]) -> Int {
+  place.sum(room => hotel.rooms.get(room)?.sleeps else 0)
+}
+
+// How many people the place sleeps.
+pub fn capacity(hotel: Hotel, place: Place) -> Int {
+  claim result == sleeps_in(hotel, place)
+
+  place.sum(room => Int(hotel.rooms[room].sleeps else panic("guests need a sleeps column")))
+}
+
 // Lists the places that suit this need, in corridor order.
 pub fn all(hotel: Hotel, need: Need) -> List<Place> {
   claim every place: Place { result.has(place) == suits(hotel, need, place) }
 
-  match need.arrangement {
+  var found = all_arranged(hotel, need.arrangement)
+  for must_have in need.must_haves { found.retain(place => must_have.is_granted_by(place)) }
+  if need.guests is some(guests) { found.retain(place => capacity(hotel, place) >= guests) }
+  found
+}
+
+fn all_arranged(hotel: Hotel, arrangement: Arrangement) -> List<Place> {
+  claim every place: Place { result.has(place) == is_arranged(hotel, arrangement, place) }
+
+  match arrangement {
     :one_room => List.filled_by(hotel.rooms.size, room => [room])
     :connecting => hotel.doors.map(door => [door.first, door.second])
   }
