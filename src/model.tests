@@ -75,8 +75,10 @@ fn World.with_party(self, seed: u64) -> World {
   }
 }
 
+fn World.beds_in(self, rooms: [Size]) -> Int { rooms.sum(room => Int(@sleeps[room])) }
+
 fn World.is_suitable(self, rooms: [Size]) -> Bool {
-  if @guests is some(guests) and rooms.sum(room => Int(@sleeps[room])) < guests { return false }
+  if @guests is some(guests) and @beds_in(rooms) < guests { return false }
   @required.all(having => rooms.any(room => having.has(room)))
     and not @ruled_out.any(having => rooms.any(room => having.has(room)))
 }
@@ -140,10 +142,11 @@ fn World.stranded_with(self, plan: Plan) -> Int {
   count
 }
 
-fn World.score(self, plan: Plan) -> (Int, Int) {
+fn World.score(self, plan: Plan) -> (Int, Int, Int) {
   missed = plan.sum(rooms => @wishes.count(granting => not rooms.any(room => granting.has(room))))
   endured = plan.sum(rooms => @unwanted.count(having => rooms.any(room => having.has(room))))
-  (missed + endured, @stranded_with(plan) - @stranded_with([]))
+  spare = if @guests is some(guests) { plan.sum(rooms => @beds_in(rooms) - guests) } else { 0 }
+  (missed + endured, @stranded_with(plan) - @stranded_with([]), spare)
 }
 
 fn World.hotel(self) -> Hotel { charted(@chart.map(line => line[..]), @doors, @sleeps) }
@@ -237,7 +240,7 @@ fn World.check_offers(self) -> (List<Plan>, List<Plan>) {
   offered = found.map(offer => @plan_of(offer))
   for at, plan in offered {
     expect allowed.has(plan) and found[at].room_changes() == changes(plan)
-    expect (found[at].score.missed, found[at].score.stranded) == @score(plan)
+    expect (found[at].score.missed, found[at].score.stranded, found[at].score.spare) == @score(plan)
     expect @printed_plan(found[at]) == plan
     expect wording.lacks(@request(), found[at]) == @lacks(plan)
     expect strands_shown(found[at]) == @score(plan).1
@@ -284,6 +287,41 @@ test "offers for a party with must-haves or guests agree with the model" {
   for seed in u64(0)..1500 {
     World(seed, doors).with_party(seed).check_offers_are_the_best()
   }
+}
+
+// Each room is taken only near one end of a long stay, so a move has many mornings to choose from,
+// and few of them are close to any reservation.
+fn World.with_quiet_middle(self, seed: u64) -> World {
+  var rng = random.new(seed +% 2_000_000)
+  chart = List.filled_by(@chart.size, _ => {
+    night = if rng.below(2) == 0 { rng.below(3) } else { 9 + rng.below(3) }
+    "{".".repeat(night)}#"
+  })
+
+  World { ..self, chart, arrive: 0, depart: 12 }
+}
+
+test "offers agree with the model when a move could be on any of many mornings" {
+  doors = door_plans[each(0..door_plans.size)]
+  for seed in u64(0)..300 {
+    World(seed, doors).with_party(seed).with_quiet_middle(seed).check_offers_are_the_best()
+  }
+}
+
+// Every room sleeps one guest, so saying that there's one only brings in the spare places.
+test "saving a spare place never costs a wish or strands a night" {
+  doors = door_plans[each(0..door_plans.size)]
+  for seed in u64(0)..1500 {
+    busy = World(seed, doors).with_party(seed)
+    for world in [copy busy, busy.with_quiet_middle(seed)] {
+      expect World { ..world, guests: 1 }.costs_by_first_place()
+        == World { ..world, guests: none }.costs_by_first_place()
+    }
+  }
+}
+
+fn World.costs_by_first_place(self) -> Map<List<Size>, (Int, Int)> {
+  Map.of(@search(), offer => (copy offer.legs[0].place, (offer.score.missed, offer.score.stranded)))
 }
 
 // The fixed seeds above never change, and have doors only in a row. Here any rooms may connect, and

@@ -22,6 +22,11 @@ spec fn may_come_before(hotel: Hotel, request: Request, one: [Leg], other: [Leg]
       and request.nights_stranded(hotel, one) <= request.nights_stranded(hotel, other))
 }
 
+spec fn is_as_good(hotel: Hotel, request: Request, one: [Leg], other: [Leg]) -> Bool {
+  request.wishes_missed(one, request.stay.from) == request.wishes_missed(other, request.stay.from)
+    and request.nights_stranded(hotel, one) == request.nights_stranded(hotel, other)
+}
+
 // Returns the offers, best first. Those that tie are in corridor order.
 pub fn find(hotel: Hotel, request: Request) -> List<Offer> {
   claim terminates
@@ -50,6 +55,18 @@ pub fn find(hotel: Hotel, request: Request) -> List<Offer> {
     every later in 0..result.size {
       every earlier in 0..later {
         may_come_before(hotel, request, result[earlier].legs, result[later].legs)
+      }
+    }
+  }
+
+  // Spare places only settle what wishes and stranded nights leave tied.
+  claim if succeeds {
+    every later in 0..result.size {
+      every earlier in 0..later {
+        if is_as_good(hotel, request, result[earlier].legs, result[later].legs) {
+          request.places_spared(hotel, result[earlier].legs)
+            <= request.places_spared(hotel, result[later].legs)
+        }
       }
     }
   }

@@ -126,3 +126,24 @@ test "a room that can't be used doesn't make up for a night with no suitable one
   building = charted([".#.#", "...."])
   expect find(building, request_for(0, 4).requiring([[0]])) fails Full { night: 1 }
 }
+
+test "fewer spare places come first, but only after wishes and stranded nights" {
+  building = charted(["...", "...", "..#", "..."], sleeps: [4, 3, 2, 5])
+  request = request_for(0, 1).for_guests(2)
+  expect nightly_rooms(building, request) == ["B", "A", "D", "C"]
+  expect nightly_rooms(building, request.wishing([[3]])) == ["D", "B", "A", "C"]
+}
+
+test "the party spends as long as it can in the smaller room" {
+  chart = ["....#", "#...."]
+  request = request_for(0, 5).for_guests(2)
+  expect nightly_rooms(charted(chart, sleeps: [2, 4]), request) == ["A A A A B"]
+  expect nightly_rooms(charted(chart, sleeps: [4, 2]), request) == ["A B B B B"]
+}
+
+test "the move to a smaller pair waits just until it strands no night in either of its rooms" {
+  chart = ["........#", "........#", "#........", "##......."]
+  building = charted(chart, [(0, 1), (2, 3)], [4, 4, 2, 2])
+  expect nightly_rooms(building, request_for(0, 9, :connecting).for_guests(4))
+    == ["AB AB AB AB CD CD CD CD CD"]
+}

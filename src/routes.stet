@@ -54,7 +54,7 @@ pub fn best(hotel: Hotel, request: Request) -> List<Route> {
     invariant every next in onward { next.legs.size == starts.size - leg }
     invariant any next in onward { next.from == (starts.get(leg) else request.stay.to) }
 
-    mornings = mornings_to_try(hotel, after: starts[leg - 1], latest: starts[leg])
+    mornings = mornings_to_try(hotel, request, after: starts[leg - 1], latest: starts[leg])
     shared = rooms_that_outlast_a_move(hotel, request, starts[max(leg - 2, 0)..=leg])
     onward = one_leg_earlier(hotel, request, mornings, onward, shared)
   }
@@ -199,17 +199,23 @@ fn rooms_that_outlast_a_move(hotel: Hotel, request: Request, starts: [Night]) ->
 }
 
 // The best morning for a move is the one on which the new room is vacated, or else within two
-// nights of the old room's next arrival. Trying only those keeps a stay of any length quick. Later
-// mornings come first, so they win ties.
-fn mornings_to_try(hotel: Hotel, after: Night, latest: Night) -> List<Night> {
+// nights of the old room's next arrival. A move that saves spare places is as early as it can be
+// without stranding a night, so that may also be up to two nights after the new room is vacated.
+// Trying only those keeps a stay of any length quick. Later mornings come first, so they win ties.
+fn mornings_to_try(hotel: Hotel, request: Request, after: Night, latest: Night) -> List<Night> {
   claim result.has(latest) and every morning in result { morning == latest or morning > after }
 
+  longest_wait = if request.need.guests is none { 0 } else { 2 }
   var mornings = Set<Night>()
   for room in hotel.rooms {
     invariant every found in mornings { found > after }
 
     for held in room.reservations {
-      for morning in [held.span.to, held.span.from, held.span.from - 1, held.span.from - 2] {
+      for morning in held.span.to..=held.span.to + longest_wait {
+        if after < morning < latest { _ = mornings.add(morning) }
+      }
+
+      for morning in held.span.from - 2..=held.span.from {
         if after < morning < latest { _ = mornings.add(morning) }
       }
     }
