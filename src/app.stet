@@ -21,6 +21,7 @@ pub data Form {
   depart: Text = "",
   arrangement: Arrangement = :one_room,
   features: Text = "",
+  must_have: Text = "",
 }
 
 // `full_night` says why there are no offers.
@@ -32,7 +33,17 @@ pub data Results {
   full_night: Night? = none,
 }
 
-pub type Outcome = found(Frozen<Results>) | unreadable(dates.Problem)
+// What stops a search.
+pub type Problem = bad_dates(dates.Problem) | unknown_must_haves(List<Text>)
+
+pub fn Problem.message(self) -> Text {
+  match self {
+    :bad_dates(problem) => problem.message
+    :unknown_must_haves(words) => "Can't require: {words.join(", ")}."
+  }
+}
+
+pub type Outcome = found(Frozen<Results>) | unreadable(Problem)
 
 // An offer whose calendar is on the screen.
 pub data Opened { request: Request, offer: Offer }
@@ -96,10 +107,10 @@ fn search(desk: Desk, form: Form) -> Outcome {
   claim answers(desk, form, result)
 
   stay = dates.read_stay(form.arrive, form.depart, desk.tonight) catch problem {
-    return :unreadable(problem)
+    return :unreadable(:bad_dates(problem))
   }
 
-  need = Need { arrangement: form.arrangement }
+  need = read_need(desk, form) catch problem { return :unreadable(problem) }
   reading = desk.catalog.read(form.features)
   request = Request { stay, need, wishes: reading.wishes, tonight: desk.tonight }
   is_year_in_doubt = dates.is_year_in_doubt(form.arrive, form.depart, desk.tonight, stay)
@@ -112,15 +123,24 @@ fn search(desk: Desk, form: Form) -> Outcome {
   :found(Frozen.of(results))
 }
 
+// A wish can be ignored if it isn't understood, but a must-have can't.
+fn read_need(desk: Desk, form: Form) -> Need {
+  reading = desk.catalog.read(form.must_have)
+  if not reading.unknown_words.is_empty() { fail Problem.unknown_must_haves(reading.unknown_words) }
+  Need { arrangement: form.arrangement, must_haves: reading.wishes }
+}
+
 // The request is what the form asks for, and the offers are all that the search finds for it.
 spec fn answers(desk: Desk, form: Form, outcome: Outcome) -> Bool {
   match outcome {
-    :unreadable(_) => dates.read_stay(form.arrive, form.depart, desk.tonight) fails _
+    :unreadable(_) => (dates.read_stay(form.arrive, form.depart, desk.tonight) fails _)
+      or (read_need(desk, form) fails _)
     :found(results) => {
       request = results.request
       (dates.read_stay(form.arrive, form.depart, desk.tonight) returns stay
           and stay == request.stay)
         and request.need.arrangement == form.arrangement
+        and (read_need(desk, form) returns need and identical(need, request.need))
         and request.tonight == desk.tonight
         and identical(request.wishes, desk.catalog.read(form.features).wishes)
         and (every offer in results.offers {

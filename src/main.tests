@@ -405,3 +405,19 @@ test "it doesn't start if a room doesn't say how many it sleeps" with scenarios 
     }
   })
 }
+
+test "a move that's made for a must-have is printed like any other" with scenarios {
+  scenarios.run(main, autostart: false, () => {
+    booked = ["101,2027-01-09,2027-01-12", "103,2027-01-07,2027-01-09"]
+    picker = open_offer("\t4\t\t\taccessible", "101 (2) > 103 (2)", sized_rooms, booked)
+    expect screen(picker).contains("101: floor 1, sleeps 2, accessible, shower")
+    picker.type_text("\r")
+    expect picker.wait_for_exit(1s) == 0
+    expect picker.stdout() == """
+      Room  Arrive      Depart      Nights
+      101   2027-01-07  2027-01-09       2
+      103   2027-01-09  2027-01-11       2
+
+      """
+  })
+}

@@ -11,6 +11,9 @@ pub table Arrangement | title: Str {
 // What a party can't do without.
 pub data Need { arrangement: Arrangement, must_haves: List<Wish> = [], guests: Headcount? = none }
 
+// Whether it asks for more than one room or two.
+pub fn Need.is_particular(self) -> Bool { not @must_haves.is_empty() or @guests is not none }
+
 // The rooms that a party has at one time.
 pub type Place = List<RoomIndex>
 

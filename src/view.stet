@@ -32,8 +32,9 @@ pub fn show(desk: Desk, edit state: App) {
       summary(results)
       state.selected = offer_list(desk, results, state.selected)
     }
-    :unreadable(problem) =>
-      ui.column(height: :fill, padding: (1, 0), () => { ui.text(problem.message, style: warning) })
+    :unreadable(problem) => ui.column(height: :fill, padding: (1, 0), () => {
+      ui.text(problem.message(), style: warning)
+    })
   }
 
   if is_submitted or ui.is_pressed(:enter) { state.open_selected() }
@@ -70,6 +71,10 @@ fn stay_form(edit form: Form) -> Bool {
     if text_field("Features", edit form.features, "such as bathtub, high floor") {
       is_submitted = true
     }
+
+    if text_field("Must have", edit form.must_have, "such as accessible, no smoking") {
+      is_submitted = true
+    }
   })
 
   is_submitted
@@ -91,6 +96,11 @@ fn field(title: Str, input: fn()) {
 // Says how the form was understood.
 fn summary(results: Results) {
   ui.with_size(height: :fit, (columns, _) => summary_line(dates_runs(results, columns - 2)))
+  need = results.request.need
+  if need.is_particular() {
+    summary_line([Run { text: listing("Must have", need.must_haves.map(wish => wish.name)) }])
+  }
+
   summary_line([
     Run { text: listing("No room has", results.unknown_words), style: warning },
     Run { text: listing("Looking for", results.request.wishes.map(wish => wish.name)) },
@@ -141,14 +151,20 @@ fn list_title(results: Results) -> Text {
   best = results.offers.first() else return "Nothing to offer"
   if best.room_changes() == 0 { return "{results.offers.size} free for the whole stay" }
   changes = best.room_changes().with_noun("room change", "room changes")
-  "Nothing is free throughout. {results.offers.size} with {changes}"
+  nothing = if results.request.need.is_particular() { "Nothing suitable" } else { "Nothing" }
+  "{nothing} is free throughout. {results.offers.size} with {changes}"
 }
 
 fn why_nothing(desk: Desk, need: Need, full_night: Night) -> Text {
   when = "on the night of {dates.format("%a %-d %b %Y", full_night)}"
+  is_none_suitable = places.all(desk.hotel, need).is_empty()
   match need.arrangement {
+    :one_room if is_none_suitable => "No room is suitable."
+    :one_room if need.is_particular() => "No suitable room is free {when}."
     :one_room => "No room is free {when}."
     :connecting if desk.hotel.doors.is_empty() => "The room list has no connecting rooms."
+    :connecting if is_none_suitable => "No two connecting rooms are suitable."
+    :connecting if need.is_particular() => "No suitable connecting rooms are free {when}."
     :connecting => "No two connecting rooms are free {when}."
   }
 }

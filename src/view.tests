@@ -129,7 +129,7 @@ test "the arrows move through the list, and typing goes back to its top" {
 }
 
 test "Enter opens the selected offer's calendar, from any field" {
-  screen = screen_after("\t4{each("", "\t", "\t\t", "\t\t\t")}{down}{down}{down}\r")
+  screen = screen_after("\t4{"\t".repeat(each(0..5))}{down}{down}{down}\r")
   expect screen.contains("Strands: 1 night\n102: floor 1, bathtub\n")
   expect screen.contains("\n5 6 7 8 9 10 11 12 13 ")
   expect screen.contains("\n101 ░Okafor · · · · · · ░Sato░")
@@ -510,4 +510,95 @@ test "an opened offer says how many each room sleeps" {
   lines = lines_of(picker.press("{for_two_rooms}\r"))
   expect lines.has("101: floor 1, sleeps 2, accessible, shower")
   expect lines.has("102: floor 1, sleeps 3, bathtub, smoking")
+}
+
+// The keys that fill in a form.
+fn keys_for(form: Form) -> Text {
+  rooms = right.repeat(Int(form.arrangement))
+  "{form.arrive}\t{form.depart}\t{rooms}\t{form.features}\t{form.must_have}"
+}
+
+// What's shown for a search. `body` has the Room column, or else why there are no offers.
+data Shown { summary: List<Text>, title: Text, body: List<Text> }
+
+fn shown_for(form: Form, rooms: Str = sized_rooms, booked: Str = accessible_rooms_booked) -> Shown {
+  var picker = Picker(rooms: rooms, reservations: booked)
+  frame = picker.press(keys_for(form))
+  screen = frame.text()
+  lines = screen.lines()
+  top = lines.find_last_where(line => line.starts_with("╭")) else panic("there's a list")
+  var rows = lines[top..].filter_map(line => line.strip_prefix("│")?.strip_suffix("│"))
+  if rows[0].find_bytes("Lacks") is some(width) {
+    rows = rows[1..].map(row => row.first_bytes(width))
+  }
+
+  Shown {
+    summary: summary_rows(frame)[1..],
+    title: lines[top].replace("╭", "").replace("─", "").replace("╮", "").trim(),
+    body: rows.map(row => copy row.trim()).filter(row => row != ""),
+  }
+}
+
+const unsized_rooms = """
+  room,floor,features,connects
+  101,1,accessible;shower,102
+  102,1,bathtub;smoking,
+  103,1,accessible;bathtub,104
+  104,1,shower,
+  201,2,bathtub,
+  202,2,bathtub,
+  """
+
+test "a must-have is worth a room change, and a wish isn't" {
+  rooms = each(sized_rooms, unsized_rooms)
+  expect shown_for(Form { depart: "4", features: "accessible" }, rooms) == Shown {
+    summary: ["Looking for: accessible."],
+    title: "4 free for the whole stay",
+    body: ["102", "104", "201", "202"],
+  }
+
+  expect answer_to("\t4\t\taccessible", rooms, accessible_rooms_booked.cut('\n').1 else "")[1..]
+    .all(row => row.contains(" accessible none "))
+  expect shown_for(Form { depart: "4", must_have: "accessible" }, rooms) == Shown {
+    summary: ["Must have: accessible.", ""],
+    title: "Nothing suitable is free throughout. 1 with 1 room change",
+    body: ["101 (2) > 103 (2)"],
+  }
+}
+
+test "every must-have is required, even with an or between them" {
+  form = Form { arrive: "2027-01-14", must_have: "accessible or bathtub" }
+  expect shown_for(form).body == ["103"]
+  expect shown_for(Form { ..form, must_have: "shower or bathtub" }).body == ["No room is suitable."]
+}
+
+test "a Must have that names nothing is as good as blank" {
+  expect shown_for(Form { must_have: each(" ", ", the") }) == shown_for(Form {})
+}
+
+test "it says whether no pair is suitable, or on which night none is free" {
+  form = Form { depart: "4", arrangement: :connecting, must_have: "smoking" }
+  expect shown_for(form).body
+    == ["No suitable connecting rooms are free on the night of Sat 9 Jan 2027."]
+  expect shown_for(Form { ..form, must_have: "floor 2" }).body
+    == ["No two connecting rooms are suitable."]
+  expect shown_for(form, sized_rooms.replace(",102", ",").replace(",104", ",")).body
+    == ["The room list has no connecting rooms."]
+}
+
+// All that's said between the form and the keys, after Enter has opened nothing.
+fn why_stopped(form: Form, rooms: Str = sized_rooms) -> List<Text> {
+  var picker = Picker(rooms: rooms, reservations: accessible_rooms_booked)
+  lines = lines_of(picker.press("{keys_for(form)}\r"))
+  expect picker.state.opened is none
+  form_end = lines.find_where(line => line.starts_with("╰")) else panic("there's a form")
+  lines[form_end + 1..lines.size - 1].filter(line => line != "")
+}
+
+test "a must-have that fits nothing stops the search" {
+  expect why_stopped(Form { must_have: "bathtub, jacuzzi, floor 9" })
+    == ["Can't require: jacuzzi, 9."]
+  expect why_stopped(Form { must_have: "no big bathtub" }) == ["Can't require: big."]
+  expect why_stopped(Form { depart: "0", must_have: "jacuzzi" })
+    == ["The stay has to be at least one night."]
 }
