@@ -1,6 +1,6 @@
 // The state of the interface, and what the receptionist can do to it.
 import ./dates
-import ./hotel { Hotel }
+import ./hotel { Headcount, Hotel }
 import ./nights { Night }
 import ./offers { Offer }
 import ./places { Arrangement, Need }
@@ -22,6 +22,7 @@ pub data Form {
   arrangement: Arrangement = :one_room,
   features: Text = "",
   must_have: Text = "",
+  guests: Text = "",
 }
 
 // `full_night` says why there are no offers.
@@ -34,12 +35,18 @@ pub data Results {
 }
 
 // What stops a search.
-pub type Problem = bad_dates(dates.Problem) | unknown_must_haves(List<Text>)
+pub type Problem =
+  | bad_dates(dates.Problem)
+  | unknown_must_haves(List<Text>)
+  | bad_guests
+  | sleeps_not_listed
 
 pub fn Problem.message(self) -> Text {
   match self {
     :bad_dates(problem) => problem.message
     :unknown_must_haves(words) => "Can't require: {words.join(", ")}."
+    :bad_guests => "Guests is a number from 1 to 99."
+    :sleeps_not_listed => "The room list doesn't say how many each room sleeps."
   }
 }
 
@@ -127,7 +134,16 @@ fn search(desk: Desk, form: Form) -> Outcome {
 fn read_need(desk: Desk, form: Form) -> Need {
   reading = desk.catalog.read(form.must_have)
   if not reading.unknown_words.is_empty() { fail Problem.unknown_must_haves(reading.unknown_words) }
-  Need { arrangement: form.arrangement, must_haves: reading.wishes }
+  guests = read_guests(desk.hotel, form.guests)
+  Need { arrangement: form.arrangement, must_haves: reading.wishes, guests }
+}
+
+// Returns none if it's blank.
+fn read_guests(building: Hotel, typed: Str) -> Headcount? {
+  if typed.is_blank() { return none }
+  guests = hotel.read_headcount(typed.trim()) else fail Problem.bad_guests
+  if building.rooms.any(room => room.sleeps is none) { fail Problem.sleeps_not_listed }
+  guests
 }
 
 // The request is what the form asks for, and the offers are all that the search finds for it.

@@ -75,6 +75,8 @@ fn stay_form(edit form: Form) -> Bool {
     if text_field("Must have", edit form.must_have, "such as accessible, no smoking") {
       is_submitted = true
     }
+
+    if text_field("Guests", edit form.guests, "how many people") { is_submitted = true }
   })
 
   is_submitted
@@ -97,10 +99,7 @@ fn field(title: Str, input: fn()) {
 fn summary(results: Results) {
   ui.with_size(height: :fit, (columns, _) => summary_line(dates_runs(results, columns - 2)))
   need = results.request.need
-  if need.is_particular() {
-    summary_line([Run { text: listing("Must have", need.must_haves.map(wish => wish.name)) }])
-  }
-
+  if need.is_particular() { summary_line([Run { text: describe_need(need) }]) }
   summary_line([
     Run { text: listing("No room has", results.unknown_words), style: warning },
     Run { text: listing("Looking for", results.request.wishes.map(wish => wish.name)) },
@@ -120,6 +119,12 @@ fn dates_runs(results: Results, columns: Int) -> List<Run> {
   // If only this warning doesn't fit, it goes on the next row in one piece.
   if 0 <= columns - stay.size - past.size < year.size { year = "\n{year.trim()}" }
   [Run { text: stay, style: Style { bold: true } }, Run { text: "{past}{year}", style: warning }]
+}
+
+// As in "Must have: accessible, no smoking. Guests: 3."
+fn describe_need(need: Need) -> Text {
+  must_haves = listing("Must have", need.must_haves.map(wish => wish.name))
+  if need.guests is some(guests) { "{must_haves}Guests: {guests}." } else { must_haves }
 }
 
 fn listing(title: Str, items: [Text]) -> Text {

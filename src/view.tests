@@ -129,7 +129,7 @@ test "the arrows move through the list, and typing goes back to its top" {
 }
 
 test "Enter opens the selected offer's calendar, from any field" {
-  screen = screen_after("\t4{"\t".repeat(each(0..5))}{down}{down}{down}\r")
+  screen = screen_after("\t4{"\t".repeat(each(0..6))}{down}{down}{down}\r")
   expect screen.contains("Strands: 1 night\n102: floor 1, bathtub\n")
   expect screen.contains("\n5 6 7 8 9 10 11 12 13 ")
   expect screen.contains("\n101 ░Okafor · · · · · · ░Sato░")
@@ -515,7 +515,7 @@ test "an opened offer says how many each room sleeps" {
 // The keys that fill in a form.
 fn keys_for(form: Form) -> Text {
   rooms = right.repeat(Int(form.arrangement))
-  "{form.arrive}\t{form.depart}\t{rooms}\t{form.features}\t{form.must_have}"
+  "{form.arrive}\t{form.depart}\t{rooms}\t{form.features}\t{form.must_have}\t{form.guests}"
 }
 
 // What's shown for a search. `body` has the Room column, or else why there are no offers.
@@ -601,4 +601,90 @@ test "a must-have that fits nothing stops the search" {
   expect why_stopped(Form { must_have: "no big bathtub" }) == ["Can't require: big."]
   expect why_stopped(Form { depart: "0", must_have: "jacuzzi" })
     == ["The stay has to be at least one night."]
+}
+
+test "rooms that are too small are left out, and of the rest, those that fit best come first" {
+  form = Form { depart: "2" }
+  expect shown_for(Form { ..form, guests: each("", " ") }).body
+    == ["101", "102", "104", "201", "202"]
+  expect shown_for(Form { ..form, guests: "2" }).body == ["101", "104", "202", "102", "201"]
+  expect shown_for(Form { ..form, guests: each("3", " 03 ") }) == Shown {
+    summary: ["Guests: 3.", ""],
+    title: "2 free for the whole stay",
+    body: ["102", "201"],
+  }
+}
+
+test "a wish or a stranded night counts before a spare place" {
+  form = Form { depart: "2", guests: "2" }
+  expect shown_for(Form { ..form, features: "smoking" }).body == ["102", "101", "104", "202", "201"]
+  expect shown_for(form, booked: "{accessible_rooms_booked}\n104,2027-01-10,2027-01-11").body
+    == ["101", "202", "102", "201", "104"]
+}
+
+test "two connecting rooms share their places and their features, and both avoid what's ruled out" {
+  form = Form { arrive: "2027-01-14", arrangement: :connecting, guests: "5" }
+  expect shown_for(Form { ..form, must_have: each("", "accessible, bathtub") }).body
+    == ["101+102", "103+104"]
+  expect shown_for(Form { ..form, must_have: "no smoking" }) == Shown {
+    summary: ["Must have: no smoking. Guests: 5.", ""],
+    title: "1 free for the whole stay",
+    body: ["103+104"],
+  }
+
+  expect shown_for(Form { ..form, guests: "6" }).body == ["103+104"]
+  expect shown_for(Form { ..form, guests: "7" }).body == ["No two connecting rooms are suitable."]
+}
+
+test "it says whether no room is suitable, or on which night none is free" {
+  form = Form { depart: "4", must_have: "accessible" }
+  expect shown_for(Form { ..form, guests: "3" }) == Shown {
+    summary: ["Must have: accessible. Guests: 3.", ""],
+    title: "Nothing to offer",
+    body: ["No suitable room is free on the night of Thu 7 Jan 2027."],
+  }
+
+  expect shown_for(Form { ..form, guests: "5" }) == Shown {
+    summary: ["Must have: accessible. Guests: 5.", ""],
+    title: "Nothing to offer",
+    body: ["No room is suitable."],
+  }
+}
+
+test "a move is made early if that saves spare places" {
+  rooms = "room,floor,sleeps,features,connects\n201,2,4,bathtub,\n202,2,2,bathtub,"
+  booked = "room,arrive,depart\n201,2027-01-10,2027-01-11\n202,2027-01-07,2027-01-08"
+  expect shown_for(Form { depart: "4" }, rooms, booked).body == ["201 (3) > 202 (1)"]
+  expect shown_for(Form { depart: "4", guests: "2" }, rooms, booked) == Shown {
+    summary: ["Guests: 2.", ""],
+    title: "Nothing suitable is free throughout. 1 with 1 room change",
+    body: ["201 (1) > 202 (3)"],
+  }
+}
+
+test "guests that can't be counted stop the search, unless an earlier field does" {
+  guests = each("0", "100", "two", "-1", "+2", "2.0", "2 2", "18446744073709551618")
+  expect why_stopped(Form { guests }, each(sized_rooms, unsized_rooms))
+    == ["Guests is a number from 1 to 99."]
+  expect why_stopped(Form { must_have: "jacuzzi", guests }) == ["Can't require: jacuzzi."]
+}
+
+test "guests stop the search if the room list doesn't say how many each room sleeps" {
+  expect why_stopped(Form { guests: "2" }, unsized_rooms)
+    == ["The room list doesn't say how many each room sleeps."]
+}
+
+test "at any width, the must-haves and guests are whole, or else are cut off after three rows" (
+  seed: u64,
+) {
+  var rng = random.new(seed)
+  known = some_wishes[..].filter(wish => wish != "sauna")
+  typed = List.filled_by(1 + rng.below(12), _ => known[rng.below(known.size)])
+  keys = keys_for(Form { features: "king", must_have: typed.join(","), guests: "99" })
+  ([_, line], _) = summary_at(250, keys) else panic("each fits on one row")
+  columns = 16 + rng.below(80)
+  (rows, _) = summary_at(columns, keys)
+  first = rows.find_where(row => row.starts_with("Must have")) else panic("they're shown")
+  expect line.ends_with(". Guests: 99.")
+  expect_wrapped(rows[first..], line, columns)
 }
