@@ -32,6 +32,8 @@ pub data Results {
   unknown_words: List<Text>,
   offers: List<Offer> = [],
   full_night: Night? = none,
+  // This is none unless clearing Must have would give fewer, or an offer where there's none.
+  changes_without_must_haves: Int? = none,
 }
 
 // What stops a search.
@@ -127,6 +129,8 @@ fn search(desk: Desk, form: Form) -> Outcome {
     []
   }
 
+  results.changes_without_must_haves =
+    offers.changes_without_must_haves(desk.hotel, request, results.offers.first())
   :found(Frozen.of(results))
 }
 

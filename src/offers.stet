@@ -1,7 +1,7 @@
 // Finds the offers for a stay, and ranks them.
 import ./hotel { Hotel }
 import ./moves
-import ./places { Leg, Place }
+import ./places { Leg, Need, Place }
 import ./request { Request, Score }
 import ./routes
 
@@ -98,4 +98,15 @@ pub fn find(hotel: Hotel, request: Request) -> List<Offer> {
   routes.best(hotel, request)
     .map(route => Offer { legs: route.legs, score: route.score })
     .sorted_by(offer => offer.score.key())
+}
+
+// The room changes that the stay would take without its must-haves, if that would be an
+// improvement on `best`, which is the first offer with them.
+pub fn changes_without_must_haves(hotel: Hotel, request: Request, best: Offer?) -> Int? {
+  if request.need.must_haves.is_empty() { return none }
+
+  relaxed = Need { ..request.need, must_haves: [] }
+  starts = moves.latest_starts(hotel, relaxed, request.stay) catch _ { return none }
+  changes = starts.size - 1
+  if best is some(offer) and offer.room_changes() <= changes { none } else { changes }
 }

@@ -104,6 +104,10 @@ fn summary(results: Results) {
     Run { text: listing("No room has", results.unknown_words), style: warning },
     Run { text: listing("Looking for", results.request.wishes.map(wish => wish.name)) },
   ])
+
+  if results.changes_without_must_haves is some(count) {
+    summary_line([Run { text: "Without the must-haves: {room_changes(count)}.", style: warning }])
+  }
 }
 
 fn summary_line(take runs: List<Run>) {
@@ -155,10 +159,11 @@ fn offer_list(desk: Desk, results: Results, selected: Size) -> Size {
 fn list_title(results: Results) -> Text {
   best = results.offers.first() else return "Nothing to offer"
   if best.room_changes() == 0 { return "{results.offers.size} free for the whole stay" }
-  changes = best.room_changes().with_noun("room change", "room changes")
   nothing = if results.request.need.is_particular() { "Nothing suitable" } else { "Nothing" }
-  "{nothing} is free throughout. {results.offers.size} with {changes}"
+  "{nothing} is free throughout. {results.offers.size} with {room_changes(best.room_changes())}"
 }
+
+fn room_changes(count: Int) -> Text { count.with_noun("room change", "room changes") }
 
 fn why_nothing(desk: Desk, need: Need, full_night: Night) -> Text {
   when = "on the night of {dates.format("%a %-d %b %Y", full_night)}"

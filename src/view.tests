@@ -560,7 +560,7 @@ test "a must-have is worth a room change, and a wish isn't" {
   expect answer_to("\t4\t\taccessible", rooms, accessible_rooms_booked.cut('\n').1 else "")[1..]
     .all(row => row.contains(" accessible none "))
   expect shown_for(Form { depart: "4", must_have: "accessible" }, rooms) == Shown {
-    summary: ["Must have: accessible.", ""],
+    summary: ["Must have: accessible.", "", "Without the must-haves: 0 room changes."],
     title: "Nothing suitable is free throughout. 1 with 1 room change",
     body: ["101 (2) > 103 (2)"],
   }
@@ -639,7 +639,7 @@ test "two connecting rooms share their places and their features, and both avoid
 test "it says whether no room is suitable, or on which night none is free" {
   form = Form { depart: "4", must_have: "accessible" }
   expect shown_for(Form { ..form, guests: "3" }) == Shown {
-    summary: ["Must have: accessible. Guests: 3.", ""],
+    summary: ["Must have: accessible. Guests: 3.", "", "Without the must-haves: 0 room changes."],
     title: "Nothing to offer",
     body: ["No suitable room is free on the night of Thu 7 Jan 2027."],
   }
@@ -687,4 +687,14 @@ test "at any width, the must-haves and guests are whole, or else are cut off aft
   first = rows.find_where(row => row.starts_with("Must have")) else panic("they're shown")
   expect line.ends_with(". Guests: 99.")
   expect_wrapped(rows[first..], line, columns)
+}
+
+test "the room changes without the must-haves are those for the same guests, if they're fewer" {
+  booked = "{accessible_rooms_booked}\n102,2027-01-07,2027-01-08\n201,2027-01-10,2027-01-11"
+  expect shown_for(
+    Form { depart: "4", must_have: "accessible", guests: "3" },
+    booked: booked,
+  ).summary == ["Must have: accessible. Guests: 3.", "", "Without the must-haves: 1 room change."]
+  expect shown_for(Form { depart: "4", must_have: "bathtub", guests: "3" }, booked: booked).summary
+    == ["Must have: bathtub. Guests: 3.", ""]
 }

@@ -1,0 +1,129 @@
+// Types must-haves and guests into drawn hotels. That covers all that's between the form and the
+// offers.
+import random
+import ./app { App, Desk, Form, Results }
+import ./charts { charted }
+import ./hotel { Headcount, Room }
+import ./places { Arrangement }
+
+const things = ["accessible", "bathtub", "smoking", "sea view"]
+const nights = 5
+
+// The first room has everything, so that every thing can be required.
+fn drawn_desk(edit rng: random.Rng) -> Desk {
+  chart = List.filled_by(
+    6,
+    _ => List.filled_by(nights, _ => if rng.below(5) == 0 { "#" } else { "." }).join(""),
+  )
+
+  sleeps = List.filled_by(6, _ => Headcount(1 + rng.below(4)))
+  var building = charted(chart.map(line => line[..]), [(0, 1), (1, 2), (2, 3), (4, 5)], sleeps)
+  for at, edit room in building.rooms {
+    for thing in things {
+      if at == 0 or rng.below(2) == 0 { room.features.push(thing) }
+    }
+  }
+
+  Desk(building, 0)
+}
+
+fn drawn_form(edit rng: random.Rng) -> Form {
+  items = List.filled_by(rng.below(3), _ => "{["", "no "][rng.below(2)]}{things[rng.below(4)]}")
+  Form {
+    depart: "{1 + rng.below(nights)}",
+    arrangement: Arrangement.all[rng.below(2)],
+    features: things[rng.below(4)],
+    must_have: items.join(","),
+    guests: if rng.below(3) == 0 { "" } else { "{1 + rng.below(5)}" },
+  }
+}
+
+fn results_for(desk: Desk, form: Form) -> Frozen<Results> {
+  var state = App(desk)
+  state.fill_in(desk, form)
+  :found(results) = state.outcome else panic("the form is valid")
+  results
+}
+
+fn can_use(rooms: [Room], form: Form) -> Bool {
+  beds = rooms.sum(room => Int(room.sleeps else panic("it's listed")))
+  if form.guests.to_int() is some(guests) and beds < guests { return false }
+  form.must_have.split(',').filter(item => item != "").all(item => {
+    thing = item.trim_prefix("no ")
+    rooms.any(room => room.features.has("{thing}")) == (thing == item)
+  })
+}
+
+test "on every night of every offer, the rooms meet each must-have and sleep everyone" {
+  var offered = 0, moves = 0
+  for seed in u64(0)..1000 {
+    var rng = random.new(seed)
+    (desk, form) = (drawn_desk(edit rng), drawn_form(edit rng))
+    for offer in results_for(desk, form).offers {
+      for leg in offer.legs {
+        expect can_use(leg.place.map(room => desk.hotel.rooms[room]), form)
+      }
+
+      offered += 1
+      moves += offer.room_changes()
+    }
+  }
+
+  expect offered >= 500 and moves >= 50
+}
+
+test "the line about the must-haves says what clearing them gives, just when that's better" {
+  var said = 0
+  for seed in u64(0)..1000 {
+    var rng = random.new(seed)
+    (desk, form) = (drawn_desk(edit rng), drawn_form(edit rng))
+    results = results_for(desk, form)
+    now = results.offers.first()?.room_changes()
+    cleared = results_for(desk, Form { ..form, must_have: "" }).offers.first()?.room_changes()
+    expect results.changes_without_must_haves == if cleared == now { none } else { cleared }
+    said += Int(cleared != now)
+  }
+
+  expect said >= 100
+}
+
+const awkward_names = [
+  "non-smoking king",
+  "non-smoking twin",
+  "king non-smoking",
+  "smoking king",
+  "no view",
+  "garden view",
+  "not accessible",
+  "wheelchair accessible",
+]
+
+const awkward_items = [
+  "king", "no king", "no smoking", "king non-smoking", "view", "no view", "acc",
+]
+
+// Two items that are shown by one name are merged, which mustn't lose what either asks for.
+test "a place is offered just if it would grant each must-have as a wish of its own" (seed: u64) {
+  var rng = random.new(seed), building = charted(["", "", "", ""], [(0, 1), (1, 2), (2, 3)])
+  for edit room in building.rooms {
+    for _ in 0..rng.below(3) {
+      room.features.push(awkward_names[rng.below(awkward_names.size)])
+    }
+  }
+
+  desk = Desk(building, 0)
+  form = Form { arrangement: each(Arrangement.all) }
+  var granting = results_for(desk, form).offers.map(offer => offer.legs), items = List<Text>()
+  for _ in 0..3 {
+    item = awkward_items[rng.below(awkward_items.size)]
+    wished = results_for(desk, Form { ..form, features: item })
+    if not wished.unknown_words.is_empty() { continue }
+    granting.retain(
+      legs => wished.offers.any(offer => offer.legs == legs and offer.score.missed == 0)
+    )
+    items.push(item)
+  }
+
+  required = results_for(desk, Form { ..form, must_have: items.join(", ") })
+  expect required.offers.map(offer => offer.legs) == granting
+}
