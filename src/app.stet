@@ -136,6 +136,8 @@ fn search(desk: Desk, form: Form) -> Outcome {
 
 // A wish can be ignored if it isn't understood, but a must-have can't.
 fn read_need(desk: Desk, form: Form) -> Need {
+  claim if succeeds { is_typed_need(desk, form, result) }
+
   reading = desk.catalog.read(form.must_have)
   if not reading.unknown_words.is_empty() { fail Problem.unknown_must_haves(reading.unknown_words) }
   guests = read_guests(desk.hotel, form.guests)
@@ -150,6 +152,15 @@ fn read_guests(building: Hotel, typed: Str) -> Headcount? {
   guests
 }
 
+// The need has all that was typed, and nothing else.
+spec fn is_typed_need(desk: Desk, form: Form, need: Need) -> Bool {
+  need.arrangement == form.arrangement
+    and desk.catalog.read(form.must_have).unknown_words.is_empty()
+    and identical(need.must_haves, desk.catalog.read(form.must_have).wishes)
+    and (need.guests is none) == form.guests.is_blank()
+    and if need.guests is some(count) { form.guests.trim().parse_digits(10) == count }
+}
+
 // The request is what the form asks for, and the offers are all that the search finds for it.
 spec fn answers(desk: Desk, form: Form, outcome: Outcome) -> Bool {
   match outcome {
@@ -159,8 +170,7 @@ spec fn answers(desk: Desk, form: Form, outcome: Outcome) -> Bool {
       request = results.request
       (dates.read_stay(form.arrive, form.depart, desk.tonight) returns stay
           and stay == request.stay)
-        and request.need.arrangement == form.arrangement
-        and (read_need(desk, form) returns need and identical(need, request.need))
+        and is_typed_need(desk, form, request.need)
         and request.tonight == desk.tonight
         and identical(request.wishes, desk.catalog.read(form.features).wishes)
         and (every offer in results.offers {

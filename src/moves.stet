@@ -12,6 +12,24 @@ pub spec fn is_full(hotel: Hotel, need: Need, night: Int) -> Bool {
   }
 }
 
+pub proof fn no_stay_has_a_full_night(hotel: Hotel, need: Need, stay: Span) {
+  claim every night in stay.from..stay.to {
+    every legs: List<Leg> {
+      if places.is_stay(hotel, need, legs, stay.from, stay.to) { not is_full(hotel, need, night) }
+    }
+  }
+
+  prove every night in stay.from..stay.to {
+    every legs: List<Leg> {
+      if places.is_stay(hotel, need, legs, stay.from, stay.to) { not is_full(hotel, need, night) }
+    }
+  } by {
+    prove if places.is_stay(hotel, need, legs, stay.from, stay.to) {
+      places.beds_on(legs, night) == 1
+    }
+  }
+}
+
 // No leg can have both of these nights.
 pub spec fn forces_a_move(hotel: Hotel, need: Need, first: Int, last: Int) -> Bool {
   first < last and every place: Place {

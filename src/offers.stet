@@ -88,11 +88,17 @@ pub fn find(hotel: Hotel, request: Request) -> List<Offer> {
     request.stay.covers(full.night) and moves.is_full(hotel, request.need, full.night)
   }
 
+  claim if fails moves.Full(full) {
+    every night in request.stay.from..full.night { not moves.is_full(hotel, request.need, night) }
+  }
+
   // A party is turned away only if no suitable stay is possible.
   claim if fails {
     every legs: List<Leg> {
       not places.is_stay(hotel, request.need, legs, request.stay.from, request.stay.to)
     }
+  } by {
+    moves.no_stay_has_a_full_night(hotel, request.need, request.stay)
   }
 
   routes.best(hotel, request)

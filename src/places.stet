@@ -28,8 +28,11 @@ pub spec fn room_count(arrangement: Arrangement) -> Int {
 }
 
 pub spec fn suits(hotel: Hotel, need: Need, place: [RoomIndex]) -> Bool {
-  is_arranged(hotel, need.arrangement, place)
-    and (every must_have in need.must_haves { must_have.is_met_in(place) })
+  is_arranged(hotel, need.arrangement, place) and meets(hotel, need, place)
+}
+
+spec fn meets(hotel: Hotel, need: Need, place: [RoomIndex]) -> Bool {
+  (every must_have in need.must_haves { must_have.is_met_in(place) })
     and if need.guests is some(guests) { sleeps_in(hotel, place) >= guests }
 }
 
@@ -58,9 +61,15 @@ pub fn all(hotel: Hotel, need: Need) -> List<Place> {
   claim every place: Place { result.has(place) == suits(hotel, need, place) }
 
   var found = all_arranged(hotel, need.arrangement)
-  for must_have in need.must_haves { found.retain(place => must_have.is_granted_by(place)) }
-  if need.guests is some(guests) { found.retain(place => capacity(hotel, place) >= guests) }
+  found.retain(place => is_usable(hotel, need, place))
   found
+}
+
+fn is_usable(hotel: Hotel, need: Need, place: Place) -> Bool {
+  claim result == meets(hotel, need, place)
+
+  if need.guests is some(guests) and capacity(hotel, place) < guests { return false }
+  need.must_haves.all(must_have => must_have.is_granted_by(place))
 }
 
 fn all_arranged(hotel: Hotel, arrangement: Arrangement) -> List<Place> {

@@ -16,6 +16,25 @@ pub proof fn slip_covers_the_typed_stay(state: App) {
   }
 }
 
+// On each night of each offer that's listed, the party has all that was typed in Must have, and a
+// place to sleep for as many as were typed in Guests.
+pub proof fn offers_suit_the_typed_party(state: App) {
+  claim if state.outcome is :found(results) {
+    reading = state.desk.catalog.read(state.form.must_have)
+    reading.unknown_words.is_empty() and every offer in results.offers {
+      every leg in offer.legs {
+        every must_have in reading.wishes { must_have.is_met_in(leg.place) }
+      }
+    }
+  }
+
+  claim if state.outcome is :found(results) and not state.form.guests.is_blank() {
+    state.form.guests.trim().parse_digits(10) is some(guests) and every offer in results.offers {
+      every leg in offer.legs { places.sleeps_in(state.desk.hotel, leg.place) >= guests }
+    }
+  }
+}
+
 // No line of the slip has a room on a night that a row of the reservations has it.
 pub proof fn slip_never_double_books(empty: Hotel, rows: [sheet.Row], state: App) {
   // These are what `load.rooms` and `load.reservations` claim.

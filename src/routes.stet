@@ -40,6 +40,10 @@ pub fn best(hotel: Hotel, request: Request) -> List<Route> {
     request.stay.covers(full.night) and moves.is_full(hotel, request.need, full.night)
   }
 
+  claim if fails moves.Full(full) {
+    every night in request.stay.from..full.night { not moves.is_full(hotel, request.need, night) }
+  }
+
   starts = moves.latest_starts(hotel, request.need, request.stay)
   prove every legs: List<Leg> {
     if places.is_stay(hotel, request.need, legs, request.stay.from, request.stay.to) {
