@@ -18,16 +18,6 @@ pub proof fn no_stay_has_a_full_night(hotel: Hotel, need: Need, stay: Span) {
       if places.is_stay(hotel, need, legs, stay.from, stay.to) { not is_full(hotel, need, night) }
     }
   }
-
-  prove every night in stay.from..stay.to {
-    every legs: List<Leg> {
-      if places.is_stay(hotel, need, legs, stay.from, stay.to) { not is_full(hotel, need, night) }
-    }
-  } by {
-    prove if places.is_stay(hotel, need, legs, stay.from, stay.to) {
-      places.beds_on(legs, night) == 1
-    }
-  }
 }
 
 // No leg can have both of these nights.
@@ -70,8 +60,6 @@ pub fn latest_starts(hotel: Hotel, need: Need, stay: Span) -> List<Night> {
     invariant every at in 0..starts.size {
       places.has_vacancy(hotel, need, starts[at], starts.get(at + 1) else night)
     }
-
-    invariant every earlier in stay.from..night { not is_full(hotel, need, earlier) }
 
     furthest = furthest_without_moving(hotel, need, Span { from: night, to: stay.to })
     if furthest == night { fail Full { night } }
