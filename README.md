@@ -1,9 +1,10 @@
 # Front Desk Room Picker
 
 A full-screen terminal program for a hotel's front desk. It lists the rooms, or pairs of connecting
-rooms, that are free for a whole stay. The best matches for the features that you type come first,
-and then those that strand the fewest single nights. If nothing is free throughout, it offers the
-stays with the fewest room changes. It prints your choice, and never changes a file.
+rooms, that a party can use and that are free for its whole stay. The best matches for the features
+that you type come first, and then those that strand the fewest single nights. If none is free
+throughout, it offers the stays with the fewest room changes. It prints your choice, and never
+changes a file.
 
 ## Running it
 
@@ -24,6 +25,8 @@ and Enter again prints this on standard output:
 | Depart | The same, or a number of nights. Blank is one night. |
 | Rooms | Left and Right choose one room or two connecting rooms. |
 | Features | Any from the room list, or the start of one. Also `high floor`, `low floor` and `floor 3`. Put `no` before one to avoid it. |
+| Must have | The same, for what the party can't do without. |
+| Guests | How many people, from 1 to 99. Blank allows a room of any size. |
 
 A day and month with no year mean the next such date. The screen says `Check the year!` if that's more
 than 330 days after tonight for an arrival, or after the arrival for a departure. You can still
@@ -45,13 +48,32 @@ slip:
 
 Reservations that come through a pipe aren't read again, so give a file to have this check.
 
+## Must-haves and guests
+
+A room or pair is *suitable* if it meets every must-have and sleeps the guests. Offers use only
+suitable ones, so they may have a room change even though some other room is free throughout. If
+clearing Must have would give fewer changes, or an offer where there's none, a line says so:
+`Without the must-haves: 0 room changes.`
+
+- Must have is read just as Features is, by the rules and limits below. Every item is required, so
+  `king or twin` requires both. To get either, put them in Features.
+- A word that Features would report and ignore stops the search, as in `Can't require: jacuzzi.` So
+  does `no smoking`, if the room list never mentions smoking.
+- Two connecting rooms sleep their sum, and have whatever either has. So a pair meets `accessible` if
+  one of its rooms does, and `no smoking` only if both do.
+- Guests needs a `sleeps` column in the room list. Offers that tie on wishes and stranded nights are
+  then put in order of fewest spare places: what the room or pair sleeps, less the guests, summed over
+  the nights. The same order picks the rooms and mornings for a move.
+
+If several fields have a problem, only the first one's is shown.
+
 ## Asking for something
 
 A typed word means the feature with that whole name, or else those that begin with it, or else those
 with a later word that begins with it and that the name doesn't deny. In a listed name, `non` denies
 the next word, and `no`, `not` and `without` deny all that follow. So `king` finds `non-smoking king`,
 and `accessible` doesn't find `not accessible`. A word that fits nothing, or that only appears
-denied, is reported and ignored.
+denied, is reported and ignored in Features.
 
 ## Asking not to have something
 
@@ -62,25 +84,29 @@ wish to avoid that feature, as in `non-smoking`, `without a bathtub` or `not on 
   that listed feature, and only the rooms that are listed with it grant the wish.
 - Otherwise a room grants it by not having the feature, and it's shown as `no smoking`.
 - Two connecting rooms grant it only if both do.
-- It weighs the same as any other wish, and is missed once for each night. So a room that has the
-  feature is still offered, and can come first if it grants more of your other wishes.
+- In Features it weighs the same as any other wish, and is missed once for each night. So a room that
+  has the feature is still offered, and can come first if it grants more of your other wishes.
 
 ## Limits
 
-Check the line that says "Looking for" to see how your wishes were read. It and the line of dates
-each wrap to three lines, and are then cut off, so widen the window if one ends in `…`.
+These apply to both Features and Must have. Check the lines that say "Looking for" and "Must have"
+to see how your words were read. They and the line of dates each wrap to three lines, and are then
+cut off, so widen the window if one ends in `…`.
 
 - A `no` covers one feature. `no smoking or bathtub` asks *for* a bathtub: type
   `no smoking, no bathtub`.
 - A `no` doesn't reach past a word that fits nothing. That word is reported and ignored, and the `no`
-  goes with it. So `no big bathtub` asks *for* a bathtub: type `no bathtub`.
+  goes with it. So `no big bathtub` asks *for* a bathtub: type `no bathtub`. In Must have, it stops
+  the search.
 - A word means only its closest fit. `no bath` avoids both `bathtub` and `bathrobe`. But if `bathtub`
   is a whole name, neither `bathtub` nor `no bathtub` is about a `whirlpool bathtub`, so a room with
   one should list `bathtub` too.
 - A negation denies only what follows it. `pets not allowed` counts as having pets: list it as
   `no pets`.
-- `non` denies just one word. `non-wheelchair accessible` counts as accessible: list it as
-  `not wheelchair accessible`.
+- `non` denies just one word. `non-wheelchair accessible` counts as accessible, even for a must-have:
+  list it as `not wheelchair accessible`.
+- Only one `no` in a listed name ends with its brackets. `king (no view) (no bathtub) sofa` has no
+  sofa to ask for or to avoid: list it as `king; no view; no bathtub; sofa`.
 - With nothing after it, each of the four negations is an ordinary word, which may be the start of a
   feature. So can a part of one: `wi` finds `without wifi` before `free wifi`, so type `wifi`.
 - No other word negates, whether it's typed or listed. `nonsmoking` and `smoke-free` are features
@@ -95,7 +121,8 @@ Both are CSV with a header, as in sample/. Other columns are ignored.
 
 - **Rooms** has `room` and `floor`. It may have `features` and `connects`, which are lists
   separated by semicolons, commas or line breaks. A door can be listed from either side. Features
-  are matched best one at a time, as in `king; non-smoking`.
+  are matched best one at a time, as in `king; non-smoking`. It may also have `sleeps`, and then
+  every room needs a whole number from 1 to 99 there.
 - **Reservations** has `room`, `arrive` and `depart`, with dates such as 2027-01-31. It may have
   `guest`.
 
@@ -103,10 +130,13 @@ Both are CSV with a header, as in sample/. Other columns are ignored.
 
 Each of these holds for any input, in the calls that return. src/promises.stet joins the parts up:
 the chosen slip covers each night of the typed stay once, and overlaps no row of the reservations.
+On every night of every offer, the room or pair sleeps the number typed in Guests, and meets every
+must-have as it was read. Nothing is offered if a word of Must have was reported as fitting nothing.
 
 **Loading** (src/load.stet), if the files are accepted:
 
-- The hotel has just the rooms and the doors that the room list's rows give, and no number twice.
+- The hotel has just the rooms and the doors that the room list's rows give, and no number twice. Each
+  room sleeps what its row says.
 - Every row of the reservations blocks its room from the night of arrival until the morning of
   departure. Nothing else blocks a room.
 
@@ -118,20 +148,23 @@ and that a good file is accepted are only tested.
 
 - Every offer covers each night of the stay exactly once, in order, and no other night.
 - Nobody else has an offered room on those nights. Connecting rooms have a door between them.
-- Every room or pair that's free for the whole stay is offered, including one that's vacated on the
-  morning of arrival or taken on the evening of departure.
-- No possible stay has fewer room changes than an offer has.
-- There's at least one offer, unless the search names a night of the stay on which no room, or no
-  pair, is free.
-- An offer's counts are true. One is the wishes that it misses, night by night. The other is how
-  many more stranded nights the hotel would have, counting every room on every date that's for sale.
+- Every room or pair in an offer is suitable.
+- Every suitable room or pair that's free for the whole stay is offered, including one that's vacated
+  on the morning of arrival or taken on the evening of departure.
+- No suitable stay has fewer room changes than an offer has.
+- There's at least one offer if a suitable stay is possible. Otherwise the search names the earliest
+  night of the stay on which no suitable room, or pair, is free.
+- An offer's counts are true. One is the wishes that it misses, night by night. Another is how many
+  more stranded nights the hotel would have, counting every room on every date that's for sale. The
+  third is its spare places.
 - An offer that misses fewer wishes comes first. Of two that miss as many, the one that leaves the
-  hotel fewer stranded nights comes first.
+  hotel fewer stranded nights comes first. Only if they tie on both do fewer spare places come first.
 - The search never loops forever, and nor does reading the typed features.
 
 The order is among the offers that are listed. When there are room changes, that each possible first
-room gets an offer, with the best rooms and mornings to go on by, is only tested. So is the order of
-ties.
+room gets an offer, with the best rooms and mornings to go on by, is only tested. So it's only tested
+that a move never gives up a wish or strands a night to save a spare place. So are the order of
+ties, and the line about the room changes without the must-haves.
 
 **Wishes** (src/wishes.stet):
 
@@ -141,6 +174,7 @@ ties.
 That the other rooms do grant it is only tested. So are which features the typed words mean, which
 rooms have each one, and the reading of a name such as `king non-smoking`. So it isn't proved that
 typing `no smoking` puts the smoking rooms last, or that `accessible` passes over `not accessible`.
+The same goes for which rooms a typed must-have rules out.
 
 **Choosing and printing** (src/app.stet, src/slip.stet, src/main.stet, src/calendar.stet):
 
@@ -157,16 +191,19 @@ typing `no smoking` puts the smoking rooms last, or that `accessible` passes ove
 - A night in the calendar is classed as booked, part of this stay or newly stranded just when it is.
 
 What the typed dates and the keys mean, drawing the screen, laying the slip's cells out in columns,
-and that a kept room is one line are only tested. So is that main gives the screen and the slip the
-hotel that it loaded, and prints from the state that the screen left. Telling a file from a pipe, so
-that a file is read again, is only tested. So are which of two rooms is named, the message's words,
-and that any other change to the file still gets the slip.
+and that a kept room is one line are only tested. So is that a form with nothing wrong isn't
+stopped, and which problem is shown for one that is. So is that main gives the screen and the slip
+the hotel that it loaded, and prints from the state that the screen left. Telling a file from a
+pipe, so that a file is read again, is only tested. So are which of two rooms is named, the
+message's words, and that any other change to the file still gets the slip.
 
 ## What's only tested
 
 - src/model.tests compares the offers, the best way to move, the Lacks and Strands columns and the
-  slip with a brute-force model, on 4,500 fixed hotels and on generated ones. They have up to six
-  rooms, and stays of up to ten nights.
+  slip with a brute-force model, on 9,900 fixed searches and on generated ones. Over half draw
+  must-haves and guests too. They have up to six rooms, and stays of up to twelve nights.
+- src/must_haves.tests checks from typed words that offers are suitable, that a must-have is read
+  as a wish is, and that the line about the must-haves says what clearing them gives.
 - src/main.tests runs the real main from drawn files and keys to the slip, and with reservations that
   change while it's open.
 - src/sheet.tests reads generated exports with awkward cells, and src/stray_quotes.tests reads
