@@ -1,7 +1,10 @@
 # Notes
 
 ## Open questions about the spec
-None.
+- Should `-` be allowed to leave a room change that the shorter stay doesn't need? Say that
+  `101 (2) > 102 (2)` is open, and 103 is free for just the first three nights. The ticket's `-` gives
+  `101 (2) > 102 (1)`, which breaks rule 4, and moving the guest to 103 breaks rule 14. The ticket
+  doesn't name rule 4, so for now the key is refused, and Depart has to be retyped.
 
 ## Rules that must always hold
 1. I'm offered a bed for every night of my stay, exactly once, and for no other night.
@@ -20,8 +23,16 @@ None.
 12. On every night of every offer, my room or pair meets all of my must-haves and sleeps all of us.
     That's what *suitable* means.
 13. Saving a spare place never costs a wish or strands a night.
+14. Adding or taking off a night never changes my room on any other night.
+15. The Lacks and Strands that I see are true of the stay that I see.
+
+An opened offer is still an offer after `+` or `-`, so a key that would break one of these is refused.
 
 ## Other rules
+- `+` is refused if the last room, or either room of the last pair, is taken on the new night, or if
+  the stay would end after the year 9999. It never adds a room change.
+- After `+` or `-`, the opened stay needn't be in the list for its new dates, which may have a better
+  way to go on from its first room.
 - What's typed in Features is a wish. A free room that lacks one is listed lower, and says what it
   lacks. A stay with room changes is offered to get a must-have, but never just to get a wish.
 - A Must have with only punctuation or words such as `the` requires nothing, as if it were blank.
