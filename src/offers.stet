@@ -9,6 +9,14 @@ pub data Offer { legs: List<Leg>, score: Score }
 
 pub fn Offer.room_changes(self) -> Int { @legs.size - 1 }
 
+// What holds of any offer, whether it was listed or has had a night added or taken off since.
+pub spec fn Offer.is_sound(self, hotel: Hotel, request: Request) -> Bool {
+  places.is_stay(hotel, request.need, @legs, request.stay.from, request.stay.to)
+    and places.is_in_order(@legs, request.stay.from)
+    and request.is_true_score(hotel, @legs, request.stay.from, @score)
+    and routes.has_fewest_legs(hotel, request, @legs.size)
+}
+
 spec fn is_better(one: Score, other: Score) -> Bool {
   one.missed < other.missed or (one.missed == other.missed and one.stranded < other.stranded)
 }
@@ -104,6 +112,35 @@ pub fn find(hotel: Hotel, request: Request) -> List<Offer> {
   routes.best(hotel, request)
     .map(route => Offer { legs: route.legs, score: route.score })
     .sorted_by(offer => offer.score.key())
+}
+
+// Makes an offer of legs that didn't come from `find`. Returns none unless they're a suitable stay
+// in free rooms, with as few room changes as there can be.
+pub fn with_legs(hotel: Hotel, request: Request, legs: [Leg]) -> Offer? {
+  claim if result is some(offer) { offer.legs == legs and offer.is_sound(hotel, request) }
+
+  score = try score_stay(hotel, request, legs)
+  starts = moves.latest_starts(hotel, request.need, request.stay) catch _ {
+    panic("the legs have a place for every night")
+  }
+
+  if legs.size > starts.size { return none }
+  Offer { legs, score }
+}
+
+// Returns none unless the legs cover the stay in order, in places that are suitable and free.
+fn score_stay(hotel: Hotel, request: Request, legs: [Leg]) -> Score? {
+  options = places.all(hotel, request.need)
+  var score = Score {}, from = request.stay.to
+  for at, leg in reverse legs {
+    if leg.span.from < request.stay.from or leg.span.to != from { return none }
+    if not options.has(leg.place) { return none }
+    if places.free_until(hotel, leg.place, leg.span) < leg.span.to { return none }
+    score = score.plus(request.score(hotel, leg, legs[at + 1..]))
+    from = leg.span.from
+  }
+
+  if from == request.stay.from { score } else { none }
 }
 
 // The room changes that the stay would take without its must-haves, if that would be an

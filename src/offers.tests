@@ -147,3 +147,42 @@ test "the move to a smaller pair waits just until it strands no night in either 
   expect nightly_rooms(building, request_for(0, 9, :connecting).for_guests(4))
     == ["AB AB AB AB CD CD CD CD CD"]
 }
+
+// Each leg is a room, its first night and its morning of departure.
+fn score_of(hotel: Hotel, request: Request, legs: [(Size, Int, Int)]) -> Score? {
+  given = legs.map(((room, from, to)) => Leg { place: [room], span: span(from, to) })
+  with_legs(hotel, request, given)?.score
+}
+
+test "given legs are scored as an offer is" {
+  building = charted(["...#..", "#....#"], sleeps: [2, 4])
+  request = request_for(0, 4).wishing([[0]]).for_guests(2)
+  expect score_of(building, request, [(0, 0, 2), (1, 2, 4)])
+    == Score { missed: 2, stranded: 3, spare: 4 }
+}
+
+test "given legs have to cover each night once, in order" {
+  building = charted(["....#.", "##...."])
+  legs: List<(Size, Int, Int)> = each(
+    [],
+    [(0, 2, 3), (1, 3, 5)],
+    [(0, 0, 3), (1, 3, 5)],
+    [(0, 1, 3), (1, 3, 4)],
+    [(0, 1, 3), (1, 3, 6)],
+    [(0, 1, 2), (1, 3, 5)],
+    [(0, 1, 4), (1, 3, 5)],
+    [(1, 3, 5), (0, 1, 3)],
+  )
+
+  expect score_of(building, request_for(1, 5), legs) is none
+  expect score_of(building, request_for(1, 5), [(0, 1, 3), (1, 3, 5)]) is not none
+}
+
+test "given legs have to be free and suitable, with no needless room change" {
+  building = charted(["..", ".#", ".."])
+  request = request_for(0, 2).requiring([[0, 1]])
+  expect score_of(building, request, [(0, 0, 2)]) == Score {}
+  expect score_of(building, request, [(1, 0, 2)]) is none
+  expect score_of(building, request, [(2, 0, 2)]) is none
+  expect score_of(building, request, [(1, 0, 1), (0, 1, 2)]) is none
+}
