@@ -1,6 +1,7 @@
 // The state of the interface, and what the receptionist can do to it.
 import ./dates
 import ./hotel { Headcount, Hotel }
+import ./last_night { Change }
 import ./nights { Night }
 import ./offers { Offer }
 import ./places { Arrangement, Need }
@@ -65,6 +66,8 @@ pub type App {
   pub selected: Size = 0,
   pub readonly opened: Opened? = none,
   pub nights_scrolled: Int = 0,
+  // What the last key asked for, if it couldn't be done.
+  pub refused: Change? = none,
   pub readonly chosen: Offer? = none,
 }
   // `outcome` is always the answer to `form`, so nothing can be chosen from an earlier search.
@@ -72,9 +75,11 @@ pub type App {
   claim if @opened is some(opened) {
     @outcome is :found(results)
       and identical(results.request, opened.request)
-      and results.offers.has(opened.offer)
+      and opened.offer.is_sound(@desk.hotel, opened.request)
   }
-  claim if @chosen is some(offer) { @outcome is :found(results) and results.offers.has(offer) }
+  claim if @chosen is some(offer) {
+    @outcome is :found(results) and offer.is_sound(@desk.hotel, results.request)
+  }
 
 pub fn App.new(desk: Desk) -> App {
   claim identical(result.desk, desk)
@@ -101,6 +106,29 @@ pub fn App.open_selected(edit self) {
   if @outcome is :found(results) and results.offers.get(@selected) is some(offer) {
     @opened = Opened { request: results.request, offer }
     @nights_scrolled = 0
+  }
+}
+
+// Changes the opened offer and Depart together, or else neither.
+pub fn App.change_last_night(edit self, desk: Desk, change: Change) {
+  claim if identical(old @desk, desk) { identical(@desk, desk) }
+
+  if @with_change(desk, change) is some(changed) { self = changed } else { @refused = change }
+}
+
+fn App.with_change(self, desk: Desk, change: Change) -> App? {
+  opened = try @opened
+  legs = try last_night.changed(opened.offer.legs, change)
+  form = Form { ..@form, depart: "{opened.request.stay.nights() + change.nights}" }
+  outcome = search(desk, form)
+  :found(results) = outcome else panic("only the number of nights has changed, and it's valid")
+  offer = try offers.with_legs(desk.hotel, results.request, legs)
+  App {
+    desk: proof_only(desk),
+    form,
+    outcome,
+    opened: Opened { request: results.request, offer },
+    nights_scrolled: @nights_scrolled,
   }
 }
 

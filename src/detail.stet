@@ -4,27 +4,32 @@ import extra/tui { Style }
 import ./app { Desk, Opened }
 import ./calendar { Grid }
 import ./dates
+import ./last_night { Change }
 import ./stranded { Outlook }
 import ./wording
 
 // Two nights are enough to see whether the one before the stay is stranded.
 const nights_before = 2
 
-pub type Answer = still_looking | go_back | choose
+// This just fits in a screen of 80 columns.
+const keys = "←→ earlier, later  ↑↓ more rooms  +/- nights  Enter print and quit  Esc back"
+
+pub type Answer = still_looking | change_last_night(Change) | go_back | choose
 
 // This is a dialog so that the form below it keeps its focus and its cursors.
-pub fn show(desk: Desk, opened: Opened, edit nights_scrolled: Int) -> Answer {
+pub fn show(desk: Desk, opened: Opened, refused: Change?, edit nights_scrolled: Int) -> Answer {
   var answer: Answer = :still_looking
   ui.dialog("offer", wording.route(desk.hotel, opened.offer), width: :fill, height: :fill, () => {
     facts(desk, opened)
     calendar_pane(desk, opened, nights_scrolled)
     ui.styled_text(calendar.legend(), wraps: false)
-    ui.label("←→ earlier, later   ↑↓ more rooms   Enter print and quit   Esc back", style: Style {
-      dim: true,
-    })
+    if refused is some(change) { ui.label(change.refusal, style: Style { color: :yellow }) }
+    ui.label(keys, style: Style { dim: true })
 
     if ui.is_pressed(:left) { nights_scrolled -= 1 }
     if ui.is_pressed(:right) { nights_scrolled += 1 }
+    if ui.is_pressed(:char('+')) { answer = :change_last_night(:add) }
+    if ui.is_pressed(:char('-')) { answer = :change_last_night(:take_off) }
     if ui.is_pressed(:enter) { answer = :choose }
     if ui.is_pressed(:escape) { answer = :go_back }
   })

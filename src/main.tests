@@ -421,3 +421,33 @@ test "a move that's made for a must-have is printed like any other" with scenari
       """
   })
 }
+
+test "the slip has the nights that were added and taken off, and none typed after Enter"
+    with scenarios {
+  scenarios.run(main, autostart: false, () => {
+    picker = start_picker()
+    picker.type_text("\t2\t\x1b[C\r+++-\r+")
+    expect picker.wait_for_exit(1s) == 0
+    expect picker.stdout() == """
+      Room  Arrive      Depart      Nights
+      101   2027-01-07  2027-01-11       4
+      102   2027-01-07  2027-01-11       4
+
+      """
+  })
+}
+
+test "a new booking stops the slip on a night that was added, and not on one that was taken off"
+    with scenarios {
+  scenarios.run(main, autostart: false, () => {
+    longer = open_offer("\t2", "101")
+    press(longer, "+", "3 nights")
+    shorter = open_offer("\t3", "101")
+    press(shorter, "-", "2 nights")
+    write_reservations(["101,2027-01-09,2027-01-10"])
+    expect refusal_from(longer) == "room-picker: room 101 is now booked on 2027-01-09"
+    shorter.type_text("\r")
+    expect shorter.wait_for_exit(1s) == 0
+    expect shorter.stdout().ends_with("\n101   2027-01-07  2027-01-09       2\n")
+  })
+}

@@ -23,6 +23,12 @@ const offer_columns = [
 pub fn show(desk: Desk, edit state: App) {
   claim if identical(old state.desk, desk) { identical(state.desk, desk) }
 
+  // This sees every key, even one that the calendar's list of rooms takes.
+  ui.intercept_keys(_ => {
+    state.refused = none
+    false
+  })
+
   var form = copy state.form
   is_submitted = stay_form(edit form)
   state.fill_in(desk, form)
@@ -42,8 +48,9 @@ pub fn show(desk: Desk, edit state: App) {
   ui.label(" Tab next field   ↑↓ select   Enter open   Esc quit", style: muted)
 
   if state.opened is some(opened) {
-    match detail.show(desk, opened, edit state.nights_scrolled) {
+    match detail.show(desk, opened, state.refused, edit state.nights_scrolled) {
       :still_looking => {}
+      :change_last_night(change) => state.change_last_night(desk, change)
       :go_back => state.go_back()
       :choose => {
         state.choose_opened()

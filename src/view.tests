@@ -3,6 +3,7 @@ import random
 import extra/tui { Frame }
 import ./load
 import ./nights { Span }
+import ./slip
 
 const up = "\x1b[A"
 const down = "\x1b[B"
@@ -697,4 +698,165 @@ test "the room changes without the must-haves are those for the same guests, if 
   ).summary == ["Must have: accessible. Guests: 3.", "", "Without the must-haves: 1 room change."]
   expect shown_for(Form { depart: "4", must_have: "bathtub", guests: "3" }, booked: booked).summary
     == ["Must have: bathtub. Guests: 3.", ""]
+}
+
+const four_rooms = """
+  room,floor,features,connects
+  101,1,shower,102
+  102,1,bathtub,
+  103,1,bathtub,104
+  104,1,shower,
+  """
+
+const two_bookings = "101,2027-01-11,2027-01-14\n103,2027-01-07,2027-01-09"
+
+// Types the keys, and opens the offer whose Room column is `route`.
+fn opened_on(route: Str, keys: Str, rooms: Str = four_rooms, booked: Str = two_bookings) -> Picker {
+  var picker = Picker(rooms: rooms, reservations: "room,arrive,depart\n{booked}")
+  _ = picker.press(keys)
+  row = picker.routes().find(route) else panic("{route} is offered")
+  expect picker.press("{down.repeat(row)}\r").text().contains(" {route} ─")
+  picker
+}
+
+fn Picker.routes(self) -> List<Text> {
+  :found(results) = @state.outcome else panic("the form is valid")
+  results.offers.map(offer => wording.route(@desk.hotel, offer))
+}
+
+fn Picker.screen(edit self, keys: Str = "") -> Text { lines_of(@press(keys)).join("\n") }
+
+// Presses Enter, and returns the lines of the slip.
+fn Picker.choose(edit self) -> List<Text> {
+  _ = @press("\r")
+  offer = @state.chosen else panic("an offer was open")
+  slip.lines(@desk.hotel, offer.legs).map(cells => cells.join(" "))
+}
+
+test "+ adds a night, and the stranded nights follow" {
+  var picker = opened_on("101", "\t2")
+  expect picker.screen().contains("Strands: none\n")
+  three = picker.screen("+")
+  expect three.contains("Thu 7 Jan 2027 to Sun 10 Jan 2027, 3 nights\nStrands: 1 night\n")
+  expect three.contains("\n5 6 7 8 9 10 ") and three.contains("\n> 101 · · ███████████ ! ░")
+  four = picker.screen("+")
+  expect four.contains(", 4 nights\nStrands: none\n")
+  expect four.contains("\n> 101 · · ███████████████ ░")
+  expect picker.choose() == ["101 2027-01-07 2027-01-11 4"]
+}
+
+test "after +, Depart is a number of nights, and Esc goes to the top of the new list" {
+  var picker = opened_on("101", "\tsat")
+  _ = picker.press("+")
+  list = picker.screen(escape)
+  expect list.contains("\nDepart 3\n")
+  expect list.contains("\n102 none bathtub\n104 none shower\n101 1 night shower\n")
+  expect picker.screen("\r").contains(" 102 ─")
+}
+
+test "after Esc, the first offer is selected whichever was opened, and Depart can be typed in" {
+  var picker = opened_on("104", "\t2")
+  _ = picker.press(each("+", "-", "+-"))
+  _ = picker.press(escape)
+  expect picker.state.selected == 0
+  depart = copy picker.state.form.depart
+  _ = picker.press("0")
+  expect picker.state.form == Form { depart: "{depart}0" }
+}
+
+test "- takes a night off, unless it's the only one" {
+  var picker = opened_on("104", "\t2")
+  one_night = "Thu 7 Jan 2027 to Fri 8 Jan 2027, 1 night\n"
+  expect picker.screen("-").contains(one_night)
+  refused = picker.screen("-")
+  expect refused.contains("\nCan't take off a night.\n") and refused.contains(one_night)
+  expect not picker.screen("+").contains("Can't")
+  expect picker.choose() == ["104 2027-01-07 2027-01-09 2"]
+}
+
+test "a key that's refused leaves a blank Depart blank" {
+  var picker = opened_on("101", "")
+  _ = picker.press("-")
+  _ = picker.press(escape)
+  expect picker.state.form == Form {} and picker.state.opened is none
+}
+
+test "+ adds a night in both connecting rooms" {
+  var picker = opened_on("101+102", "\t2\t{right}")
+  expect picker.screen("+").contains("Strands: 1 night\n")
+  expect picker.choose() == ["101 2027-01-07 2027-01-10 3", "102 2027-01-07 2027-01-10 3"]
+}
+
+const forced_move = "101,2027-01-09,2027-01-16\n102,2027-01-07,2027-01-09"
+
+test "the last room gains and loses nights, and its room change goes with the last of them" {
+  rooms = four_rooms.lines()[..3].join("\n")
+  var picker = opened_on("101 (2) > 102 (2)", "\t4\t\tshower", rooms, forced_move)
+  expect picker.screen().contains("Lacks: shower (2)\n")
+  longer = picker.screen("+")
+  expect longer.contains(" 101 (2) > 102 (3) ─") and longer.contains("Lacks: shower (3)\n")
+  shorter = picker.screen("---")
+  expect shorter.contains(" 101 ─") and shorter.contains("101: floor 1")
+  expect not shorter.contains("Lacks") and not shorter.contains("102: ")
+  expect picker.choose() == ["101 2027-01-07 2027-01-09 2"]
+}
+
+test "the other fields keep their text, and + and - are ordinary characters in them" {
+  var picker = opened_on("101", "2027-01-20\t3\t\t+sh-\t Floor 1")
+  expect picker.screen().contains("Wed 20 Jan 2027 to Sat 23 Jan 2027, 3 nights")
+  expect picker.screen("+").contains("Wed 20 Jan 2027 to Sun 24 Jan 2027, 4 nights")
+  expect picker.screen(escape).contains("\nArrive 2027-01-20\nDepart 4\n")
+  expect picker.state.form
+    == Form { arrive: "2027-01-20", depart: "4", features: "+sh-", must_have: " Floor 1" }
+}
+
+// The key changes nothing but one line, and Esc then goes back to the search as it was left.
+fn Picker.expect_refusal(edit self, key: Str, message: Str) {
+  before = copy @state
+  expect lines_of(@press(key)).has(message)
+  expect @state.form == before.form and @state.opened == before.opened
+  expect not @screen(escape).contains("Can't") and @state.selected == before.selected
+}
+
+test "+ is refused if someone else has the room, or one of the pair, on the new night" {
+  (route, keys) = each(("101", "\tmon"), ("101+102", "\tmon\t{right}"))
+  var picker = opened_on(route, keys)
+  picker.expect_refusal("+", "Can't add a night.")
+  var pair = opened_on("103+104", "sat\t\t{right}", booked: "104,2027-01-10,2027-01-11")
+  pair.expect_refusal("+", "Can't add a night.")
+}
+
+test "+ is refused if the stay would end after the last date" {
+  var picker = opened_on("102", "9999-12-29")
+  expect picker.screen("+").contains("to Fri 31 Dec 9999, 2 nights")
+  picker.expect_refusal("+", "Can't add a night.")
+}
+
+test "- is refused if it would leave a room change that the shorter stay doesn't need" {
+  booked = "{forced_move}\n103,2027-01-10,2027-01-16\n104,2027-01-07,2027-01-16"
+  var picker = opened_on("101 (2) > 102 (2)", "\tmon", booked: booked)
+  picker.expect_refusal("-", "Can't take off a night.")
+
+  // A room that the party can't use is no reason to refuse.
+  rooms = four_rooms.replace("103,1", "103,2")
+  var particular = opened_on("101 (2) > 102 (2)", "\tmon\t\t\tfloor 1", rooms, booked)
+  expect particular.screen("-").contains(" 101 (2) > 102 (1) ─")
+}
+
+test "a refusal is shown until the next key, whatever that is" {
+  var picker = opened_on("101", "")
+  expect picker.screen("-").contains("Can't") and picker.screen().contains("Can't")
+  expect picker.screen("-").count("Can't") == 1
+  expect not picker.screen(each(up, down, left, right, "\t", "x", "\x1b[6~")).contains("Can't")
+}
+
+test "the calendar begins on the same date after + or -" {
+  var picker = opened_on("102", "\t2")
+  _ = picker.press("{right}{right}{right}")
+  expect picker.screen(each("+", "-", "--")).contains("\n8 9 10 11 ")
+}
+
+test "the calendar's line of keys is whole at 80 columns" {
+  expect screen_after("\r")
+    .contains("\n←→ earlier, later ↑↓ more rooms +/- nights Enter print and quit Esc back\n")
 }
