@@ -4,6 +4,7 @@ import random
 import time
 import ./charts { charted, span }
 import ./hotel { Headcount, Hotel }
+import ./last_night { Change }
 import ./offers { Offer }
 import ./places { Need }
 import ./request { Request }
@@ -233,17 +234,23 @@ fn day_number(date: Str) -> Int {
   (time.Date.parse(date) else panic("it's a date")).day_number()
 }
 
+// All that's shown or printed of the offer is true of the plan.
+fn World.check_offer(self, offer: Offer, plan: Plan) {
+  expect offer.room_changes() == changes(plan)
+  expect (offer.score.missed, offer.score.stranded, offer.score.spare) == @score(plan)
+  expect @printed_plan(offer) == plan
+  expect wording.lacks(@request(), offer) == @lacks(plan)
+  expect strands_shown(offer) == @score(plan).1
+}
+
 // Returns the model's plans and the plans that were offered.
 fn World.check_offers(self) -> (List<Plan>, List<Plan>) {
   allowed = @plans_with_fewest_changes()
   found = @search()
   offered = found.map(offer => @plan_of(offer))
   for at, plan in offered {
-    expect allowed.has(plan) and found[at].room_changes() == changes(plan)
-    expect (found[at].score.missed, found[at].score.stranded, found[at].score.spare) == @score(plan)
-    expect @printed_plan(found[at]) == plan
-    expect wording.lacks(@request(), found[at]) == @lacks(plan)
-    expect strands_shown(found[at]) == @score(plan).1
+    expect allowed.has(plan)
+    @check_offer(found[at], plan)
   }
 
   expect offered.map(plan => (@score(plan), copy plan[0])).is_sorted()
@@ -340,4 +347,41 @@ test "offers agree with the model wherever the doors are" (seed: u64) {
     world.check_offers_are_the_best()
     world.with_party(u64(rng.below(1 << 40))).check_offers_are_the_best()
   }
+}
+
+// Repeats the last night's rooms or drops them, for as long as the model would allow the result.
+// Returns the plan that was refused, unless the chart ran out first.
+fn World.check_changes(self, offer: Offer, change: Change) -> Plan? {
+  plan = @plan_of(offer)
+  wanted: Plan = match change {
+    :add => plan + [copy plan[plan.size - 1]]
+    :take_off => plan[..plan.size - 1]
+  }
+
+  world = World { ..self, depart: @arrive + wanted.size }
+  if world.depart > chart_nights { return none }
+  legs = last_night.changed(offer.legs, change)
+  expect (legs is none) == wanted.is_empty()
+  new_legs = legs else return wanted
+  found = offers.with_legs(@hotel(), world.request(), new_legs)
+  expect (found is not none) == world.plans_with_fewest_changes().has(wanted)
+  changed = found else return wanted
+  expect world.plan_of(changed) == wanted
+  world.check_offer(changed, wanted)
+  world.check_changes(changed, change)
+}
+
+test "adding and taking off nights agree with the model" {
+  doors = door_plans[each(0..door_plans.size)]
+  var taken = 0, needless_moves = 0, single_nights = 0
+  for seed in u64(0)..200 {
+    world = if seed % 2 == 0 { World(seed, doors) } else { World(seed, doors).with_party(seed) }
+    for offer in world.search() {
+      taken += Int(world.check_changes(offer, :add) is not none)
+      refused = world.check_changes(offer, :take_off) else panic("a stay can't shrink forever")
+      if refused.is_empty() { single_nights += 1 } else { needless_moves += 1 }
+    }
+  }
+
+  expect taken >= 20 and needless_moves >= 20 and single_nights >= 20
 }

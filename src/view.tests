@@ -3,6 +3,7 @@ import random
 import extra/tui { Frame }
 import ./load
 import ./nights { Span }
+import ./places { Place }
 import ./slip
 
 const up = "\x1b[A"
@@ -859,4 +860,61 @@ test "the calendar begins on the same date after + or -" {
 test "the calendar's line of keys is whole at 80 columns" {
   expect screen_after("\r")
     .contains("\n←→ earlier, later ↑↓ more rooms +/- nights Enter print and quit Esc back\n")
+}
+
+test "a calendar that was scrolled to its last room still shows rooms when some of them go" {
+  rooms = "room,floor\n101,1\n102,1\n103,1\n201,2\n202,2\n203,2"
+  booked = List.filled_by(3, at => {
+    "10{at + 1},2027-01-08,2027-01-09\n20{at + 1},2027-01-07,2027-01-08"
+  })
+
+  var picker = opened_on("101 (1) > 201 (1)", "\t2", rooms, booked.join("\n"))
+  picker.session.resize((80, 15))
+  expect not picker.screen(down.repeat(6)).contains("\n> 101 ")
+  expect picker.screen("-").contains("\n> 101 ")
+}
+
+fn nightly_places(offer: Offer) -> List<Place> {
+  offer.legs.flat_map(leg => List.filled(leg.span.nights(), leg.place))
+}
+
+test "whatever keys follow, the other nights keep their rooms, and the screen and Depart keep up" (
+  seed: u64,
+) {
+  var rng = random.new(seed)
+  var picker =
+    Picker(rooms: sample_rooms.utf8_lossy(), reservations: sample_reservations.utf8_lossy())
+  form = Form {
+    arrive: "2027-01-{(5 + rng.below(14)).zero_pad(2)}",
+    depart: "{1 + rng.below(12)}",
+    arrangement: Arrangement.all[rng.below(2)],
+    features: some_wishes[rng.below(some_wishes.size)],
+  }
+
+  _ = picker.press("{keys_for(form)}{down.repeat(rng.below(4))}\r")
+  for _ in 0..12 {
+    before = copy (picker.state.opened else return)
+    had = nightly_places(before.offer)
+    key = ["+", "-"][rng.below(2)]
+    lines = lines_of(picker.press(key))
+    opened = picker.state.opened else panic("it stays open")
+    wanted = if lines.any(line => line.starts_with("Can't")) {
+      copy had
+    } else if key == "+" {
+      had + [copy had[had.size - 1]]
+    } else {
+      copy had[..had.size - 1]
+    }
+
+    expect nightly_places(opened.offer) == wanted
+    expect picker.state.form == Form { ..form, depart: "{wanted.size}" }
+    var fresh = App(picker.desk)
+    fresh.fill_in(picker.desk, picker.state.form)
+    expect fresh.outcome == picker.state.outcome
+    expect fresh.outcome is :found(results) and results.request == opened.request
+    lacks = wording.lacks(opened.request, opened.offer)
+    expect lines[1] == dates.describe(opened.request.stay)
+    expect lines.has("Lacks: {lacks}") == not lacks.is_empty()
+    expect lines.has("Strands: {wording.stranded(opened.offer)}")
+  }
 }
