@@ -38,6 +38,9 @@ fn main() {
   picker.press("", "Without the must-haves: ")
   picker.press("", "Nothing suitable is free throughout.")
   picker.press("\r", "this stay")
-  picker.press("\r", "2041-01-01")
+  picker.press("-", "365 nights")
+  picker.press("+", "366 nights")
+  picker.press("+", "367 nights")
+  picker.press("\r", "2041-01-02")
   picker.expect_success()
 }
