@@ -112,17 +112,38 @@ pub fn App.open_selected(edit self) {
 // Changes the opened offer and Depart together, or else neither.
 pub fn App.change_last_night(edit self, desk: Desk, change: Change) {
   claim if identical(old @desk, desk) { identical(@desk, desk) }
+  claim identical(self, App { ..old self, refused: change }) or is_changed(old self, self, change)
+
+  // The party has the same rooms as before on every night that's in both stays.
+  claim if old @opened is some(before) {
+    @opened is some(after) and every night: Int {
+      if before.request.stay.covers(night) and after.request.stay.covers(night) {
+        every room: Int {
+          places.is_held(after.offer.legs, room, night)
+            == places.is_held(before.offer.legs, room, night)
+        }
+      }
+    }
+  }
 
   if @with_change(desk, change) is some(changed) { self = changed } else { @refused = change }
 }
 
 fn App.with_change(self, desk: Desk, change: Change) -> App? {
+  claim if result is some(changed) {
+    identical(changed.desk, desk) and is_changed(self, changed, change)
+  }
+
   opened = try @opened
   legs = try last_night.changed(opened.offer.legs, change)
   form = Form { ..@form, depart: "{opened.request.stay.nights() + change.nights}" }
   outcome = search(desk, form)
   :found(results) = outcome else panic("only the number of nights has changed, and it's valid")
   offer = try offers.with_legs(desk.hotel, results.request, legs)
+  proof places.last_leg_ends_the_stay(
+    @desk.hotel, opened.request.need, opened.offer.legs, opened.request.stay,
+  )
+  proof places.last_leg_ends_the_stay(desk.hotel, results.request.need, legs, results.request.stay)
   App {
     desk: proof_only(desk),
     form,
@@ -180,6 +201,19 @@ fn read_guests(building: Hotel, typed: Str) -> Headcount? {
   guests
 }
 
+// The stay ends a night later or earlier, Depart says so, and the rest is as it was.
+spec fn is_changed(before: App, after: App, change: Change) -> Bool {
+  before.opened is some(was)
+    and after.opened is some(now)
+    and now.request.stay.from == was.request.stay.from
+    and now.request.stay.to == was.request.stay.to + change.nights
+    and last_night.changed(was.offer.legs, change) == now.offer.legs
+    and parsed_int(after.form.depart) == now.request.stay.to - now.request.stay.from
+    and after.form == Form { ..before.form, depart: after.form.depart }
+    and after.nights_scrolled == before.nights_scrolled
+    and after.refused is none
+}
+
 // The need has all that was typed, and nothing else.
 spec fn is_typed_need(desk: Desk, form: Form, need: Need) -> Bool {
   need.arrangement == form.arrangement
@@ -201,9 +235,7 @@ spec fn answers(desk: Desk, form: Form, outcome: Outcome) -> Bool {
         and is_typed_need(desk, form, request.need)
         and request.tonight == desk.tonight
         and identical(request.wishes, desk.catalog.read(form.features).wishes)
-        and (every offer in results.offers {
-          places.is_stay(desk.hotel, request.need, offer.legs, request.stay.from, request.stay.to)
-        })
+        and (every offer in results.offers { offer.is_sound(desk.hotel, request) })
         and if results.full_night is some(night) {
           results.offers.is_empty()
             and offers.find(desk.hotel, request) fails full

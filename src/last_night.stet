@@ -10,6 +10,13 @@ pub table Change | nights: Int | refusal: Str {
 // Returns none if that would leave no nights, or go past the last date that there is. It doesn't
 // look at whether the rooms are free.
 pub fn changed(legs: [Leg], change: Change) -> List<Leg>? {
+  // There's never a new place, so a night that's added is in the last one.
+  claim if result is some(new_legs) {
+    new_legs.size <= legs.size and every at, leg in new_legs { leg.place == legs[at].place }
+  }
+
+  claim if change is :add and result is some(new_legs) { new_legs.size == legs.size }
+
   last = try legs.last()
   earlier = legs[..legs.size - 1]
   to = try Night.of(last.span.to + change.nights)

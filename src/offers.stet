@@ -124,15 +124,35 @@ pub fn with_legs(hotel: Hotel, request: Request, legs: [Leg]) -> Offer? {
     panic("the legs have a place for every night")
   }
 
+  prove every other: List<Leg> {
+    if places.is_stay(hotel, request.need, other, request.stay.from, request.stay.to) {
+      other.size >= starts.size
+    }
+  } by {
+    moves.no_stay_has_fewer_legs(hotel, request.need, request.stay, starts, other)
+  }
+
   if legs.size > starts.size { return none }
   Offer { legs, score }
 }
 
 // Returns none unless the legs cover the stay in order, in places that are suitable and free.
 fn score_stay(hotel: Hotel, request: Request, legs: [Leg]) -> Score? {
+  claim if result is some(score) {
+    places.is_stay(hotel, request.need, legs, request.stay.from, request.stay.to)
+      and places.is_in_order(legs, request.stay.from)
+      and request.is_true_score(hotel, legs, request.stay.from, score)
+  }
+
   options = places.all(hotel, request.need)
   var score = Score {}, from = request.stay.to
   for at, leg in reverse legs {
+    invariant from <= request.stay.to
+    invariant places.is_stay(hotel, request.need, legs[at..], from, request.stay.to)
+    invariant places.is_in_order(legs[at..], from)
+    invariant request.is_true_score(hotel, legs[at..], from, score)
+
+    prove legs[at..] == [leg] + legs[at + 1..]
     if leg.span.from < request.stay.from or leg.span.to != from { return none }
     if not options.has(leg.place) { return none }
     if places.free_until(hotel, leg.place, leg.span) < leg.span.to { return none }
