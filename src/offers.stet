@@ -147,12 +147,10 @@ fn score_stay(hotel: Hotel, request: Request, legs: [Leg]) -> Score? {
   options = places.all(hotel, request.need)
   var score = Score {}, from = request.stay.to
   for at, leg in reverse legs {
-    invariant from <= request.stay.to
     invariant places.is_stay(hotel, request.need, legs[at..], from, request.stay.to)
     invariant places.is_in_order(legs[at..], from)
     invariant request.is_true_score(hotel, legs[at..], from, score)
 
-    prove legs[at..] == [leg] + legs[at + 1..]
     if leg.span.from < request.stay.from or leg.span.to != from { return none }
     if not options.has(leg.place) { return none }
     if places.free_until(hotel, leg.place, leg.span) < leg.span.to { return none }

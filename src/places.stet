@@ -147,14 +147,6 @@ pub proof fn last_leg_ends_the_stay(hotel: Hotel, need: Need, legs: [Leg], stay:
   require is_stay(hotel, need, legs, stay.from, stay.to), is_in_order(legs, stay.from)
   claim legs.size > 0 and legs[legs.size - 1].span.to == stay.to
 
-  last_leg_ends_latest(legs, stay.from)
   prove beds_on(legs, stay.to - 1) == 1
   prove beds_on(legs, legs[legs.size - 1].span.to - 1) > 0
-}
-
-proof fn last_leg_ends_latest(legs: [Leg], from: Int) {
-  require is_in_order(legs, from)
-  claim every leg in legs { leg.span.to <= legs[legs.size - 1].span.to }
-
-  if legs.size > 0 { last_leg_ends_latest(legs[..legs.size - 1], from) }
 }
