@@ -33,8 +33,9 @@ than 330 days after tonight for an arrival, or after the arrival for a departure
 choose an offer.
 
 Tab moves between the fields, Up and Down select an offer, and Esc goes back or quits. In the
-calendar, the arrows scroll. `102 (5) > 201 (2)` means five nights in 102 and then two in 201. A
-night is *stranded* if it's empty and the nights on both sides of it can't be sold.
+calendar, the arrows scroll, `+` adds a night and `-` takes one off. `102 (5) > 201 (2)` means five
+nights in 102 and then two in 201. A night is *stranded* if it's empty and the nights on both sides
+of it can't be sold.
 
 The exit code is 0 if a choice was printed, 1 if you quit without one, 2 if its room has since been
 booked or there's a problem with a file, an option or the terminal, and 130 after Ctrl-C.
@@ -47,6 +48,22 @@ slip:
     room-picker: room 101 is now booked on 2027-01-08
 
 Reservations that come through a pipe aren't read again, so give a file to have this check.
+
+## One night more or less
+
+In an opened offer, `+` adds a night to the end of the stay, in its last room or pair. `-` takes the
+last night off, along with the room change if that was the only night after it. The other nights
+keep their rooms. Enter prints the stay as it now is. Depart becomes the new number of nights, so
+Esc goes back to the list for the new dates.
+
+If a key can't be followed, nothing changes, and a line says so until the next key:
+
+- `Can't add a night.` The room, or one of the pair, is taken that night, or the stay would end after
+  the year 9999.
+- `Can't take off a night.` It's the only night, or the shorter stay can be had with fewer room
+  changes in other rooms.
+
+To see what else there is for those dates, press Esc and change Depart.
 
 ## Must-haves and guests
 
@@ -178,8 +195,15 @@ The same goes for which rooms a typed must-have rules out.
 
 **Choosing and printing** (src/app.stet, src/slip.stet, src/main.stet, src/calendar.stet):
 
-- The offers are always those for the form as it now stands, and nothing else can be opened or
-  chosen. Opening takes the selected one, and choosing takes the opened one.
+- The listed offers are always those for the form as it now stands. Opening takes the selected one,
+  and choosing takes the opened one.
+- Even after `+` or `-`, the opened or chosen offer covers just the form's dates, in suitable rooms
+  that are free, with the fewest room changes. That's checked at each of those keys, and the check
+  is proved to let nothing else through. The offer's counts of missed wishes and stranded nights are
+  true of its stay.
+- Adding or taking off a night moves the departure by one day and puts the new number of nights in
+  Depart, or else changes neither the offer nor the form. The arrival, the other fields and the rooms
+  on every other night stay as they were.
 - The slip's cells read back as exactly the offer's rooms on the offer's nights, and each line's
   count of nights agrees with its dates.
 - The step that prints writes the whole slip of the chosen offer once, unless it ends with an error.
@@ -195,13 +219,15 @@ and that a kept room is one line are only tested. So is that a form with nothing
 stopped, and which problem is shown for one that is. So is that main gives the screen and the slip
 the hotel that it loaded, and prints from the state that the screen left. Telling a file from a
 pipe, so that a file is read again, is only tested. So are which of two rooms is named, the
-message's words, and that any other change to the file still gets the slip.
+message's words, and that any other change to the file still gets the slip. So are the words of
+Lacks and Strands, and that `+` and `-` are refused only for the reasons given above.
 
 ## What's only tested
 
 - src/model.tests compares the offers, the best way to move, the Lacks and Strands columns and the
   slip with a brute-force model, on 9,900 fixed searches and on generated ones. Over half draw
-  must-haves and guests too. They have up to six rooms, and stays of up to twelve nights.
+  must-haves and guests too. They have up to six rooms, and stays of up to twelve nights. On 600
+  more, it adds and takes off nights from each offer until that's refused.
 - src/must_haves.tests checks from typed words that offers are suitable, that a must-have is read
   as a wish is, and that the line about the must-haves says what clearing them gives.
 - src/main.tests runs the real main from drawn files and keys to the slip, and with reservations that
@@ -214,8 +240,8 @@ message's words, and that any other change to the file still gets the slip.
   negation with a model.
 - The dates and their warnings, the wrapped lines, the calendar and the keys have example tests, and
   some have generated ones.
-- A script runs a year's stay in a hotel of 3,000 rooms, and another reads the reservations from a
-  named pipe.
+- A script runs a year's stay in a hotel of 3,000 rooms, with `+` and `-` too, and another reads the
+  reservations from a named pipe.
 
 It isn't proved that the program never panics. Indexes and sums are checked at run time where they
 aren't proved.
