@@ -145,10 +145,21 @@ Both are CSV with a header, as in sample/. Other columns are ignored.
 
 ## What's proved
 
-Each of these holds for any input, in the calls that return. src/promises.stet joins the parts up:
-the chosen slip covers each night of the typed stay once, and overlaps no row of the reservations.
-On every night of every offer, the room or pair sleeps the number typed in Guests, and meets every
-must-have as it was read. Nothing is offered if a word of Must have was reported as fitting nothing.
+Each of these holds for any input, whenever the program gets as far as an answer. src/promises.stet
+joins the parts up:
+
+- The slip covers each night of the stay once, and overlaps no row of the reservations.
+- On every night of every offer, the room or pair sleeps the number in Guests and meets every
+  must-have. Nothing is offered if a word of Must have was reported as fitting nothing.
+
+All of the proofs share two gaps:
+
+- **What your typing means is only tested.** That's the dates, the keys, which features your words
+  name, and which rooms have those features. The proofs take the stay, the wishes and the must-haves
+  as the program read them. So it isn't proved that `no smoking` rules out the smoking rooms or keeps
+  all the others, or that `accessible` passes over `not accessible`.
+- **What's shown is only tested.** That's drawing the screen, the words of each message, Lacks and
+  Strands, and laying the slip out in columns.
 
 **Loading** (src/load.stet), if the files are accepted:
 
@@ -157,9 +168,11 @@ must-have as it was read. Nothing is offered if a word of Must have was reported
 - Every row of the reservations blocks its room from the night of arrival until the morning of
   departure. Nothing else blocks a room.
 
-This begins at a file's rows. Splitting the text into rows and a cell into items, noticing a stray
-quote that would hide a row, finding the columns, matching numbers in either case, corridor order,
-and that a good file is accepted are only tested.
+The proof begins once a file has been split into rows. These are only tested:
+
+- splitting the text into rows and a cell into items, and noticing a stray quote that would hide a row
+- finding the columns, matching room numbers in upper or lower case, and the rooms' order on a floor
+- that a good file is accepted
 
 **The search** (src/offers.stet):
 
@@ -171,56 +184,62 @@ and that a good file is accepted are only tested.
 - No suitable stay has fewer room changes than an offer has.
 - There's at least one offer if a suitable stay is possible. Otherwise the search names the earliest
   night of the stay on which no suitable room, or pair, is free.
-- An offer's counts are true. One is the wishes that it misses, night by night. Another is how many
-  more stranded nights the hotel would have, counting every room on every date that's for sale. The
-  third is its spare places.
+- The three counts that rank an offer are true: the wishes that it misses, night by night; how many
+  more stranded nights the whole hotel would have; and its spare places.
 - An offer that misses fewer wishes comes first. Of two that miss as many, the one that leaves the
   hotel fewer stranded nights comes first. Only if they tie on both do fewer spare places come first.
 - The search never loops forever, and nor does reading the typed features.
 
-The order is among the offers that are listed. When there are room changes, that each possible first
-room gets an offer, with the best rooms and mornings to go on by, is only tested. So it's only tested
-that a move never gives up a wish or strands a night to save a spare place. So are the order of
-ties, and the line about the room changes without the must-haves.
+These are only tested:
+
+- that Lacks names the right wishes and nights, since it's worked out apart from those counts
+- that, when there are room changes, each possible first room gets an offer, with the best rooms and
+  mornings to move on by, so that a move never gives up a wish or strands a night to save a spare
+  place
+- the order of offers that tie on all three counts
+- the line about the room changes without the must-haves
 
 **Wishes** (src/wishes.stet):
 
 - One of two connecting rooms is enough to have something, and both are needed to avoid it.
-- The wish that's made to avoid some features is never granted by a room or a pair that has one.
+- Once `no` and a word have been matched to some features, no room or pair that's listed with one of
+  those features grants the wish.
 
-That the other rooms do grant it is only tested. So are which features the typed words mean, which
-rooms have each one, and the reading of a name such as `king non-smoking`. So it isn't proved that
-typing `no smoking` puts the smoking rooms last, or that `accessible` passes over `not accessible`.
-The same goes for which rooms a typed must-have rules out.
-
-**Choosing and printing** (src/app.stet, src/slip.stet, src/main.stet, src/calendar.stet):
+**Choosing** (src/app.stet, src/calendar.stet):
 
 - The listed offers are always those for the form as it now stands. Opening takes the selected one,
   and choosing takes the opened one.
+- The calendar counts a night as booked, as part of this stay or as newly stranded just when it is.
 - Even after `+` or `-`, the opened or chosen offer covers just the form's dates, in suitable rooms
-  that are free, with the fewest room changes. That's checked at each of those keys, and the check
-  is proved to let nothing else through. The offer's counts of missed wishes and stranded nights are
-  true of its stay.
-- Adding or taking off a night moves the departure by one day and puts the new number of nights in
-  Depart, or else changes neither the offer nor the form. The arrival, the other fields and the rooms
-  on every other night stay as they were.
-- The slip's cells read back as exactly the offer's rooms on the offer's nights, and each line's
-  count of nights agrees with its dates.
-- The step that prints writes the whole slip of the chosen offer once, unless it ends with an error.
-  It writes nothing if there's no choice.
-- If that step is given the reservations file, it prints only after reading it again, and only if no
-  row has one of the offer's rooms on a night that the offer does.
+  that are free, with the fewest room changes, and its three counts are true. That's checked at each
+  of those keys, and the check is proved to let nothing else through.
+- `+` or `-` either puts the stay's new number of nights in Depart, or changes neither the offer nor
+  the form. The arrival, the other fields and the rooms on the nights that are kept stay as they were.
+
+These are only tested:
+
+- that `+` adds exactly one night and `-` takes off exactly one, and that they're refused only for the
+  reasons given above
+- that a form with nothing wrong is searched, and which problem is shown for a form that has some
+
+**Printing** (src/slip.stet, src/main.stet):
+
+- The slip has exactly the offer's rooms on the offer's nights, and each line's count of nights agrees
+  with its dates.
+- The chosen offer's whole slip is printed once, unless there's an error. Nothing is printed if
+  there's no choice.
+- When the reservations are read again, there's a slip only if no row has one of the offer's rooms on
+  a night that the offer does.
 - A room and night that are named as now booked are the offer's and are taken, and the offer has no
   earlier such night.
-- A night in the calendar is classed as booked, part of this stay or newly stranded just when it is.
 
-What the typed dates and the keys mean, drawing the screen, laying the slip's cells out in columns,
-and that a kept room is one line are only tested. So is that a form with nothing wrong isn't
-stopped, and which problem is shown for one that is. So is that main gives the screen and the slip
-the hotel that it loaded, and prints from the state that the screen left. Telling a file from a
-pipe, so that a file is read again, is only tested. So are which of two rooms is named, the
-message's words, and that any other change to the file still gets the slip. So are the words of
-Lacks and Strands, and that `+` and `-` are refused only for the reasons given above.
+These are only tested:
+
+- that the screen and the slip use the hotel that was loaded, and that the choice made on the screen
+  is the one that's passed on to be printed
+- telling a file from a pipe, and so that a file is read again at all
+- that a change to the file that leaves your rooms free still gets you the slip
+- which of two booked rooms is named, and that a room that's kept through a move is one line
 
 ## What's only tested
 
