@@ -2,7 +2,9 @@
 // count of missed features. That covers all that's between the keys and the ranking.
 import random
 import ./app { App, Desk, Form }
-import ./hotel { Door, Hotel, Room }
+import ./charts { span }
+import ./hotel { Door, Hotel, Reservation, Room }
+import ./listings { listed, requiring, wishing }
 import ./places { Arrangement, Place }
 
 const negations = ["no ", "non-", "NOT ", "without ", "without a ", "not on the "]
@@ -164,4 +166,39 @@ test "however room types are named, just the rooms that have what's avoided miss
       }
     }
   }
+}
+
+test "no smoking rules out a smoking suite, even if another room is just smoking" {
+  expect requiring(listed(["smoking", "smoking suite", "king"]), "no smoking") == "103"
+}
+
+test "a non-smoking twin will do, even if another room is just non-smoking" {
+  var desk = listed(["smoking", "non-smoking twin", "non-smoking"])
+  desk.hotel.rooms[2].reservations.push(Reservation { span: span(0, 3) })
+  expect wishing(desk, "no smoking") == "102 101*"
+  expect requiring(desk, "no smoking") == "102"
+}
+
+test "what's avoided may be anywhere in a name" {
+  desk =
+    listed(["smoking king", "non-smoking king", "deluxe smoking twin", "deluxe non-smoking twin"])
+  expect wishing(desk, "no smoking") == "102 104 101* 103*"
+  expect requiring(desk, each("non-smoking", "no smok")) == "102 104"
+  expect requiring(desk, "king, no smoking") == "102"
+}
+
+test "avoiding goes by whole words, and asking by the closest fit" {
+  desk = listed(["bath", "bathrobe", "whirlpool bath"])
+  expect requiring(desk, "no bath") == "102"
+  expect requiring(desk, "bath") == "101"
+}
+
+test "a room that doesn't mention the thing is without it, unless the list has a name for that" {
+  expect requiring(listed(["smoking", "non-smoking", "king"]), "no smoking") == "102"
+  expect requiring(listed(["bathtub", "shower no bathtub", "shower"]), "no bathtub") == "102 103"
+}
+
+test "a negation inside a typed name takes in every other name too" {
+  desk = listed(["smoking", "king non-smoking;smoking balcony", "king non-smoking"])
+  expect requiring(desk, "king non-smoking") == "103"
 }
