@@ -202,3 +202,45 @@ test "a negation inside a typed name takes in every other name too" {
   desk = listed(["smoking", "king non-smoking;smoking balcony", "king non-smoking"])
   expect requiring(desk, "king non-smoking") == "103"
 }
+
+const plain_things = ["smoking", "king", "pets", "balcony"]
+
+// A name, with the things that it says its room has, and those that it says the room is without.
+data Listing { name: Text = "", has: List<Text> = [], denies: List<Text> = [] }
+
+fn drawn_listing(edit rng: random.Rng) -> Listing {
+  var listing = Listing {}, is_rest_denied = false
+  for _ in 0..=rng.below(3) {
+    thing = plain_things[rng.below(plain_things.size)]
+    negation = if rng.below(3) == 0 { negations[rng.below(negations.size)] } else { "" }
+    listing.name.add("{negation}{thing} ")
+    if negation != "" { listing.denies.push(thing) }
+    if negation == "" and not is_rest_denied { listing.has.push(thing) }
+    if negation is not "" | "non-" { is_rest_denied = true }
+  }
+
+  listing
+}
+
+test "a room's own names settle a wish to avoid, whatever other rooms are called" (seed: u64) {
+  var rng = random.new(seed)
+  rooms = List.filled_by(4, _ => List.filled_by(rng.below(3), _ => drawn_listing(edit rng)))
+  catalog = listed(rooms.map(listings => listings.map(listing => listing.name).join(";"))).catalog
+  for thing in plain_things {
+    typed = "{negations[rng.below(negations.size)]}{thing[..thing.size - rng.below(2)]}"
+    alone = catalog.read(typed)
+
+    // Another wish may be shown by the same name, and mustn't take this one's place.
+    with_others = catalog.read("king, {typed}, no {plain_things[rng.below(plain_things.size)]}")
+    for room, listings in rooms {
+      if listings.any(listing => listing.has.has(thing)) {
+        for reading in [alone, with_others] {
+          expect reading.wishes.any(wish => not wish.is_granted_by([room]))
+          expect reading.wishes.any(wish => not wish.is_granted_by([(room + 1) % 4, room]))
+        }
+      } else if listings.any(listing => listing.denies.has(thing)) {
+        expect alone.wishes.map(wish => wish.is_granted_by([room])) == [true]
+      }
+    }
+  }
+}
