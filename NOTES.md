@@ -25,6 +25,8 @@
 13. Saving a spare place never costs a wish or strands a night.
 14. Adding or taking off a night never changes my room on any other night.
 15. The Lacks and Strands that I see are true of the stay that I see.
+16. If I ask to avoid something, no room with a name that has those words, undenied, counts as being
+    without it, whatever other rooms are called.
 
 An opened offer is still an offer after `+` or `-`, so a key that would break one of these is refused.
 
@@ -58,10 +60,11 @@ An opened offer is still an offer after `+` or `-`, so a key that would break on
   slashes, bars or dashes, so `king (no view) smoking` is shown as `king smoking no view`.
 - A room that's listed both ways, as in `no view; garden view`, has the thing, so it lacks `no view`.
 - A listed name with a negation inside it, such as `king non-smoking`, can be typed with that
-  negation, and then takes both of two connecting rooms. It's what `no smoking` means only if
-  "smoking" fits nothing else.
-- If the room list has several names for being without one thing, any of them will do. So `no smoking`
-  is granted by `non-smoking king` and by `non-smoking twin`. The first is still a king to avoid.
+  negation. It then takes both of two connecting rooms, and a room lacks it if another of its names
+  has the denied words, as `smoking balcony` does.
+- Such a name is the room list's own name for `no smoking` only if "smoking" fits nothing else.
+- A negation is still straight before a word if only small words are between, as in `without a step`.
+- A wish to avoid is shown by its closest fits, and by any other name that changes a room's answer.
 - `not non-smoking` avoids the rooms listed as `non-smoking`. If two negations in a row aren't part
   of a listed name, the first is reported and ignored.
 - High floors are the top third of the floors that have rooms, and low floors the bottom third,

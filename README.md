@@ -97,9 +97,16 @@ denied, is reported and ignored in Features.
 `no`, `non`, `not` or `without`, followed by a feature before the next comma or semicolon, is one
 wish to avoid that feature, as in `non-smoking`, `without a bathtub` or `not on a high floor`.
 
-- If the room list has its own name for this, such as `non-smoking` or `no view`, all four words mean
-  that listed feature, and only the rooms that are listed with it grant the wish.
-- Otherwise a room grants it by not having the feature, and it's shown as `no smoking`.
+It takes in every listed name that has its words, wherever in the name they are. They're matched as
+whole words if any name has them whole, and otherwise the last may be shortened.
+
+- A room never grants the wish if one of its names has those words without denying them, as
+  `deluxe smoking twin` does.
+- Otherwise it grants it if one of its names has a negation straight before them, as
+  `deluxe non-smoking twin` does.
+- Any other room goes by the words' closest fit. If the room list has its own name for being without
+  that, such as `non-smoking` or `no view`, the room has to be listed with it. Otherwise it grants
+  the wish by not having the feature, and the wish is shown as `no smoking`.
 - Two connecting rooms grant it only if both do.
 - In Features it weighs the same as any other wish, and is missed once for each night. So a room that
   has the feature is still offered, and can come first if it grants more of your other wishes.
@@ -115,9 +122,9 @@ cut off, so widen the window if one ends in `…`.
 - A `no` doesn't reach past a word that fits nothing. That word is reported and ignored, and the `no`
   goes with it. So `no big bathtub` asks *for* a bathtub: type `no bathtub`. In Must have, it stops
   the search.
-- A word means only its closest fit. `no bath` avoids both `bathtub` and `bathrobe`. But if `bathtub`
-  is a whole name, neither `bathtub` nor `no bathtub` is about a `whirlpool bathtub`, so a room with
-  one should list `bathtub` too.
+- Asking for a word means only its closest fit. If `bathtub` is a whole name, it doesn't find a
+  `whirlpool bathtub`, so a room with one should list `bathtub` too. `no bathtub` avoids both.
+- `no bath` avoids both `bathtub` and `bathrobe`, but neither if `bath` is a whole name.
 - A negation denies only what follows it. `pets not allowed` counts as having pets: list it as
   `no pets`.
 - `non` denies just one word. `non-wheelchair accessible` counts as accessible, even for a must-have:

@@ -13,6 +13,36 @@ pub fn plain_words(text: Str) -> List<Text> {
   unicode.words(spaced).map(word => copy word)
 }
 
+// A place where a name has a phrase. `words` are the name's own, so the last may be longer.
+pub data Fit { before: List<Text>, words: List<Text>, is_shortened: Bool }
+
+// Both are spelled as `plain_words` leaves them, with one space between words.
+pub fn fits(phrase: Str, name: Str) -> List<Fit> {
+  if not phrase.words().all(word => name.contains(word)) { return [] }  // This is just for speed.
+  typed = phrase.words().list()
+  listed = name.words().map(word => copy word)
+  last = typed.last() else return []
+  var found = List<Fit>()
+  for start in 0..listed.size {
+    var matched = 0
+    for at in start..listed.size {
+      if matched < typed.size - 1 and typed[matched] == listed[at] {
+        matched += 1
+        continue
+      }
+
+      if matched == typed.size - 1 and begins(last, listed[at]) {
+        is_shortened = last != listed[at]
+        found.push(Fit { before: listed[..start], words: listed[start..=at], is_shortened })
+      }
+
+      break
+    }
+  }
+
+  found
+}
+
 // A word may be shortened, but a number may not: "floor 1" doesn't begin "floor 10".
 pub fn begins(phrase: Str, name: Str) -> Bool {
   rest = name.strip_prefix(phrase) else return false

@@ -1,7 +1,7 @@
 // Turns what the receptionist types, such as "bath, high floor", into the features that it means.
 import ./hotel { Hotel, Room, RoomIndex }
 import ./places { Place }
-import ./spelling { begins, begins_later_word, plain_words }
+import ./spelling { Fit, begins, begins_later_word, fits, plain_words }
 
 const separators = ascii_set(",;")
 const filler_words = ["a", "an", "and", "on", "or", "the", "with"]
@@ -31,11 +31,12 @@ pub spec fn Wish.is_met_in(self, place: [RoomIndex]) -> Bool {
 
 pub data Reading { wishes: List<Wish> = [], unknown_words: List<Text> = [] }
 
-// A wish that's typed twice counts once. "non" by itself can have the same name as "non smoking",
-// which asks for more, so that's the one to keep.
+// Wishes with the same name count once. One may ask for more than the other, as "non smoking" does
+// than "non" by itself, so what's kept asks for both.
 fn Reading.add(edit self, take wish: Wish) {
   at = @wishes.find_where(earlier => earlier.name == wish.name) else return @wishes.push(wish)
-  if wish.is_to_avoid { @wishes[at] = wish }
+  @wishes[at].rooms.retain_all(wish.rooms)
+  if wish.is_to_avoid { @wishes[at].is_to_avoid = true }
 }
 
 // Features are spelled as `plain_words` leaves them.
@@ -132,19 +133,29 @@ fn Catalog.read_phrase(self, words: [Text], edit reading: Reading) -> Int {
     return 1
   }
 
-  phrase = words[..size].join(" ")
-  features = @features_meant_by(phrase)
-  is_to_avoid = denied_by(phrase) is not none  // As in "king non smoking".
-  rooms = if is_to_avoid { @rooms_true_to(features) } else { @rooms_with_any(features) }
-  reading.add(Wish { name: features.join("/"), rooms, is_to_avoid })
+  reading.add(@wish_for(words[..size].join(" ")))
   size
+}
+
+fn Catalog.wish_for(self, phrase: Str) -> Wish {
+  features = @features_meant_by(phrase)
+  var wish = Wish { name: features.join("/"), rooms: @rooms_with_any(features) }
+
+  // As in "king non smoking", which a room lacks if it also has a "smoking balcony".
+  if denied_by(phrase) is some(unwanted) {
+    others = @mentions(unwanted).having.difference(Set.of(features))
+    wish.rooms.remove_all(@rooms_with_any(others.keys()))
+    wish.is_to_avoid = true
+  }
+
+  wish
 }
 
 // The same for a phrase such as "without a bathtub", whose feature is at `start`.
 fn Catalog.read_negation(self, words: [Text], start: Int, edit reading: Reading) -> Int {
   things = Set.of(@rooms_with.keys() + @opposites.keys()).into_list()
   rest = words[start..]
-  size = phrase_size(rest, phrase => unwanted_by(phrase, things))
+  size = phrase_size(rest, phrase => unwanted_by(phrase, things) + @mentions(phrase).denying.keys())
   if size > 0 {
     phrase = rest[..size].join(" ")
     reading.add(@wish_to_avoid(phrase, unwanted_by(phrase, things)))
@@ -161,39 +172,101 @@ fn Catalog.read_negation(self, words: [Text], start: Int, edit reading: Reading)
   start + 1
 }
 
-// A shortened name can fit several things, and a room has to be without them all.
-fn Catalog.wish_to_avoid(self, phrase: Str, things: [Text]) -> Wish {
-  // A room or a pair that has any of the things never grants the wish.
-  claim every thing in things {
-    every place: Place {
-      if any room in place { @lists(thing, room) } { not result.is_met_in(place) }
+// The listed names that have a phrase undenied, and those that have it straight after a negation.
+data Mentions { having: Set<Text> = Set(), denying: Set<Text> = Set() }
+
+// The last word is only taken to be shortened if no name has it whole.
+fn Catalog.mentions(self, phrase: Str) -> Mentions {
+  var found = List<(Text, Fit)>(), mentions = Mentions {}
+  for name, _ in @rooms_with {
+    for fit in fits(phrase, name) {
+      // "wi" begins "without", but that isn't something that a room has.
+      if not fit.words.all(word => is_negation(word)) { found.push((name, fit)) }
     }
   }
 
+  is_whole = found.any(((_, fit)) => not fit.is_shortened)
+  for (name, fit) in found {
+    if is_whole and fit.is_shortened { continue }
+    if not denies_next(fit.before) {
+      mentions.having.add(name)
+    } else if fit.before.last_where(word => not is_filler(word)) is some(word)
+        and is_negation(word) {
+      mentions.denying.add(name)
+    }
+  }
+
+  mentions
+}
+
+// A room's own names come first. `closest`, the phrase's closest fits, settles the other rooms.
+fn Catalog.wish_to_avoid(self, phrase: Str, closest: [Text]) -> Wish {
+  // A room or a pair that has the thing never grants the wish.
+  claim every name in @mentions(phrase).having {
+    every place: Place {
+      if any room in place { @lists(name, room) } { not result.is_met_in(place) }
+    }
+  }
+
+  // Any other room that's listed as without it does.
+  claim every denial in @mentions(phrase).denying {
+    every room: RoomIndex {
+      if @lists(denial, room) {
+        result.is_met_in([room]) or any name in @mentions(phrase).having { @lists(name, room) }
+      }
+    }
+  }
+
+  mentions = @mentions(phrase)
+  var absence = @absence_of(phrase, closest)
+  rooms = @rooms_with_any(mentions.denying.keys())
+    .union(absence.rooms)
+    .difference(@rooms_with_any(mentions.having.keys()))
+
+  // A name that isn't a closest fit is only shown if it makes a difference to some room.
+  (gained, lost) = (rooms.difference(absence.rooms), absence.rooms.difference(rooms))
+  for name, listed in @rooms_with {
+    if mentions.denying.has(name) and gained.has_any(listed) { absence.own_names.add(name) }
+    if mentions.having.has(name) and lost.has_any(listed) { absence.unnamed.add(name) }
+  }
+
+  Wish { name: absence.name(), rooms, is_to_avoid: true }
+}
+
+// The rooms that are without some things. The room list has its `own_names` for that, except for
+// the things that are `unnamed`.
+data Absence { rooms: Set<RoomIndex>, own_names: Set<Text> = Set(), unnamed: Set<Text> = Set() }
+
+fn Absence.name(self) -> Text {
+  var names = @own_names.keys()
+  if not @unnamed.is_empty() { names.push("no {@unnamed.keys().join("/")}") }
+  names.join("/")
+}
+
+// A shortened name can fit several things, and a room has to be without them all.
+fn Catalog.absence_of(self, phrase: Str, things: [Text]) -> Absence {
+  // A name's second negation, as in "non smoking no pets", gives no closest fit to go by.
+  if things.is_empty() { return Absence { rooms: Set() } }
+  var absence = Absence { rooms: @all_rooms.difference(@rooms_with_any(things)) }
+
   // "non smoking king" and "non smoking twin" are two ways to be without smoking, and either will
   // do. Neither is a way to be without a king or a twin.
-  var ways = Map<Text, List<Text>>(), unnamed = List<Text>()
+  var ways = Map<Text, List<Text>>()
   for thing in things {
     own_names = (@opposites.get(thing) else []).filter(name => not things.has(name))
     if not own_names.is_empty() {
       ways.get_or_insert(as_far_as(phrase, thing), []).extend(own_names)
     } else if @rooms_with.has(thing) {
-      unnamed.push(thing)
+      absence.unnamed.add(thing)
     }
   }
 
-  var names = List<Text>(), rooms = @all_rooms
   for _, listed in ways {
-    names.extend(listed)
-    rooms.retain_all(@rooms_true_to(listed))
+    absence.own_names.extend(listed)
+    absence.rooms.retain_all(@rooms_true_to(listed))
   }
 
-  if not unnamed.is_empty() { names.push("no {unnamed.join("/")}") }
-  Wish {
-    name: names.join("/"),
-    rooms: rooms.difference(@rooms_with_any(things)),
-    is_to_avoid: true,
-  }
+  absence
 }
 
 // The name up to the last word that the phrase begins: "smoking" for "smok" and "smoking king".
@@ -216,12 +289,8 @@ fn Catalog.rooms_with_any(self, features: [Text]) -> Set<RoomIndex> {
   }
 
   var found = Set<RoomIndex>()
-  for feature, rooms in @rooms_with {
-    invariant every room: RoomIndex {
-      found.has(room) == any done in features { not _rest.has(done) and @lists(done, room) }
-    }
-
-    if features.has(feature) { found.add_all(rooms) }
+  for feature in features {
+    if @rooms_with.get(feature) is some(rooms) { found.add_all(rooms) }
   }
 
   found
@@ -275,14 +344,18 @@ fn start_of_negated(words: [Text]) -> Int? {
   1 + try words[1..].find_where(word => not is_filler(word))
 }
 
-// The words of a feature that aren't denied. "non" covers one word, as in "non smoking king", and
-// the other negations cover all that follow them.
+// Whether a name that begins with these words denies the next one. "non" covers one word, as in
+// "non smoking king", and the other negations cover all that follow them.
+fn denies_next(words: [Text]) -> Bool {
+  words.last() == "non" or words.any(word => is_negation(word) and word != "non")
+}
+
+// The words of a feature that aren't denied.
 fn affirmed_by(feature: Str) -> Text {
-  var affirmed = List<Text>(), is_after_non = false
-  for word in plain_words(feature) {
-    if is_negation(word) and word != "non" { break }
-    if word != "non" and not is_after_non { affirmed.push(word) }
-    is_after_non = word == "non"
+  words = plain_words(feature)
+  var affirmed = List<Text>()
+  for at, word in words {
+    if not is_negation(word) and not denies_next(words[..at]) { affirmed.push(word) }
   }
 
   affirmed.join(" ")

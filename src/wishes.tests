@@ -51,12 +51,12 @@ test "high and low floors are worked out, unless the room list names them" {
   expect meaning("high", "room,floor,features\n1,1,High floor\n2,2,") == "high floor [0]"
 }
 
-test "a shortened name avoids every feature that it fits, and a whole name only its own" {
+test "a name avoids every feature that has its words, and may be shortened" {
   expect meaning("no bath") == "no bathtub/bathrobe [0, 4]"
-  expect meaning("no king") == "no king [0, 1, 2, 4]"
+  expect meaning("no king") == "no king/king sofa [0, 1, 2]"
   expect meaning("no king sofa, no sea") == "no king sofa [0, 1, 2, 3], no sea view [0, 2, 3, 4]"
   expect meaning("not on a high floor") == "no high floor [0, 1, 2]"
-  expect meaning("no s") == "non smoking/no sea view [0]"
+  expect meaning("no s") == "non smoking/no sea view/walk in shower []"
 }
 
 test "all four words find the room list's own name, whichever of them it uses" {
@@ -85,11 +85,11 @@ test "a negation with nothing after it is an ordinary word" {
 
 test "of two negations, the second belongs to a listed name or else to the feature" {
   expect meaning("not non-smoking") == "no non smoking [1, 2, 3, 4]"
-  expect meaning("not no king") == "no king [0, 1, 2, 4], not?"
+  expect meaning("not no king") == "no king/king sofa [0, 1, 2], not?"
 }
 
 test "a wish to avoid something counts once, and still takes both rooms" {
-  expect meaning("no king, without a king") == "no king [0, 1, 2, 4]"
+  expect meaning("no king, without a king") == "no king/king sofa [0, 1, 2]"
   typed = each("non, no smoking", "no smoking, non")
   expect Catalog(load.rooms(room_list)).read(typed).wishes.map(wish => wish.is_granted_by([0, 1]))
     == [false]
@@ -134,8 +134,25 @@ test "a denied word isn't reached from a word that the name has twice" {
 test "any text can be typed" (typed: Text) { _ = meaning(typed) }
 
 test "a shortened name that fits two things takes the list's own name for being without each" {
+  (tub, robe) = ("no big bathtub", "no big bathrobe")
+  listed = "room,floor,features\n1,1,{tub}\n2,1,{robe}\n3,1,{tub};{robe}"
+  expect meaning("no bath", listed) == "{tub}/{robe} [2]"
+}
+
+test "one name is enough, if its negation is straight before the words" {
   listed = "room,floor,features\n1,1,no bathtub\n2,1,no bathrobe\n3,1,no bathtub;no bathrobe"
-  expect meaning("no bath", listed) == "no bathtub/no bathrobe [2]"
+  expect meaning("no bath", listed) == "no bathtub/no bathrobe [0, 1, 2]"
+  expect meaning("no pets", "room,floor,features\n1,1,non-smoking no pets\n2,1,")
+    == "non smoking no pets [0]"
+}
+
+test "the closest fit still settles a room that has no name with the whole words" {
+  listed = "room,floor,features\n1,1,bathtub\n2,1,whirlpool bath\n3,1,shower"
+  expect meaning("no bath", listed) == "no bathtub/whirlpool bath [2]"
+}
+
+test "the start of a negation isn't something that a room has" {
+  expect meaning("no wi", "room,floor,features\n1,1,wifi\n2,1,king without wifi") == "no wifi [1]"
 }
 
 test "floor 1 isn't short for floor 10" {
