@@ -1,4 +1,5 @@
 // Types names that have small words, such as "on" and "the", at their start or in their middle.
+import random
 import ./listings { listed, requiring, wishing }
 
 test "on-site parking isn't off-site parking" {
@@ -18,4 +19,38 @@ test "a beach view isn't on the beach" {
   desk = listed(["beach view", "on the beach"])
   expect requiring(desk, "on the beach") == "102"
   expect requiring(desk, "not on the beach") == "101"
+}
+
+const openings = ["", "", "off-", "on-", "A ", "an ", "the ", "with a ", "and ", "or "]
+const nouns = ["site", "wing", "beach"]
+
+// Some are only small words, and some have a negation in the middle.
+fn drawn_name(edit rng: random.Rng) -> Text {
+  opening = openings[rng.below(openings.size)]
+  words = List.filled_by(Int(opening == "") + rng.below(3), _ => nouns[rng.below(nouns.size)])
+  "{opening}{words.join(if rng.below(6) == 0 { " (no pets) " } else { " " })}".trim()
+}
+
+// The rooms whose names pass the test, as `requiring` gives them.
+fn rooms_where(names: [Text], is_wanted: fn(Str) -> Bool) -> Text {
+  var numbers = List<Text>()
+  for at, name in names {
+    if is_wanted(name) { numbers.push("{101 + at}") }
+  }
+
+  numbers.join(" ")
+}
+
+fn spaced(name: Str) -> Text { " {name.replace("-", " ").trim()} " }
+
+test "a listed name that's typed whole means that feature" (seed: u64) {
+  var rng = random.new(seed)
+  names = List.filled_by(6, _ => drawn_name(edit rng))
+  desk = listed(names)
+  for typed in names {
+    expect requiring(desk, typed) == rooms_where(names, name => name == typed)
+    if typed.has('(') { continue }  // A "no" only reaches as far as the bracket.
+    expect requiring(desk, "{["not", "no", "without"][rng.below(3)]} {typed}")
+      == rooms_where(names, name => not spaced(name).contains(spaced(typed)))
+  }
 }
