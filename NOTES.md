@@ -27,6 +27,7 @@
 15. The Lacks and Strands that I see are true of the stay that I see.
 16. If I ask to avoid something, no room with a name that has those words, undenied, counts as being
     without it, whatever other rooms are called.
+17. A listed name that I type whole means that feature.
 
 An opened offer is still an offer after `+` or `-`, so a key that would break one of these is refused.
 
@@ -54,6 +55,9 @@ An opened offer is still an offer after `+` or `-`, so a key that would break on
   a stay with room changes misses a wish once for each night without it.
 - Two wishes that are shown by the same name count once. So `king, no smoking` is one wish if the
   only name with either word is `non-smoking king`.
+- A whole name that goes further comes before the start of one with small words. So `a sea view` is
+  a `sea view`, even if `a seating area` is listed.
+- A listed name that's nothing but small words, such as `A`, counts only at the end of an item.
 - A number can't be shortened, so `floor 1` never means floor 10.
 - Punctuation in a feature counts as a space, whether it's typed or listed, except in a number or a
   word such as `a/c` or `children's`. But a listed `no` ends with its brackets, or between two

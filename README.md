@@ -92,6 +92,10 @@ the next word, and `no`, `not` and `without` deny all that follow. So `king` fin
 and `accessible` doesn't find `not accessible`. A word that fits nothing, or that only appears
 denied, is reported and ignored in Features.
 
+The small words `a`, `an`, `and`, `on`, `or`, `the` and `with` are skipped, unless you type a listed
+name that begins with them, such as `on-site parking` or `A wing`. That also holds after a negation,
+and for the start of such a name, once you've typed past its small words.
+
 ## Asking not to have something
 
 `no`, `non`, `not` or `without`, followed by a feature before the next comma or semicolon, is one
@@ -125,6 +129,8 @@ cut off, so widen the window if one ends in `…`.
 - Asking for a word means only its closest fit. If `bathtub` is a whole name, it doesn't find a
   `whirlpool bathtub`, so a room with one should list `bathtub` too. `no bathtub` avoids both.
 - `no bath` avoids both `bathtub` and `bathrobe`, but neither if `bath` is a whole name.
+- Small words only count if a listed name begins with them. If the only parking is
+  `off-site parking`, then `on-site parking` finds that.
 - A negation denies only what follows it. `pets not allowed` counts as having pets: list it as
   `no pets`.
 - `non` denies just one word. `non-wheelchair accessible` counts as accessible, even for a must-have:

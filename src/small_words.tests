@@ -21,6 +21,36 @@ test "a beach view isn't on the beach" {
   expect requiring(desk, "not on the beach") == "101"
 }
 
+test "small words are skipped until they're typed past, and wherever they begin no name" {
+  desk = listed(["on-site parking;king", "A wing;bathtub"])
+  expect requiring(desk, each("on", "a", "on the")) == "101 102"
+  expect requiring(desk, each("with a bathtub", "on a wing", "without a king")) == "102"
+}
+
+test "a name keeps its small words after another feature" {
+  desk = listed(["king;B wing", "king;A wing", "king accessible;B wing"])
+  expect requiring(desk, "king A wing") == "102"
+}
+
+test "a whole name isn't cut short to begin one that has small words" {
+  desk = listed(["a seating area;garden view", "sea view"])
+  expect requiring(desk, "a sea view") == "102"
+  expect requiring(desk, "without a sea view") == "101"
+}
+
+test "a listed negation keeps a name's small words too" {
+  desk = listed(["on the beach", "not on the beach;beach view", "king"])
+  expect requiring(desk, "not on the beach") == "102"
+  suites = listed(["on the beach", "suite not on the beach;beach view"])
+  expect requiring(suites, "suite not on the beach") == "102"
+}
+
+test "a name that's only a small word counts at the end of an item" {
+  desk = listed(["B;king", "A;king"])
+  expect requiring(desk, each("A", "king A", "A, king")) == "102"
+  expect requiring(desk, "with a king") == "101 102"
+}
+
 const openings = ["", "", "off-", "on-", "A ", "an ", "the ", "with a ", "and ", "or "]
 const nouns = ["site", "wing", "beach"]
 
@@ -41,7 +71,12 @@ fn rooms_where(names: [Text], is_wanted: fn(Str) -> Bool) -> Text {
   numbers.join(" ")
 }
 
-fn spaced(name: Str) -> Text { " {name.replace("-", " ").trim()} " }
+// What a name says that its room has, with a space around each word. As README.md says, only the
+// first "no" ends with its brackets.
+fn spaced(name: Str) -> Text {
+  had = name.split_text("(no pets) ").list().first_items(2).join("")
+  " {had.replace("-", " ").trim()} ".lower_ascii()
+}
 
 test "a listed name that's typed whole means that feature" (seed: u64) {
   var rng = random.new(seed)

@@ -101,12 +101,16 @@ fn Catalog.add_heights(edit self, rooms: [Room]) {
 fn Catalog.add_opposites(edit self) {
   features = @rooms_with.keys()
   for feature in features {
-    thing = denied_by(feature) else continue
-    if is_negation(feature.cut(' ').0) or unwanted_by(thing, features).is_empty() {
-      @opposites.get_or_insert(thing, []).push(feature)
+    // "not on the beach" is what both "no beach" and "not on the beach" mean.
+    for thing in Set.of([denied_by(feature), @name_denied_by(feature)].filter_map(found => found)) {
+      if is_negation(feature.cut(' ').0) or unwanted_by(thing, features).is_empty() {
+        @opposites.get_or_insert(thing, []).push(feature)
+      }
     }
   }
 }
+
+fn Catalog.is_listed(self, phrase: Str) -> Bool { @rooms_with.has(phrase) }
 
 // Commas are optional. Each wish takes as many words as go on naming a feature.
 pub fn Catalog.read(self, typed: Str) -> Reading {
@@ -114,7 +118,7 @@ pub fn Catalog.read(self, typed: Str) -> Reading {
 
   var reading = Reading {}
   for part in typed.split_in(separators) {
-    words = plain_words(part)
+    words = @words_of(part)
     var start = 0
     while start < words.size { start += @read_phrase(words[start..], edit reading) }
   }
@@ -122,12 +126,18 @@ pub fn Catalog.read(self, typed: Str) -> Reading {
   reading
 }
 
+// A name such as "king (no view) smoking" can be typed as the room list has it.
+fn Catalog.words_of(self, item: Str) -> List<Text> {
+  reordered = plain_words(with_denial_last(item))
+  if @is_listed(reordered.join(" ")) { reordered } else { plain_words(item) }
+}
+
 // Reads the phrase that `words` begins with, and returns how many words it took.
 fn Catalog.read_phrase(self, words: [Text], edit reading: Reading) -> Int {
-  if is_filler(words[0]) { return 1 }
-  if start_of_negated(words) is some(start) { return @read_negation(words, start, edit reading) }
+  if @skips_first(words) { return 1 }
+  if @start_of_unwanted(words) is some(start) { return @read_negation(words, start, edit reading) }
 
-  size = phrase_size(words, phrase => @features_meant_by(phrase))
+  size = @phrase_size(words, phrase => not @features_meant_by(phrase).is_empty())
   if size == 0 {
     reading.unknown_words.push(words[0])
     return 1
@@ -142,7 +152,7 @@ fn Catalog.wish_for(self, phrase: Str) -> Wish {
   var wish = Wish { name: features.join("/"), rooms: @rooms_with_any(features) }
 
   // As in "king non smoking", which a room lacks if it also has a "smoking balcony".
-  if denied_by(phrase) is some(unwanted) {
+  if @name_denied_by(phrase) is some(unwanted) {
     others = @mentions(unwanted).having.difference(Set.of(features))
     wish.rooms.remove_all(@rooms_with_any(others.keys()))
     wish.is_to_avoid = true
@@ -155,7 +165,10 @@ fn Catalog.wish_for(self, phrase: Str) -> Wish {
 fn Catalog.read_negation(self, words: [Text], start: Int, edit reading: Reading) -> Int {
   things = Set.of(@rooms_with.keys() + @opposites.keys()).into_list()
   rest = words[start..]
-  size = phrase_size(rest, phrase => unwanted_by(phrase, things) + @mentions(phrase).denying.keys())
+  size = @phrase_size(rest, phrase => {
+    not (unwanted_by(phrase, things).is_empty() and @mentions(phrase).denying.is_empty())
+  })
+
   if size > 0 {
     phrase = rest[..size].join(" ")
     reading.add(@wish_to_avoid(phrase, unwanted_by(phrase, things)))
@@ -296,11 +309,60 @@ fn Catalog.rooms_with_any(self, features: [Text]) -> Set<RoomIndex> {
   found
 }
 
+// A small word is skipped unless it begins a listed name, as in "on site parking".
+fn Catalog.skips_first(self, words: [Text]) -> Bool {
+  if not is_filler(words[0]) { return false }
+  small = words.find_where(word => not is_filler(word)) else return not @is_listed(words.join(" "))
+  size = reach(words, phrase => @rooms_with.any((name, _) => begins(phrase, name)))
+  if size <= small { return true }
+  if @is_listed(words[..size].join(" ")) { return false }
+
+  // A whole name that goes further comes first, so "a sea view" doesn't begin "a seating area".
+  for start in 1..=small {
+    for end in size + 1..=words.size {
+      phrase = words[start..end].join(" ")
+      if @is_listed(phrase) or @opposites.has(phrase) { return true }
+    }
+  }
+
+  false
+}
+
+// If the words begin with a negation, returns where the name after it starts.
+fn Catalog.start_of_unwanted(self, words: [Text]) -> Int? {
+  if not is_negation(try words.first()) { return none }
+  for start in 1..words.size {
+    if not @skips_first(words[start..]) { return start }
+  }
+
+  none
+}
+
+// Like `denied_by`, but it keeps the small words that begin a listed name.
+fn Catalog.name_denied_by(self, feature: Str) -> Text? {
+  words = plain_words(feature)
+  rest = words[try words.find_where(word => is_negation(word))..]
+  rest[try @start_of_unwanted(rest)..].join(" ")
+}
+
+// How many words a phrase takes. It leaves the next name its small words, so the "a" of
+// "king a wing" isn't taken for the start of "king accessible".
+fn Catalog.phrase_size(self, words: [Text], names_something: fn(Str) -> Bool) -> Int {
+  size = reach(words, names_something)
+  if size == words.size or @is_listed(words[..size].join(" ")) { return size }
+  last = words[..size].find_last_where(word => not is_filler(word)) else return size
+  for at in last + 1..size {
+    if not @skips_first(words[at..]) { return last + 1 }
+  }
+
+  size
+}
+
 // How many of the words go on naming something. That stops short of a negation that it would part
 // from its feature, so the "no" of "sofa no smoking" isn't taken for the start of "sofa nook".
-fn phrase_size(words: [Text], meant_by: fn(Str) -> List<Text>) -> Int {
+fn reach(words: [Text], names_something: fn(Str) -> Bool) -> Int {
   var size = 0
-  while size < words.size and not meant_by(words[..=size].join(" ")).is_empty() { size += 1 }
+  while size < words.size and names_something(words[..=size].join(" ")) { size += 1 }
   for at in 0..size {
     if start_of_negated(words[at..]) is some(start) and at + start >= size { return at }
   }
