@@ -51,6 +51,26 @@ test "a name that's only a small word counts at the end of an item" {
   expect requiring(desk, "with a king") == "101 102"
 }
 
+test "not near the elevator is one wish, if the list says near elevator" {
+  desk = listed(["near pool", "near elevator"])
+  expect desk.catalog.read("not near the elevator").wishes.map(wish => wish.name)
+    == ["no near elevator"]
+  expect wishing(desk, "not near the elevator") == "101 102*"
+  expect requiring(desk, "not near the elevator") == "101"
+}
+
+test "names that differ only by an article fit equally well" {
+  desk = listed(["near the elevator", "near elevator", "quiet"])
+  expect requiring(desk, each("not near elevator", "not near an elevator")) == "103"
+  expect requiring(desk, "near elevator") == "101 102"
+}
+
+test "an A that ends a phrase isn't an article, and B never is" {
+  desk = listed(["type B suite", "type A suite"])
+  expect requiring(desk, each("type A", "type A suite")) == "102"
+  expect requiring(desk, "not type A") == "101"
+}
+
 const openings = ["", "", "off-", "on-", "A ", "an ", "the ", "with a ", "and ", "or "]
 const nouns = ["site", "wing", "beach"]
 
