@@ -109,3 +109,38 @@ test "a listed name that's typed whole means that feature" (seed: u64) {
       == rooms_where(names, name => not spaced(name).contains(spaced(typed)))
   }
 }
+
+const phrases = [
+  "near elevator",
+  "near pool",
+  "near pool bar",
+  "suite near pool",
+  "not near pool",
+  "on beach",
+  "beach view",
+  "view of pool",
+  "shower without step",
+  "step stool",
+]
+
+fn with_articles(edit rng: random.Rng, phrase: Str) -> Text {
+  var text = ""
+  for word in phrase.words() {
+    if text != "" { text.add([" ", " ", " a ", " an ", " the "][rng.below(5)]) }
+    text.add(word)
+  }
+
+  text
+}
+
+test "articles inside a name or a phrase never change the offers" (seed: u64) {
+  var rng = random.new(seed)
+  names = List.filled_by(6, _ => copy phrases[rng.below(phrases.size)])
+  (plain, wordy) = (listed(names), listed(names.map(name => with_articles(edit rng, name))))
+  for name in names {
+    negation = ["", "not "][rng.below(2)]
+    typed = name[..name.size - rng.below(2)]
+    expect wishing(wordy, "{negation}{with_articles(edit rng, typed)}")
+      == wishing(plain, "{negation}{typed}")
+  }
+}
