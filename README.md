@@ -96,6 +96,10 @@ The small words `a`, `an`, `and`, `on`, `or`, `the` and `with` are skipped, unle
 name that begins with them, such as `on-site parking` or `A wing`. That also holds after a negation,
 and for the start of such a name, once you've typed past its small words.
 
+A phrase fits a name just as closely if the two differ only by `a`, `an` or `the` between two other
+words. So `near the elevator` is `near elevator`, with or without a negation, but `type A` isn't
+`type B`.
+
 ## Asking not to have something
 
 `no`, `non`, `not` or `without`, followed by a feature before the next comma or semicolon, is one

@@ -48,8 +48,9 @@ fn fits_later_word(phrase: Str, name: Str) -> Bool {
 }
 
 // The whole name, or else those that begin with the phrase, or else those with a later word that
-// does, and that the name doesn't deny.
+// does, and that the name doesn't deny. An "a" between two other words makes no difference.
 fn fits(phrase: Str, names: [Text]) -> List<Text> {
+  if phrase.contains(" a ") { return fits(phrase.replace(" a ", " "), names) }
   whole = names.filter(name => name == phrase)
   begun = names.filter(name => name.starts_with(phrase))
   later = names.filter(name => fits_later_word(phrase, name))
@@ -66,8 +67,8 @@ fn model_reading(words: [Text], names: [Text]) -> (List<List<Text>>, List<Text>)
     } else if fits(words[start], names).is_empty() {
       unknown.push(words[start])
     } else {
-      while end < words.size and not fits(words[start..=end].join(" "), names).is_empty() {
-        end += 1
+      for last in start..words.size {
+        if not fits(words[start..=last].join(" "), names).is_empty() { end = last + 1 }
       }
 
       meant.push_unique(fits(words[start..end].join(" "), names))

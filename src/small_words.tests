@@ -71,6 +71,13 @@ test "an A that ends a phrase isn't an article, and B never is" {
   expect requiring(desk, "not type A") == "101"
 }
 
+test "the list's own name for being without something may differ from it by an article" {
+  desk = listed(["near elevator", "not near the elevator", "quiet"])
+  expect desk.catalog.read("not near elevator").wishes.map(wish => wish.name)
+    == ["not near the elevator"]
+  expect requiring(desk, "not near elevator") == "102"
+}
+
 const openings = ["", "", "off-", "on-", "A ", "an ", "the ", "with a ", "and ", "or "]
 const nouns = ["site", "wing", "beach"]
 

@@ -16,10 +16,12 @@ pub fn plain_words(text: Str) -> List<Text> {
 // A place where a name has a phrase. `words` are the name's own, so the last may be longer.
 pub data Fit { before: List<Text>, words: List<Text>, is_shortened: Bool }
 
-// Both are spelled as `plain_words` leaves them, with one space between words.
+// Both are spelled as `plain_words` leaves them, with one space between words. Either may have an
+// article between two words that the other doesn't.
 pub fn fits(phrase: Str, name: Str) -> List<Fit> {
-  if not phrase.words().all(word => name.contains(word)) { return [] }  // This is just for speed.
-  typed = phrase.words().list()
+  // Most names can be ruled out without splitting them.
+  if not phrase.words().all(word => is_article(word) or name.contains(word)) { return [] }
+  typed = telling_words(phrase)
   listed = name.words().map(word => copy word)
   last = typed.last() else return []
   var found = List<Fit>()
@@ -31,31 +33,50 @@ pub fn fits(phrase: Str, name: Str) -> List<Fit> {
         continue
       }
 
-      if matched == typed.size - 1 and begins(last, listed[at]) {
+      if matched == typed.size - 1 and begins_word(last, listed[at]) {
         is_shortened = last != listed[at]
         found.push(Fit { before: listed[..start], words: listed[start..=at], is_shortened })
       }
 
-      break
+      if matched == 0 or not is_article(listed[at]) { break }
     }
   }
 
   found
 }
 
-// A word may be shortened, but a number may not: "floor 1" doesn't begin "floor 10".
+pub fn is_whole(phrase: Str, name: Str) -> Bool {
+  name.starts_with(phrase.cut(' ').0) and telling_words(phrase) == telling_words(name)
+}
+
 pub fn begins(phrase: Str, name: Str) -> Bool {
-  rest = name.strip_prefix(phrase) else return false
-  ends_in_digit = phrase.bytes.last() is some(last) and last.is_digit()
-  not (ends_in_digit and rest.cut(' ').0.bytes.any(byte => byte.is_digit()))
+  name.starts_with(phrase.cut(' ').0) and fits(phrase, name).any(fit => fit.before.is_empty())
 }
 
 pub fn begins_later_word(phrase: Str, name: Str) -> Bool {
-  for at, byte in name.bytes {
-    if byte == ' ' and begins(phrase, name.last_bytes(name.size - at - 1)) { return true }
+  fits(phrase, name).any(fit => not fit.before.is_empty())
+}
+
+pub fn is_article(word: Str) -> Bool { word is "a" | "an" | "the" }
+
+pub fn without_inner_articles(phrase: Str) -> Text { telling_words(phrase).join(" ") }
+
+// An article at either end may tell one name from another, as in "a wing" and "type a".
+fn telling_words(phrase: Str) -> List<Str> {
+  words = phrase.words().list()
+  var kept = List<Str>()
+  for at, word in words {
+    if at == 0 or at == words.size - 1 or not is_article(word) { kept.push(word) }
   }
 
-  false
+  kept
+}
+
+// A word may be shortened, but a number may not: "1" doesn't begin "10".
+fn begins_word(typed: Str, word: Str) -> Bool {
+  rest = word.strip_prefix(typed) else return false
+  ends_in_digit = typed.bytes.last() is some(last) and last.is_digit()
+  not (ends_in_digit and rest.bytes.any(byte => byte.is_digit()))
 }
 
 // As in "floor -1", "2.5", "a/c" and "children's".

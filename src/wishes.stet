@@ -1,7 +1,9 @@
 // Turns what the receptionist types, such as "bath, high floor", into the features that it means.
 import ./hotel { Hotel, Room, RoomIndex }
 import ./places { Place }
-import ./spelling { Fit, begins, begins_later_word, fits, plain_words }
+import ./spelling {
+  Fit, begins, begins_later_word, fits, is_article, is_whole, plain_words, without_inner_articles,
+}
 
 const separators = ascii_set(",;")
 const filler_words = ["a", "an", "and", "on", "or", "the", "with"]
@@ -110,7 +112,9 @@ fn Catalog.add_opposites(edit self) {
   }
 }
 
-fn Catalog.is_listed(self, phrase: Str) -> Bool { @rooms_with.has(phrase) }
+fn Catalog.is_listed(self, phrase: Str) -> Bool {
+  @rooms_with.any((name, _) => is_whole(phrase, name))
+}
 
 // Commas are optional. Each wish takes as many words as go on naming a feature.
 pub fn Catalog.read(self, typed: Str) -> Reading {
@@ -198,9 +202,9 @@ fn Catalog.mentions(self, phrase: Str) -> Mentions {
     }
   }
 
-  is_whole = found.any(((_, fit)) => not fit.is_shortened)
+  has_whole_words = found.any(((_, fit)) => not fit.is_shortened)
   for (name, fit) in found {
-    if is_whole and fit.is_shortened { continue }
+    if has_whole_words and fit.is_shortened { continue }
     if not denies_next(fit.before) {
       mentions.having.add(name)
     } else if fit.before.last_where(word => not is_filler(word)) is some(word)
@@ -264,16 +268,18 @@ fn Catalog.absence_of(self, phrase: Str, things: [Text]) -> Absence {
 
   // "non smoking king" and "non smoking twin" are two ways to be without smoking, and either will
   // do. Neither is a way to be without a king or a twin.
-  var ways = Map<Text, List<Text>>()
+  var ways = Map<Text, List<Text>>(), named = Set<Text>()
   for thing in things {
     own_names = (@opposites.get(thing) else []).filter(name => not things.has(name))
     if not own_names.is_empty() {
       ways.get_or_insert(as_far_as(phrase, thing), []).extend(own_names)
+      named.add(without_inner_articles(thing))
     } else if @rooms_with.has(thing) {
       absence.unnamed.add(thing)
     }
   }
 
+  absence.unnamed.retain(thing => not named.has(without_inner_articles(thing)))
   for _, listed in ways {
     absence.own_names.extend(listed)
     absence.rooms.retain_all(@rooms_true_to(listed))
@@ -284,9 +290,8 @@ fn Catalog.absence_of(self, phrase: Str, things: [Text]) -> Absence {
 
 // The name up to the last word that the phrase begins: "smoking" for "smok" and "smoking king".
 fn as_far_as(phrase: Str, name: Str) -> Text {
-  start = " {name}".find_bytes(" {phrase}") else panic("the phrase fits the name")
-  end = start + phrase.size
-  name.first_bytes(end + name.bytes[end..].find_or_end(' '))
+  [fit, ..] = fits(phrase, name) else panic("the phrase fits the name")
+  without_inner_articles((fit.before + fit.words).join(" "))
 }
 
 // The rooms that have a feature such as "no view", unless they have a "garden view" as well.
@@ -362,7 +367,14 @@ fn Catalog.phrase_size(self, words: [Text], names_something: fn(Str) -> Bool) ->
 // from its feature, so the "no" of "sofa no smoking" isn't taken for the start of "sofa nook".
 fn reach(words: [Text], names_something: fn(Str) -> Bool) -> Int {
   var size = 0
-  while size < words.size and names_something(words[..=size].join(" ")) { size += 1 }
+  for at, word in words {
+    if names_something(words[..=at].join(" ")) {
+      size = at + 1
+    } else if at == 0 or not is_article(word) {
+      break
+    }
+  }
+
   for at in 0..size {
     if start_of_negated(words[at..]) is some(start) and at + start >= size { return at }
   }
@@ -373,7 +385,7 @@ fn reach(words: [Text], names_something: fn(Str) -> Bool) -> Int {
 // "view" means any view, but "smoking" never means "non-smoking". A phrase can go on into a name's
 // negation by having it too, as "king non smoking" does in "deluxe king non smoking".
 fn Catalog.features_meant_by(self, phrase: Str) -> List<Text> {
-  wanted = affirmed_by(phrase)
+  wanted = affirmed_by(without_inner_articles(phrase))
   closest_fits(
     phrase,
     @rooms_with.keys(),
@@ -386,14 +398,13 @@ fn unwanted_by(phrase: Str, names: [Text]) -> List<Text> {
 }
 
 // A room with "shower without a step" has a shower, but no step.
-fn affirms(name: Str, phrase: Str) -> Bool {
-  not phrase.is_empty() and begins_later_word(phrase, " {affirmed_by(name)}")
-}
+fn affirms(name: Str, phrase: Str) -> Bool { not fits(phrase, affirmed_by(name)).is_empty() }
 
 // Takes the closest fit that there is: the whole name, the start of it, or the start of a later
 // word.
 fn closest_fits(phrase: Str, names: [Text], fits_later_word: fn(Str) -> Bool) -> List<Text> {
-  if names.any(name => name == phrase) { return [phrase] }
+  whole = names.filter(name => is_whole(phrase, name))
+  if not whole.is_empty() { return whole }
 
   begun = names.filter(name => begins(phrase, name))
   if not begun.is_empty() { return begun }
