@@ -4,6 +4,8 @@ import random
 import ./app { App, Desk, Form, Results }
 import ./charts { charted }
 import ./hotel { Headcount, Room }
+import ./listings { listed, requiring, wishing }
+import ./load
 import ./places { Arrangement }
 
 const things = ["accessible", "bathtub", "smoking", "sea view"]
@@ -126,4 +128,38 @@ test "a place is offered just if it would grant each must-have as a wish of its 
 
   required = results_for(desk, Form { ..form, must_have: items.join(", ") })
   expect required.offers.map(offer => offer.legs) == granting
+}
+
+test "a must-have that no room has isn't met by pieces of other features" {
+  desk = listed(["seating area;garden view", "high speed wifi"])
+  expect requiring(desk, "sea view") == "Can't require: sea view."
+  expect requiring(desk, "High Floor") == "Can't require: high floor."
+  expect wishing(desk, "sea view") == "101 102**"
+}
+
+test "the first such item is named, unless a word fits nothing" {
+  desk = listed(["seating area;garden view", "high speed wifi"])
+  expect requiring(desk, "wifi; a Sea View , high floor") == "Can't require: a sea view."
+  expect requiring(desk, "sea view, sauna") == "Can't require: sauna."
+}
+
+test "no smoking is the whole name of non-smoking, but not of a longer name" {
+  expect requiring(listed(["king;non-smoking", "twin;non-smoking", "king"]), "king no smoking")
+    == "101"
+  longer = each("non-smoking suite", "suite non-smoking", "smoking suite")
+  expect requiring(listed(["king;{longer}"]), "king no smoking")
+    == "Can't require: king no smoking."
+}
+
+const sample_rooms: [u8] = embed "../sample/rooms.csv"
+
+test "on the sample, several features in one item need their whole names" {
+  desk = Desk(load.rooms(sample_rooms.utf8_lossy()), 0)
+  for typed in ["2 king", "king bath"] {
+    expect requiring(desk, typed) == "Can't require: {typed}."
+  }
+
+  expect requiring(desk, "king, bath") == "105 201 303 405"
+  expect requiring(desk, "king with a bathtub on a high floor") == "405"
+  expect requiring(desk, "big bathtub") == "Can't require: big."
 }
