@@ -163,3 +163,32 @@ test "on the sample, several features in one item need their whole names" {
   expect requiring(desk, "king with a bathtub on a high floor") == "405"
   expect requiring(desk, "big bathtub") == "Can't require: big."
 }
+
+// Each name, and a piece of it that fits no other.
+const pieces = [
+  ("seating area", "sea"),
+  ("garden view", "view"),
+  ("bathtub", "bath"),
+  ("near the elevator", "elevator"),
+  ("on-site parking", "on-site"),
+  ("2 beds", "2"),
+]
+
+test "an item is required just if it's one feature, or is made of whole names" (seed: u64) {
+  var rng = random.new(seed), unused = pieces, phrases = List<Text>(), is_all_whole = true
+  rng.shuffle(edit unused)
+
+  // Room 101 suits the item, and 102 has the rest of the names.
+  var cells: List<Text> = ["", ""]
+  for (name, piece) in unused[..1 + rng.below(3)] {
+    (is_whole, is_avoided) = (rng.below(3) > 0, rng.below(3) == 0)
+    phrases.push("{if is_avoided { "no " } else { "" }}{if is_whole { name } else { piece }}")
+    cells[Int(is_avoided)].add("{name};")
+    if not is_whole { is_all_whole = false }
+  }
+
+  item = phrases.join(each(" ", " and "))
+  refusal = "Can't require: {item.replace("-", " ")}."
+  expect requiring(listed(cells), item)
+    == if is_all_whole or phrases.size == 1 { "101" } else { refusal }
+}
