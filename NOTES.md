@@ -54,7 +54,7 @@ An opened offer is still an offer after `+` or `-`, so a key that would break on
 - Either of two connecting rooms can grant a wish to have something. All wishes weigh the same, and
   a stay with room changes misses a wish once for each night without it.
 - Two wishes that are shown by the same name count once. So `king, no smoking` is one wish if the
-  only name with either word is `non-smoking king`.
+  only name with either word is `non-smoking king`, and Must have accepts it without the comma.
 - A whole name that goes further comes before the start of one with small words. So `a sea view` is
   a `sea view`, even if `a seating area` is listed.
 - A listed name that's nothing but small words, such as `A`, counts only at the end of an item.

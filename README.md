@@ -72,10 +72,15 @@ suitable ones, so they may have a room change even though some other room is fre
 clearing Must have would give fewer changes, or an offer where there's none, a line says so:
 `Without the must-haves: 0 room changes.`
 
-- Must have is read just as Features is, by the rules and limits below. Every item is required, so
+- Must have is read just as Features is, by the rules and limits below. Every feature is required, so
   `king or twin` requires both. To get either, put them in Features.
 - A word that Features would report and ignore stops the search, as in `Can't require: jacuzzi.` So
   does `no smoking`, if the room list never mentions smoking.
+- If an item, which is the words between commas or semicolons, is read as two or more features, each
+  has to be typed by a whole name, with or without a negation. `no smoking` counts as the whole name
+  of `non-smoking`. Otherwise the search stops, as in `Can't require: king bath.`, so type
+  `king, bath` or `king bathtub`. Only the first such item is named, and words that fit nothing are
+  reported instead of it.
 - Two connecting rooms sleep their sum, and have whatever either has. So a pair meets `accessible` if
   one of its rooms does, and `no smoking` only if both do.
 - Guests needs a `sleeps` column in the room list. Offers that tie on wishes and stranded nights are

@@ -41,6 +41,7 @@ pub data Results {
 pub type Problem =
   | bad_dates(dates.Problem)
   | unknown_must_haves(List<Text>)
+  | pieced_must_have(Text)
   | bad_guests
   | sleeps_not_listed
 
@@ -48,6 +49,7 @@ pub fn Problem.message(self) -> Text {
   match self {
     :bad_dates(problem) => problem.message
     :unknown_must_haves(words) => "Can't require: {words.join(", ")}."
+    :pieced_must_have(item) => "Can't require: {item}."
     :bad_guests => "Guests is a number from 1 to 99."
     :sleeps_not_listed => "The room list doesn't say how many each room sleeps."
   }
@@ -189,6 +191,7 @@ fn read_need(desk: Desk, form: Form) -> Need {
 
   reading = desk.catalog.read(form.must_have)
   if not reading.unknown_words.is_empty() { fail Problem.unknown_must_haves(reading.unknown_words) }
+  if reading.pieced_items.first() is some(item) { fail Problem.pieced_must_have(item) }
   guests = read_guests(desk.hotel, form.guests)
   Need { arrangement: form.arrangement, must_haves: reading.wishes, guests }
 }
@@ -218,6 +221,7 @@ spec fn is_changed(before: App, after: App, change: Change) -> Bool {
 spec fn is_typed_need(desk: Desk, form: Form, need: Need) -> Bool {
   need.arrangement == form.arrangement
     and desk.catalog.read(form.must_have).unknown_words.is_empty()
+    and desk.catalog.read(form.must_have).pieced_items.is_empty()
     and identical(need.must_haves, desk.catalog.read(form.must_have).wishes)
     and (need.guests is none) == form.guests.is_blank()
     and if need.guests is some(count) { form.guests.trim().parse_digits(10) == count }

@@ -120,6 +120,13 @@ test "a place is offered just if it would grant each must-have as a wish of its 
     item = awkward_items[rng.below(awkward_items.size)]
     wished = results_for(desk, Form { ..form, features: item })
     if not wished.unknown_words.is_empty() { continue }
+
+    // No room is listed as just "king".
+    if item == "king non-smoking" and wished.request.wishes.size == 2 {
+      expect requiring(desk, item) == "Can't require: king non smoking."
+      continue
+    }
+
     granting.retain(
       legs => wished.offers.any(offer => offer.legs == legs and offer.score.missed == 0)
     )

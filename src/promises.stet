@@ -21,11 +21,13 @@ pub proof fn slip_covers_the_typed_stay(state: App) {
 pub proof fn offers_suit_the_typed_party(state: App) {
   claim if state.outcome is :found(results) {
     reading = state.desk.catalog.read(state.form.must_have)
-    reading.unknown_words.is_empty() and every offer in results.offers {
-      every leg in offer.legs {
-        every must_have in reading.wishes { must_have.is_met_in(leg.place) }
+    reading.unknown_words.is_empty()
+      and reading.pieced_items.is_empty()
+      and every offer in results.offers {
+        every leg in offer.legs {
+          every must_have in reading.wishes { must_have.is_met_in(leg.place) }
+        }
       }
-    }
   }
 
   claim if state.outcome is :found(results) and not state.form.guests.is_blank() {

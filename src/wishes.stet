@@ -31,7 +31,13 @@ pub spec fn Wish.is_met_in(self, place: [RoomIndex]) -> Bool {
   if @is_to_avoid { not has_one_that_fails } else { has_one_that_grants }
 }
 
-pub data Reading { wishes: List<Wish> = [], unknown_words: List<Text> = [] }
+pub data Reading {
+  wishes: List<Wish> = [],
+  unknown_words: List<Text> = [],
+  // The items that were read as several features, and not all by their whole names, as "sea view"
+  // is if the nearest names are "seating area" and "garden view".
+  pieced_items: List<Text> = [],
+}
 
 // Wishes with the same name count once. One may ask for more than the other, as "non smoking" does
 // than "non" by itself, so what's kept asks for both.
@@ -39,6 +45,20 @@ fn Reading.add(edit self, take wish: Wish) {
   at = @wishes.find_where(earlier => earlier.name == wish.name) else return @wishes.push(wish)
   @wishes[at].rooms.retain_all(wish.rooms)
   if wish.is_to_avoid { @wishes[at].is_to_avoid = true }
+}
+
+// What's been read of the words between two commas or semicolons.
+data Item {
+  wishes: List<Wish> = [],
+  unknown_words: List<Text> = [],
+  has_partial_name: Bool = false,
+}
+
+fn Reading.add_item(edit self, item: Item, words: [Text]) {
+  for wish in item.wishes { @add(wish) }
+  @unknown_words.extend(item.unknown_words)
+  is_several = item.wishes.any(wish => wish.name != item.wishes[0].name)
+  if is_several and item.has_partial_name { @pieced_items.push(words.join(" ")) }
 }
 
 // Features are spelled as `plain_words` leaves them.
@@ -105,7 +125,7 @@ fn Catalog.add_opposites(edit self) {
   for feature in features {
     // "not on the beach" is what both "no beach" and "not on the beach" mean.
     for thing in Set.of([denied_by(feature), @name_denied_by(feature)].filter_map(found => found)) {
-      if is_negation(feature.cut(' ').0) or unwanted_by(thing, features).is_empty() {
+      if begins_with_negation(feature) or unwanted_by(thing, features).is_empty() {
         @opposites.get_or_insert(thing, []).push(feature)
       }
     }
@@ -116,6 +136,11 @@ fn Catalog.is_listed(self, phrase: Str) -> Bool {
   @rooms_with.any((name, _) => is_whole(phrase, name))
 }
 
+// As "smoking" is by "non smoking", but not by "king non smoking".
+fn Catalog.is_listed_negated(self, phrase: Str) -> Bool {
+  @opposites.any((thing, names) => is_whole(phrase, thing) and names.any(begins_with_negation))
+}
+
 // Commas are optional. Each wish takes as many words as go on naming a feature.
 pub fn Catalog.read(self, typed: Str) -> Reading {
   claim terminates
@@ -123,8 +148,9 @@ pub fn Catalog.read(self, typed: Str) -> Reading {
   var reading = Reading {}
   for part in typed.split_in(separators) {
     words = @words_of(part)
-    var start = 0
-    while start < words.size { start += @read_phrase(words[start..], edit reading) }
+    var item = Item {}, start = 0
+    while start < words.size { start += @read_phrase(words[start..], edit item) }
+    reading.add_item(item, words)
   }
 
   reading
@@ -137,17 +163,19 @@ fn Catalog.words_of(self, item: Str) -> List<Text> {
 }
 
 // Reads the phrase that `words` begins with, and returns how many words it took.
-fn Catalog.read_phrase(self, words: [Text], edit reading: Reading) -> Int {
+fn Catalog.read_phrase(self, words: [Text], edit item: Item) -> Int {
   if @skips_first(words) { return 1 }
-  if @start_of_unwanted(words) is some(start) { return @read_negation(words, start, edit reading) }
+  if @start_of_unwanted(words) is some(start) { return @read_negation(words, start, edit item) }
 
   size = @phrase_size(words, phrase => not @features_meant_by(phrase).is_empty())
   if size == 0 {
-    reading.unknown_words.push(words[0])
+    item.unknown_words.push(words[0])
     return 1
   }
 
-  reading.add(@wish_for(words[..size].join(" ")))
+  phrase = words[..size].join(" ")
+  item.wishes.push(@wish_for(phrase))
+  if not @is_listed(phrase) { item.has_partial_name = true }
   size
 }
 
@@ -166,7 +194,7 @@ fn Catalog.wish_for(self, phrase: Str) -> Wish {
 }
 
 // The same for a phrase such as "without a bathtub", whose feature is at `start`.
-fn Catalog.read_negation(self, words: [Text], start: Int, edit reading: Reading) -> Int {
+fn Catalog.read_negation(self, words: [Text], start: Int, edit item: Item) -> Int {
   things = Set.of(@rooms_with.keys() + @opposites.keys()).into_list()
   rest = words[start..]
   size = @phrase_size(rest, phrase => {
@@ -175,17 +203,18 @@ fn Catalog.read_negation(self, words: [Text], start: Int, edit reading: Reading)
 
   if size > 0 {
     phrase = rest[..size].join(" ")
-    reading.add(@wish_to_avoid(phrase, unwanted_by(phrase, things)))
+    item.wishes.push(@wish_to_avoid(phrase, unwanted_by(phrase, things)))
+    if not (@is_listed(phrase) or @is_listed_negated(phrase)) { item.has_partial_name = true }
     return start + size
   }
 
   // To skip the second "no" of "no no smoking" would leave a wish for smoking.
   if start_of_negated(rest) is not none {
-    reading.unknown_words.push(words[0])
+    item.unknown_words.push(words[0])
     return start
   }
 
-  reading.unknown_words.push(rest[0])
+  item.unknown_words.push(rest[0])
   start + 1
 }
 
@@ -441,5 +470,6 @@ fn denied_by(feature: Str) -> Text? {
   rest[try start_of_negated(rest)..].join(" ")
 }
 
+fn begins_with_negation(name: Str) -> Bool { is_negation(name.cut(' ').0) }
 fn is_filler(word: Str) -> Bool { filler_words.any(filler => filler == word) }
 fn is_negation(word: Str) -> Bool { negations.any(negation => negation == word) }
