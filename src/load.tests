@@ -1,4 +1,6 @@
 import random
+import ./app { Desk }
+import ./listings { requiring }
 import ./sheet { Mistake }
 
 fn room_mistake(text: Str) -> Text {
@@ -190,4 +192,32 @@ test "each cell under sleeps has to be a whole number from 1 to 99" {
     == "3: sleeps isn't a whole number from 1 to 99"
   expect room_mistake("room,floor,sleeps\n1,1,{cell}")
     == "2: sleeps isn't a whole number from 1 to 99"
+}
+
+fn with_separators_swapped(text: Str) -> Text {
+  text.replace(",", "|").replace(";", ",").replace("|", ";")
+}
+
+test "a room list whose quoted cells have another separator and line breaks is read" {
+  text = """
+    room,floor,features
+    101,1,"king; shower
+    wifi; tv"
+    102,1,"twin; bathtub
+    wifi; tv"
+    """
+  loaded = rooms(each("{text}", with_separators_swapped(text)))
+  expect requiring(Desk(loaded, 0), "bathtub, wifi") == "102"
+}
+
+test "reservations whose quoted cells have another separator and line breaks are read" {
+  var loaded = rooms("room,floor\n101,1\n102,1\n103,1")
+  reservations(edit loaded, """
+    room,arrive,depart,notes
+    101,2027-01-07,2027-01-09,"late; paid
+    cot; dog"
+    102,2027-01-07,2027-01-09,"late; paid
+    cot; dog"
+    """)
+  expect requiring(Desk(loaded, 20_825), "") == "103"  // 2027-01-07
 }
