@@ -64,3 +64,33 @@ test "any text is either read or refused" (body: List<u8>) {
   text = body.map(choice => pieces[choice % pieces.size]).join("")
   _ = rows("{each("", "room,", "room,guest\n")}{text}", layout) catch _ { return }
 }
+
+const marks = [",", ";", "\t", "|", "\"", "'", "\\", "\r"]
+
+// A person tends to use the same mark on line after line. There's no digit, so no line can be taken
+// for a row that a stray quote has hidden.
+fn drawn_note(edit rng: random.Rng, favorite: Str) -> Text {
+  var lines = List<Text>()
+  for _ in 0..=rng.below(3) {
+    mark = if rng.below(4) == 0 { marks[rng.below(marks.size)] } else { favorite }
+    lines.push("a{"{mark}room".repeat(rng.below(4))}")
+  }
+
+  lines.join(["\n", "\r\n"][rng.below(2)])
+}
+
+test "punctuation inside a quoted cell or heading never changes the columns" (seed: u64) {
+  var rng = random.new(seed), out = csv.Writer.for_programs(each(',', ';', '\t', '|'))
+  favorite = marks[rng.below(marks.size)]
+  spare_columns = rng.below(2)
+  out.write_row(headings + List.filled_by(spare_columns, _ => drawn_note(edit rng, favorite)))
+  var expected = List<List<Text>>()
+  for room in 0..rng.below(4) {
+    cells: List<Text> = ["{room}", "", drawn_note(edit rng, favorite)]
+    out.write_row(cells + List.filled_by(spare_columns, _ => drawn_note(edit rng, favorite)))
+    expected.push(cells)
+  }
+
+  found = rows(out.take_text(), layout)
+  expect found.map(row => headings.map(heading => copy row.cell(heading))) == expected
+}
