@@ -28,6 +28,7 @@
 16. If I ask to avoid something, no room with a name that has those words, undenied, counts as being
     without it, whatever other rooms are called.
 17. A listed name that I type whole means that feature.
+18. Punctuation inside a quoted cell never changes which columns my file has.
 
 An opened offer is still an offer after `+` or `-`, so a key that would break one of these is refused.
 

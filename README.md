@@ -156,7 +156,8 @@ new booking or a cancellation, quit and start the picker again.
 
 ## The files
 
-Both are CSV with a header, as in sample/. Other columns are ignored.
+Both are CSV with a header, as in sample/. Other columns are ignored. The separator is a comma, a
+semicolon, a tab or `|`, whichever gives the header the columns that it needs.
 
 - **Rooms** has `room` and `floor`. It may have `features` and `connects`, which are lists
   separated by semicolons, commas or line breaks. A door can be listed from either side. Features

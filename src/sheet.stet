@@ -2,6 +2,7 @@
 import csv
 import unicode
 
+const separators: [csv.Separator; 4] = [',', ';', '\t', '|']
 const runs_on = "a quote (\") runs on into a later row, and would hide it"
 
 // Something wrong on one line of a file.
@@ -36,10 +37,10 @@ pub fn rows(text: Str, layout: Layout) -> List<Row> {
 }
 
 fn read_rows(text: Str, layout: Layout) -> List<Row> {
-  separator = csv.guess_separator(text)
+  separator = layout.separator_in(text)
   lines = text.lines()
   var reader = csv.reader(text, separator)
-  headings = if reader.next() { reader.row.map(name => unicode.name_key(name)) } else { [] }
+  headings = read_headings(edit reader)
   columns = layout.columns_in(headings)
   rest_of_header = lines[reader.line..][..line_breaks_in(reader.row)]
   if rest_of_header.any(line => layout.has_telltale(line.split(separator).list())) {
@@ -66,6 +67,28 @@ fn read_rows(text: Str, layout: Layout) -> List<Row> {
   }
 
   found
+}
+
+// The separator with which the header has the most of the layout's columns. If it has no required
+// one, the file will be refused, and a guess only helps to say why.
+fn Layout.separator_in(self, text: Str) -> csv.Separator {
+  best =
+    separators.max_by(separator => @count_columns(text, separator)) else panic("there are four")
+  if @count_columns(text, best).0 > 0 { best } else { csv.guess_separator(text) }
+}
+
+// How many required columns the header has with this separator, and how many optional ones.
+fn Layout.count_columns(self, text: Str, separator: csv.Separator) -> (Int, Int) {
+  var reader = csv.reader(text, separator)
+  found = read_headings(edit reader) catch _ { return (0, 0) }
+  (
+    @required_columns.count(name => found.has(name)),
+    @optional_columns.count(name => found.has(name)),
+  )
+}
+
+fn read_headings(edit reader: csv.Reader) -> List<Text> {
+  if reader.next() { reader.row.map(name => unicode.name_key(name)) } else { [] }
 }
 
 // The position of each column that's used. The others may have any headings.

@@ -94,3 +94,7 @@ test "punctuation inside a quoted cell or heading never changes the columns" (se
   found = rows(out.take_text(), layout)
   expect found.map(row => headings.map(heading => copy row.cell(heading))) == expected
 }
+
+test "if two separators give the required columns, the optional ones decide" {
+  expect rows("room;guest;a,room\n1;Li;b,2", layout).map(row => copy row.cell("room")) == ["1"]
+}
