@@ -151,3 +151,19 @@ test "articles inside a name or a phrase never change the offers" (seed: u64) {
       == wishing(plain, "{negation}{typed}")
   }
 }
+
+test "two whole names in a row aren't taken for the start of a third" {
+  desk = listed(["king with sofa;bathtub", "king;bathtub"])
+  expect wishing(desk, "king with a bathtub") == "102 101*"
+  expect requiring(desk, "king with a bathtub") == "102"
+}
+
+test "two whole names mean themselves, however far into the second another name goes" {
+  second = each("garden view", "on-site parking", "A wing")
+  typed = "smoking{each(" ", " and ", " with a ")}{second}"
+  for end in "smoking x".size..typed.size {
+    desk = listed(["{typed[..end]}x;{second}", "smoking;{second}"])
+    expect requiring(desk, typed) == "102"
+    expect requiring(listed(["{typed[..end]}x", "smoking;{second}", second]), "no {typed}") == "103"
+  }
+}
