@@ -56,8 +56,9 @@ An opened offer is still an offer after `+` or `-`, so a key that would break on
   a stay with room changes misses a wish once for each night without it.
 - Two wishes that are shown by the same name count once. So `king, no smoking` is one wish if the
   only name with either word is `non-smoking king`, and Must have accepts it without the comma.
-- A whole name that goes further comes before the start of one with small words. So `a sea view` is
-  a `sea view`, even if `a seating area` is listed.
+- Whole names come before the start of a longer one that the typed words don't go on with. So
+  `a sea view` doesn't begin `a seating area`, nor `king with a bathtub` a `king with sofa`, if
+  `sea view` and `king` are listed.
 - A listed name that's nothing but small words, such as `A`, counts only at the end of an item.
 - A number can't be shortened, so `floor 1` never means floor 10.
 - Punctuation in a feature counts as a space, whether it's typed or listed, except in a number or a

@@ -30,6 +30,7 @@ test "small words are skipped until they're typed past, and wherever they begin 
 test "a name keeps its small words after another feature" {
   desk = listed(["king;B wing", "king;A wing", "king accessible;B wing"])
   expect requiring(desk, "king A wing") == "102"
+  expect wishing(listed(["king accessible;B wing", "king bed;A wing"]), "king A wing") == "102 101*"
 }
 
 test "a whole name isn't cut short to begin one that has small words" {

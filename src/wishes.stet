@@ -349,14 +349,20 @@ fn Catalog.skips_first(self, words: [Text]) -> Bool {
   small = words.find_where(word => not is_filler(word)) else return not @is_listed(words.join(" "))
   size = reach(words, phrase => @rooms_with.any((name, _) => begins(phrase, name)))
   if size <= small { return true }
-  if @is_listed(words[..size].join(" ")) { return false }
 
-  // A whole name that goes further comes first, so "a sea view" doesn't begin "a seating area".
-  for start in 1..=small {
-    for end in size + 1..=words.size {
+  // "a sea view" doesn't begin "a seating area".
+  not @is_listed(words[..size].join(" ")) and @cuts_into_name(words, size)
+}
+
+// Whether the words begin with a whole name, perhaps after small words, that goes on past `cut`.
+fn Catalog.cuts_into_name(self, words: [Text], cut: Int) -> Bool {
+  for start, word in words {
+    for end in max(start, cut) + 1..=words.size {
       phrase = words[start..end].join(" ")
-      if @is_listed(phrase) or @opposites.has(phrase) { return true }
+      if @is_listed(phrase) or @is_listed_negated(phrase) { return true }
     }
+
+    if not is_filler(word) { break }
   }
 
   false
@@ -379,14 +385,20 @@ fn Catalog.name_denied_by(self, feature: Str) -> Text? {
   rest[try @start_of_unwanted(rest)..].join(" ")
 }
 
-// How many words a phrase takes. It leaves the next name its small words, so the "a" of
-// "king a wing" isn't taken for the start of "king accessible".
+// How many words a phrase takes. Unless it's a whole name, it leaves the next name its words.
 fn Catalog.phrase_size(self, words: [Text], names_something: fn(Str) -> Bool) -> Int {
   size = reach(words, names_something)
-  if size == words.size or @is_listed(words[..size].join(" ")) { return size }
-  last = words[..size].find_last_where(word => not is_filler(word)) else return size
-  for at in last + 1..size {
-    if not @skips_first(words[at..]) { return last + 1 }
+  if are_all_fillers(words[size..]) or @is_listed(words[..size].join(" ")) { return size }
+
+  // "king with a bathtub" doesn't begin "king with sofa", if "king" is a name too.
+  for end in reverse 1..size {
+    if not @is_listed(words[..end].join(" ")) { continue }
+    if are_all_fillers(words[end..size]) or @cuts_into_name(words[end..], size - end) { return end }
+  }
+
+  // Even if it isn't, "king a wing" doesn't begin "king accessible".
+  for end in 1..size {
+    if are_all_fillers(words[end..size]) and not @skips_first(words[end..]) { return end }
   }
 
   size
@@ -471,5 +483,6 @@ fn denied_by(feature: Str) -> Text? {
 }
 
 fn begins_with_negation(name: Str) -> Bool { is_negation(name.cut(' ').0) }
+fn are_all_fillers(words: [Text]) -> Bool { words.all(word => is_filler(word)) }
 fn is_filler(word: Str) -> Bool { filler_words.any(filler => filler == word) }
 fn is_negation(word: Str) -> Bool { negations.any(negation => negation == word) }
