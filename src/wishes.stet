@@ -444,12 +444,16 @@ fn affirms(name: Str, phrase: Str) -> Bool { not fits(phrase, affirmed_by(name))
 // Takes the closest fit that there is: the whole name, the start of it, or the start of a later
 // word.
 fn closest_fits(phrase: Str, names: [Text], fits_later_word: fn(Str) -> Bool) -> List<Text> {
-  whole = names.filter(name => is_whole(phrase, name))
+  // Every fit has the last word, and that's much quicker to test.
+  last_word = phrase.words().last() else return []
+  likely = names.filter(name => name.contains(last_word))
+
+  whole = likely.filter(name => is_whole(phrase, name))
   if not whole.is_empty() { return whole }
 
-  begun = names.filter(name => begins(phrase, name))
+  begun = likely.filter(name => begins(phrase, name))
   if not begun.is_empty() { return begun }
-  names.filter(name => fits_later_word(name))
+  likely.filter(name => fits_later_word(name))
 }
 
 // If the words begin with a negation that has something after it, returns where that starts.
