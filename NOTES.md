@@ -1,10 +1,12 @@
 # Notes
 
 ## Open questions about the spec
-- Should `-` be allowed to leave a room change that the shorter stay doesn't need? Say that
-  `101 (2) > 102 (2)` is open, and 103 is free for just the first three nights. The ticket's `-` gives
-  `101 (2) > 102 (1)`, which breaks rule 4, and moving the guest to 103 breaks rule 14. The ticket
-  doesn't name rule 4, so for now the key is refused, and Depart has to be retyped.
+- With `bathrobe` and `whirlpool bath` listed, and no plain `bath`, should a room with a bathrobe
+  grant `no bath`? The word is matched whole, so that room is one of the "other rooms" that the ticket
+  leaves as they were. For now it lacks the wish, since `bathrobe` is the closest fit.
+- Should a listed name that's nothing but small words, such as `A`, count in the middle of an item?
+  Rule 17 says so, but then `without a bathtub` would ask for a bathtub, against rule 8. For now it
+  counts only at the end of an item, so type `A, king` and not `A king`.
 
 ## Rules that must always hold
 1. I'm offered a bed for every night of my stay, exactly once, and for no other night.
@@ -35,6 +37,7 @@ An opened offer is still an offer after `+` or `-`, so a key that would break on
 ## Other rules
 - `+` is refused if the last room, or either room of the last pair, is taken on the new night, or if
   the stay would end after the year 9999. It never adds a room change.
+- `-` is refused where it would leave a room change that the shorter stay doesn't need.
 - After `+` or `-`, the opened stay needn't be in the list for its new dates, which may have a better
   way to go on from its first room.
 - What's typed in Features is a wish. A free room that lacks one is listed lower, and says what it
@@ -59,7 +62,6 @@ An opened offer is still an offer after `+` or `-`, so a key that would break on
 - Whole names come before the start of a longer one that the typed words don't go on with. So
   `a sea view` doesn't begin `a seating area`, nor `king with a bathtub` a `king with sofa`, if
   `sea view` and `king` are listed.
-- A listed name that's nothing but small words, such as `A`, counts only at the end of an item.
 - A number can't be shortened, so `floor 1` never means floor 10.
 - Punctuation in a feature counts as a space, whether it's typed or listed, except in a number or a
   word such as `a/c` or `children's`. But a listed `no` ends with its brackets, or between two

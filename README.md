@@ -137,7 +137,8 @@ cut off, so widen the window if one ends in `…`.
   the search.
 - Asking for a word means only its closest fit. If `bathtub` is a whole name, it doesn't find a
   `whirlpool bathtub`, so a room with one should list `bathtub` too. `no bathtub` avoids both.
-- `no bath` avoids both `bathtub` and `bathrobe`, but neither if `bath` is a whole name.
+- `no bath` avoids both `bathtub` and `bathrobe`, but neither if `bath` is a whole name. And where
+  it's a shortened word, a room listed as `no bathrobe` grants it, so type `no bathtub` in full.
 - Small words only count if a listed name begins with them. If the only parking is
   `off-site parking`, then `on-site parking` finds that.
 - A negation denies only what follows it. `pets not allowed` counts as having pets: list it as
@@ -151,8 +152,16 @@ cut off, so widen the window if one ends in `…`.
 - No other word negates, whether it's typed or listed. `nonsmoking` and `smoke-free` are features
   like any other, so `no smoke` would avoid `smoke-free`.
 
-Tonight, and the offers on the screen, go by the time and the files at the start. To see a new day, a
-new booking or a cancellation, quit and start the picker again.
+These are about the dates, the files and the list:
+
+- Tonight, and the offers on the screen, go by the time and the files at the start. To see a new day,
+  a new booking or a cancellation, quit and start the picker again.
+- Until 5 in the morning, `tomorrow` is the day that has just begun. For the day after, type its
+  weekday or its date.
+- Two stray quotes that would hide a row stop the load. But they can hide a row whose dates are in
+  another form, such as 7/1/2027, and its room is then offered.
+- Strands subtracts the stranded nights that a stay fills. So it can say `none` for a stay that
+  strands one night and fills another.
 
 ## The files
 
@@ -173,7 +182,8 @@ joins the parts up:
 
 - The slip covers each night of the stay once, and overlaps no row of the reservations.
 - On every night of every offer, the room or pair sleeps the number in Guests and meets every
-  must-have. Nothing is offered if a word of Must have was reported as fitting nothing.
+  must-have. Nothing is offered if a word of Must have was reported as fitting nothing, or an item as
+  several features without their whole names.
 
 All of the proofs share two gaps:
 
@@ -194,7 +204,8 @@ All of the proofs share two gaps:
 The proof begins once a file has been split into rows. These are only tested:
 
 - splitting the text into rows and a cell into items, and noticing a stray quote that would hide a row
-- finding the columns, matching room numbers in upper or lower case, and the rooms' order on a floor
+- finding the separator and the columns, matching room numbers in upper or lower case, and the rooms'
+  order on a floor
 - that a good file is accepted
 
 **The search** (src/offers.stet):
@@ -225,8 +236,14 @@ These are only tested:
 **Wishes** (src/wishes.stet):
 
 - One of two connecting rooms is enough to have something, and both are needed to avoid it.
-- Once `no` and a word have been matched to some features, no room or pair that's listed with one of
-  those features grants the wish.
+- Once the names that have the words after a `no` have been found, no room or pair with one that
+  doesn't deny them grants the wish. Any other room with one that has a negation straight before
+  them does.
+
+These are only tested:
+
+- finding those names, and which of the remaining rooms grant the wish
+- a negation inside a typed name, as in `king non-smoking`, and counting two wishes as one
 
 **Choosing** (src/app.stet, src/calendar.stet):
 
@@ -271,7 +288,8 @@ These are only tested:
   must-haves and guests too. They have up to six rooms, and stays of up to twelve nights. On 600
   more, it adds and takes off nights from each offer until that's refused.
 - src/must_haves.tests checks from typed words that offers are suitable, that a must-have is read
-  as a wish is, and that the line about the must-haves says what clearing them gives.
+  as a wish is, that several in one item need their whole names, and that the line about the
+  must-haves says what clearing them gives.
 - src/main.tests runs the real main from drawn files and keys to the slip, and with reservations that
   change while it's open.
 - src/sheet.tests reads generated exports with awkward cells, and src/stray_quotes.tests reads
@@ -280,6 +298,8 @@ These are only tested:
   it, within the limits given above. src/asking.tests checks that asking for something never favors
   a room for being listed as without it. src/plain_searches.tests compares searches that have no
   negation with a model.
+- src/small_words.tests checks that a drawn name that's typed whole means that feature, and that
+  articles between two words never change the offers.
 - The dates and their warnings, the wrapped lines, the calendar and the keys have example tests, and
   some have generated ones.
 - A script runs a year's stay in a hotel of 3,000 rooms, with `+` and `-` too, and another reads the
