@@ -1,95 +1,91 @@
 # Notes
 
 ## Open questions about the spec
-- With `bathrobe` and `whirlpool bath` listed, and no plain `bath`, should a room with a bathrobe
-  grant `no bath`? The word is matched whole, so that room is one of the "other rooms" that the ticket
-  leaves as they were. For now it lacks the wish, since `bathrobe` is the closest fit.
-- Should a listed name that's nothing but small words, such as `A`, count in the middle of an item?
-  Rule 17 says so, but then `without a bathtub` would ask for a bathtub, against rule 8. For now it
-  counts only at the end of an item, so type `A, king` and not `A king`.
+There are none.
 
 ## Rules that must always hold
 1. I'm offered a bed for every night of my stay, exactly once, and for no other night.
-2. Nobody else has my room on any night that I'm offered it.
-3. A room that's vacated in the morning can be mine that evening, and no suitable room that's free
+2. Nobody else has my room on any night that I'm offered it. I never get a slip for a night that the
+   reservations file shows as taken when I choose.
+3. On every night of every offer, my room or pair meets all of my must-haves and sleeps all of us. If
+   I ask for connecting rooms, I get two rooms with a door between them. That's what *suitable* means.
+4. A room that's vacated in the morning can be mine that evening, and no suitable room that's free
    for my whole stay is left out.
-4. If a suitable stay is possible I'm offered one, and no suitable stay has fewer room changes.
-5. If I ask for connecting rooms, I get two rooms with a door between them, every night.
-6. Better matches come first, and among equal matches, those that strand fewer single nights.
-7. What's printed is the offer that I chose.
-8. Asking not to have something never counts in favor of a room that has it.
-9. Asking for something never favors a room for being listed as without it, as its name is read.
-   README.md gives the limits of that reading.
-10. Every row of the reservations blocks its room on its nights, or else the load stops.
-11. I never get a slip for a room on a night that the reservations file shows as taken when I choose.
-12. On every night of every offer, my room or pair meets all of my must-haves and sleeps all of us.
-    That's what *suitable* means.
-13. Saving a spare place never costs a wish or strands a night.
-14. Adding or taking off a night never changes my room on any other night.
-15. The Lacks and Strands that I see are true of the stay that I see.
-16. If I ask to avoid something, no room with a name that has those words, undenied, counts as being
-    without it, whatever other rooms are called.
-17. A listed name that I type whole means that feature.
-18. Punctuation inside a quoted cell never changes which columns my file has.
-
-An opened offer is still an offer after `+` or `-`, so a key that would break one of these is refused.
+5. If a suitable stay is possible I'm offered one, and no suitable stay has fewer room changes.
+6. Better matches come first, and among equal matches, those that strand fewer single nights. Saving a
+   spare place never costs a wish or strands a night.
+7. The Lacks and Strands that I see are true of the stay that I see, and what's printed is the offer
+   that I chose.
+8. Adding or taking off a night never changes my room on any other night. The stay is still an offer
+   afterward, so a key that would break one of these rules is refused.
+9. A listed name that I type whole means that feature. README.md gives the one exception, for a name
+   that's only small words.
+10. Asking for something never favors a room for being listed as without it, as its name is read.
+    README.md gives the limits of that reading.
+11. Asking not to have something never counts in favor of a room that has it. No room with a name that
+    has those words, undenied, counts as being without it, whatever other rooms are called.
+12. Every row of the reservations blocks its room on its nights, or else the load stops.
+13. Punctuation inside a quoted cell never changes which columns my file has.
 
 ## Other rules
-- `+` is refused if the last room, or either room of the last pair, is taken on the new night, or if
-  the stay would end after the year 9999. It never adds a room change.
-- `-` is refused where it would leave a room change that the shorter stay doesn't need.
-- After `+` or `-`, the opened stay needn't be in the list for its new dates, which may have a better
-  way to go on from its first room.
-- What's typed in Features is a wish. A free room that lacks one is listed lower, and says what it
-  lacks. A stay with room changes is offered to get a must-have, but never just to get a wish.
-- A Must have with only punctuation or words such as `the` requires nothing, as if it were blank.
-- Guests and `sleeps` are written in digits alone, so `02` is 2, and `+2` and `2.0` are refused.
-- If Guests isn't a number from 1 to 99 and there's no `sleeps` column either, the first is said.
-- With a must-have or Guests, and nothing to offer, the screen says whether no room or pair is
-  suitable at all, or else names the earliest night on which none is free.
-- Filling a stranded night counts in a room's favor: offers are compared by how many stranded nights
-  the whole hotel would be left with.
-- A search is for one room, or for two with a door between them.
+
+### Dates and guests
 - Until 5 in the morning, "tonight" is the night that began the evening before.
-- A night that has gone can't be stranded. Tonight is stranded if it's empty and tomorrow is taken.
-- A stay may begin in the past, with a warning. Its stranded nights are then counted from its arrival.
 - A weekday, or a date with no year, is the next such day: from tonight for an arrival, and after the
   arrival for a departure.
-- Either of two connecting rooms can grant a wish to have something. All wishes weigh the same, and
-  a stay with room changes misses a wish once for each night without it.
-- Two wishes that are shown by the same name count once. So `king, no smoking` is one wish if the
-  only name with either word is `non-smoking king`, and Must have accepts it without the comma.
+- A stay may begin in the past, with a warning. Its stranded nights are then counted from its arrival.
+- Guests and `sleeps` are written in digits alone, so `02` is 2, and `+2` and `2.0` are refused.
+- If Guests isn't a number from 1 to 99 and there's no `sleeps` column either, the first is said.
+
+### Offers
+- Offers are compared by how many stranded nights the whole hotel would be left with, so filling one
+  counts in a room's favor.
+- A night that has gone can't be stranded. Tonight is stranded if it's empty and tomorrow is taken.
+- All wishes weigh the same, and a stay misses a wish once for each night without it. A room change
+  is offered to get a must-have, but never just to get a wish.
+- Offers that tie on wishes, stranded nights and spare places are in order of floor and then room
+  number. Each run of digits in a number is put in order as a number, so 1-9 comes before 1-10.
+- Stays with room changes are listed once for each room or pair that they can begin in, with the best
+  way to go on from there. So after `+` or `-`, the opened stay needn't be in the list for its new
+  dates.
+- A pair's move is one room change, even if it keeps one of its rooms. The kept room is printed as
+  one reservation.
+- With a must-have or Guests, and nothing to offer, the screen says whether no room or pair is
+  suitable at all, or else names the earliest night on which none is free.
+- A room's neighbors are the two on each side of it by number on its floor, and those it connects to.
+
+### Reading features
+- Punctuation in a feature counts as a space, whether it's typed or listed, except in a number or a
+  word such as `a/c` or `children's`.
+- A number can't be shortened, so `floor 1` never means floor 10.
+- High floors are the top third of the floors that have rooms, and low floors the bottom third,
+  unless the room list gives that feature itself.
 - Whole names come before the start of a longer one that the typed words don't go on with. So
   `a sea view` doesn't begin `a seating area`, nor `king with a bathtub` a `king with sofa`, if
   `sea view` and `king` are listed.
-- A number can't be shortened, so `floor 1` never means floor 10.
-- Punctuation in a feature counts as a space, whether it's typed or listed, except in a number or a
-  word such as `a/c` or `children's`. But a listed `no` ends with its brackets, or between two
-  slashes, bars or dashes, so `king (no view) smoking` is shown as `king smoking no view`.
+- Two wishes that are shown by the same name count once. So `king, no smoking` is one wish if the
+  only name with either word is `non-smoking king`, and Must have accepts it without the comma.
+- A Must have with only punctuation or words such as `the` requires nothing, as if it were blank.
+
+### Negation
+- A listed `no` ends with its brackets, or between two slashes, bars or dashes, so
+  `king (no view) smoking` is shown as `king smoking no view`.
+- A negation is still straight before a word if only small words are between, as in `without a step`.
 - A room that's listed both ways, as in `no view; garden view`, has the thing, so it lacks `no view`.
 - A listed name with a negation inside it, such as `king non-smoking`, can be typed with that
   negation. It then takes both of two connecting rooms, and a room lacks it if another of its names
   has the denied words, as `smoking balcony` does.
 - Such a name is the room list's own name for `no smoking` only if "smoking" fits nothing else.
-- A negation is still straight before a word if only small words are between, as in `without a step`.
 - A wish to avoid is shown by its closest fits, and by any other name that changes a room's answer.
 - `not non-smoking` avoids the rooms listed as `non-smoking`. If two negations in a row aren't part
   of a listed name, the first is reported and ignored.
-- High floors are the top third of the floors that have rooms, and low floors the bottom third,
-  unless the room list gives that feature itself.
-- Stays with room changes are listed once for each room or pair that they can begin in, with the best
-  way to go on from there.
-- A pair's move is one room change, even if it keeps one of its rooms. The kept room is printed as
-  one reservation.
-- Offers that tie on wishes, stranded nights and spare places are in order of floor and then room
-  number.
-- A room's neighbors are the two on each side of it by number on its floor, and those it connects to.
+
+### Files
 - A row that can't be read stops the load, with its line number. That includes a reservation for an
-  unknown room, for no room or for no nights. Overlapping reservations are accepted.
+  unknown room, for no room or for no nights.
+- Overlapping reservations are accepted. Canceled ones have to be left out of the file.
 - A quoted cell may take several lines. But if it joins two lines that each look like a row, with
   enough cells and a date under `arrive` or a number under `floor`, it's taken for a stray quote,
   and stops the load.
 - Whether the reservations are a pipe is settled at the start. A socket or a terminal counts as one.
-- Every row of the reservations counts as booked, so canceled ones have to be left out of the file.
-- Each run of digits in a room's number is put in order as a number, so 1-9 comes before 1-10.
 - Room numbers and headings ignore case. A byte that isn't UTF-8 is shown as a replacement character.

@@ -139,6 +139,10 @@ cut off, so widen the window if one ends in `…`.
   `whirlpool bathtub`, so a room with one should list `bathtub` too. `no bathtub` avoids both.
 - `no bath` avoids both `bathtub` and `bathrobe`, but neither if `bath` is a whole name. And where
   it's a shortened word, a room listed as `no bathrobe` grants it, so type `no bathtub` in full.
+- If the list has `bathrobe` and `whirlpool bath` but no plain `bath`, a room with a bathrobe lacks
+  `no bath` too, since `bathrobe` is the closest fit.
+- A listed name that's only small words, such as `A`, counts only at the end of an item. So type
+  `A, king` and not `A king`.
 - Small words only count if a listed name begins with them. If the only parking is
   `off-site parking`, then `on-site parking` finds that.
 - A negation denies only what follows it. `pets not allowed` counts as having pets: list it as
