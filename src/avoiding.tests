@@ -1,13 +1,11 @@
 // Types wishes to avoid something into drawn hotels, and checks what each one adds to each offer's
 // count of missed features. That covers all that's between the keys and the ranking.
 import random
-import ./app { App, Desk, Form }
+import ./app { Desk, Form }
 import ./charts { span }
-import ./hotel { Door, Hotel, Reservation, Room }
-import ./listings { listed, requiring, wishing }
+import ./hotel { Hotel, Reservation, Room }
+import ./listings { cells_of, drawn_listings, listed, negations, requiring, results_for, wishing }
 import ./places { Arrangement, Place }
-
-const negations = ["no ", "non-", "NOT ", "without ", "without a ", "not on the "]
 
 // What's typed first. Some of these could run on into "sofa nook" or "shower without a step".
 const openings = ["", "sofa ", "sofa, ", "shower ", "sauna ", "not on floor 1 ", "no sauna; "]
@@ -24,28 +22,16 @@ table Thing  | short: Str | kinds: List<Text>           | opposite: Str {
 
 // Any room may have any features, even ones that contradict each other.
 fn drawn_desk(seed: u64) -> Desk {
-  var rng = random.new(seed), features = List<Text>(), rooms = List<Room>()
+  var rng = random.new(seed), features = List<Text>()
   for feature in bystanders { features.push(feature) }
   for thing in Thing.all { features.append(thing.kinds + ["{thing.opposite}"]) }
-  for number in 0..4 {
-    var room = Room { number: "{number}", floor: 1 }
-    for feature in features {
-      if rng.below(5) == 0 { room.features.push(feature) }
-    }
-
-    rooms.push(room)
-  }
-
-  doors = List.filled_by(3, first => Door { first, second: first + 1 })
-  Desk(Hotel { rooms, doors }, 0)
+  listed(List.filled_by(4, _ => features.filter(_ => rng.below(5) == 0).join(";")))
 }
 
 const nights = 2
 
 fn missed(desk: Desk, arrangement: Arrangement, features: Str) -> Map<Place, Int> {
-  var state = App(desk)
-  state.fill_in(desk, Form { depart: "{nights}", arrangement, features })
-  :found(results) = state.outcome else panic("the dates are valid")
+  results = results_for(desk, Form { depart: "{nights}", arrangement, features })
   Map.of(results.offers, offer => (copy offer.legs[0].place, offer.score.missed))
 }
 
@@ -148,17 +134,13 @@ test "however room types are named, just the rooms that have what's avoided miss
   arrangement = each(Arrangement.all)
   name = each(type_names)
   for seed in u64(0)..40 {
-    var rng = random.new(seed), building = copy drawn_desk(seed).hotel
-    types = building.rooms.map(
-      _ => (beds[rng.below(3)], if rng.below(3) == 0 { "smoking" } else { "non-smoking" })
+    var rng = random.new(seed)
+    types = List.filled_by(
+      4,
+      _ => (beds[rng.below(3)], if rng.below(3) == 0 { "smoking" } else { "non-smoking" }),
     )
 
-    for at, (bed, rule) in types {
-      building.rooms[at].features =
-        name.replace("BED", bed).replace("RULE", rule).split(';').map(feature => copy feature)
-    }
-
-    desk = Desk(building, 0)
+    desk = listed(types.map(((bed, rule)) => name.replace("BED", bed).replace("RULE", rule)))
     for unwanted in ["smoking", "king", "twin"] {
       for (place, cost) in cost_of_avoiding(desk, arrangement, unwanted[..4], seed) {
         has_it = place.any(room => types[room].0 == unwanted or types[room].1 == unwanted)
@@ -205,27 +187,10 @@ test "a negation inside a typed name takes in every other name too" {
 
 const plain_things = ["smoking", "king", "pets", "balcony"]
 
-// A name, with the things that it says its room has, and those that it says the room is without.
-data Listing { name: Text = "", has: List<Text> = [], denies: List<Text> = [] }
-
-fn drawn_listing(edit rng: random.Rng) -> Listing {
-  var listing = Listing {}, is_rest_denied = false
-  for _ in 0..=rng.below(3) {
-    thing = plain_things[rng.below(plain_things.size)]
-    negation = if rng.below(3) == 0 { negations[rng.below(negations.size)] } else { "" }
-    listing.name.add("{negation}{thing} ")
-    if negation != "" { listing.denies.push(thing) }
-    if negation == "" and not is_rest_denied { listing.has.push(thing) }
-    if negation is not "" | "non-" { is_rest_denied = true }
-  }
-
-  listing
-}
-
 test "a room's own names settle a wish to avoid, whatever other rooms are called" (seed: u64) {
   var rng = random.new(seed)
-  rooms = List.filled_by(4, _ => List.filled_by(rng.below(3), _ => drawn_listing(edit rng)))
-  catalog = listed(rooms.map(listings => listings.map(listing => listing.name).join(";"))).catalog
+  rooms = drawn_listings(edit rng, plain_things)
+  catalog = listed(cells_of(rooms)).catalog
   for thing in plain_things {
     typed = "{negations[rng.below(negations.size)]}{thing[..thing.size - rng.below(2)]}"
     alone = catalog.read(typed)

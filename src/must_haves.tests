@@ -1,10 +1,10 @@
 // Types must-haves and guests into drawn hotels. That covers all that's between the form and the
 // offers.
 import random
-import ./app { App, Desk, Form, Results }
+import ./app { Desk, Form }
 import ./charts { charted }
 import ./hotel { Headcount, Room }
-import ./listings { listed, requiring, wishing }
+import ./listings { listed, requiring, results_for, wishing }
 import ./load
 import ./places { Arrangement }
 
@@ -38,13 +38,6 @@ fn drawn_form(edit rng: random.Rng) -> Form {
     must_have: items.join(","),
     guests: if rng.below(3) == 0 { "" } else { "{1 + rng.below(5)}" },
   }
-}
-
-fn results_for(desk: Desk, form: Form) -> Frozen<Results> {
-  var state = App(desk)
-  state.fill_in(desk, form)
-  :found(results) = state.outcome else panic("the form is valid")
-  results
 }
 
 fn can_use(rooms: [Room], form: Form) -> Bool {
@@ -106,14 +99,11 @@ const awkward_items = [
 
 // Two items that are shown by one name are merged, which mustn't lose what either asks for.
 test "a place is offered just if it would grant each must-have as a wish of its own" (seed: u64) {
-  var rng = random.new(seed), building = charted(["", "", "", ""], [(0, 1), (1, 2), (2, 3)])
-  for edit room in building.rooms {
-    for _ in 0..rng.below(3) {
-      room.features.push(awkward_names[rng.below(awkward_names.size)])
-    }
-  }
+  var rng = random.new(seed)
+  desk = listed(List.filled_by(4, _ => {
+    List.filled_by(rng.below(3), _ => copy awkward_names[rng.below(awkward_names.size)]).join(";")
+  }))
 
-  desk = Desk(building, 0)
   form = Form { arrangement: each(Arrangement.all) }
   var granting = results_for(desk, form).offers.map(offer => offer.legs), items = List<Text>()
   for _ in 0..3 {

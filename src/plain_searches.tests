@@ -1,8 +1,7 @@
 // Compares searches that have none of "no", "non", "not" and "without" with a model that knows
 // nothing of wishes to avoid things. The room lists do have those words.
 import random
-import ./hotel { Hotel, Room }
-import ./wishes { Catalog }
+import ./listings { listed }
 
 const listed_features = [
   "smoking",
@@ -83,19 +82,15 @@ fn model_reading(words: [Text], names: [Text]) -> (List<List<Text>>, List<Text>)
 test "a search with no negation in it asks for features, and either of two rooms will do" (
   seed: u64,
 ) {
-  var rng = random.new(seed), rooms = List<Room>()
-  for number in 0..4 {
-    features = listed_features.filter(_ => rng.below(4) == 0).map(name => copy name)
-    rooms.push(Room { number: "{number}", floor: 1, features })
-  }
-
-  catalog = Catalog(Hotel { rooms })
+  var rng = random.new(seed)
+  desk = listed(List.filled_by(4, _ => listed_features.filter(_ => rng.below(4) == 0).join(";")))
+  rooms = desk.hotel.rooms
   names = Set.of(rooms.flat_map(room => room.features)).keys()
   choices = typed_words[..] + fillers
   for _ in 0..20 {
     words = List.filled_by(1 + rng.below(4), _ => copy choices[rng.below(choices.size)])
     (meant, unknown) = model_reading(words, names)
-    reading = catalog.read(words.join(" "))
+    reading = desk.catalog.read(words.join(" "))
     expect reading.unknown_words == unknown
     expect reading.wishes.map(wish => wish.name) == meant.map(features => features.join("/"))
     for at, wish in reading.wishes {
