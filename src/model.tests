@@ -267,27 +267,17 @@ fn World.check_offers_are_the_best(self) {
   }
 }
 
-test "offers of one room agree with the model" {
-  for seed in u64(0)..1500 { World(seed, []).check_offers_are_the_best() }
-}
-
-test "offers of connecting rooms agree with the model" {
-  for seed in u64(0)..1500 {
-    World(seed, [(0, 1), (2, 3), (4, 5)]).check_offers_are_the_best()
-  }
-}
-
-test "offers agree with the model when a room has several doors" {
-  for seed in u64(0)..1500 {
-    World(seed, [(0, 1), (1, 2), (2, 3), (3, 5), (4, 5)]).check_offers_are_the_best()
-  }
-}
-
+// No doors, for a search for one room, then rooms in pairs, and then rooms that have several doors.
 const door_plans: List<List<(Size, Size)>> = [
   [],
   [(0, 1), (2, 3), (4, 5)],
   [(0, 1), (1, 2), (2, 3), (3, 5), (4, 5)],
 ]
+
+test "offers of one room or of connecting rooms agree with the model" {
+  doors = door_plans[each(0..door_plans.size)]
+  for seed in u64(0)..1500 { World(seed, doors).check_offers_are_the_best() }
+}
 
 test "offers for a party with must-haves or guests agree with the model" {
   doors = door_plans[each(0..door_plans.size)]
