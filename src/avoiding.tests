@@ -4,6 +4,7 @@ import random
 import ./app { Desk, Form }
 import ./charts { span }
 import ./hotel { Hotel, Reservation, Room }
+import ./hotels { tonight }
 import ./listings { cells_of, drawn_listings, listed, negations, requiring, results_for, wishing }
 import ./places { Arrangement, Place }
 
@@ -156,7 +157,7 @@ test "no smoking rules out a smoking suite, even if another room is just smoking
 
 test "a non-smoking twin will do, even if another room is just non-smoking" {
   var desk = listed(["smoking", "non-smoking twin", "non-smoking"])
-  desk.hotel.rooms[2].reservations.push(Reservation { span: span(0, 3) })
+  desk.hotel.rooms[2].reservations.push(Reservation { span: span(tonight, tonight + 3) })
   expect wishing(desk, "no smoking") == "102 101*"
   expect requiring(desk, "no smoking") == "102"
 }

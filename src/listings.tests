@@ -2,6 +2,7 @@
 import random
 import ./app { App, Desk, Form, Outcome, Results }
 import ./hotel { Door, Hotel, Room }
+import ./hotels { tonight }
 import ./wording
 
 // Each of `cells` is one room's features, with semicolons between them. The rooms are 101, 102 and
@@ -14,7 +15,7 @@ pub fn listed(cells: [Text], floors: [Int]? = none) -> Desk {
   })
 
   doors = List.filled_by(cells.size - 1, first => Door { first, second: first + 1 })
-  Desk(Hotel { rooms, doors }, 0)
+  Desk(Hotel { rooms, doors }, tonight)
 }
 
 fn search(desk: Desk, form: Form) -> Outcome {

@@ -2,13 +2,15 @@
 import random
 import extra/tui
 import server/scenarios { HostProcess, becomes_true, run_command, start_command, write_file }
+import ./hotels { accessible_rooms_booked, reservation_list, rooms_with_denials, sized_rooms }
 
 const room_list = "room,floor,features,connects\n101,1,shower,102\n102,1,bathtub,\n201,2,shower,\n"
 
-const reservation_list =
-  "room,arrive,depart\n101,2027-01-05,2027-01-07\n201,2027-01-09,2027-01-12\n"
+const first_bookings: List<Text> = ["101,2027-01-05,2027-01-07", "201,2027-01-09,2027-01-12"]
 
 const files = "rooms.csv reservations.csv --today 2027-01-07"
+
+fn write_reservations(booked: [Text]) { write_file("reservations.csv", reservation_list(booked)) }
 
 fn screen(picker: HostProcess) -> Text {
   var pane = tui.Pane.new(80, 24, 0)
@@ -24,7 +26,7 @@ fn press(picker: HostProcess, keys: Str, expected: Str) {
 
 fn start_picker() -> HostProcess {
   write_file("rooms.csv", room_list)
-  write_file("reservations.csv", reservation_list)
+  write_reservations(first_bookings)
   picker = start_command(files, has_piped_output: true, has_terminal: true)
   press(picker, "", "bathtub")
   picker
@@ -72,6 +74,8 @@ fn rooms_on(bookings: [Booking], night: Int) -> List<Text> {
 
 fn march(day: Int) -> Text { "2027-03-{day.zero_pad(2)}" }
 
+fn Booking.row(self) -> Text { "{@room},{march(@arrive)},{march(@depart)}" }
+
 fn drawn_bookings(edit rng: random.Rng) -> List<Booking> {
   var booked = List<Booking>()
   for room in drawn_rooms {
@@ -82,11 +86,6 @@ fn drawn_bookings(edit rng: random.Rng) -> List<Booking> {
 
   rng.shuffle(edit booked)
   booked
-}
-
-fn write_bookings(booked: [Booking]) {
-  rows = booked.map(held => "{held.room},{march(held.arrive)},{march(held.depart)}\n")
-  write_file("reservations.csv", "room,arrive,depart\n{rows.join("")}")
 }
 
 // Starts a picker, and asks it for three nights from 3 March.
@@ -135,7 +134,7 @@ test "from the files to the slip, the selected offer is printed, and overlaps no
       var rng = random.new(seed)
       booked = drawn_bookings(edit rng)
       write_file("rooms.csv", drawn_room_list)
-      write_bookings(booked)
+      write_reservations(booked.map(held => held.row()))
       room_count = 1 + rng.below(2)
       picker = search_in_march(room_count)
       routes = listed_routes(picker)
@@ -169,7 +168,7 @@ test "from the files to the slip, the selected offer is printed, and overlaps no
 test "without --today, tonight comes from the computer's clock" with scenarios {
   scenarios.run(main, autostart: false, () => {
     write_file("rooms.csv", room_list)
-    write_file("reservations.csv", reservation_list)
+    write_reservations(first_bookings)
 
     // The simulated clock starts just after 09:00 on Monday 1 March.
     for (later_by, night) in [(0h, "Mon 1 Mar"), (19h, "Mon 1 Mar"), (1h, "Tue 2 Mar")] {
@@ -236,9 +235,9 @@ test "it says why it can't start" with scenarios {
     write_file("rooms.csv", "room,floor\n1,1\n1,1\n")
     expect failure_of(files) == "\"rooms.csv\", line 3: room 1 is listed twice"
     write_file("rooms.csv", room_list)
-    write_file("reservations.csv", "room,arrive,depart\n7,2027-01-05,2027-01-07\n")
+    write_reservations(["7,2027-01-05,2027-01-07"])
     expect failure_of(files) == `"reservations.csv", line 2: room "7" isn't in the room list`
-    write_file("reservations.csv", reservation_list)
+    write_reservations(first_bookings)
     expect failure_of(files).starts_with("can't use the terminal")
   })
 }
@@ -249,19 +248,13 @@ fn failure_of(arguments: Str) -> Text {
   ended.stderr.trim().trim_prefix("room-picker: ")
 }
 
-const three_rooms = """
-  room,floor,features,connects
-  101,1,not accessible;smoking king,102
-  102,1,wheelchair accessible;non-smoking king,
-  103,1,non-smoking twin,
-  """
-
-fn write_reservations(rows: [Str]) {
-  write_file("reservations.csv", "room,arrive,depart\n{rows.join("\n")}")
-}
-
 // Types the keys, and opens the best offer, which has to be `route`.
-fn open_offer(keys: Str, route: Str, rooms: Str = three_rooms, booked: [Str] = []) -> HostProcess {
+fn open_offer(
+  keys: Str,
+  route: Str,
+  rooms: Str = rooms_with_denials,
+  booked: [Text] = [],
+) -> HostProcess {
   write_file("rooms.csv", rooms)
   write_reservations(booked)
   picker = start_command(files, has_piped_output: true, has_terminal: true)
@@ -293,7 +286,7 @@ test "there's no slip if the reservations can no longer be loaded" with scenario
 
     // The room list isn't read again.
     second = open_offer("\t3\t\x1b[C", "101+102")
-    write_file("rooms.csv", "{three_rooms}\n999,9,,")
+    write_file("rooms.csv", "{rooms_with_denials}\n999,9,,")
     write_reservations(["999,2027-02-01,2027-02-02"])
     expect refusal_from(second)
       == `room-picker: "reservations.csv", line 2: room "999" isn't in the room list`
@@ -303,10 +296,10 @@ test "there's no slip if the reservations can no longer be loaded" with scenario
 test "a new booking for a night that the offer spends elsewhere makes no difference"
     with scenarios {
   scenarios.run(main, autostart: false, () => {
-    booked = ["102,2027-01-07,2027-01-08", "101,2027-01-10,2027-01-11"]
-    two_rooms = three_rooms.lines()[..3].join("\n")
+    booked: List<Text> = ["102,2027-01-07,2027-01-08", "101,2027-01-10,2027-01-11"]
+    two_rooms = rooms_with_denials.lines()[..3].join("\n")
     picker = open_offer("\t4\t\twheelchair", "101 (1) > 102 (3)", two_rooms, booked)
-    write_reservations(booked[..] + ["101,2027-01-08,2027-01-10", "102,2027-01-11,2027-01-13"])
+    write_reservations(booked + ["101,2027-01-08,2027-01-10", "102,2027-01-11,2027-01-13"])
     scenarios.remove_file("rooms.csv")
     picker.type_text("\r")
     expect picker.wait_for_exit(1s) == 0
@@ -340,7 +333,7 @@ test "however the reservations change, the slip is the same, unless it has a nig
     write_file("rooms.csv", drawn_room_list)
     for seed in u64(0)..60 {
       var rng = random.new(seed), booked = drawn_bookings(edit rng)
-      write_bookings(booked)
+      write_reservations(booked.map(held => held.row()))
       room_count = 1 + rng.below(2)
       (first, second) = (search_in_march(room_count), search_in_march(room_count))
       offer_count = listed_routes(first).size
@@ -362,7 +355,7 @@ test "however the reservations change, the slip is the same, unless it has a nig
         booked.push(Booking { room, arrive, depart: arrive + 1 + rng.below(3) })
       }
 
-      write_bookings(booked)
+      write_reservations(booked.map(held => held.row()))
       if expected_refusal(read_slip(first.stdout()), booked) is some(message) {
         expect refusal_from(second) == message
         refused += 1
@@ -386,16 +379,6 @@ test "quitting without a choice doesn't read the reservations again" with scenar
   })
 }
 
-const sized_rooms = """
-  room,floor,sleeps,features,connects
-  101,1,2,accessible;shower,102
-  102,1,3,bathtub;smoking,
-  103,1,4,accessible;bathtub,104
-  104,1,2,shower,
-  201,2,4,bathtub,
-  202,2,2,bathtub,
-  """
-
 test "it doesn't start if a room doesn't say how many it sleeps" with scenarios {
   scenarios.run(main, autostart: false, () => {
     write_reservations([])
@@ -408,8 +391,8 @@ test "it doesn't start if a room doesn't say how many it sleeps" with scenarios 
 
 test "a move that's made for a must-have is printed like any other" with scenarios {
   scenarios.run(main, autostart: false, () => {
-    booked = ["101,2027-01-09,2027-01-12", "103,2027-01-07,2027-01-09"]
-    picker = open_offer("\t4\t\t\taccessible", "101 (2) > 103 (2)", sized_rooms, booked)
+    picker =
+      open_offer("\t4\t\t\taccessible", "101 (2) > 103 (2)", sized_rooms, accessible_rooms_booked)
     expect screen(picker).contains("101: floor 1, sleeps 2, accessible, shower")
     picker.type_text("\r")
     expect picker.wait_for_exit(1s) == 0

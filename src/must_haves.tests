@@ -4,8 +4,8 @@ import random
 import ./app { Desk, Form }
 import ./charts { charted }
 import ./hotel { Headcount, Room }
+import ./hotels { empty_sample_hotel }
 import ./listings { listed, requiring, results_for, wishing }
-import ./load
 import ./places { Arrangement }
 
 const things = ["accessible", "bathtub", "smoking", "sea view"]
@@ -148,10 +148,8 @@ test "no smoking is the whole name of non-smoking, but not of a longer name" {
     == "Can't require: king no smoking."
 }
 
-const sample_rooms: [u8] = embed "../sample/rooms.csv"
-
 test "on the sample, several features in one item need their whole names" {
-  desk = Desk(load.rooms(sample_rooms.utf8_lossy()), 0)
+  desk = empty_sample_hotel()
   for typed in ["2 king", "king bath"] {
     expect requiring(desk, typed) == "Can't require: {typed}."
   }

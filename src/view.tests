@@ -1,7 +1,11 @@
 // A Session runs the view with no terminal.
 import random
 import extra/tui { Frame }
-import ./load
+import ./hotels {
+  empty_sample_hotel, loaded, rooms_with_denials, sample_hotel, sized_hotel, sized_rooms,
+  small_hotel, tonight, unsized_hotel,
+}
+import ./listings { listed, wishing }
 import ./nights { Span }
 import ./places { Place }
 import ./slip
@@ -12,39 +16,9 @@ const escape = "\x1b"
 const left = "\x1b[D"
 const right = "\x1b[C"
 
-const room_list = """
-  room,floor,features,connects
-  101,1,shower,102
-  102,1,bathtub,
-  103,1,shower,
-  201,2,shower,202
-  202,2,bathtub;balcony,
-  """
-
-const reservation_list = """
-  room,arrive,depart,guest
-  101,2027-01-05,2027-01-07,Okafor
-  102,2027-01-12,2027-01-14,Lindqvist
-  103,2027-01-08,2027-01-12,Haddad
-  201,2027-01-11,2027-01-13,Moreau
-  202,2027-01-11,2027-01-13,Moreau
-  101,2027-01-13,2027-01-20,Sato
-  """
-
-fn small_desk(rooms: Str, reservations: Str) -> Desk {
-  var building = load.rooms(rooms) catch _ { panic("the rooms are valid") }
-  load.reservations(edit building, reservations) catch _ { panic("the reservations are valid") }
-  Desk(building, 20_825)  // 2027-01-07
-}
-
 type Picker { desk: Desk, state: App, session: ui.Session }
 
-fn Picker.new(
-  size: (Int, Int) = (80, 24),
-  rooms: Str = room_list,
-  reservations: Str = reservation_list,
-) -> Picker {
-  desk = small_desk(rooms, reservations)
+fn Picker.new(take desk: Desk, size: (Int, Int) = (80, 24)) -> Picker {
   state = App(desk)
   Picker { desk, state, session: ui.Session.new(size) }
 }
@@ -60,7 +34,7 @@ fn lines_of(frame: Frame) -> List<Text> {
 }
 
 fn screen_after(keys: Str) -> Text {
-  var picker = Picker()
+  var picker = Picker(small_hotel())
   lines_of(picker.press(keys)).join("\n")
 }
 
@@ -107,8 +81,7 @@ test "it names the night that makes a stay impossible" {
 }
 
 test "it says why there's nothing in a hotel that's full, or has no connecting rooms" {
-  var picker =
-    Picker(rooms: "room,floor\n1,1", reservations: "room,arrive,depart\n1,2027-01-08,2027-01-09")
+  var picker = Picker(loaded("room,floor\n1,1", ["1,2027-01-08,2027-01-09"]))
   expect picker.press("\t3").text().contains("No room is free on the night of Fri 8 Jan 2027.")
   expect picker.press("\t{right}").text().contains("The room list has no connecting rooms.")
 }
@@ -123,7 +96,7 @@ test "a stay in the past is pointed out" {
 }
 
 test "the arrows move through the list, and typing goes back to its top" {
-  var picker = Picker()
+  var picker = Picker(small_hotel())
   _ = picker.press("{down}{down}{down}{up}")
   expect picker.state.selected == 2
   _ = picker.press("\t2")
@@ -144,7 +117,7 @@ test "Left and Right move the calendar by a night" {
 }
 
 test "a calendar opens at its stay, wherever the last one was left" {
-  var picker = Picker()
+  var picker = Picker(small_hotel())
   first = picker.press("\r").text()
   _ = picker.press("{right}{right}")
   _ = picker.press(escape)
@@ -158,7 +131,7 @@ test "the calendar marks a night that's stranded before the stay" {
 }
 
 test "Esc goes back to the search as it was left" {
-  var picker = Picker()
+  var picker = Picker(small_hotel())
   before = picker.press("\t4{down}").text()
   _ = picker.press("\rtyped")
   expect picker.press(escape).text() == before and not picker.session.has_quit()
@@ -167,13 +140,13 @@ test "Esc goes back to the search as it was left" {
 }
 
 test "there's nothing to open if there are no offers" {
-  var picker = Picker()
+  var picker = Picker(small_hotel())
   _ = picker.press(each("soon\r", "\t8\t{right}\r"))
   expect picker.state.opened is none
 }
 
 test "a screen of any size can be drawn" (columns: u8, rows: u8) {
-  var picker = Picker((Int(columns), Int(rows)))
+  var picker = Picker(small_hotel(), (Int(columns), Int(rows)))
   _ = picker.press("\t4\t\tbath")
   _ = picker.press("\r")
 }
@@ -183,7 +156,7 @@ const some_keys = ["\t", "\t", "\r", "2", "7", "sat", "b", "\x7f", up, down, lef
 test "whatever is typed, what's chosen is the selected offer for the form on the screen" (
   choices: List<u8>,
 ) {
-  var picker = Picker()
+  var picker = Picker(small_hotel())
   for choice in choices.first_items(60) {
     _ = picker.press(some_keys[choice % some_keys.size])
     if picker.session.has_quit() { break }
@@ -209,8 +182,8 @@ const for_one_room = "\t\t\t"
 const for_two_rooms = "\t\t{right}\t"
 
 // How the features were understood, and then the offers.
-fn answer_to(keys: Str, rooms: Str = one_smoking_room, booked: Str = "") -> List<Text> {
-  var picker = Picker(rooms: rooms, reservations: "room,arrive,depart\n{booked}")
+fn answer_to(keys: Str, desk: Desk = loaded(one_smoking_room)) -> List<Text> {
+  var picker = Picker(desk)
   lines = lines_of(picker.press(keys))
   heading = lines.find("Room Lacks Strands Features") else panic("there are offers")
   [copy lines[heading - 2]] + lines[heading + 1..].filter(line => line.contains(" none "))
@@ -266,9 +239,9 @@ test "avoiding what no room has is reported and ignored" {
 }
 
 test "the room list's own name for being without a feature is used" {
-  rooms = one_smoking_room.replace("102,1,bathtub", "102,1,non-smoking")
+  desk = loaded(one_smoking_room.replace("102,1,bathtub", "102,1,non-smoking"))
   typed = each("no smoking", "non-smoking")
-  expect answer_to("{for_one_room}{typed}", rooms) == [
+  expect answer_to("{for_one_room}{typed}", desk) == [
     "Looking for: non smoking.",
     "102 none non-smoking",
     "101 non smoking none smoking",
@@ -276,7 +249,7 @@ test "the room list's own name for being without a feature is used" {
     "202 non smoking none bathtub",
   ]
 
-  expect answer_to("{for_two_rooms}{typed}", rooms) == [
+  expect answer_to("{for_two_rooms}{typed}", desk) == [
     "Looking for: non smoking.",
     "101+102 non smoking none smoking, non-smoking",
     "201+202 non smoking none shower, bathtub",
@@ -285,16 +258,16 @@ test "the room list's own name for being without a feature is used" {
 
 test "a stay with a room change says for how many nights it has what's avoided" {
   rooms = one_smoking_room.lines()[..3].join("\n")
-  booked = "102,2027-01-07,2027-01-08\n101,2027-01-10,2027-01-11"
-  expect answer_to("\t4\t\tno smoking", rooms, booked)
+  desk = loaded(rooms, ["102,2027-01-07,2027-01-08", "101,2027-01-10,2027-01-11"])
+  expect answer_to("\t4\t\tno smoking", desk)
     == ["Looking for: no smoking.", "101 (1) > 102 (3) no smoking (1) none smoking, bathtub"]
 }
 
 test "a smoking room comes last even if the room list has brackets or a slash" {
   (clean, smoky) =
     each(("king (non-smoking)", "king (smoking)"), ("king/non-smoking", "king/smoking"))
-  rooms = "room,floor,features\n101,1,{clean}\n102,1,{smoky}"
-  expect answer_to("{for_one_room}no smoking", rooms)[1] == "101 none {clean}"
+  desk = listed(["{clean}", "{smoky}"])
+  expect answer_to("{for_one_room}no smoking", desk)[1] == "101 none {clean}"
 }
 
 test "a smoking room comes last even if the search has brackets, a slash or a period" {
@@ -302,44 +275,32 @@ test "a smoking room comes last even if the search has brackets, a slash or a pe
   expect answer_to("{for_one_room}{typed}")[4] == "101 no smoking none smoking"
 }
 
-const room_types = """
-  room,floor,features
-  101,1,smoking king
-  102,1,non-smoking king
-  103,1,non-smoking twin
-  """
+const beds_by_rule: List<Text> = ["smoking king", "non-smoking king", "non-smoking twin"]
 
 test "a smoking room comes last if the names of room types begin with non-smoking" {
-  expect answer_to("{for_one_room}non-smoking", room_types)[1..3]
+  expect answer_to("{for_one_room}non-smoking", listed(beds_by_rule))[1..3]
     == ["102 none non-smoking king", "103 none non-smoking twin"]
 }
 
 test "a non-smoking king doesn't come first for a guest who asks for no king" {
-  expect answer_to("{for_one_room}no king", room_types)[1] == "103 none non-smoking twin"
+  expect answer_to("{for_one_room}no king", listed(beds_by_rule))[1] == "103 none non-smoking twin"
 }
 
 test "features that are on separate lines of a cell are separate features" {
-  rooms = "room,floor,features\n101,1,\"king\nbathtub\"\n102,1,bathtub\n103,1,shower"
-  expect answer_to("{for_one_room}no bathtub", rooms)[1..]
+  desk = loaded("room,floor,features\n101,1,\"king\nbathtub\"\n102,1,bathtub\n103,1,shower")
+  expect answer_to("{for_one_room}no bathtub", desk)[1..]
     == ["103 none shower", "101 no bathtub none king, bathtub", "102 no bathtub none bathtub"]
 }
 
-const listed_negations = """
-  room,floor,features,connects
-  101,1,not accessible;smoking king,102
-  102,1,wheelchair accessible;non-smoking king,
-  103,1,non-smoking twin,
-  """
-
 test "a room that's listed as not accessible lacks being accessible" {
-  expect answer_to("{for_one_room}accessible", listed_negations) == [
+  expect answer_to("{for_one_room}accessible", loaded(rooms_with_denials)) == [
     "Looking for: wheelchair accessible.",
     "102 none wheelchair accessible, non-smoking king",
     "101 wheelchair accessible none not accessible, smoking king",
     "103 wheelchair accessible none non-smoking twin",
   ]
 
-  expect answer_to("{for_one_room}not accessible", listed_negations) == [
+  expect answer_to("{for_one_room}not accessible", loaded(rooms_with_denials)) == [
     "Looking for: not accessible.",
     "101 none not accessible, smoking king",
     "102 not accessible none wheelchair accessible, non-smoking king",
@@ -347,31 +308,18 @@ test "a room that's listed as not accessible lacks being accessible" {
   ]
 }
 
-// Each offer's room, and how many wishes it misses.
-fn misses_after(typed: Str, rooms: Str) -> List<Text> {
-  var picker = Picker(rooms: rooms, reservations: "room,arrive,depart")
-  _ = picker.press("{for_one_room}{typed}")
-  :found(results) = picker.state.outcome else panic("the dates are valid")
-  results.offers.map(offer => "{wording.route(picker.desk.hotel, offer)}: {offer.score.missed}")
-}
-
 test "a non-smoking king is a king" {
-  expect misses_after("king", listed_negations) == ["101: 0", "102: 0", "103: 1"]
-  expect misses_after("king, no smoking", listed_negations) == ["102: 0", "101: 1", "103: 1"]
+  desk = loaded(rooms_with_denials)
+  expect wishing(desk, "king") == "101 102 103*"
+  expect wishing(desk, "king, no smoking") == "102 101* 103*"
 }
 
 test "a word that's only listed as denied is reported and ignored" {
-  rooms = """
-    room,floor,features
-    101,1,without balcony
-    102,1,king non-smoking
-    103,1,shower no bathtub
-    """
-
+  desk = listed(["without balcony", "king non-smoking", "shower no bathtub"])
   typed = each("balcony", "smoking", "bathtub")
-  expect answer_to("{for_one_room}{typed}", rooms)[0] == "No room has: {typed}."
-  expect misses_after(typed, rooms) == ["101: 0", "102: 0", "103: 0"]
-  expect misses_after("shower", rooms) == ["103: 0", "101: 1", "102: 1"]
+  expect answer_to("{for_one_room}{typed}", desk)[0] == "No room has: {typed}."
+  expect wishing(desk, typed) == "101 102 103"
+  expect wishing(desk, "shower") == "103 101* 102*"
 }
 
 test "a day and month that are nearly a year away are pointed out" {
@@ -389,7 +337,7 @@ test "a long stay isn't pointed out if it ends after a number of nights, or tomo
 }
 
 test "an offer can still be chosen when its year is pointed out" {
-  var picker = Picker()
+  var picker = Picker(small_hotel())
   _ = picker.press("6 jan\r\r")
   expect picker.state.chosen is some(offer)
     and "{dates.date_of(offer.legs[0].span.from)}" == "2028-01-06"
@@ -408,8 +356,8 @@ const without_a_year = ["%-d %b", " %B %d "]
 const date_patterns = ["%-d %b", " %B %d ", "%Y-%m-%d"]
 
 test "the year is pointed out just when one that wasn't typed is over 330 days on" (seed: u64) {
-  var rng = random.new(seed), picker = Picker((120, 24))
-  picker.desk.tonight = Night(20_825 + rng.below(1500))
+  var rng = random.new(seed), picker = Picker(small_hotel(), (120, 24))
+  picker.desk.tonight = Night(tonight + rng.below(1500))
   (wait, length) = (drawn_days(edit rng), drawn_days(edit rng))
   from = Night(picker.desk.tonight + wait)
   to = Night(from + length)
@@ -422,9 +370,6 @@ test "the year is pointed out just when one that wasn't typed is over 330 days o
   expect screen.count("Check the year!") == Int(is_due)
 }
 
-const sample_rooms: [u8] = embed "../sample/rooms.csv"
-const sample_reservations: [u8] = embed "../sample/reservations.csv"
-
 // The rows between the form and the list.
 fn summary_rows(frame: Frame) -> List<Text> {
   lines = lines_of(frame)
@@ -434,8 +379,7 @@ fn summary_rows(frame: Frame) -> List<Text> {
 }
 
 test "a long line of wishes can be read in full, with every offer below it" {
-  var picker =
-    Picker(rooms: sample_rooms.utf8_lossy(), reservations: sample_reservations.utf8_lossy())
+  var picker = Picker(sample_hotel())
   frame = picker.press(
     "{for_one_room}king, bathtub, sea view, balcony, high floor, garden view, no big shower"
   )
@@ -450,7 +394,7 @@ test "a long line of wishes can be read in full, with every offer below it" {
 }
 
 test "both warnings about the dates can be read" {
-  var picker = Picker()
+  var picker = Picker(small_hotel())
   expect summary_rows(picker.press("2027-01-05\t4 jan"))
     == ["Tue 5 Jan 2027 to Tue 4 Jan 2028, 364 nights Begins in the past!", "Check the year!", ""]
 }
@@ -460,7 +404,7 @@ const some_dates = ["\t", "2027-01-05\t", "6 jan\t", "2027-01-05\t4 jan"]
 
 // The rows about the dates, and those about the wishes.
 fn summary_at(columns: Int, keys: Str) -> (List<Text>, List<Text>) {
-  var picker = Picker((columns, 24), sample_rooms.utf8_lossy(), "room,arrive,depart")
+  var picker = Picker(empty_sample_hotel(), (columns, 24))
   rows = summary_rows(picker.press(keys))
   wishes = rows.find_where(row => row.starts_with("No room") or row.starts_with("Looking"))
     else panic("the wishes are shown")
@@ -491,24 +435,8 @@ test "at any width, each line about the search is whole, or else is cut off afte
   expect_wrapped(wishes_rows, wishes_line, columns)
 }
 
-const sized_rooms = """
-  room,floor,sleeps,features,connects
-  101,1,2,accessible;shower,102
-  102,1,3,bathtub;smoking,
-  103,1,4,accessible;bathtub,104
-  104,1,2,shower,
-  201,2,4,bathtub,
-  202,2,2,bathtub,
-  """
-
-const accessible_rooms_booked = """
-  room,arrive,depart
-  101,2027-01-09,2027-01-12
-  103,2027-01-07,2027-01-09
-  """
-
 test "an opened offer says how many each room sleeps" {
-  var picker = Picker(rooms: sized_rooms, reservations: accessible_rooms_booked)
+  var picker = Picker(sized_hotel())
   lines = lines_of(picker.press("{for_two_rooms}\r"))
   expect lines.has("101: floor 1, sleeps 2, accessible, shower")
   expect lines.has("102: floor 1, sleeps 3, bathtub, smoking")
@@ -523,8 +451,8 @@ fn keys_for(form: Form) -> Text {
 // What's shown for a search. `body` has the Room column, or else why there are no offers.
 data Shown { summary: List<Text>, title: Text, body: List<Text> }
 
-fn shown_for(form: Form, rooms: Str = sized_rooms, booked: Str = accessible_rooms_booked) -> Shown {
-  var picker = Picker(rooms: rooms, reservations: booked)
+fn shown_for(form: Form, desk: Desk = sized_hotel()) -> Shown {
+  var picker = Picker(desk)
   frame = picker.press(keys_for(form))
   screen = frame.text()
   lines = screen.lines()
@@ -541,27 +469,16 @@ fn shown_for(form: Form, rooms: Str = sized_rooms, booked: Str = accessible_room
   }
 }
 
-const unsized_rooms = """
-  room,floor,features,connects
-  101,1,accessible;shower,102
-  102,1,bathtub;smoking,
-  103,1,accessible;bathtub,104
-  104,1,shower,
-  201,2,bathtub,
-  202,2,bathtub,
-  """
-
 test "a must-have is worth a room change, and a wish isn't" {
-  rooms = each(sized_rooms, unsized_rooms)
-  expect shown_for(Form { depart: "4", features: "accessible" }, rooms) == Shown {
+  desk = each(sized_hotel(), unsized_hotel())
+  expect shown_for(Form { depart: "4", features: "accessible" }, desk) == Shown {
     summary: ["Looking for: accessible."],
     title: "4 free for the whole stay",
     body: ["102", "104", "201", "202"],
   }
 
-  expect answer_to("\t4\t\taccessible", rooms, accessible_rooms_booked.cut('\n').1 else "")[1..]
-    .all(row => row.contains(" accessible none "))
-  expect shown_for(Form { depart: "4", must_have: "accessible" }, rooms) == Shown {
+  expect answer_to("\t4\t\taccessible", desk)[1..].all(row => row.contains(" accessible none "))
+  expect shown_for(Form { depart: "4", must_have: "accessible" }, desk) == Shown {
     summary: ["Must have: accessible.", "", "Without the must-haves: 0 room changes."],
     title: "Nothing suitable is free throughout. 1 with 1 room change",
     body: ["101 (2) > 103 (2)"],
@@ -584,13 +501,13 @@ test "it says whether no pair is suitable, or on which night none is free" {
     == ["No suitable connecting rooms are free on the night of Sat 9 Jan 2027."]
   expect shown_for(Form { ..form, must_have: "floor 2" }).body
     == ["No two connecting rooms are suitable."]
-  expect shown_for(form, sized_rooms.replace(",102", ",").replace(",104", ",")).body
+  expect shown_for(form, loaded(sized_rooms.replace(",102", ",").replace(",104", ","))).body
     == ["The room list has no connecting rooms."]
 }
 
 // All that's said between the form and the keys, after Enter has opened nothing.
-fn why_stopped(form: Form, rooms: Str = sized_rooms) -> List<Text> {
-  var picker = Picker(rooms: rooms, reservations: accessible_rooms_booked)
+fn why_stopped(form: Form, desk: Desk = sized_hotel()) -> List<Text> {
+  var picker = Picker(desk)
   lines = lines_of(picker.press("{keys_for(form)}\r"))
   expect picker.state.opened is none
   form_end = lines.find_where(line => line.starts_with("╰")) else panic("there's a form")
@@ -620,7 +537,7 @@ test "rooms that are too small are left out, and of the rest, those that fit bes
 test "a wish or a stranded night counts before a spare place" {
   form = Form { depart: "2", guests: "2" }
   expect shown_for(Form { ..form, features: "smoking" }).body == ["102", "101", "104", "202", "201"]
-  expect shown_for(form, booked: "{accessible_rooms_booked}\n104,2027-01-10,2027-01-11").body
+  expect shown_for(form, sized_hotel(["104,2027-01-10,2027-01-11"])).body
     == ["101", "202", "102", "201", "104"]
 }
 
@@ -655,9 +572,9 @@ test "it says whether no room is suitable, or on which night none is free" {
 
 test "a move is made early if that saves spare places" {
   rooms = "room,floor,sleeps,features,connects\n201,2,4,bathtub,\n202,2,2,bathtub,"
-  booked = "room,arrive,depart\n201,2027-01-10,2027-01-11\n202,2027-01-07,2027-01-08"
-  expect shown_for(Form { depart: "4" }, rooms, booked).body == ["201 (3) > 202 (1)"]
-  expect shown_for(Form { depart: "4", guests: "2" }, rooms, booked) == Shown {
+  desk = loaded(rooms, ["201,2027-01-10,2027-01-11", "202,2027-01-07,2027-01-08"])
+  expect shown_for(Form { depart: "4" }, desk).body == ["201 (3) > 202 (1)"]
+  expect shown_for(Form { depart: "4", guests: "2" }, desk) == Shown {
     summary: ["Guests: 2.", ""],
     title: "Nothing suitable is free throughout. 1 with 1 room change",
     body: ["201 (1) > 202 (3)"],
@@ -666,13 +583,13 @@ test "a move is made early if that saves spare places" {
 
 test "guests that can't be counted stop the search, unless an earlier field does" {
   guests = each("0", "100", "two", "-1", "+2", "2.0", "2 2", "18446744073709551618")
-  expect why_stopped(Form { guests }, each(sized_rooms, unsized_rooms))
+  expect why_stopped(Form { guests }, each(sized_hotel(), unsized_hotel()))
     == ["Guests is a number from 1 to 99."]
   expect why_stopped(Form { must_have: "jacuzzi", guests }) == ["Can't require: jacuzzi."]
 }
 
 test "guests stop the search if the room list doesn't say how many each room sleeps" {
-  expect why_stopped(Form { guests: "2" }, unsized_rooms)
+  expect why_stopped(Form { guests: "2" }, unsized_hotel())
     == ["The room list doesn't say how many each room sleeps."]
 }
 
@@ -692,12 +609,10 @@ test "at any width, the must-haves and guests are whole, or else are cut off aft
 }
 
 test "the room changes without the must-haves are those for the same guests, if they're fewer" {
-  booked = "{accessible_rooms_booked}\n102,2027-01-07,2027-01-08\n201,2027-01-10,2027-01-11"
-  expect shown_for(
-    Form { depart: "4", must_have: "accessible", guests: "3" },
-    booked: booked,
-  ).summary == ["Must have: accessible. Guests: 3.", "", "Without the must-haves: 1 room change."]
-  expect shown_for(Form { depart: "4", must_have: "bathtub", guests: "3" }, booked: booked).summary
+  desk = sized_hotel(["102,2027-01-07,2027-01-08", "201,2027-01-10,2027-01-11"])
+  expect shown_for(Form { depart: "4", must_have: "accessible", guests: "3" }, desk).summary
+    == ["Must have: accessible. Guests: 3.", "", "Without the must-haves: 1 room change."]
+  expect shown_for(Form { depart: "4", must_have: "bathtub", guests: "3" }, desk).summary
     == ["Must have: bathtub. Guests: 3.", ""]
 }
 
@@ -709,11 +624,16 @@ const four_rooms = """
   104,1,shower,
   """
 
-const two_bookings = "101,2027-01-11,2027-01-14\n103,2027-01-07,2027-01-09"
+const two_bookings: List<Text> = ["101,2027-01-11,2027-01-14", "103,2027-01-07,2027-01-09"]
 
 // Types the keys, and opens the offer whose Room column is `route`.
-fn opened_on(route: Str, keys: Str, rooms: Str = four_rooms, booked: Str = two_bookings) -> Picker {
-  var picker = Picker(rooms: rooms, reservations: "room,arrive,depart\n{booked}")
+fn opened_on(
+  route: Str,
+  keys: Str,
+  rooms: Str = four_rooms,
+  booked: [Text] = two_bookings,
+) -> Picker {
+  var picker = Picker(loaded(rooms, booked))
   _ = picker.press(keys)
   row = picker.routes().find(route) else panic("{route} is offered")
   expect picker.press("{down.repeat(row)}\r").text().contains(" {route} ─")
@@ -788,7 +708,7 @@ test "+ adds a night in both connecting rooms" {
   expect picker.choose() == ["101 2027-01-07 2027-01-10 3", "102 2027-01-07 2027-01-10 3"]
 }
 
-const forced_move = "101,2027-01-09,2027-01-16\n102,2027-01-07,2027-01-09"
+const forced_move: List<Text> = ["101,2027-01-09,2027-01-16", "102,2027-01-07,2027-01-09"]
 
 test "the last room gains and loses nights, and its room change goes with the last of them" {
   rooms = four_rooms.lines()[..3].join("\n")
@@ -823,7 +743,7 @@ test "+ is refused if someone else has the room, or one of the pair, on the new 
   (route, keys) = each(("101", "\tmon"), ("101+102", "\tmon\t{right}"))
   var picker = opened_on(route, keys)
   picker.expect_refusal("+", "Can't add a night.")
-  var pair = opened_on("103+104", "sat\t\t{right}", booked: "104,2027-01-10,2027-01-11")
+  var pair = opened_on("103+104", "sat\t\t{right}", booked: ["104,2027-01-10,2027-01-11"])
   pair.expect_refusal("+", "Can't add a night.")
 }
 
@@ -834,7 +754,7 @@ test "+ is refused if the stay would end after the last date" {
 }
 
 test "- is refused if it would leave a room change that the shorter stay doesn't need" {
-  booked = "{forced_move}\n103,2027-01-10,2027-01-16\n104,2027-01-07,2027-01-16"
+  booked = forced_move + ["103,2027-01-10,2027-01-16", "104,2027-01-07,2027-01-16"]
   var picker = opened_on("101 (2) > 102 (2)", "\tmon", booked: booked)
   picker.expect_refusal("-", "Can't take off a night.")
 
@@ -864,11 +784,9 @@ test "the calendar's line of keys is whole at 80 columns" {
 
 test "a calendar that was scrolled to its last room still shows rooms when some of them go" {
   rooms = "room,floor\n101,1\n102,1\n103,1\n201,2\n202,2\n203,2"
-  booked = List.filled_by(3, at => {
-    "10{at + 1},2027-01-08,2027-01-09\n20{at + 1},2027-01-07,2027-01-08"
-  })
-
-  var picker = opened_on("101 (1) > 201 (1)", "\t2", rooms, booked.join("\n"))
+  booked =
+    [1, 2, 3].flat_map(at => ["10{at},2027-01-08,2027-01-09", "20{at},2027-01-07,2027-01-08"])
+  var picker = opened_on("101 (1) > 201 (1)", "\t2", rooms, booked)
   picker.session.resize((80, 15))
   expect not picker.screen(down.repeat(6)).contains("\n> 101 ")
   expect picker.screen("-").contains("\n> 101 ")
@@ -882,8 +800,7 @@ test "whatever keys follow, the other nights keep their rooms, and the screen an
   seed: u64,
 ) {
   var rng = random.new(seed)
-  var picker =
-    Picker(rooms: sample_rooms.utf8_lossy(), reservations: sample_reservations.utf8_lossy())
+  var picker = Picker(sample_hotel())
   form = Form {
     arrive: "2027-01-{(5 + rng.below(14)).zero_pad(2)}",
     depart: "{1 + rng.below(12)}",
