@@ -3,6 +3,7 @@ import random
 import extra/tui
 import server/scenarios { HostProcess, becomes_true, run_command, start_command, write_file }
 import ./hotels { accessible_rooms_booked, reservation_list, rooms_with_denials, sized_rooms }
+import ./screens { Screen, down, escape, right }
 
 const room_list = "room,floor,features,connects\n101,1,shower,102\n102,1,bathtub,\n201,2,shower,\n"
 
@@ -12,10 +13,10 @@ const files = "rooms.csv reservations.csv --today 2027-01-07"
 
 fn write_reservations(booked: [Text]) { write_file("reservations.csv", reservation_list(booked)) }
 
-fn screen(picker: HostProcess) -> Text {
+fn screen(picker: HostProcess) -> Screen {
   var pane = tui.Pane.new(80, 24, 0)
   _ = pane.push(picker.terminal_output().bytes)
-  pane.frame(0).text()
+  Screen(pane.frame(0))
 }
 
 // Types the keys, and waits for the screen to show the text.
@@ -35,7 +36,7 @@ fn start_picker() -> HostProcess {
 test "the offer that was opened is the one that's printed" with scenarios {
   scenarios.run(main, autostart: false, () => {
     picker = start_picker()
-    press(picker, "\t4\t\tbathtub\x1b[B\r", "101: floor 1, shower")
+    press(picker, "\t4\t\tbathtub{down}\r", "101: floor 1, shower")
     picker.type_text("\r")
     expect picker.wait_for_exit(1s) == 0
     expect picker.stdout() == """
@@ -50,7 +51,7 @@ test "connecting rooms are printed on a line each, even if the keys are typed ah
     with scenarios {
   scenarios.run(main, autostart: false, () => {
     picker = start_picker()
-    picker.type_text("tomorrow\tmon\t\x1b[C\r\r")
+    picker.type_text("tomorrow\tmon\t{right}\r\r")
     expect picker.wait_for_exit(1s) == 0
     expect picker.stdout() == """
       Room  Arrive      Depart      Nights
@@ -93,7 +94,7 @@ fn search_in_march(room_count: Int) -> HostProcess {
   picker = start_command("rooms.csv reservations.csv", has_piped_output: true, has_terminal: true)
 
   // The word that fits nothing shows when the last key has been read.
-  press(picker, "3 mar\t3\t{"\x1b[C".repeat(room_count - 1)}\tsauna", "No room has: sauna")
+  press(picker, "3 mar\t3\t{right.repeat(room_count - 1)}\tsauna", "No room has: sauna")
   picker
 }
 
@@ -117,15 +118,6 @@ fn route_of(nightly_rooms: [List<Text>]) -> Text {
   legs.map(leg => "{leg[0]} ({leg.size})").join(" > ")
 }
 
-// The Room column of the list of offers.
-fn listed_routes(picker: HostProcess) -> List<Text> {
-  shown = screen(picker)
-  framed = shown.lines().filter_map(line => line.strip_prefix("│"))
-  heading = framed.find_where(line => line.contains("Strands")) else return []
-  width = framed[heading].find_bytes("Lacks") else panic("there's a Lacks column")
-  framed[heading + 1..].map(line => copy line.first_bytes(width).trim()).filter(cell => cell != "")
-}
-
 test "from the files to the slip, the selected offer is printed, and overlaps no row"
     with scenarios {
   scenarios.run(main, autostart: false, () => {
@@ -137,7 +129,7 @@ test "from the files to the slip, the selected offer is printed, and overlaps no
       write_reservations(booked.map(held => held.row()))
       room_count = 1 + rng.below(2)
       picker = search_in_march(room_count)
-      routes = listed_routes(picker)
+      routes = screen(picker).routes()
       if routes.is_empty() {
         expect screen(picker).contains("Nothing to offer")
         picker.signal(:kill)
@@ -145,7 +137,7 @@ test "from the files to the slip, the selected offer is printed, and overlaps no
       }
 
       selected = rng.below(routes.size)
-      press(picker, "{"\x1b[B".repeat(selected)}\r", "Esc back")
+      press(picker, "{down.repeat(selected)}\r", "Esc back")
       expect screen(picker).contains(" {routes[selected]} ─")
       picker.type_text("\r")
       expect picker.wait_for_exit(1s) == 0
@@ -207,8 +199,8 @@ test "Esc quits without printing anything" with scenarios {
   scenarios.run(main, autostart: false, () => {
     picker = start_picker()
     press(picker, "\r", "Esc back")
-    press(picker, "\x1b", "Esc quit")
-    picker.type_text("\x1b")
+    press(picker, escape, "Esc quit")
+    picker.type_text(escape)
     expect picker.wait_for_exit(1s) == 1 and picker.stdout().is_empty()
   })
 }
@@ -272,7 +264,7 @@ fn refusal_from(picker: HostProcess) -> Text {
 
 test "there's no slip for a room that was booked while the picker was open" with scenarios {
   scenarios.run(main, autostart: false, () => {
-    picker = open_offer("\t3\t\x1b[C", "101+102")
+    picker = open_offer("\t3\t{right}", "101+102")
     write_reservations(["101,2027-01-09,2027-01-10", "102,2027-01-08,2027-01-12"])
     expect refusal_from(picker) == "room-picker: room 102 is now booked on 2027-01-08"
   })
@@ -280,12 +272,12 @@ test "there's no slip for a room that was booked while the picker was open" with
 
 test "there's no slip if the reservations can no longer be loaded" with scenarios {
   scenarios.run(main, autostart: false, () => {
-    first = open_offer("\t3\t\x1b[C", "101+102")
+    first = open_offer("\t3\t{right}", "101+102")
     scenarios.remove_file("reservations.csv")
     expect refusal_from(first) == `room-picker: "reservations.csv": no such file or folder`
 
     // The room list isn't read again.
-    second = open_offer("\t3\t\x1b[C", "101+102")
+    second = open_offer("\t3\t{right}", "101+102")
     write_file("rooms.csv", "{rooms_with_denials}\n999,9,,")
     write_reservations(["999,2027-02-01,2027-02-02"])
     expect refusal_from(second)
@@ -336,14 +328,14 @@ test "however the reservations change, the slip is the same, unless it has a nig
       write_reservations(booked.map(held => held.row()))
       room_count = 1 + rng.below(2)
       (first, second) = (search_in_march(room_count), search_in_march(room_count))
-      offer_count = listed_routes(first).size
+      offer_count = screen(first).routes().size
       if offer_count == 0 {
         first.signal(:kill)
         second.signal(:kill)
         continue
       }
 
-      opening = "{"\x1b[B".repeat(rng.below(offer_count))}\r"
+      opening = "{down.repeat(rng.below(offer_count))}\r"
       press(second, opening, "Esc back")
       first.type_text("{opening}\r")
       expect first.wait_for_exit(1s) == 0
@@ -374,7 +366,7 @@ test "quitting without a choice doesn't read the reservations again" with scenar
   scenarios.run(main, autostart: false, () => {
     picker = start_picker()
     scenarios.remove_file("reservations.csv")
-    picker.type_text("\x1b")
+    picker.type_text(escape)
     expect picker.wait_for_exit(1s) == 1 and picker.stderr().is_empty()
   })
 }
@@ -409,7 +401,7 @@ test "the slip has the nights that were added and taken off, and none typed afte
     with scenarios {
   scenarios.run(main, autostart: false, () => {
     picker = start_picker()
-    picker.type_text("\t2\t\x1b[C\r+++-\r+")
+    picker.type_text("\t2\t{right}\r+++-\r+")
     expect picker.wait_for_exit(1s) == 0
     expect picker.stdout() == """
       Room  Arrive      Depart      Nights

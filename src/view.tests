@@ -1,6 +1,4 @@
-// A Session runs the view with no terminal.
 import random
-import extra/tui { Frame }
 import ./hotels {
   empty_sample_hotel, loaded, rooms_with_denials, sample_hotel, sized_hotel, sized_rooms,
   small_hotel, tonight, unsized_hotel,
@@ -8,45 +6,19 @@ import ./hotels {
 import ./listings { listed, wishing }
 import ./nights { Span }
 import ./places { Place }
-import ./slip
-
-const up = "\x1b[A"
-const down = "\x1b[B"
-const escape = "\x1b"
-const left = "\x1b[D"
-const right = "\x1b[C"
-
-type Picker { desk: Desk, state: App, session: ui.Session }
-
-fn Picker.new(take desk: Desk, size: (Int, Int) = (80, 24)) -> Picker {
-  state = App(desk)
-  Picker { desk, state, session: ui.Session.new(size) }
-}
-
-fn Picker.press(edit self, keys: Str) -> Frame {
-  @session.send_keys(keys)
-  @session.render((edit provider) => with ui.View = edit provider { show(@desk, edit @state) })
-}
-
-// The screen's lines without borders, and with one space between words.
-fn lines_of(frame: Frame) -> List<Text> {
-  frame.text().lines().map(line => line.replace("│", " ").words().list().join(" "))
-}
-
-fn screen_after(keys: Str) -> Text {
-  var picker = Picker(small_hotel())
-  lines_of(picker.press(keys)).join("\n")
+import ./screens {
+  Picker, down, escape, keys_for, left, right, screen_after, screen_for, up, why_stopped,
 }
 
 test "it opens on the rooms that are free tonight" {
-  screen = screen_after("")
+  screen = screen_after(small_hotel(), "")
   expect screen.contains("Thu 7 Jan 2027 to Fri 8 Jan 2027, 1 night\n")
   expect screen.contains("5 free for the whole stay")
   expect screen.contains("Features\n103 fills 1 shower\n101 none shower\n")
 }
 
 test "the list follows the dates and the features as they're typed" {
-  screen = screen_after("\t4\t\tbath sauna")
+  screen = screen_after(small_hotel(), "\t4\t\tbath sauna")
   expect screen.contains("No room has: sauna. Looking for: bathtub.")
   expect screen.contains("""
     202 none bathtub, balcony
@@ -57,12 +29,12 @@ test "the list follows the dates and the features as they're typed" {
 }
 
 test "connecting rooms are listed in pairs" {
-  expect screen_after("\t4\t{right}")
+  expect screen_after(small_hotel(), "\t4\t{right}")
     .contains("201+202 none shower, bathtub, balcony\n101+102 1 night shower, bathtub\n")
 }
 
 test "stays with a room change are listed if nothing is free throughout" {
-  screen = screen_after("\t7")
+  screen = screen_after(small_hotel(), "\t7")
   expect screen.contains("Nothing is free throughout. 2 with 1 room change")
   expect screen.contains(
     "\n101 (6) > 201 (1) none shower\n102 (5) > 103 (2) none bathtub, shower\n"
@@ -70,41 +42,41 @@ test "stays with a room change are listed if nothing is free throughout" {
 }
 
 test "a stay with a room change says for how many nights it lacks a feature" {
-  expect screen_after("\t7\t\tbathtub").contains(
+  expect screen_after(small_hotel(), "\t7\t\tbathtub").contains(
     "\n102 (5) > 103 (2) bathtub (2) none bathtub, shower\n101 (6) > 202 (1) bathtub (6) none"
   )
 }
 
 test "it names the night that makes a stay impossible" {
-  expect screen_after("\t8\t{right}")
+  expect screen_after(small_hotel(), "\t8\t{right}")
     .contains("No two connecting rooms are free on the night of Tue 12 Jan 2027.")
 }
 
 test "it says why there's nothing in a hotel that's full, or has no connecting rooms" {
   var picker = Picker(loaded("room,floor\n1,1", ["1,2027-01-08,2027-01-09"]))
-  expect picker.press("\t3").text().contains("No room is free on the night of Fri 8 Jan 2027.")
-  expect picker.press("\t{right}").text().contains("The room list has no connecting rooms.")
+  expect picker.press("\t3").contains("No room is free on the night of Fri 8 Jan 2027.")
+  expect picker.press("\t{right}").contains("The room list has no connecting rooms.")
 }
 
 test "dates that can't be read leave no offers on the screen" {
-  screen = screen_after("soon")
+  screen = screen_after(small_hotel(), "soon")
   expect screen.contains("For Arrive, type a date") and not screen.contains("101")
 }
 
 test "a stay in the past is pointed out" {
-  expect screen_after("2027-01-06").contains("Begins in the past!")
+  expect screen_after(small_hotel(), "2027-01-06").contains("Begins in the past!")
 }
 
 test "the arrows move through the list, and typing goes back to its top" {
   var picker = Picker(small_hotel())
-  _ = picker.press("{down}{down}{down}{up}")
+  picker.press("{down}{down}{down}{up}")
   expect picker.state.selected == 2
-  _ = picker.press("\t2")
+  picker.press("\t2")
   expect picker.state.selected == 0
 }
 
 test "Enter opens the selected offer's calendar, from any field" {
-  screen = screen_after("\t4{"\t".repeat(each(0..6))}{down}{down}{down}\r")
+  screen = screen_after(small_hotel(), "\t4{"\t".repeat(each(0..6))}{down}{down}{down}\r")
   expect screen.contains("Strands: 1 night\n102: floor 1, bathtub\n")
   expect screen.contains("\n5 6 7 8 9 10 11 12 13 ")
   expect screen.contains("\n101 ░Okafor · · · · · · ░Sato░")
@@ -113,42 +85,42 @@ test "Enter opens the selected offer's calendar, from any field" {
 }
 
 test "Left and Right move the calendar by a night" {
-  expect screen_after("\r{right}{right}{right}{left}").contains("\n7 8 9 10 ")
+  expect screen_after(small_hotel(), "\r{right}{right}{right}{left}").contains("\n7 8 9 10 ")
 }
 
 test "a calendar opens at its stay, wherever the last one was left" {
   var picker = Picker(small_hotel())
-  first = picker.press("\r").text()
-  _ = picker.press("{right}{right}")
-  _ = picker.press(escape)
-  expect picker.press("\r").text() == first
+  first = picker.press("\r")
+  picker.press("{right}{right}")
+  picker.press(escape)
+  expect picker.press("\r") == first
 }
 
 test "the calendar marks a night that's stranded before the stay" {
-  screen = screen_after("tomorrow\t5\r")
+  screen = screen_after(small_hotel(), "tomorrow\t5\r")
   expect screen.contains("Strands: 1 night\n101: floor 1, shower\n")
   expect screen.contains("\n> 101 ░O… ! ███████████████████ ░Sato░")
 }
 
 test "Esc goes back to the search as it was left" {
   var picker = Picker(small_hotel())
-  before = picker.press("\t4{down}").text()
-  _ = picker.press("\rtyped")
-  expect picker.press(escape).text() == before and not picker.session.has_quit()
-  _ = picker.press("0")
+  before = picker.press("\t4{down}")
+  picker.press("\rtyped")
+  expect picker.press(escape) == before and not picker.session.has_quit()
+  picker.press("0")
   expect picker.state.form == Form { depart: "40" }
 }
 
 test "there's nothing to open if there are no offers" {
   var picker = Picker(small_hotel())
-  _ = picker.press(each("soon\r", "\t8\t{right}\r"))
+  picker.press(each("soon\r", "\t8\t{right}\r"))
   expect picker.state.opened is none
 }
 
 test "a screen of any size can be drawn" (columns: u8, rows: u8) {
   var picker = Picker(small_hotel(), (Int(columns), Int(rows)))
-  _ = picker.press("\t4\t\tbath")
-  _ = picker.press("\r")
+  picker.press("\t4\t\tbath")
+  picker.press("\r")
 }
 
 const some_keys = ["\t", "\t", "\r", "2", "7", "sat", "b", "\x7f", up, down, left, right, escape]
@@ -158,7 +130,7 @@ test "whatever is typed, what's chosen is the selected offer for the form on the
 ) {
   var picker = Picker(small_hotel())
   for choice in choices.first_items(60) {
-    _ = picker.press(some_keys[choice % some_keys.size])
+    picker.press(some_keys[choice % some_keys.size])
     if picker.session.has_quit() { break }
   }
 
@@ -178,31 +150,19 @@ const one_smoking_room = """
   202,2,bathtub,
   """
 
-const for_one_room = "\t\t\t"
-const for_two_rooms = "\t\t{right}\t"
-
-// How the features were understood, and then the offers.
-fn answer_to(keys: Str, desk: Desk = loaded(one_smoking_room)) -> List<Text> {
-  var picker = Picker(desk)
-  lines = lines_of(picker.press(keys))
-  heading = lines.find("Room Lacks Strands Features") else panic("there are offers")
-  [copy lines[heading - 2]] + lines[heading + 1..].filter(line => line.contains(" none "))
-}
-
 test "a smoking room comes last for a guest who asks for no smoking" {
-  typed = each("non-smoking", "no smoking", "NOT smok", "without smoking")
-  expect answer_to("{for_one_room}{typed}") == [
-    "Looking for: no smoking.",
-    "102 none bathtub",
-    "201 none shower",
-    "202 none bathtub",
-    "101 no smoking none smoking",
-  ]
+  features = each("non-smoking", "no smoking", "NOT smok", "without smoking")
+  screen = screen_for(loaded(one_smoking_room), Form { features })
+  expect screen.reading() == ["Looking for: no smoking."]
+  expect screen.list()
+    == ["102 none bathtub", "201 none shower", "202 none bathtub", "101 no smoking none smoking"]
 }
 
 test "any feature can be avoided" {
-  expect answer_to("{for_one_room}{each("no bathtub", "without a bathtub")}") == [
-    "Looking for: no bathtub.",
+  features = each("no bathtub", "without a bathtub")
+  screen = screen_for(loaded(one_smoking_room), Form { features })
+  expect screen.reading() == ["Looking for: no bathtub."]
+  expect screen.list() == [
     "101 none smoking",
     "201 none shower",
     "102 no bathtub none bathtub",
@@ -211,8 +171,9 @@ test "any feature can be avoided" {
 }
 
 test "only the next feature is avoided, and that weighs the same as another wish" {
-  expect answer_to("{for_one_room}no smoking bathtub") == [
-    "Looking for: no smoking, bathtub.",
+  screen = screen_for(loaded(one_smoking_room), Form { features: "no smoking bathtub" })
+  expect screen.reading() == ["Looking for: no smoking, bathtub."]
+  expect screen.list() == [
     "102 none bathtub",
     "202 none bathtub",
     "201 bathtub none shower",
@@ -221,16 +182,17 @@ test "only the next feature is avoided, and that weighs the same as another wish
 }
 
 test "connecting rooms both have to be without what's avoided" {
-  expect answer_to("{for_two_rooms}no smoking") == [
-    "Looking for: no smoking.",
-    "201+202 none shower, bathtub",
-    "101+102 no smoking none smoking, bathtub",
-  ]
+  form = Form { arrangement: :connecting, features: "no smoking" }
+  screen = screen_for(loaded(one_smoking_room), form)
+  expect screen.reading() == ["Looking for: no smoking."]
+  expect screen.list()
+    == ["201+202 none shower, bathtub", "101+102 no smoking none smoking, bathtub"]
 }
 
 test "avoiding what no room has is reported and ignored" {
-  expect answer_to("{for_one_room}no sauna, bathtub") == [
-    "No room has: sauna. Looking for: bathtub.",
+  screen = screen_for(loaded(one_smoking_room), Form { features: "no sauna, bathtub" })
+  expect screen.reading() == ["No room has: sauna. Looking for: bathtub."]
+  expect screen.list() == [
     "102 none bathtub",
     "202 none bathtub",
     "101 bathtub none smoking",
@@ -240,68 +202,74 @@ test "avoiding what no room has is reported and ignored" {
 
 test "the room list's own name for being without a feature is used" {
   desk = loaded(one_smoking_room.replace("102,1,bathtub", "102,1,non-smoking"))
-  typed = each("no smoking", "non-smoking")
-  expect answer_to("{for_one_room}{typed}", desk) == [
-    "Looking for: non smoking.",
+  features = each("no smoking", "non-smoking")
+  singles = screen_for(desk, Form { features })
+  expect singles.reading() == ["Looking for: non smoking."]
+  expect singles.list() == [
     "102 none non-smoking",
     "101 non smoking none smoking",
     "201 non smoking none shower",
     "202 non smoking none bathtub",
   ]
 
-  expect answer_to("{for_two_rooms}{typed}", desk) == [
-    "Looking for: non smoking.",
-    "101+102 non smoking none smoking, non-smoking",
-    "201+202 non smoking none shower, bathtub",
-  ]
+  pairs = screen_for(desk, Form { arrangement: :connecting, features })
+  expect pairs.reading() == ["Looking for: non smoking."]
+  expect pairs.list()
+    == ["101+102 non smoking none smoking, non-smoking", "201+202 non smoking none shower, bathtub"]
 }
 
 test "a stay with a room change says for how many nights it has what's avoided" {
   rooms = one_smoking_room.lines()[..3].join("\n")
   desk = loaded(rooms, ["102,2027-01-07,2027-01-08", "101,2027-01-10,2027-01-11"])
-  expect answer_to("\t4\t\tno smoking", desk)
-    == ["Looking for: no smoking.", "101 (1) > 102 (3) no smoking (1) none smoking, bathtub"]
+  screen = screen_for(desk, Form { depart: "4", features: "no smoking" })
+  expect screen.reading() == ["Looking for: no smoking."]
+  expect screen.list() == ["101 (1) > 102 (3) no smoking (1) none smoking, bathtub"]
 }
 
 test "a smoking room comes last even if the room list has brackets or a slash" {
   (clean, smoky) =
     each(("king (non-smoking)", "king (smoking)"), ("king/non-smoking", "king/smoking"))
-  desk = listed(["{clean}", "{smoky}"])
-  expect answer_to("{for_one_room}no smoking", desk)[1] == "101 none {clean}"
+  expect screen_for(listed(["{clean}", "{smoky}"]), Form { features: "no smoking" }).list()[0]
+    == "101 none {clean}"
 }
 
 test "a smoking room comes last even if the search has brackets, a slash or a period" {
-  typed = each("(non-smoking room)", "sauna/non-smoking", "no smoking.")
-  expect answer_to("{for_one_room}{typed}")[4] == "101 no smoking none smoking"
+  features = each("(non-smoking room)", "sauna/non-smoking", "no smoking.")
+  expect screen_for(loaded(one_smoking_room), Form { features }).list()[3]
+    == "101 no smoking none smoking"
 }
 
 const beds_by_rule: List<Text> = ["smoking king", "non-smoking king", "non-smoking twin"]
 
 test "a smoking room comes last if the names of room types begin with non-smoking" {
-  expect answer_to("{for_one_room}non-smoking", listed(beds_by_rule))[1..3]
+  expect screen_for(listed(beds_by_rule), Form { features: "non-smoking" }).list()[..2]
     == ["102 none non-smoking king", "103 none non-smoking twin"]
 }
 
 test "a non-smoking king doesn't come first for a guest who asks for no king" {
-  expect answer_to("{for_one_room}no king", listed(beds_by_rule))[1] == "103 none non-smoking twin"
+  expect screen_for(listed(beds_by_rule), Form { features: "no king" }).list()[0]
+    == "103 none non-smoking twin"
 }
 
 test "features that are on separate lines of a cell are separate features" {
   desk = loaded("room,floor,features\n101,1,\"king\nbathtub\"\n102,1,bathtub\n103,1,shower")
-  expect answer_to("{for_one_room}no bathtub", desk)[1..]
+  expect screen_for(desk, Form { features: "no bathtub" }).list()
     == ["103 none shower", "101 no bathtub none king, bathtub", "102 no bathtub none bathtub"]
 }
 
 test "a room that's listed as not accessible lacks being accessible" {
-  expect answer_to("{for_one_room}accessible", loaded(rooms_with_denials)) == [
-    "Looking for: wheelchair accessible.",
+  desk = loaded(rooms_with_denials)
+  asking = screen_for(desk, Form { features: "accessible" })
+  expect asking.reading() == ["Looking for: wheelchair accessible."]
+  expect asking.list() == [
     "102 none wheelchair accessible, non-smoking king",
     "101 wheelchair accessible none not accessible, smoking king",
     "103 wheelchair accessible none non-smoking twin",
   ]
 
-  expect answer_to("{for_one_room}not accessible", loaded(rooms_with_denials)) == [
-    "Looking for: not accessible.",
+  avoiding = screen_for(desk, Form { features: "not accessible" })
+  expect avoiding.reading() == ["Looking for: not accessible."]
+  expect avoiding.list() == [
     "101 none not accessible, smoking king",
     "102 not accessible none wheelchair accessible, non-smoking king",
     "103 not accessible none non-smoking twin",
@@ -317,28 +285,29 @@ test "a non-smoking king is a king" {
 test "a word that's only listed as denied is reported and ignored" {
   desk = listed(["without balcony", "king non-smoking", "shower no bathtub"])
   typed = each("balcony", "smoking", "bathtub")
-  expect answer_to("{for_one_room}{typed}", desk)[0] == "No room has: {typed}."
+  expect screen_for(desk, Form { features: typed }).reading() == ["No room has: {typed}."]
   expect wishing(desk, typed) == "101 102 103"
   expect wishing(desk, "shower") == "103 101* 102*"
 }
 
 test "a day and month that are nearly a year away are pointed out" {
-  expect screen_after(each("6 jan", "4 dec", "10 jan\t9 jan")).contains("Check the year!")
+  expect screen_after(small_hotel(), each("6 jan", "4 dec", "10 jan\t9 jan"))
+    .contains("Check the year!")
 }
 
 test "nearer dates, and dates that have their year, aren't pointed out" {
-  screen = screen_after(each("3 dec", "2028-01-06", "2028-03-01\t5 mar"))
+  screen = screen_after(small_hotel(), each("3 dec", "2028-01-06", "2028-03-01\t5 mar"))
   expect screen.contains("free for the whole stay") and not screen.contains("Check")
 }
 
 test "a long stay isn't pointed out if it ends after a number of nights, or tomorrow" {
-  screen = screen_after(each("\t400", "2025-01-07\ttomorrow"))
+  screen = screen_after(small_hotel(), each("\t400", "2025-01-07\ttomorrow"))
   expect screen.contains(" nights") and not screen.contains("Check")
 }
 
 test "an offer can still be chosen when its year is pointed out" {
   var picker = Picker(small_hotel())
-  _ = picker.press("6 jan\r\r")
+  picker.press("6 jan\r\r")
   expect picker.state.chosen is some(offer)
     and "{dates.date_of(offer.legs[0].span.from)}" == "2028-01-06"
 }
@@ -363,52 +332,43 @@ test "the year is pointed out just when one that wasn't typed is over 330 days o
   to = Night(from + length)
   arrive = date_patterns[rng.below(3)]
   depart = if rng.below(4) == 0 { "{length}" } else { copy date_patterns[rng.below(3)] }
-  screen = picker.press("{dates.format(arrive, from)}\t{dates.format(depart, to)}").text()
+  screen = picker.press("{dates.format(arrive, from)}\t{dates.format(depart, to)}")
   expect screen.contains(dates.describe(Span { from, to }))
   is_due =
     (without_a_year.has(arrive) and wait > 330) or (without_a_year.has(depart) and length > 330)
   expect screen.count("Check the year!") == Int(is_due)
 }
 
-// The rows between the form and the list.
-fn summary_rows(frame: Frame) -> List<Text> {
-  lines = lines_of(frame)
-  form_end = lines.find_where(line => line.starts_with("╰")) else panic("there's a form")
-  list = lines.find_last_where(line => line.starts_with("╭")) else panic("there's a list")
-  copy lines[form_end + 1..list]
-}
-
 test "a long line of wishes can be read in full, with every offer below it" {
-  var picker = Picker(sample_hotel())
-  frame = picker.press(
-    "{for_one_room}king, bathtub, sea view, balcony, high floor, garden view, no big shower"
-  )
-
-  expect summary_rows(frame)[1..] == [
+  features = "king, bathtub, sea view, balcony, high floor, garden view, no big shower"
+  screen = screen_for(sample_hotel(), Form { features })
+  expect screen.reading() == [
     "No room has: big. Looking for: king, bathtub, sea view, balcony, high floor,",
     "garden view, shower.",
   ]
 
-  offers = lines_of(frame).filter(line => line.cut(' ').0.to_int() is not none)
-  expect offers.size == 9 and offers[0].starts_with("401 ")
+  expect screen.routes().size == 9 and screen.routes()[0] == "401"
 }
 
 test "both warnings about the dates can be read" {
-  var picker = Picker(small_hotel())
-  expect summary_rows(picker.press("2027-01-05\t4 jan"))
+  expect screen_after(small_hotel(), "2027-01-05\t4 jan").summary()
     == ["Tue 5 Jan 2027 to Tue 4 Jan 2028, 364 nights Begins in the past!", "Check the year!", ""]
 }
 
 const some_wishes = ["king", "bathtub", "view", "no twin", "high floor", "sauna", "floor 2", "acc"]
 const some_dates = ["\t", "2027-01-05\t", "6 jan\t", "2027-01-05\t4 jan"]
 
-// The rows about the dates, and those about the wishes.
-fn summary_at(columns: Int, keys: Str) -> (List<Text>, List<Text>) {
-  var picker = Picker(empty_sample_hotel(), (columns, 24))
-  rows = summary_rows(picker.press(keys))
-  wishes = rows.find_where(row => row.starts_with("No room") or row.starts_with("Looking"))
-    else panic("the wishes are shown")
-  (copy rows[..wishes], copy rows[wishes..])
+// Each line of the summary on a very wide screen is wrapped on a narrower one.
+fn expect_wrapped_summary(keys: Str, columns: Int) {
+  desk = empty_sample_hotel()
+  lines = screen_after(desk, keys, 250).summary()
+  var rows = screen_after(desk, keys, columns).summary()
+  for line in reverse lines[1..] {
+    start = rows.find_where(row => row.starts_with(line.first_bytes(7))) else panic("it's shown")
+    expect_wrapped(rows.split_off(start), line, columns)
+  }
+
+  expect_wrapped(rows, lines[0], columns)
 }
 
 fn expect_wrapped(rows: [Text], line: Str, columns: Int) {
@@ -428,169 +388,132 @@ test "at any width, each line about the search is whole, or else is cut off afte
   var rng = random.new(seed)
   typed = List.filled_by(1 + rng.below(12), _ => some_wishes[rng.below(some_wishes.size)])
   keys = "{some_dates[rng.below(some_dates.size)]}\t\t{typed.join(",")}"
-  ([dates_line], [wishes_line]) = summary_at(250, keys) else panic("each fits on one row")
-  columns = 16 + rng.below(80)
-  (dates_rows, wishes_rows) = summary_at(columns, keys)
-  expect_wrapped(dates_rows, dates_line, columns)
-  expect_wrapped(wishes_rows, wishes_line, columns)
+  expect screen_after(empty_sample_hotel(), keys, 250).summary().size == 2
+  expect_wrapped_summary(keys, 16 + rng.below(80))
 }
 
 test "an opened offer says how many each room sleeps" {
-  var picker = Picker(sized_hotel())
-  lines = lines_of(picker.press("{for_two_rooms}\r"))
+  lines = screen_after(sized_hotel(), "\t\t{right}\r").lines
   expect lines.has("101: floor 1, sleeps 2, accessible, shower")
   expect lines.has("102: floor 1, sleeps 3, bathtub, smoking")
 }
 
-// The keys that fill in a form.
-fn keys_for(form: Form) -> Text {
-  rooms = right.repeat(Int(form.arrangement))
-  "{form.arrive}\t{form.depart}\t{rooms}\t{form.features}\t{form.must_have}\t{form.guests}"
-}
-
-// What's shown for a search. `body` has the Room column, or else why there are no offers.
-data Shown { summary: List<Text>, title: Text, body: List<Text> }
-
-fn shown_for(form: Form, desk: Desk = sized_hotel()) -> Shown {
-  var picker = Picker(desk)
-  frame = picker.press(keys_for(form))
-  screen = frame.text()
-  lines = screen.lines()
-  top = lines.find_last_where(line => line.starts_with("╭")) else panic("there's a list")
-  var rows = lines[top..].filter_map(line => line.strip_prefix("│")?.strip_suffix("│"))
-  if rows[0].find_bytes("Lacks") is some(width) {
-    rows = rows[1..].map(row => row.first_bytes(width))
-  }
-
-  Shown {
-    summary: summary_rows(frame)[1..],
-    title: lines[top].replace("╭", "").replace("─", "").replace("╮", "").trim(),
-    body: rows.map(row => copy row.trim()).filter(row => row != ""),
-  }
-}
-
 test "a must-have is worth a room change, and a wish isn't" {
   desk = each(sized_hotel(), unsized_hotel())
-  expect shown_for(Form { depart: "4", features: "accessible" }, desk) == Shown {
-    summary: ["Looking for: accessible."],
-    title: "4 free for the whole stay",
-    body: ["102", "104", "201", "202"],
-  }
+  wished = screen_for(desk, Form { depart: "4", features: "accessible" })
+  expect wished.reading() == ["Looking for: accessible."]
+  expect wished.title() == "4 free for the whole stay"
+  expect wished.routes() == ["102", "104", "201", "202"]
+  expect wished.list().all(row => row.contains(" accessible none "))
 
-  expect answer_to("\t4\t\taccessible", desk)[1..].all(row => row.contains(" accessible none "))
-  expect shown_for(Form { depart: "4", must_have: "accessible" }, desk) == Shown {
-    summary: ["Must have: accessible.", "", "Without the must-haves: 0 room changes."],
-    title: "Nothing suitable is free throughout. 1 with 1 room change",
-    body: ["101 (2) > 103 (2)"],
-  }
+  required = screen_for(desk, Form { depart: "4", must_have: "accessible" })
+  expect required.reading()
+    == ["Must have: accessible.", "", "Without the must-haves: 0 room changes."]
+  expect required.title() == "Nothing suitable is free throughout. 1 with 1 room change"
+  expect required.routes() == ["101 (2) > 103 (2)"]
 }
 
 test "every must-have is required, even with an or between them" {
   form = Form { arrive: "2027-01-14", must_have: "accessible or bathtub" }
-  expect shown_for(form).body == ["103"]
-  expect shown_for(Form { ..form, must_have: "shower or bathtub" }).body == ["No room is suitable."]
+  expect screen_for(sized_hotel(), form).routes() == ["103"]
+  expect screen_for(sized_hotel(), Form { ..form, must_have: "shower or bathtub" }).list()
+    == ["No room is suitable."]
 }
 
 test "a Must have that names nothing is as good as blank" {
-  expect shown_for(Form { must_have: each(" ", ", the") }) == shown_for(Form {})
+  expect screen_for(sized_hotel(), Form { must_have: each(" ", ", the") }).below_form()
+    == screen_for(sized_hotel(), Form {}).below_form()
 }
 
 test "it says whether no pair is suitable, or on which night none is free" {
   form = Form { depart: "4", arrangement: :connecting, must_have: "smoking" }
-  expect shown_for(form).body
+  expect screen_for(sized_hotel(), form).list()
     == ["No suitable connecting rooms are free on the night of Sat 9 Jan 2027."]
-  expect shown_for(Form { ..form, must_have: "floor 2" }).body
+  expect screen_for(sized_hotel(), Form { ..form, must_have: "floor 2" }).list()
     == ["No two connecting rooms are suitable."]
-  expect shown_for(form, loaded(sized_rooms.replace(",102", ",").replace(",104", ","))).body
-    == ["The room list has no connecting rooms."]
-}
-
-// All that's said between the form and the keys, after Enter has opened nothing.
-fn why_stopped(form: Form, desk: Desk = sized_hotel()) -> List<Text> {
-  var picker = Picker(desk)
-  lines = lines_of(picker.press("{keys_for(form)}\r"))
-  expect picker.state.opened is none
-  form_end = lines.find_where(line => line.starts_with("╰")) else panic("there's a form")
-  lines[form_end + 1..lines.size - 1].filter(line => line != "")
+  no_doors = loaded(sized_rooms.replace(",102", ",").replace(",104", ","))
+  expect screen_for(no_doors, form).list() == ["The room list has no connecting rooms."]
 }
 
 test "a must-have that fits nothing stops the search" {
-  expect why_stopped(Form { must_have: "bathtub, jacuzzi, floor 9" })
-    == ["Can't require: jacuzzi, 9."]
-  expect why_stopped(Form { must_have: "no big bathtub" }) == ["Can't require: big."]
-  expect why_stopped(Form { depart: "0", must_have: "jacuzzi" })
-    == ["The stay has to be at least one night."]
+  desk = sized_hotel()
+  expect why_stopped(desk, Form { must_have: "bathtub, jacuzzi, floor 9" })
+    == "Can't require: jacuzzi, 9."
+  expect why_stopped(desk, Form { must_have: "no big bathtub" }) == "Can't require: big."
+  expect why_stopped(desk, Form { depart: "0", must_have: "jacuzzi" })
+    == "The stay has to be at least one night."
 }
 
 test "rooms that are too small are left out, and of the rest, those that fit best come first" {
-  form = Form { depart: "2" }
-  expect shown_for(Form { ..form, guests: each("", " ") }).body
+  (desk, form) = (sized_hotel(), Form { depart: "2" })
+  expect screen_for(desk, Form { ..form, guests: each("", " ") }).routes()
     == ["101", "102", "104", "201", "202"]
-  expect shown_for(Form { ..form, guests: "2" }).body == ["101", "104", "202", "102", "201"]
-  expect shown_for(Form { ..form, guests: each("3", " 03 ") }) == Shown {
-    summary: ["Guests: 3.", ""],
-    title: "2 free for the whole stay",
-    body: ["102", "201"],
-  }
+  expect screen_for(desk, Form { ..form, guests: "2" }).routes()
+    == ["101", "104", "202", "102", "201"]
+  three = screen_for(desk, Form { ..form, guests: each("3", " 03 ") })
+  expect three.reading() == ["Guests: 3.", ""]
+  expect three.title() == "2 free for the whole stay"
+  expect three.routes() == ["102", "201"]
 }
 
 test "a wish or a stranded night counts before a spare place" {
   form = Form { depart: "2", guests: "2" }
-  expect shown_for(Form { ..form, features: "smoking" }).body == ["102", "101", "104", "202", "201"]
-  expect shown_for(form, sized_hotel(["104,2027-01-10,2027-01-11"])).body
+  expect screen_for(sized_hotel(), Form { ..form, features: "smoking" }).routes()
+    == ["102", "101", "104", "202", "201"]
+  expect screen_for(sized_hotel(["104,2027-01-10,2027-01-11"]), form).routes()
     == ["101", "202", "102", "201", "104"]
 }
 
 test "two connecting rooms share their places and their features, and both avoid what's ruled out" {
+  desk = sized_hotel()
   form = Form { arrive: "2027-01-14", arrangement: :connecting, guests: "5" }
-  expect shown_for(Form { ..form, must_have: each("", "accessible, bathtub") }).body
+  expect screen_for(desk, Form { ..form, must_have: each("", "accessible, bathtub") }).routes()
     == ["101+102", "103+104"]
-  expect shown_for(Form { ..form, must_have: "no smoking" }) == Shown {
-    summary: ["Must have: no smoking. Guests: 5.", ""],
-    title: "1 free for the whole stay",
-    body: ["103+104"],
-  }
+  smokeless = screen_for(desk, Form { ..form, must_have: "no smoking" })
+  expect smokeless.reading() == ["Must have: no smoking. Guests: 5.", ""]
+  expect smokeless.title() == "1 free for the whole stay"
+  expect smokeless.routes() == ["103+104"]
 
-  expect shown_for(Form { ..form, guests: "6" }).body == ["103+104"]
-  expect shown_for(Form { ..form, guests: "7" }).body == ["No two connecting rooms are suitable."]
+  expect screen_for(desk, Form { ..form, guests: "6" }).routes() == ["103+104"]
+  expect screen_for(desk, Form { ..form, guests: "7" }).list()
+    == ["No two connecting rooms are suitable."]
 }
 
 test "it says whether no room is suitable, or on which night none is free" {
   form = Form { depart: "4", must_have: "accessible" }
-  expect shown_for(Form { ..form, guests: "3" }) == Shown {
-    summary: ["Must have: accessible. Guests: 3.", "", "Without the must-haves: 0 room changes."],
-    title: "Nothing to offer",
-    body: ["No suitable room is free on the night of Thu 7 Jan 2027."],
-  }
+  three = screen_for(sized_hotel(), Form { ..form, guests: "3" })
+  expect three.reading()
+    == ["Must have: accessible. Guests: 3.", "", "Without the must-haves: 0 room changes."]
+  expect three.title() == "Nothing to offer"
+  expect three.list() == ["No suitable room is free on the night of Thu 7 Jan 2027."]
 
-  expect shown_for(Form { ..form, guests: "5" }) == Shown {
-    summary: ["Must have: accessible. Guests: 5.", ""],
-    title: "Nothing to offer",
-    body: ["No room is suitable."],
-  }
+  five = screen_for(sized_hotel(), Form { ..form, guests: "5" })
+  expect five.reading() == ["Must have: accessible. Guests: 5.", ""]
+  expect five.title() == "Nothing to offer"
+  expect five.list() == ["No room is suitable."]
 }
 
 test "a move is made early if that saves spare places" {
   rooms = "room,floor,sleeps,features,connects\n201,2,4,bathtub,\n202,2,2,bathtub,"
   desk = loaded(rooms, ["201,2027-01-10,2027-01-11", "202,2027-01-07,2027-01-08"])
-  expect shown_for(Form { depart: "4" }, desk).body == ["201 (3) > 202 (1)"]
-  expect shown_for(Form { depart: "4", guests: "2" }, desk) == Shown {
-    summary: ["Guests: 2.", ""],
-    title: "Nothing suitable is free throughout. 1 with 1 room change",
-    body: ["201 (1) > 202 (3)"],
-  }
+  expect screen_for(desk, Form { depart: "4" }).routes() == ["201 (3) > 202 (1)"]
+  screen = screen_for(desk, Form { depart: "4", guests: "2" })
+  expect screen.reading() == ["Guests: 2.", ""]
+  expect screen.title() == "Nothing suitable is free throughout. 1 with 1 room change"
+  expect screen.routes() == ["201 (1) > 202 (3)"]
 }
 
 test "guests that can't be counted stop the search, unless an earlier field does" {
   guests = each("0", "100", "two", "-1", "+2", "2.0", "2 2", "18446744073709551618")
-  expect why_stopped(Form { guests }, each(sized_hotel(), unsized_hotel()))
-    == ["Guests is a number from 1 to 99."]
-  expect why_stopped(Form { must_have: "jacuzzi", guests }) == ["Can't require: jacuzzi."]
+  expect why_stopped(each(sized_hotel(), unsized_hotel()), Form { guests })
+    == "Guests is a number from 1 to 99."
+  expect why_stopped(sized_hotel(), Form { must_have: "jacuzzi", guests })
+    == "Can't require: jacuzzi."
 }
 
 test "guests stop the search if the room list doesn't say how many each room sleeps" {
-  expect why_stopped(Form { guests: "2" }, unsized_hotel())
-    == ["The room list doesn't say how many each room sleeps."]
+  expect why_stopped(unsized_hotel(), Form { guests: "2" })
+    == "The room list doesn't say how many each room sleeps."
 }
 
 test "at any width, the must-haves and guests are whole, or else are cut off after three rows" (
@@ -600,19 +523,18 @@ test "at any width, the must-haves and guests are whole, or else are cut off aft
   known = some_wishes[..].filter(wish => wish != "sauna")
   typed = List.filled_by(1 + rng.below(12), _ => known[rng.below(known.size)])
   keys = keys_for(Form { features: "king", must_have: typed.join(","), guests: "99" })
-  ([_, line], _) = summary_at(250, keys) else panic("each fits on one row")
-  columns = 16 + rng.below(80)
-  (rows, _) = summary_at(columns, keys)
-  first = rows.find_where(row => row.starts_with("Must have")) else panic("they're shown")
-  expect line.ends_with(". Guests: 99.")
-  expect_wrapped(rows[first..], line, columns)
+  [_, line, _] =
+    screen_after(empty_sample_hotel(), keys, 250).summary() else panic("each fits on one row")
+  expect line.starts_with("Must have: ") and line.ends_with(". Guests: 99.")
+  expect_wrapped_summary(keys, 16 + rng.below(80))
 }
 
 test "the room changes without the must-haves are those for the same guests, if they're fewer" {
   desk = sized_hotel(["102,2027-01-07,2027-01-08", "201,2027-01-10,2027-01-11"])
-  expect shown_for(Form { depart: "4", must_have: "accessible", guests: "3" }, desk).summary
+  form = Form { depart: "4", guests: "3" }
+  expect screen_for(desk, Form { ..form, must_have: "accessible" }).reading()
     == ["Must have: accessible. Guests: 3.", "", "Without the must-haves: 1 room change."]
-  expect shown_for(Form { depart: "4", must_have: "bathtub", guests: "3" }, desk).summary
+  expect screen_for(desk, Form { ..form, must_have: "bathtub" }).reading()
     == ["Must have: bathtub. Guests: 3.", ""]
 }
 
@@ -634,33 +556,18 @@ fn opened_on(
   booked: [Text] = two_bookings,
 ) -> Picker {
   var picker = Picker(loaded(rooms, booked))
-  _ = picker.press(keys)
-  row = picker.routes().find(route) else panic("{route} is offered")
-  expect picker.press("{down.repeat(row)}\r").text().contains(" {route} ─")
+  row = picker.press(keys).routes().find(route) else panic("{route} is offered")
+  expect picker.press("{down.repeat(row)}\r").contains(" {route} ─")
   picker
-}
-
-fn Picker.routes(self) -> List<Text> {
-  :found(results) = @state.outcome else panic("the form is valid")
-  results.offers.map(offer => wording.route(@desk.hotel, offer))
-}
-
-fn Picker.screen(edit self, keys: Str = "") -> Text { lines_of(@press(keys)).join("\n") }
-
-// Presses Enter, and returns the lines of the slip.
-fn Picker.choose(edit self) -> List<Text> {
-  _ = @press("\r")
-  offer = @state.chosen else panic("an offer was open")
-  slip.lines(@desk.hotel, offer.legs).map(cells => cells.join(" "))
 }
 
 test "+ adds a night, and the stranded nights follow" {
   var picker = opened_on("101", "\t2")
-  expect picker.screen().contains("Strands: none\n")
-  three = picker.screen("+")
+  expect picker.press("").contains("Strands: none\n")
+  three = picker.press("+")
   expect three.contains("Thu 7 Jan 2027 to Sun 10 Jan 2027, 3 nights\nStrands: 1 night\n")
   expect three.contains("\n5 6 7 8 9 10 ") and three.contains("\n> 101 · · ███████████ ! ░")
-  four = picker.screen("+")
+  four = picker.press("+")
   expect four.contains(", 4 nights\nStrands: none\n")
   expect four.contains("\n> 101 · · ███████████████ ░")
   expect picker.choose() == ["101 2027-01-07 2027-01-11 4"]
@@ -668,43 +575,43 @@ test "+ adds a night, and the stranded nights follow" {
 
 test "after +, Depart is a number of nights, and Esc goes to the top of the new list" {
   var picker = opened_on("101", "\tsat")
-  _ = picker.press("+")
-  list = picker.screen(escape)
+  picker.press("+")
+  list = picker.press(escape)
   expect list.contains("\nDepart 3\n")
   expect list.contains("\n102 none bathtub\n104 none shower\n101 1 night shower\n")
-  expect picker.screen("\r").contains(" 102 ─")
+  expect picker.press("\r").contains(" 102 ─")
 }
 
 test "after Esc, the first offer is selected whichever was opened, and Depart can be typed in" {
   var picker = opened_on("104", "\t2")
-  _ = picker.press(each("+", "-", "+-"))
-  _ = picker.press(escape)
+  picker.press(each("+", "-", "+-"))
+  picker.press(escape)
   expect picker.state.selected == 0
   depart = copy picker.state.form.depart
-  _ = picker.press("0")
+  picker.press("0")
   expect picker.state.form == Form { depart: "{depart}0" }
 }
 
 test "- takes a night off, unless it's the only one" {
   var picker = opened_on("104", "\t2")
   one_night = "Thu 7 Jan 2027 to Fri 8 Jan 2027, 1 night\n"
-  expect picker.screen("-").contains(one_night)
-  refused = picker.screen("-")
+  expect picker.press("-").contains(one_night)
+  refused = picker.press("-")
   expect refused.contains("\nCan't take off a night.\n") and refused.contains(one_night)
-  expect not picker.screen("+").contains("Can't")
+  expect not picker.press("+").contains("Can't")
   expect picker.choose() == ["104 2027-01-07 2027-01-09 2"]
 }
 
 test "a key that's refused leaves a blank Depart blank" {
   var picker = opened_on("101", "")
-  _ = picker.press("-")
-  _ = picker.press(escape)
+  picker.press("-")
+  picker.press(escape)
   expect picker.state.form == Form {} and picker.state.opened is none
 }
 
 test "+ adds a night in both connecting rooms" {
   var picker = opened_on("101+102", "\t2\t{right}")
-  expect picker.screen("+").contains("Strands: 1 night\n")
+  expect picker.press("+").contains("Strands: 1 night\n")
   expect picker.choose() == ["101 2027-01-07 2027-01-10 3", "102 2027-01-07 2027-01-10 3"]
 }
 
@@ -713,10 +620,10 @@ const forced_move: List<Text> = ["101,2027-01-09,2027-01-16", "102,2027-01-07,20
 test "the last room gains and loses nights, and its room change goes with the last of them" {
   rooms = four_rooms.lines()[..3].join("\n")
   var picker = opened_on("101 (2) > 102 (2)", "\t4\t\tshower", rooms, forced_move)
-  expect picker.screen().contains("Lacks: shower (2)\n")
-  longer = picker.screen("+")
+  expect picker.press("").contains("Lacks: shower (2)\n")
+  longer = picker.press("+")
   expect longer.contains(" 101 (2) > 102 (3) ─") and longer.contains("Lacks: shower (3)\n")
-  shorter = picker.screen("---")
+  shorter = picker.press("---")
   expect shorter.contains(" 101 ─") and shorter.contains("101: floor 1")
   expect not shorter.contains("Lacks") and not shorter.contains("102: ")
   expect picker.choose() == ["101 2027-01-07 2027-01-09 2"]
@@ -724,61 +631,61 @@ test "the last room gains and loses nights, and its room change goes with the la
 
 test "the other fields keep their text, and + and - are ordinary characters in them" {
   var picker = opened_on("101", "2027-01-20\t3\t\t+sh-\t Floor 1")
-  expect picker.screen().contains("Wed 20 Jan 2027 to Sat 23 Jan 2027, 3 nights")
-  expect picker.screen("+").contains("Wed 20 Jan 2027 to Sun 24 Jan 2027, 4 nights")
-  expect picker.screen(escape).contains("\nArrive 2027-01-20\nDepart 4\n")
+  expect picker.press("").contains("Wed 20 Jan 2027 to Sat 23 Jan 2027, 3 nights")
+  expect picker.press("+").contains("Wed 20 Jan 2027 to Sun 24 Jan 2027, 4 nights")
+  expect picker.press(escape).contains("\nArrive 2027-01-20\nDepart 4\n")
   expect picker.state.form
     == Form { arrive: "2027-01-20", depart: "4", features: "+sh-", must_have: " Floor 1" }
 }
 
 // The key changes nothing but one line, and Esc then goes back to the search as it was left.
-fn Picker.expect_refusal(edit self, key: Str, message: Str) {
-  before = copy @state
-  expect lines_of(@press(key)).has(message)
-  expect @state.form == before.form and @state.opened == before.opened
-  expect not @screen(escape).contains("Can't") and @state.selected == before.selected
+fn expect_refusal(edit picker: Picker, key: Str, message: Str) {
+  before = copy picker.state
+  expect picker.press(key).lines.has(message)
+  expect picker.state.form == before.form and picker.state.opened == before.opened
+  expect not picker.press(escape).contains("Can't") and picker.state.selected == before.selected
 }
 
 test "+ is refused if someone else has the room, or one of the pair, on the new night" {
   (route, keys) = each(("101", "\tmon"), ("101+102", "\tmon\t{right}"))
   var picker = opened_on(route, keys)
-  picker.expect_refusal("+", "Can't add a night.")
+  expect_refusal(edit picker, "+", "Can't add a night.")
   var pair = opened_on("103+104", "sat\t\t{right}", booked: ["104,2027-01-10,2027-01-11"])
-  pair.expect_refusal("+", "Can't add a night.")
+  expect_refusal(edit pair, "+", "Can't add a night.")
 }
 
 test "+ is refused if the stay would end after the last date" {
   var picker = opened_on("102", "9999-12-29")
-  expect picker.screen("+").contains("to Fri 31 Dec 9999, 2 nights")
-  picker.expect_refusal("+", "Can't add a night.")
+  expect picker.press("+").contains("to Fri 31 Dec 9999, 2 nights")
+  expect_refusal(edit picker, "+", "Can't add a night.")
 }
 
 test "- is refused if it would leave a room change that the shorter stay doesn't need" {
   booked = forced_move + ["103,2027-01-10,2027-01-16", "104,2027-01-07,2027-01-16"]
   var picker = opened_on("101 (2) > 102 (2)", "\tmon", booked: booked)
-  picker.expect_refusal("-", "Can't take off a night.")
+  expect_refusal(edit picker, "-", "Can't take off a night.")
 
   // A room that the party can't use is no reason to refuse.
   rooms = four_rooms.replace("103,1", "103,2")
   var particular = opened_on("101 (2) > 102 (2)", "\tmon\t\t\tfloor 1", rooms, booked)
-  expect particular.screen("-").contains(" 101 (2) > 102 (1) ─")
+  expect particular.press("-").contains(" 101 (2) > 102 (1) ─")
 }
 
 test "a refusal is shown until the next key, whatever that is" {
   var picker = opened_on("101", "")
-  expect picker.screen("-").contains("Can't") and picker.screen().contains("Can't")
-  expect picker.screen("-").count("Can't") == 1
-  expect not picker.screen(each(up, down, left, right, "\t", "x", "\x1b[6~")).contains("Can't")
+  expect picker.press("-").contains("Can't") and picker.press("").contains("Can't")
+  expect picker.press("-").count("Can't") == 1
+  expect not picker.press(each(up, down, left, right, "\t", "x", "\x1b[6~")).contains("Can't")
 }
 
 test "the calendar begins on the same date after + or -" {
   var picker = opened_on("102", "\t2")
-  _ = picker.press("{right}{right}{right}")
-  expect picker.screen(each("+", "-", "--")).contains("\n8 9 10 11 ")
+  picker.press("{right}{right}{right}")
+  expect picker.press(each("+", "-", "--")).contains("\n8 9 10 11 ")
 }
 
 test "the calendar's line of keys is whole at 80 columns" {
-  expect screen_after("\r")
+  expect screen_after(small_hotel(), "\r")
     .contains("\n←→ earlier, later ↑↓ more rooms +/- nights Enter print and quit Esc back\n")
 }
 
@@ -788,8 +695,8 @@ test "a calendar that was scrolled to its last room still shows rooms when some 
     [1, 2, 3].flat_map(at => ["10{at},2027-01-08,2027-01-09", "20{at},2027-01-07,2027-01-08"])
   var picker = opened_on("101 (1) > 201 (1)", "\t2", rooms, booked)
   picker.session.resize((80, 15))
-  expect not picker.screen(down.repeat(6)).contains("\n> 101 ")
-  expect picker.screen("-").contains("\n> 101 ")
+  expect not picker.press(down.repeat(6)).contains("\n> 101 ")
+  expect picker.press("-").contains("\n> 101 ")
 }
 
 fn nightly_places(offer: Offer) -> List<Place> {
@@ -808,12 +715,12 @@ test "whatever keys follow, the other nights keep their rooms, and the screen an
     features: some_wishes[rng.below(some_wishes.size)],
   }
 
-  _ = picker.press("{keys_for(form)}{down.repeat(rng.below(4))}\r")
+  picker.press("{keys_for(form)}{down.repeat(rng.below(4))}\r")
   for _ in 0..12 {
     before = copy (picker.state.opened else return)
     had = nightly_places(before.offer)
     key = ["+", "-"][rng.below(2)]
-    lines = lines_of(picker.press(key))
+    lines = picker.press(key).lines
     opened = picker.state.opened else panic("it stays open")
     wanted = if lines.any(line => line.starts_with("Can't")) {
       copy had
