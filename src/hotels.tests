@@ -80,3 +80,8 @@ pub fn sample_hotel() -> Desk {
 }
 
 pub fn empty_sample_hotel() -> Desk { loaded(sample_rooms.utf8_lossy()) }
+
+// The sample has all of these but a sauna.
+pub const some_wishes = [
+  "king", "bathtub", "view", "no twin", "high floor", "sauna", "floor 2", "acc",
+]
