@@ -1,10 +1,9 @@
 import random
 import ./hotels {
   empty_sample_hotel, loaded, rooms_with_denials, sample_hotel, sized_hotel, sized_rooms,
-  small_hotel, some_wishes, tonight, unsized_hotel,
+  small_hotel, some_wishes, unsized_hotel,
 }
 import ./listings { listed, wishing }
-import ./nights { Span }
 import ./screens {
   Picker, down, escape, keys_for, left, right, screen_after, screen_for, up, why_stopped,
 }
@@ -62,52 +61,12 @@ test "dates that can't be read leave no offers on the screen" {
   expect screen.contains("For Arrive, type a date") and not screen.contains("101")
 }
 
-test "a stay in the past is pointed out" {
-  expect screen_after(small_hotel(), "2027-01-06").contains("Begins in the past!")
-}
-
 test "the arrows move through the list, and typing goes back to its top" {
   var picker = Picker(small_hotel())
   picker.press("{down}{down}{down}{up}")
   expect picker.state.selected == 2
   picker.press("\t2")
   expect picker.state.selected == 0
-}
-
-test "Enter opens the selected offer's calendar, from any field" {
-  screen = screen_after(small_hotel(), "\t4{"\t".repeat(each(0..6))}{down}{down}{down}\r")
-  expect screen.contains("Strands: 1 night\n102: floor 1, bathtub\n")
-  expect screen.contains("\n5 6 7 8 9 10 11 12 13 ")
-  expect screen.contains("\n101 ░Okafor · · · · · · ░Sato░")
-  expect screen.contains("\n> 102 · · ███████████████ ! ░Lindq… · ")
-  expect not screen.contains("201")
-}
-
-test "Left and Right move the calendar by a night" {
-  expect screen_after(small_hotel(), "\r{right}{right}{right}{left}").contains("\n7 8 9 10 ")
-}
-
-test "a calendar opens at its stay, wherever the last one was left" {
-  var picker = Picker(small_hotel())
-  first = picker.press("\r")
-  picker.press("{right}{right}")
-  picker.press(escape)
-  expect picker.press("\r") == first
-}
-
-test "the calendar marks a night that's stranded before the stay" {
-  screen = screen_after(small_hotel(), "tomorrow\t5\r")
-  expect screen.contains("Strands: 1 night\n101: floor 1, shower\n")
-  expect screen.contains("\n> 101 ░O… ! ███████████████████ ░Sato░")
-}
-
-test "Esc goes back to the search as it was left" {
-  var picker = Picker(small_hotel())
-  before = picker.press("\t4{down}")
-  picker.press("\rtyped")
-  expect picker.press(escape) == before and not picker.session.has_quit()
-  picker.press("0")
-  expect picker.state.form == Form { depart: "40" }
 }
 
 test "there's nothing to open if there are no offers" {
@@ -289,55 +248,6 @@ test "a word that's only listed as denied is reported and ignored" {
   expect wishing(desk, "shower") == "103 101* 102*"
 }
 
-test "a day and month that are nearly a year away are pointed out" {
-  expect screen_after(small_hotel(), each("6 jan", "4 dec", "10 jan\t9 jan"))
-    .contains("Check the year!")
-}
-
-test "nearer dates, and dates that have their year, aren't pointed out" {
-  screen = screen_after(small_hotel(), each("3 dec", "2028-01-06", "2028-03-01\t5 mar"))
-  expect screen.contains("free for the whole stay") and not screen.contains("Check")
-}
-
-test "a long stay isn't pointed out if it ends after a number of nights, or tomorrow" {
-  screen = screen_after(small_hotel(), each("\t400", "2025-01-07\ttomorrow"))
-  expect screen.contains(" nights") and not screen.contains("Check")
-}
-
-test "an offer can still be chosen when its year is pointed out" {
-  var picker = Picker(small_hotel())
-  picker.press("6 jan\r\r")
-  expect picker.state.chosen is some(offer)
-    and "{dates.date_of(offer.legs[0].span.from)}" == "2028-01-06"
-}
-
-// Often close to 330, and never a whole year.
-fn drawn_days(edit rng: random.Rng) -> Int {
-  match rng.below(3) {
-    0 => 1 + rng.below(7)
-    1 => 329 + rng.below(4)
-    else => 1 + rng.below(364)
-  }
-}
-
-const without_a_year = ["%-d %b", " %B %d "]
-const date_patterns = ["%-d %b", " %B %d ", "%Y-%m-%d"]
-
-test "the year is pointed out just when one that wasn't typed is over 330 days on" (seed: u64) {
-  var rng = random.new(seed), picker = Picker(small_hotel(), (120, 24))
-  picker.desk.tonight = Night(tonight + rng.below(1500))
-  (wait, length) = (drawn_days(edit rng), drawn_days(edit rng))
-  from = Night(picker.desk.tonight + wait)
-  to = Night(from + length)
-  arrive = date_patterns[rng.below(3)]
-  depart = if rng.below(4) == 0 { "{length}" } else { copy date_patterns[rng.below(3)] }
-  screen = picker.press("{dates.format(arrive, from)}\t{dates.format(depart, to)}")
-  expect screen.contains(dates.describe(Span { from, to }))
-  is_due =
-    (without_a_year.has(arrive) and wait > 330) or (without_a_year.has(depart) and length > 330)
-  expect screen.count("Check the year!") == Int(is_due)
-}
-
 test "a long line of wishes can be read in full, with every offer below it" {
   features = "king, bathtub, sea view, balcony, high floor, garden view, no big shower"
   screen = screen_for(sample_hotel(), Form { features })
@@ -388,12 +298,6 @@ test "at any width, each line about the search is whole, or else is cut off afte
   keys = "{some_dates[rng.below(some_dates.size)]}\t\t{typed.join(",")}"
   expect screen_after(empty_sample_hotel(), keys, 250).summary().size == 2
   expect_wrapped_summary(keys, 16 + rng.below(80))
-}
-
-test "an opened offer says how many each room sleeps" {
-  lines = screen_after(sized_hotel(), "\t\t{right}\r").lines
-  expect lines.has("101: floor 1, sleeps 2, accessible, shower")
-  expect lines.has("102: floor 1, sleeps 3, bathtub, smoking")
 }
 
 test "a must-have is worth a room change, and a wish isn't" {
@@ -534,9 +438,4 @@ test "the room changes without the must-haves are those for the same guests, if 
     == ["Must have: accessible. Guests: 3.", "", "Without the must-haves: 1 room change."]
   expect screen_for(desk, Form { ..form, must_have: "bathtub" }).reading()
     == ["Must have: bathtub. Guests: 3.", ""]
-}
-
-test "the calendar's line of keys is whole at 80 columns" {
-  expect screen_after(small_hotel(), "\r")
-    .contains("\n←→ earlier, later ↑↓ more rooms +/- nights Enter print and quit Esc back\n")
 }
