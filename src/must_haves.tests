@@ -1,12 +1,81 @@
-// Types must-haves and guests into drawn hotels. That covers all that's between the form and the
-// offers.
+// Types in Must have. That covers all that's between the form and the offers.
 import random
 import ./app { Desk, Form }
 import ./charts { charted }
 import ./hotel { Headcount, Room }
-import ./hotels { empty_sample_hotel }
+import ./hotels { empty_sample_hotel, loaded, sized_hotel, sized_rooms, unsized_hotel }
 import ./listings { listed, requiring, results_for, wishing }
 import ./places { Arrangement }
+import ./screens { screen_for, why_stopped }
+
+test "a must-have is worth a room change, and a wish isn't" {
+  desk = each(sized_hotel(), unsized_hotel())
+  wished = screen_for(desk, Form { depart: "4", features: "accessible" })
+  expect wished.reading() == ["Looking for: accessible."]
+  expect wished.title() == "4 free for the whole stay"
+  expect wished.routes() == ["102", "104", "201", "202"]
+  expect wished.list().all(row => row.contains(" accessible none "))
+
+  required = screen_for(desk, Form { depart: "4", must_have: "accessible" })
+  expect required.reading()
+    == ["Must have: accessible.", "", "Without the must-haves: 0 room changes."]
+  expect required.title() == "Nothing suitable is free throughout. 1 with 1 room change"
+  expect required.routes() == ["101 (2) > 103 (2)"]
+}
+
+test "every must-have is required, even with an or between them" {
+  form = Form { arrive: "2027-01-14", must_have: "accessible or bathtub" }
+  expect screen_for(sized_hotel(), form).routes() == ["103"]
+  expect screen_for(sized_hotel(), Form { ..form, must_have: "shower or bathtub" }).list()
+    == ["No room is suitable."]
+}
+
+test "a Must have that names nothing is as good as blank" {
+  expect screen_for(sized_hotel(), Form { must_have: each(" ", ", the") }).below_form()
+    == screen_for(sized_hotel(), Form {}).below_form()
+}
+
+test "a must-have that fits nothing stops the search" {
+  desk = sized_hotel()
+  expect why_stopped(desk, Form { must_have: "bathtub, jacuzzi, floor 9" })
+    == "Can't require: jacuzzi, 9."
+  expect why_stopped(desk, Form { must_have: "no big bathtub" }) == "Can't require: big."
+  expect why_stopped(desk, Form { depart: "0", must_have: "jacuzzi" })
+    == "The stay has to be at least one night."
+}
+
+test "it says whether no room is suitable, or on which night none is free" {
+  form = Form { depart: "4", must_have: "accessible" }
+  three = screen_for(sized_hotel(), Form { ..form, guests: "3" })
+  expect three.reading()
+    == ["Must have: accessible. Guests: 3.", "", "Without the must-haves: 0 room changes."]
+  expect three.title() == "Nothing to offer"
+  expect three.list() == ["No suitable room is free on the night of Thu 7 Jan 2027."]
+
+  five = screen_for(sized_hotel(), Form { ..form, guests: "5" })
+  expect five.reading() == ["Must have: accessible. Guests: 5.", ""]
+  expect five.title() == "Nothing to offer"
+  expect five.list() == ["No room is suitable."]
+}
+
+test "it says whether no pair is suitable, or on which night none is free" {
+  form = Form { depart: "4", arrangement: :connecting, must_have: "smoking" }
+  expect screen_for(sized_hotel(), form).list()
+    == ["No suitable connecting rooms are free on the night of Sat 9 Jan 2027."]
+  expect screen_for(sized_hotel(), Form { ..form, must_have: "floor 2" }).list()
+    == ["No two connecting rooms are suitable."]
+  no_doors = loaded(sized_rooms.replace(",102", ",").replace(",104", ","))
+  expect screen_for(no_doors, form).list() == ["The room list has no connecting rooms."]
+}
+
+test "the room changes without the must-haves are those for the same guests, if they're fewer" {
+  desk = sized_hotel(["102,2027-01-07,2027-01-08", "201,2027-01-10,2027-01-11"])
+  form = Form { depart: "4", guests: "3" }
+  expect screen_for(desk, Form { ..form, must_have: "accessible" }).reading()
+    == ["Must have: accessible. Guests: 3.", "", "Without the must-haves: 1 room change."]
+  expect screen_for(desk, Form { ..form, must_have: "bathtub" }).reading()
+    == ["Must have: bathtub. Guests: 3.", ""]
+}
 
 const things = ["accessible", "bathtub", "smoking", "sea view"]
 const nights = 5

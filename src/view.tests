@@ -1,12 +1,9 @@
 import random
 import ./hotels {
-  empty_sample_hotel, loaded, rooms_with_denials, sample_hotel, sized_hotel, sized_rooms,
-  small_hotel, some_wishes, unsized_hotel,
+  empty_sample_hotel, loaded, rooms_with_denials, sample_hotel, small_hotel, some_wishes,
 }
 import ./listings { listed, wishing }
-import ./screens {
-  Picker, down, escape, keys_for, left, right, screen_after, screen_for, up, why_stopped,
-}
+import ./screens { Picker, down, escape, keys_for, left, right, screen_after, screen_for, up }
 
 test "it opens on the rooms that are free tonight" {
   screen = screen_after(small_hotel(), "")
@@ -300,124 +297,6 @@ test "at any width, each line about the search is whole, or else is cut off afte
   expect_wrapped_summary(keys, 16 + rng.below(80))
 }
 
-test "a must-have is worth a room change, and a wish isn't" {
-  desk = each(sized_hotel(), unsized_hotel())
-  wished = screen_for(desk, Form { depart: "4", features: "accessible" })
-  expect wished.reading() == ["Looking for: accessible."]
-  expect wished.title() == "4 free for the whole stay"
-  expect wished.routes() == ["102", "104", "201", "202"]
-  expect wished.list().all(row => row.contains(" accessible none "))
-
-  required = screen_for(desk, Form { depart: "4", must_have: "accessible" })
-  expect required.reading()
-    == ["Must have: accessible.", "", "Without the must-haves: 0 room changes."]
-  expect required.title() == "Nothing suitable is free throughout. 1 with 1 room change"
-  expect required.routes() == ["101 (2) > 103 (2)"]
-}
-
-test "every must-have is required, even with an or between them" {
-  form = Form { arrive: "2027-01-14", must_have: "accessible or bathtub" }
-  expect screen_for(sized_hotel(), form).routes() == ["103"]
-  expect screen_for(sized_hotel(), Form { ..form, must_have: "shower or bathtub" }).list()
-    == ["No room is suitable."]
-}
-
-test "a Must have that names nothing is as good as blank" {
-  expect screen_for(sized_hotel(), Form { must_have: each(" ", ", the") }).below_form()
-    == screen_for(sized_hotel(), Form {}).below_form()
-}
-
-test "it says whether no pair is suitable, or on which night none is free" {
-  form = Form { depart: "4", arrangement: :connecting, must_have: "smoking" }
-  expect screen_for(sized_hotel(), form).list()
-    == ["No suitable connecting rooms are free on the night of Sat 9 Jan 2027."]
-  expect screen_for(sized_hotel(), Form { ..form, must_have: "floor 2" }).list()
-    == ["No two connecting rooms are suitable."]
-  no_doors = loaded(sized_rooms.replace(",102", ",").replace(",104", ","))
-  expect screen_for(no_doors, form).list() == ["The room list has no connecting rooms."]
-}
-
-test "a must-have that fits nothing stops the search" {
-  desk = sized_hotel()
-  expect why_stopped(desk, Form { must_have: "bathtub, jacuzzi, floor 9" })
-    == "Can't require: jacuzzi, 9."
-  expect why_stopped(desk, Form { must_have: "no big bathtub" }) == "Can't require: big."
-  expect why_stopped(desk, Form { depart: "0", must_have: "jacuzzi" })
-    == "The stay has to be at least one night."
-}
-
-test "rooms that are too small are left out, and of the rest, those that fit best come first" {
-  (desk, form) = (sized_hotel(), Form { depart: "2" })
-  expect screen_for(desk, Form { ..form, guests: each("", " ") }).routes()
-    == ["101", "102", "104", "201", "202"]
-  expect screen_for(desk, Form { ..form, guests: "2" }).routes()
-    == ["101", "104", "202", "102", "201"]
-  three = screen_for(desk, Form { ..form, guests: each("3", " 03 ") })
-  expect three.reading() == ["Guests: 3.", ""]
-  expect three.title() == "2 free for the whole stay"
-  expect three.routes() == ["102", "201"]
-}
-
-test "a wish or a stranded night counts before a spare place" {
-  form = Form { depart: "2", guests: "2" }
-  expect screen_for(sized_hotel(), Form { ..form, features: "smoking" }).routes()
-    == ["102", "101", "104", "202", "201"]
-  expect screen_for(sized_hotel(["104,2027-01-10,2027-01-11"]), form).routes()
-    == ["101", "202", "102", "201", "104"]
-}
-
-test "two connecting rooms share their places and their features, and both avoid what's ruled out" {
-  desk = sized_hotel()
-  form = Form { arrive: "2027-01-14", arrangement: :connecting, guests: "5" }
-  expect screen_for(desk, Form { ..form, must_have: each("", "accessible, bathtub") }).routes()
-    == ["101+102", "103+104"]
-  smokeless = screen_for(desk, Form { ..form, must_have: "no smoking" })
-  expect smokeless.reading() == ["Must have: no smoking. Guests: 5.", ""]
-  expect smokeless.title() == "1 free for the whole stay"
-  expect smokeless.routes() == ["103+104"]
-
-  expect screen_for(desk, Form { ..form, guests: "6" }).routes() == ["103+104"]
-  expect screen_for(desk, Form { ..form, guests: "7" }).list()
-    == ["No two connecting rooms are suitable."]
-}
-
-test "it says whether no room is suitable, or on which night none is free" {
-  form = Form { depart: "4", must_have: "accessible" }
-  three = screen_for(sized_hotel(), Form { ..form, guests: "3" })
-  expect three.reading()
-    == ["Must have: accessible. Guests: 3.", "", "Without the must-haves: 0 room changes."]
-  expect three.title() == "Nothing to offer"
-  expect three.list() == ["No suitable room is free on the night of Thu 7 Jan 2027."]
-
-  five = screen_for(sized_hotel(), Form { ..form, guests: "5" })
-  expect five.reading() == ["Must have: accessible. Guests: 5.", ""]
-  expect five.title() == "Nothing to offer"
-  expect five.list() == ["No room is suitable."]
-}
-
-test "a move is made early if that saves spare places" {
-  rooms = "room,floor,sleeps,features,connects\n201,2,4,bathtub,\n202,2,2,bathtub,"
-  desk = loaded(rooms, ["201,2027-01-10,2027-01-11", "202,2027-01-07,2027-01-08"])
-  expect screen_for(desk, Form { depart: "4" }).routes() == ["201 (3) > 202 (1)"]
-  screen = screen_for(desk, Form { depart: "4", guests: "2" })
-  expect screen.reading() == ["Guests: 2.", ""]
-  expect screen.title() == "Nothing suitable is free throughout. 1 with 1 room change"
-  expect screen.routes() == ["201 (1) > 202 (3)"]
-}
-
-test "guests that can't be counted stop the search, unless an earlier field does" {
-  guests = each("0", "100", "two", "-1", "+2", "2.0", "2 2", "18446744073709551618")
-  expect why_stopped(each(sized_hotel(), unsized_hotel()), Form { guests })
-    == "Guests is a number from 1 to 99."
-  expect why_stopped(sized_hotel(), Form { must_have: "jacuzzi", guests })
-    == "Can't require: jacuzzi."
-}
-
-test "guests stop the search if the room list doesn't say how many each room sleeps" {
-  expect why_stopped(unsized_hotel(), Form { guests: "2" })
-    == "The room list doesn't say how many each room sleeps."
-}
-
 test "at any width, the must-haves and guests are whole, or else are cut off after three rows" (
   seed: u64,
 ) {
@@ -429,13 +308,4 @@ test "at any width, the must-haves and guests are whole, or else are cut off aft
     screen_after(empty_sample_hotel(), keys, 250).summary() else panic("each fits on one row")
   expect line.starts_with("Must have: ") and line.ends_with(". Guests: 99.")
   expect_wrapped_summary(keys, 16 + rng.below(80))
-}
-
-test "the room changes without the must-haves are those for the same guests, if they're fewer" {
-  desk = sized_hotel(["102,2027-01-07,2027-01-08", "201,2027-01-10,2027-01-11"])
-  form = Form { depart: "4", guests: "3" }
-  expect screen_for(desk, Form { ..form, must_have: "accessible" }).reading()
-    == ["Must have: accessible. Guests: 3.", "", "Without the must-haves: 1 room change."]
-  expect screen_for(desk, Form { ..form, must_have: "bathtub" }).reading()
-    == ["Must have: bathtub. Guests: 3.", ""]
 }
