@@ -1,7 +1,43 @@
-// Asks for things in drawn hotels.
+// Asks for features, in given hotels and in drawn ones.
 import random
-import ./listings { Listing, cells_of, drawn_listings, listed, negations }
+import ./app { Form }
+import ./hotels { loaded, rooms_with_denials }
+import ./listings { Listing, cells_of, drawn_listings, listed, negations, wishing }
+import ./screens { screen_for }
 import ./wishes { Reading }
+
+test "a room that's listed as not accessible lacks being accessible" {
+  desk = loaded(rooms_with_denials)
+  asking = screen_for(desk, Form { features: "accessible" })
+  expect asking.reading() == ["Looking for: wheelchair accessible."]
+  expect asking.list() == [
+    "102 none wheelchair accessible, non-smoking king",
+    "101 wheelchair accessible none not accessible, smoking king",
+    "103 wheelchair accessible none non-smoking twin",
+  ]
+
+  avoiding = screen_for(desk, Form { features: "not accessible" })
+  expect avoiding.reading() == ["Looking for: not accessible."]
+  expect avoiding.list() == [
+    "101 none not accessible, smoking king",
+    "102 not accessible none wheelchair accessible, non-smoking king",
+    "103 not accessible none non-smoking twin",
+  ]
+}
+
+test "a non-smoking king is a king" {
+  desk = loaded(rooms_with_denials)
+  expect wishing(desk, "king") == "101 102 103*"
+  expect wishing(desk, "king, no smoking") == "102 101* 103*"
+}
+
+test "a word that's only listed as denied is reported and ignored" {
+  desk = listed(["without balcony", "king non-smoking", "shower no bathtub"])
+  typed = each("balcony", "smoking", "bathtub")
+  expect screen_for(desk, Form { features: typed }).reading() == ["No room has: {typed}."]
+  expect wishing(desk, typed) == "101 102 103"
+  expect wishing(desk, "shower") == "103 101* 102*"
+}
 
 const things = ["accessible", "balcony", "king", "smoking", "view"]
 

@@ -1,12 +1,159 @@
-// Types wishes to avoid something into drawn hotels, and checks what each one adds to each offer's
-// count of missed features. That covers all that's between the keys and the ranking.
+// Asks not to have features.
 import random
 import ./app { Desk, Form }
 import ./charts { span }
 import ./hotel { Hotel, Reservation, Room }
-import ./hotels { tonight }
+import ./hotels { loaded, tonight }
 import ./listings { cells_of, drawn_listings, listed, negations, requiring, results_for, wishing }
 import ./places { Arrangement, Place }
+import ./screens { screen_for }
+
+const one_smoking_room = """
+  room,floor,features,connects
+  101,1,smoking,102
+  102,1,bathtub,
+  201,2,shower,202
+  202,2,bathtub,
+  """
+
+test "a smoking room comes last for a guest who asks for no smoking" {
+  features = each("non-smoking", "no smoking", "NOT smok", "without smoking")
+  screen = screen_for(loaded(one_smoking_room), Form { features })
+  expect screen.reading() == ["Looking for: no smoking."]
+  expect screen.list()
+    == ["102 none bathtub", "201 none shower", "202 none bathtub", "101 no smoking none smoking"]
+}
+
+test "any feature can be avoided" {
+  features = each("no bathtub", "without a bathtub")
+  screen = screen_for(loaded(one_smoking_room), Form { features })
+  expect screen.reading() == ["Looking for: no bathtub."]
+  expect screen.list() == [
+    "101 none smoking",
+    "201 none shower",
+    "102 no bathtub none bathtub",
+    "202 no bathtub none bathtub",
+  ]
+}
+
+test "only the next feature is avoided, and that weighs the same as another wish" {
+  screen = screen_for(loaded(one_smoking_room), Form { features: "no smoking bathtub" })
+  expect screen.reading() == ["Looking for: no smoking, bathtub."]
+  expect screen.list() == [
+    "102 none bathtub",
+    "202 none bathtub",
+    "201 bathtub none shower",
+    "101 no smoking, bathtub none smoking",
+  ]
+}
+
+test "connecting rooms both have to be without what's avoided" {
+  form = Form { arrangement: :connecting, features: "no smoking" }
+  screen = screen_for(loaded(one_smoking_room), form)
+  expect screen.reading() == ["Looking for: no smoking."]
+  expect screen.list()
+    == ["201+202 none shower, bathtub", "101+102 no smoking none smoking, bathtub"]
+}
+
+test "avoiding what no room has is reported and ignored" {
+  screen = screen_for(loaded(one_smoking_room), Form { features: "no sauna, bathtub" })
+  expect screen.reading() == ["No room has: sauna. Looking for: bathtub."]
+  expect screen.list() == [
+    "102 none bathtub",
+    "202 none bathtub",
+    "101 bathtub none smoking",
+    "201 bathtub none shower",
+  ]
+}
+
+test "the room list's own name for being without a feature is used" {
+  desk = loaded(one_smoking_room.replace("102,1,bathtub", "102,1,non-smoking"))
+  features = each("no smoking", "non-smoking")
+  singles = screen_for(desk, Form { features })
+  expect singles.reading() == ["Looking for: non smoking."]
+  expect singles.list() == [
+    "102 none non-smoking",
+    "101 non smoking none smoking",
+    "201 non smoking none shower",
+    "202 non smoking none bathtub",
+  ]
+
+  pairs = screen_for(desk, Form { arrangement: :connecting, features })
+  expect pairs.reading() == ["Looking for: non smoking."]
+  expect pairs.list()
+    == ["101+102 non smoking none smoking, non-smoking", "201+202 non smoking none shower, bathtub"]
+}
+
+test "a stay with a room change says for how many nights it has what's avoided" {
+  rooms = one_smoking_room.lines()[..3].join("\n")
+  desk = loaded(rooms, ["102,2027-01-07,2027-01-08", "101,2027-01-10,2027-01-11"])
+  screen = screen_for(desk, Form { depart: "4", features: "no smoking" })
+  expect screen.reading() == ["Looking for: no smoking."]
+  expect screen.list() == ["101 (1) > 102 (3) no smoking (1) none smoking, bathtub"]
+}
+
+test "a smoking room comes last even if the room list has brackets or a slash" {
+  (clean, smoky) =
+    each(("king (non-smoking)", "king (smoking)"), ("king/non-smoking", "king/smoking"))
+  expect screen_for(listed(["{clean}", "{smoky}"]), Form { features: "no smoking" }).list()[0]
+    == "101 none {clean}"
+}
+
+test "a smoking room comes last even if the search has brackets, a slash or a period" {
+  features = each("(non-smoking room)", "sauna/non-smoking", "no smoking.")
+  expect screen_for(loaded(one_smoking_room), Form { features }).list()[3]
+    == "101 no smoking none smoking"
+}
+
+const beds_by_rule: List<Text> = ["smoking king", "non-smoking king", "non-smoking twin"]
+
+test "a smoking room comes last if the names of room types begin with non-smoking" {
+  expect screen_for(listed(beds_by_rule), Form { features: "non-smoking" }).list()[..2]
+    == ["102 none non-smoking king", "103 none non-smoking twin"]
+}
+
+test "a non-smoking king doesn't come first for a guest who asks for no king" {
+  expect screen_for(listed(beds_by_rule), Form { features: "no king" }).list()[0]
+    == "103 none non-smoking twin"
+}
+
+test "no smoking rules out a smoking suite, even if another room is just smoking" {
+  expect requiring(listed(["smoking", "smoking suite", "king"]), "no smoking") == "103"
+}
+
+test "a non-smoking twin will do, even if another room is just non-smoking" {
+  var desk = listed(["smoking", "non-smoking twin", "non-smoking"])
+  desk.hotel.rooms[2].reservations.push(Reservation { span: span(tonight, tonight + 3) })
+  expect wishing(desk, "no smoking") == "102 101*"
+  expect requiring(desk, "no smoking") == "102"
+}
+
+test "what's avoided may be anywhere in a name" {
+  desk =
+    listed(["smoking king", "non-smoking king", "deluxe smoking twin", "deluxe non-smoking twin"])
+  expect wishing(desk, "no smoking") == "102 104 101* 103*"
+  expect requiring(desk, each("non-smoking", "no smok")) == "102 104"
+  expect requiring(desk, "king, no smoking") == "102"
+}
+
+test "avoiding goes by whole words, and asking by the closest fit" {
+  desk = listed(["bath", "bathrobe", "whirlpool bath"])
+  expect requiring(desk, "no bath") == "102"
+  expect requiring(desk, "bath") == "101"
+}
+
+test "a room that doesn't mention the thing is without it, unless the list has a name for that" {
+  expect requiring(listed(["smoking", "non-smoking", "king"]), "no smoking") == "102"
+  expect requiring(listed(["bathtub", "shower no bathtub", "shower"]), "no bathtub") == "102 103"
+}
+
+test "a negation inside a typed name takes in every other name too" {
+  desk = listed(["smoking", "king non-smoking;smoking balcony", "king non-smoking"])
+  expect requiring(desk, "king non-smoking") == "103"
+}
+
+// The rest of these type into drawn hotels. Most check what a wish adds to each offer's count of
+// missed features, which covers all that's between the keys and the ranking.
 
 // What's typed first. Some of these could run on into "sofa nook" or "shower without a step".
 const openings = ["", "sofa ", "sofa, ", "shower ", "sauna ", "not on floor 1 ", "no sauna; "]
@@ -149,41 +296,6 @@ test "however room types are named, just the rooms that have what's avoided miss
       }
     }
   }
-}
-
-test "no smoking rules out a smoking suite, even if another room is just smoking" {
-  expect requiring(listed(["smoking", "smoking suite", "king"]), "no smoking") == "103"
-}
-
-test "a non-smoking twin will do, even if another room is just non-smoking" {
-  var desk = listed(["smoking", "non-smoking twin", "non-smoking"])
-  desk.hotel.rooms[2].reservations.push(Reservation { span: span(tonight, tonight + 3) })
-  expect wishing(desk, "no smoking") == "102 101*"
-  expect requiring(desk, "no smoking") == "102"
-}
-
-test "what's avoided may be anywhere in a name" {
-  desk =
-    listed(["smoking king", "non-smoking king", "deluxe smoking twin", "deluxe non-smoking twin"])
-  expect wishing(desk, "no smoking") == "102 104 101* 103*"
-  expect requiring(desk, each("non-smoking", "no smok")) == "102 104"
-  expect requiring(desk, "king, no smoking") == "102"
-}
-
-test "avoiding goes by whole words, and asking by the closest fit" {
-  desk = listed(["bath", "bathrobe", "whirlpool bath"])
-  expect requiring(desk, "no bath") == "102"
-  expect requiring(desk, "bath") == "101"
-}
-
-test "a room that doesn't mention the thing is without it, unless the list has a name for that" {
-  expect requiring(listed(["smoking", "non-smoking", "king"]), "no smoking") == "102"
-  expect requiring(listed(["bathtub", "shower no bathtub", "shower"]), "no bathtub") == "102 103"
-}
-
-test "a negation inside a typed name takes in every other name too" {
-  desk = listed(["smoking", "king non-smoking;smoking balcony", "king non-smoking"])
-  expect requiring(desk, "king non-smoking") == "103"
 }
 
 const plain_things = ["smoking", "king", "pets", "balcony"]

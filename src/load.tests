@@ -1,6 +1,8 @@
 import random
-import ./app { Desk }
+import ./app { Desk, Form }
+import ./hotels { loaded }
 import ./listings { requiring }
+import ./screens { screen_for }
 import ./sheet { Mistake }
 
 fn room_mistake(text: Str) -> Text {
@@ -220,4 +222,10 @@ test "reservations whose quoted cells have another separator and line breaks are
     cot; dog"
     """)
   expect requiring(Desk(loaded, 20_825), "") == "103"  // 2027-01-07
+}
+
+test "features that are on separate lines of a cell are separate features" {
+  desk = loaded("room,floor,features\n101,1,\"king\nbathtub\"\n102,1,bathtub\n103,1,shower")
+  expect screen_for(desk, Form { features: "no bathtub" }).list()
+    == ["103 none shower", "101 no bathtub none king, bathtub", "102 no bathtub none bathtub"]
 }

@@ -1,8 +1,6 @@
+// The search screen: its form, its keys, its list and the lines between them.
 import random
-import ./hotels {
-  empty_sample_hotel, loaded, rooms_with_denials, sample_hotel, small_hotel, some_wishes,
-}
-import ./listings { listed, wishing }
+import ./hotels { empty_sample_hotel, loaded, sample_hotel, small_hotel, some_wishes }
 import ./screens { Picker, down, escape, keys_for, left, right, screen_after, screen_for, up }
 
 test "it opens on the rooms that are free tonight" {
@@ -95,154 +93,6 @@ test "whatever is typed, what's chosen is the selected offer for the form on the
   if picker.state.chosen is some(offer) {
     expect fresh.outcome is :found(results) and results.offers[picker.state.selected] == offer
   }
-}
-
-const one_smoking_room = """
-  room,floor,features,connects
-  101,1,smoking,102
-  102,1,bathtub,
-  201,2,shower,202
-  202,2,bathtub,
-  """
-
-test "a smoking room comes last for a guest who asks for no smoking" {
-  features = each("non-smoking", "no smoking", "NOT smok", "without smoking")
-  screen = screen_for(loaded(one_smoking_room), Form { features })
-  expect screen.reading() == ["Looking for: no smoking."]
-  expect screen.list()
-    == ["102 none bathtub", "201 none shower", "202 none bathtub", "101 no smoking none smoking"]
-}
-
-test "any feature can be avoided" {
-  features = each("no bathtub", "without a bathtub")
-  screen = screen_for(loaded(one_smoking_room), Form { features })
-  expect screen.reading() == ["Looking for: no bathtub."]
-  expect screen.list() == [
-    "101 none smoking",
-    "201 none shower",
-    "102 no bathtub none bathtub",
-    "202 no bathtub none bathtub",
-  ]
-}
-
-test "only the next feature is avoided, and that weighs the same as another wish" {
-  screen = screen_for(loaded(one_smoking_room), Form { features: "no smoking bathtub" })
-  expect screen.reading() == ["Looking for: no smoking, bathtub."]
-  expect screen.list() == [
-    "102 none bathtub",
-    "202 none bathtub",
-    "201 bathtub none shower",
-    "101 no smoking, bathtub none smoking",
-  ]
-}
-
-test "connecting rooms both have to be without what's avoided" {
-  form = Form { arrangement: :connecting, features: "no smoking" }
-  screen = screen_for(loaded(one_smoking_room), form)
-  expect screen.reading() == ["Looking for: no smoking."]
-  expect screen.list()
-    == ["201+202 none shower, bathtub", "101+102 no smoking none smoking, bathtub"]
-}
-
-test "avoiding what no room has is reported and ignored" {
-  screen = screen_for(loaded(one_smoking_room), Form { features: "no sauna, bathtub" })
-  expect screen.reading() == ["No room has: sauna. Looking for: bathtub."]
-  expect screen.list() == [
-    "102 none bathtub",
-    "202 none bathtub",
-    "101 bathtub none smoking",
-    "201 bathtub none shower",
-  ]
-}
-
-test "the room list's own name for being without a feature is used" {
-  desk = loaded(one_smoking_room.replace("102,1,bathtub", "102,1,non-smoking"))
-  features = each("no smoking", "non-smoking")
-  singles = screen_for(desk, Form { features })
-  expect singles.reading() == ["Looking for: non smoking."]
-  expect singles.list() == [
-    "102 none non-smoking",
-    "101 non smoking none smoking",
-    "201 non smoking none shower",
-    "202 non smoking none bathtub",
-  ]
-
-  pairs = screen_for(desk, Form { arrangement: :connecting, features })
-  expect pairs.reading() == ["Looking for: non smoking."]
-  expect pairs.list()
-    == ["101+102 non smoking none smoking, non-smoking", "201+202 non smoking none shower, bathtub"]
-}
-
-test "a stay with a room change says for how many nights it has what's avoided" {
-  rooms = one_smoking_room.lines()[..3].join("\n")
-  desk = loaded(rooms, ["102,2027-01-07,2027-01-08", "101,2027-01-10,2027-01-11"])
-  screen = screen_for(desk, Form { depart: "4", features: "no smoking" })
-  expect screen.reading() == ["Looking for: no smoking."]
-  expect screen.list() == ["101 (1) > 102 (3) no smoking (1) none smoking, bathtub"]
-}
-
-test "a smoking room comes last even if the room list has brackets or a slash" {
-  (clean, smoky) =
-    each(("king (non-smoking)", "king (smoking)"), ("king/non-smoking", "king/smoking"))
-  expect screen_for(listed(["{clean}", "{smoky}"]), Form { features: "no smoking" }).list()[0]
-    == "101 none {clean}"
-}
-
-test "a smoking room comes last even if the search has brackets, a slash or a period" {
-  features = each("(non-smoking room)", "sauna/non-smoking", "no smoking.")
-  expect screen_for(loaded(one_smoking_room), Form { features }).list()[3]
-    == "101 no smoking none smoking"
-}
-
-const beds_by_rule: List<Text> = ["smoking king", "non-smoking king", "non-smoking twin"]
-
-test "a smoking room comes last if the names of room types begin with non-smoking" {
-  expect screen_for(listed(beds_by_rule), Form { features: "non-smoking" }).list()[..2]
-    == ["102 none non-smoking king", "103 none non-smoking twin"]
-}
-
-test "a non-smoking king doesn't come first for a guest who asks for no king" {
-  expect screen_for(listed(beds_by_rule), Form { features: "no king" }).list()[0]
-    == "103 none non-smoking twin"
-}
-
-test "features that are on separate lines of a cell are separate features" {
-  desk = loaded("room,floor,features\n101,1,\"king\nbathtub\"\n102,1,bathtub\n103,1,shower")
-  expect screen_for(desk, Form { features: "no bathtub" }).list()
-    == ["103 none shower", "101 no bathtub none king, bathtub", "102 no bathtub none bathtub"]
-}
-
-test "a room that's listed as not accessible lacks being accessible" {
-  desk = loaded(rooms_with_denials)
-  asking = screen_for(desk, Form { features: "accessible" })
-  expect asking.reading() == ["Looking for: wheelchair accessible."]
-  expect asking.list() == [
-    "102 none wheelchair accessible, non-smoking king",
-    "101 wheelchair accessible none not accessible, smoking king",
-    "103 wheelchair accessible none non-smoking twin",
-  ]
-
-  avoiding = screen_for(desk, Form { features: "not accessible" })
-  expect avoiding.reading() == ["Looking for: not accessible."]
-  expect avoiding.list() == [
-    "101 none not accessible, smoking king",
-    "102 not accessible none wheelchair accessible, non-smoking king",
-    "103 not accessible none non-smoking twin",
-  ]
-}
-
-test "a non-smoking king is a king" {
-  desk = loaded(rooms_with_denials)
-  expect wishing(desk, "king") == "101 102 103*"
-  expect wishing(desk, "king, no smoking") == "102 101* 103*"
-}
-
-test "a word that's only listed as denied is reported and ignored" {
-  desk = listed(["without balcony", "king non-smoking", "shower no bathtub"])
-  typed = each("balcony", "smoking", "bathtub")
-  expect screen_for(desk, Form { features: typed }).reading() == ["No room has: {typed}."]
-  expect wishing(desk, typed) == "101 102 103"
-  expect wishing(desk, "shower") == "103 101* 102*"
 }
 
 test "a long line of wishes can be read in full, with every offer below it" {
