@@ -142,6 +142,20 @@ test "avoiding goes by whole words, and asking by the closest fit" {
   expect requiring(desk, "bath") == "101"
 }
 
+test "a room with a bathrobe lacks no bath, if that's the closest fit" {
+  desk = listed(["bathrobe", "whirlpool bath", "shower"])
+  expect screen_for(desk, Form { features: "no bath" }).reading()
+    == ["Looking for: no bathrobe/whirlpool bath."]
+  expect wishing(desk, "no bath") == "103 101* 102*"
+  expect requiring(desk, "no bath") == "103"
+}
+
+test "a no doesn't reach past an or" {
+  desk = listed(["smoking;bathtub", "shower", "bathtub"])
+  expect requiring(desk, "no smoking or bathtub") == "103"
+  expect requiring(desk, "no smoking, no bathtub") == "102"
+}
+
 test "a room that doesn't mention the thing is without it, unless the list has a name for that" {
   expect requiring(listed(["smoking", "non-smoking", "king"]), "no smoking") == "102"
   expect requiring(listed(["bathtub", "shower no bathtub", "shower"]), "no bathtub") == "102 103"

@@ -1,6 +1,6 @@
 // Opens offers, and looks at their screens. last_night.tests has + and -.
 import ./app { Form }
-import ./hotels { sized_hotel, small_hotel }
+import ./hotels { loaded, sized_hotel, small_hotel }
 import ./screens { Picker, down, escape, left, right, screen_after }
 
 test "Enter opens the selected offer's calendar, from any field" {
@@ -34,6 +34,14 @@ test "the calendar marks a night that's stranded before the stay" {
   screen = screen_after(small_hotel(), "tomorrow\t5\r")
   expect screen.contains("Strands: 1 night\n101: floor 1, shower\n")
   expect screen.contains("\n> 101 ░O… ! ███████████████████ ░Sato░")
+}
+
+test "a stay that strands one night and fills another strands none, but the night is marked" {
+  rooms = "room,floor,connects\n101,1,102\n102,1,"
+  desk = loaded(rooms, ["101,2027-01-08,2027-01-10", "102,2027-01-09,2027-01-12"])
+  screen = screen_after(desk, "\t\t{right}\r")
+  expect screen.contains(" 101+102 ─") and screen.lines.has("Strands: none")
+  expect screen.contains("\n5 6 7 8 9 ") and screen.contains("\n> 102 · · ███ ! ░")
 }
 
 test "the calendar's line of keys is whole at 80 columns" {

@@ -3,6 +3,7 @@ import ./app { App, Form }
 import ./charts { span }
 import ./dates
 import ./hotels { loaded, sample_hotel, some_wishes }
+import ./listings { listed }
 import ./offers { Offer }
 import ./places { Arrangement, Place }
 import ./screens { Picker, down, escape, keys_for, left, right, up }
@@ -69,6 +70,17 @@ test "after +, Depart is a number of nights, and Esc goes to the top of the new 
   expect list.contains("\nDepart 3\n")
   expect list.contains("\n102 none bathtub\n104 none shower\n101 1 night shower\n")
   expect picker.press("\r").contains(" 102 ─")
+}
+
+test "after +, Depart has no year to be in doubt" {
+  var picker = Picker(listed(["", ""]))
+  expect picker.press("10 jan\t9 jan").contains(", 364 nights Check the year!")
+  picker.press("\r+")
+  list = picker.press(escape)
+  expect list.lines.has("Depart 365")
+  expect list.summary() == ["Sun 10 Jan 2027 to Mon 10 Jan 2028, 365 nights", ""]
+  picker.press("\r")
+  expect picker.choose() == ["101 2027-01-10 2028-01-10 365"]
 }
 
 test "after Esc, the first offer is selected whichever was opened, and Depart can be typed in" {

@@ -1,8 +1,8 @@
 import random
 import ./app { Desk, Form }
-import ./hotels { loaded }
+import ./hotels { from_files, tonight }
 import ./listings { requiring }
-import ./screens { screen_for }
+import ./screens { Picker, keys_for, screen_for }
 import ./sheet { Mistake }
 
 fn room_mistake(text: Str) -> Text {
@@ -221,11 +221,24 @@ test "reservations whose quoted cells have another separator and line breaks are
     102,2027-01-07,2027-01-09,"late; paid
     cot; dog"
     """)
-  expect requiring(Desk(loaded, 20_825), "") == "103"  // 2027-01-07
+  expect requiring(Desk(loaded, tonight), "") == "103"
 }
 
 test "features that are on separate lines of a cell are separate features" {
-  desk = loaded("room,floor,features\n101,1,\"king\nbathtub\"\n102,1,bathtub\n103,1,shower")
+  desk = hotels.loaded("room,floor,features\n101,1,\"king\nbathtub\"\n102,1,bathtub\n103,1,shower")
   expect screen_for(desk, Form { features: "no bathtub" }).list()
     == ["103 none shower", "101 no bathtub none king, bathtub", "102 no bathtub none bathtub"]
+}
+
+test "the two files may have different separators" {
+  var picker = Picker(
+    from_files(
+      "room|floor|features\n101|1|king, bathtub\n102|1|king; bathtub\n103|1|king",
+      "room\tarrive\tdepart\tguest\n101\t2027-01-07\t2027-01-08\tLi, Wen",
+    )
+  )
+
+  expect picker.press(keys_for(Form { must_have: "bathtub" })).routes() == ["102"]
+  picker.press("\r")
+  expect picker.choose() == ["102 2027-01-07 2027-01-08 1"]
 }

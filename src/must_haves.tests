@@ -217,6 +217,16 @@ test "no smoking is the whole name of non-smoking, but not of a longer name" {
     == "Can't require: king no smoking."
 }
 
+test "two pieces of one name are one must-have, until another name has either" {
+  desk = listed(["non-smoking king", "twin"])
+  screen = screen_for(desk, Form { must_have: "king no smoking" })
+  expect screen.reading() == ["Must have: non smoking king.", ""] and screen.routes() == ["101"]
+
+  crowded = listed(["non-smoking king", "non-smoking twin", "smoking king"])
+  expect requiring(crowded, "king no smoking") == "Can't require: king no smoking."
+  expect requiring(crowded, "king, no smoking") == "101"
+}
+
 test "on the sample, several features in one item need their whole names" {
   desk = empty_sample_hotel()
   for typed in ["2 king", "king bath"] {
@@ -226,6 +236,15 @@ test "on the sample, several features in one item need their whole names" {
   expect requiring(desk, "king, bath") == "105 201 303 405"
   expect requiring(desk, "king with a bathtub on a high floor") == "405"
   expect requiring(desk, "big bathtub") == "Can't require: big."
+}
+
+test "a must-have that's in pieces is reported before a problem with Guests" {
+  desk = empty_sample_hotel()
+  expect why_stopped(desk, Form { must_have: "king bath", guests: "two" })
+    == "Can't require: king bath."
+  expect why_stopped(desk, Form { must_have: "king, bath", guests: "two" })
+    == "Guests is a number from 1 to 99."
+  expect screen_for(desk, Form { must_have: "king, bath", guests: "3" }).routes() == ["105", "405"]
 }
 
 // Each name, and a piece of it that fits no other.

@@ -49,7 +49,7 @@ test "a listed negation keeps a name's small words too" {
 test "a name that's only a small word counts at the end of an item" {
   desk = listed(["B;king", "A;king"])
   expect requiring(desk, each("A", "king A", "A, king")) == "102"
-  expect requiring(desk, "with a king") == "101 102"
+  expect requiring(desk, each("A king", "with a king")) == "101 102"
 }
 
 test "not near the elevator is one wish, if the list says near elevator" {
