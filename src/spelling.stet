@@ -1,6 +1,8 @@
 // Splits a feature into words, in the same way whether it's listed or typed, and compares them.
 import unicode
 
+const small_words = ["a", "an", "and", "on", "or", "the", "with"]
+
 // Ignores case, and splits at spaces and punctuation.
 pub fn plain_words(text: Str) -> List<Text> {
   chars = unicode.fold_full(unicode.nfc(text)).char_list()
@@ -11,6 +13,14 @@ pub fn plain_words(text: Str) -> List<Text> {
   }
 
   unicode.words(spaced).map(word => copy word)
+}
+
+pub fn is_small(word: Str) -> Bool { small_words.any(small => small == word) }
+
+pub fn are_all_small(words: [Text]) -> Bool { words.all(word => is_small(word)) }
+
+pub fn without_small_start(words: [Text]) -> [Text] {
+  words[words.find_where(word => not is_small(word)) else words.size..]
 }
 
 // A place where a name has a phrase. `words` are the name's own, so the last may be longer.

@@ -1,14 +1,16 @@
 // Turns what the receptionist types, such as "bath, high floor", into the features that it means.
 import ./hotel { Hotel, Room, RoomIndex }
+import ./negation {
+  begins_with_denial, is_negation, stance_on, trailing_negation, undenied_words, with_denial_last,
+  words_after_negation,
+}
 import ./places { Place }
 import ./spelling {
-  Fit, begins, begins_later_word, fits, is_article, is_whole, plain_words, without_inner_articles,
+  Fit, are_all_small, begins, begins_later_word, fits, is_article, is_small, is_whole, plain_words,
+  without_inner_articles, without_small_start,
 }
 
 const separators = ascii_set(",;")
-const filler_words = ["a", "an", "and", "on", "or", "the", "with"]
-const negations = ["no", "non", "not", "without"]
-const enclosures = [("(", ")"), ("[", "]"), ("/", "/"), ("|", "|"), (" - ", " - "), (" – ", " – ")]
 
 // `rooms` are the ones that grant the wish.
 pub data Wish { name: Text, rooms: Set<RoomIndex>, is_to_avoid: Bool = false }
@@ -88,22 +90,6 @@ pub fn Catalog.new(hotel: Hotel) -> Catalog {
 
 fn Catalog.add(edit self, feature: Str, room: RoomIndex) {
   _ = @rooms_with.get_or_insert(plain_words(feature).join(" "), Set()).add(room)
-}
-
-// A negation covers the rest of a name once its punctuation has gone, so "king (no view) smoking"
-// has to become "king smoking no view".
-fn with_denial_last(feature: Str) -> Text {
-  for (open, close) in enclosures {
-    parts = feature.split_text(open).list()
-    for at in 1..parts.size {
-      if start_of_negated(plain_words(parts[at])) is none { continue }
-      rest = parts[at..].join(open)
-      (denial, some(after)) = rest.cut_text(close) else continue
-      return "{parts[..at].join(open)} {after} {denial}"
-    }
-  }
-
-  feature
 }
 
 // The top third of the floors are high and the bottom third are low, unless the room list has its
@@ -209,7 +195,7 @@ fn Catalog.read_negation(self, words: [Text], start: Int, edit item: Item) -> In
   }
 
   // To skip the second "no" of "no no smoking" would leave a wish for smoking.
-  if start_of_negated(rest) is not none {
+  if begins_with_denial(rest) {
     item.unknown_words.push(words[0])
     return start
   }
@@ -234,11 +220,10 @@ fn Catalog.mentions(self, phrase: Str) -> Mentions {
   has_whole_words = found.any(((_, fit)) => not fit.is_shortened)
   for (name, fit) in found {
     if has_whole_words and fit.is_shortened { continue }
-    if not denies_next(fit.before) {
-      mentions.having.add(name)
-    } else if fit.before.last_where(word => not is_filler(word)) is some(word)
-        and is_negation(word) {
-      mentions.denying.add(name)
+    match stance_on(fit.before, fit.before.size) {
+      :undenied => _ = mentions.having.add(name)
+      :denied_directly => _ = mentions.denying.add(name)
+      :denied_indirectly => {}
     }
   }
 
@@ -345,8 +330,8 @@ fn Catalog.rooms_with_any(self, features: [Text]) -> Set<RoomIndex> {
 
 // A small word is skipped unless it begins a listed name, as in "on site parking".
 fn Catalog.skips_first(self, words: [Text]) -> Bool {
-  if not is_filler(words[0]) { return false }
-  small = words.find_where(word => not is_filler(word)) else return not @is_listed(words.join(" "))
+  if not is_small(words[0]) { return false }
+  small = words.find_where(word => not is_small(word)) else return not @is_listed(words.join(" "))
   size = reach(words, phrase => @rooms_with.any((name, _) => begins(phrase, name)))
   if size <= small { return true }
 
@@ -362,7 +347,7 @@ fn Catalog.cuts_into_name(self, words: [Text], cut: Int) -> Bool {
       if @is_listed(phrase) or @is_listed_negated(phrase) { return true }
     }
 
-    if not is_filler(word) { break }
+    if not is_small(word) { break }
   }
 
   false
@@ -388,17 +373,17 @@ fn Catalog.name_denied_by(self, feature: Str) -> Text? {
 // How many words a phrase takes. Unless it's a whole name, it leaves the next name its words.
 fn Catalog.phrase_size(self, words: [Text], names_something: fn(Str) -> Bool) -> Int {
   size = reach(words, names_something)
-  if are_all_fillers(words[size..]) or @is_listed(words[..size].join(" ")) { return size }
+  if are_all_small(words[size..]) or @is_listed(words[..size].join(" ")) { return size }
 
   // "king with a bathtub" doesn't begin "king with sofa", if "king" is a name too.
   for end in reverse 1..size {
     if not @is_listed(words[..end].join(" ")) { continue }
-    if are_all_fillers(words[end..size]) or @cuts_into_name(words[end..], size - end) { return end }
+    if are_all_small(words[end..size]) or @cuts_into_name(words[end..], size - end) { return end }
   }
 
   // Even if it isn't, "king a wing" doesn't begin "king accessible".
   for end in 1..size {
-    if are_all_fillers(words[end..size]) and not @skips_first(words[end..]) { return end }
+    if are_all_small(words[end..size]) and not @skips_first(words[end..]) { return end }
   }
 
   size
@@ -416,17 +401,13 @@ fn reach(words: [Text], names_something: fn(Str) -> Bool) -> Int {
     }
   }
 
-  for at in 0..size {
-    if start_of_negated(words[at..]) is some(start) and at + start >= size { return at }
-  }
-
-  size
+  if are_all_small(words[size..]) { size } else { trailing_negation(words[..size]) else size }
 }
 
 // "view" means any view, but "smoking" never means "non-smoking". A phrase can go on into a name's
 // negation by having it too, as "king non smoking" does in "deluxe king non smoking".
 fn Catalog.features_meant_by(self, phrase: Str) -> List<Text> {
-  wanted = affirmed_by(without_inner_articles(phrase))
+  wanted = undenied_words(plain_words(without_inner_articles(phrase))).join(" ")
   closest_fits(
     phrase,
     @rooms_with.keys(),
@@ -439,7 +420,9 @@ fn unwanted_by(phrase: Str, names: [Text]) -> List<Text> {
 }
 
 // A room with "shower without a step" has a shower, but no step.
-fn affirms(name: Str, phrase: Str) -> Bool { not fits(phrase, affirmed_by(name)).is_empty() }
+fn affirms(name: Str, phrase: Str) -> Bool {
+  not fits(phrase, undenied_words(plain_words(name)).join(" ")).is_empty()
+}
 
 // Takes the closest fit that there is: the whole name, the start of it, or the start of a later
 // word.
@@ -456,37 +439,11 @@ fn closest_fits(phrase: Str, names: [Text], fits_later_word: fn(Str) -> Bool) ->
   likely.filter(name => fits_later_word(name))
 }
 
-// If the words begin with a negation that has something after it, returns where that starts.
-fn start_of_negated(words: [Text]) -> Int? {
-  if not is_negation(try words.first()) { return none }
-  1 + try words[1..].find_where(word => not is_filler(word))
-}
-
-// Whether a name that begins with these words denies the next one. "non" covers one word, as in
-// "non smoking king", and the other negations cover all that follow them.
-fn denies_next(words: [Text]) -> Bool {
-  words.last() == "non" or words.any(word => is_negation(word) and word != "non")
-}
-
-// The words of a feature that aren't denied.
-fn affirmed_by(feature: Str) -> Text {
-  words = plain_words(feature)
-  var affirmed = List<Text>()
-  for at, word in words {
-    if not is_negation(word) and not denies_next(words[..at]) { affirmed.push(word) }
-  }
-
-  affirmed.join(" ")
-}
-
 // What a feature says that a room is without, such as "bathtub" for "without a bathtub".
 fn denied_by(feature: Str) -> Text? {
   words = plain_words(feature)
-  rest = words[try words.find_where(word => is_negation(word))..]
-  rest[try start_of_negated(rest)..].join(" ")
+  denied = without_small_start(words_after_negation(words))
+  if denied.is_empty() { none } else { denied.join(" ") }
 }
 
 fn begins_with_negation(name: Str) -> Bool { is_negation(name.cut(' ').0) }
-fn are_all_fillers(words: [Text]) -> Bool { words.all(word => is_filler(word)) }
-fn is_filler(word: Str) -> Bool { filler_words.any(filler => filler == word) }
-fn is_negation(word: Str) -> Bool { negations.any(negation => negation == word) }

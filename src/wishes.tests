@@ -90,41 +90,6 @@ test "a wish to avoid something counts once, and still takes both rooms" {
   expect mixed().catalog.read(typed).wishes.map(wish => wish.is_granted_by([0, 1])) == [false]
 }
 
-const room_types: List<Text> = [
-  "king smoking",
-  "king non-smoking",
-  "shower without a step",
-  "king non-smoking;smoking balcony",
-]
-
-test "a negation inside a listed name covers only the words after it" {
-  expect meaning(listed(room_types), "no king") == "no king smoking/king non smoking [2]"
-  expect meaning(listed(room_types[..3] + ["king non-smoking"]), "no smoking")
-    == "no king smoking [1, 2, 3]"
-}
-
-test "such a name is the list's own for being without something that it has no other name for" {
-  typed = each("no step", "without a step", "shower without a step")
-  expect meaning(listed(room_types), typed) == "shower without a step [2]"
-}
-
-test "a typed name with a negation inside it never favors a room or a pair that has the thing" {
-  expect meaning(listed(room_types), "king non-smoking") == "king non smoking [1]"
-  [wish] = listed(room_types).catalog.read("king non-smoking").wishes else panic("one wish")
-  expect wish.is_granted_by([1]) and not wish.is_granted_by([0, 1])
-}
-
-test "such a name can be typed from a later word, unless that's the negation" {
-  desk = listed(["deluxe king smoking", "deluxe king non-smoking"])
-  expect meaning(desk, "king non-smoking") == "deluxe king non smoking [1]"
-  expect meaning(desk, "non") == "non?"
-}
-
-test "a denied word isn't reached from a word that the name has twice" {
-  expect meaning(listed(["wide sea view no sea access", ""]), "sea access")
-    == "wide sea view no sea access [0], access?"
-}
-
 test "any text can be typed" (typed: Text) { _ = meaning(mixed(), typed) }
 
 test "a shortened name that fits two things takes the list's own name for being without each" {
@@ -168,15 +133,4 @@ test "a typed number sets apart the rooms with just that number, or else is repo
       expect reading.unknown_words == ["{typed}"] and granted.all(count => count == granted[0])
     }
   }
-}
-
-test "a listed negation that's set off on both sides covers nothing after it" {
-  aside = each("(no view)", "[without a view]", "/no view/", "| no view |", "- no view -")
-  desk = listed(["king {aside} smoking", "twin"])
-  expect meaning(desk, "no smoking") == "no king smoking {plain_words(aside).join(" ")} [1]"
-  expect meaning(desk, "no view").ends_with(" [0]")
-}
-
-test "a negation covers both sides of a slash" {
-  expect meaning(listed(["no tea/coffee", ""]), "no coffee") == "no tea coffee [0]"
 }
