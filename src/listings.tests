@@ -18,6 +18,16 @@ pub fn listed(cells: [Text], floors: [Int]? = none) -> Desk {
   Desk(Hotel { rooms, doors }, tonight)
 }
 
+pub const mixed_rooms: List<Text> = [
+  "Walk-in shower;non-smoking",
+  "bathtub;Sea view",
+  "bathrobe;garden view;no view",
+  "bathtub;king;Café table",
+  "king sofa",
+]
+
+pub fn mixed() -> Desk { listed(mixed_rooms, [-1, 1, 2, 7, 8]) }
+
 fn search(desk: Desk, form: Form) -> Outcome {
   var state = App(desk)
   state.fill_in(desk, form)

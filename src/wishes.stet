@@ -4,6 +4,7 @@ import ./negation {
   begins_with_denial, is_negation, stance_on, trailing_negation, undenied_words, with_denial_last,
   words_after_negation,
 }
+import ./phrases
 import ./places { Place }
 import ./spelling {
   Fit, are_all_small, begins, begins_later_word, fits, is_article, is_small, is_whole, plain_words,
@@ -47,20 +48,6 @@ fn Reading.add(edit self, take wish: Wish) {
   at = @wishes.find_where(earlier => earlier.name == wish.name) else return @wishes.push(wish)
   @wishes[at].rooms.retain_all(wish.rooms)
   if wish.is_to_avoid { @wishes[at].is_to_avoid = true }
-}
-
-// What's been read of the words between two commas or semicolons.
-data Item {
-  wishes: List<Wish> = [],
-  unknown_words: List<Text> = [],
-  has_partial_name: Bool = false,
-}
-
-fn Reading.add_item(edit self, item: Item, words: [Text]) {
-  for wish in item.wishes { @add(wish) }
-  @unknown_words.extend(item.unknown_words)
-  is_several = item.wishes.any(wish => wish.name != item.wishes[0].name)
-  if is_several and item.has_partial_name { @pieced_items.push(words.join(" ")) }
 }
 
 // Features are spelled as `plain_words` leaves them.
@@ -118,51 +105,71 @@ fn Catalog.add_opposites(edit self) {
   }
 }
 
-fn Catalog.is_listed(self, phrase: Str) -> Bool {
+pub fn Catalog.is_listed(self, words: [Text]) -> Bool {
+  phrase = words.join(" ")
   @rooms_with.any((name, _) => is_whole(phrase, name))
 }
 
-// As "smoking" is by "non smoking", but not by "king non smoking".
-fn Catalog.is_listed_negated(self, phrase: Str) -> Bool {
-  @opposites.any((thing, names) => is_whole(phrase, thing) and names.any(begins_with_negation))
+// A listed name, or all that one denies. "smoking" is whole in "non smoking", but not in "king non
+// smoking".
+pub fn Catalog.is_whole_name(self, words: [Text]) -> Bool {
+  phrase = words.join(" ")
+  @is_listed(words)
+    or @opposites.any((thing, names) => is_whole(phrase, thing) and names.any(begins_with_negation))
 }
 
-// Commas are optional. Each wish takes as many words as go on naming a feature.
+pub fn Catalog.has_name_beginning(self, words: [Text]) -> Bool {
+  phrase = words.join(" ")
+  @rooms_with.any((name, _) => begins(phrase, name))
+}
+
+pub fn Catalog.can_have(self, words: [Text]) -> Bool {
+  not @features_meant_by(words.join(" ")).is_empty()
+}
+
+pub fn Catalog.can_avoid(self, words: [Text]) -> Bool {
+  phrase = words.join(" ")
+  not (@closest_to_avoid(phrase).is_empty() and @mentions(phrase).denying.is_empty())
+}
+
+fn Catalog.closest_to_avoid(self, phrase: Str) -> List<Text> {
+  unwanted_by(phrase, Set.of(@rooms_with.keys() + @opposites.keys()).into_list())
+}
+
+// Commas are optional, since phrases.stet finds where each wish ends.
 pub fn Catalog.read(self, typed: Str) -> Reading {
   claim terminates
 
   var reading = Reading {}
-  for part in typed.split_in(separators) {
-    words = @words_of(part)
-    var item = Item {}, start = 0
-    while start < words.size { start += @read_phrase(words[start..], edit item) }
-    reading.add_item(item, words)
+  for item in typed.split_in(separators) { reading.add_item(self, @words_of(item)) }
+  reading
+}
+
+fn Reading.add_item(edit self, catalog: Catalog, words: [Text]) {
+  var found = List<Wish>(), are_all_whole = true
+  for phrase in phrases.cut(catalog, words) {
+    match phrase {
+      :wanted(name) => {
+        found.push(catalog.wish_for(name.join(" ")))
+        if not catalog.is_listed(name) { are_all_whole = false }
+      }
+      :unwanted(name) => {
+        found.push(catalog.wish_to_avoid(name.join(" "), catalog.closest_to_avoid(name.join(" "))))
+        if not catalog.is_whole_name(name) { are_all_whole = false }
+      }
+      :unknown(word) => @unknown_words.push(word)
+    }
   }
 
-  reading
+  is_several = found.any(wish => wish.name != found[0].name)
+  if is_several and not are_all_whole { @pieced_items.push(words.join(" ")) }
+  for wish in take found { @add(wish) }
 }
 
 // A name such as "king (no view) smoking" can be typed as the room list has it.
 fn Catalog.words_of(self, item: Str) -> List<Text> {
   reordered = plain_words(with_denial_last(item))
-  if @is_listed(reordered.join(" ")) { reordered } else { plain_words(item) }
-}
-
-// Reads the phrase that `words` begins with, and returns how many words it took.
-fn Catalog.read_phrase(self, words: [Text], edit item: Item) -> Int {
-  if @skips_first(words) { return 1 }
-  if @start_of_unwanted(words) is some(start) { return @read_negation(words, start, edit item) }
-
-  size = @phrase_size(words, phrase => not @features_meant_by(phrase).is_empty())
-  if size == 0 {
-    item.unknown_words.push(words[0])
-    return 1
-  }
-
-  phrase = words[..size].join(" ")
-  item.wishes.push(@wish_for(phrase))
-  if not @is_listed(phrase) { item.has_partial_name = true }
-  size
+  if @is_listed(reordered) { reordered } else { plain_words(item) }
 }
 
 fn Catalog.wish_for(self, phrase: Str) -> Wish {
@@ -177,31 +184,6 @@ fn Catalog.wish_for(self, phrase: Str) -> Wish {
   }
 
   wish
-}
-
-// The same for a phrase such as "without a bathtub", whose feature is at `start`.
-fn Catalog.read_negation(self, words: [Text], start: Int, edit item: Item) -> Int {
-  things = Set.of(@rooms_with.keys() + @opposites.keys()).into_list()
-  rest = words[start..]
-  size = @phrase_size(rest, phrase => {
-    not (unwanted_by(phrase, things).is_empty() and @mentions(phrase).denying.is_empty())
-  })
-
-  if size > 0 {
-    phrase = rest[..size].join(" ")
-    item.wishes.push(@wish_to_avoid(phrase, unwanted_by(phrase, things)))
-    if not (@is_listed(phrase) or @is_listed_negated(phrase)) { item.has_partial_name = true }
-    return start + size
-  }
-
-  // To skip the second "no" of "no no smoking" would leave a wish for smoking.
-  if begins_with_denial(rest) {
-    item.unknown_words.push(words[0])
-    return start
-  }
-
-  item.unknown_words.push(rest[0])
-  start + 1
 }
 
 // The listed names that have a phrase undenied, and those that have it straight after a negation.
@@ -328,80 +310,11 @@ fn Catalog.rooms_with_any(self, features: [Text]) -> Set<RoomIndex> {
   found
 }
 
-// A small word is skipped unless it begins a listed name, as in "on site parking".
-fn Catalog.skips_first(self, words: [Text]) -> Bool {
-  if not is_small(words[0]) { return false }
-  small = words.find_where(word => not is_small(word)) else return not @is_listed(words.join(" "))
-  size = reach(words, phrase => @rooms_with.any((name, _) => begins(phrase, name)))
-  if size <= small { return true }
-
-  // "a sea view" doesn't begin "a seating area".
-  not @is_listed(words[..size].join(" ")) and @cuts_into_name(words, size)
-}
-
-// Whether the words begin with a whole name, perhaps after small words, that goes on past `cut`.
-fn Catalog.cuts_into_name(self, words: [Text], cut: Int) -> Bool {
-  for start, word in words {
-    for end in max(start, cut) + 1..=words.size {
-      phrase = words[start..end].join(" ")
-      if @is_listed(phrase) or @is_listed_negated(phrase) { return true }
-    }
-
-    if not is_small(word) { break }
-  }
-
-  false
-}
-
-// If the words begin with a negation, returns where the name after it starts.
-fn Catalog.start_of_unwanted(self, words: [Text]) -> Int? {
-  if not is_negation(try words.first()) { return none }
-  for start in 1..words.size {
-    if not @skips_first(words[start..]) { return start }
-  }
-
-  none
-}
-
 // Like `denied_by`, but it keeps the small words that begin a listed name.
 fn Catalog.name_denied_by(self, feature: Str) -> Text? {
   words = plain_words(feature)
-  rest = words[try words.find_where(word => is_negation(word))..]
-  rest[try @start_of_unwanted(rest)..].join(" ")
-}
-
-// How many words a phrase takes. Unless it's a whole name, it leaves the next name its words.
-fn Catalog.phrase_size(self, words: [Text], names_something: fn(Str) -> Bool) -> Int {
-  size = reach(words, names_something)
-  if are_all_small(words[size..]) or @is_listed(words[..size].join(" ")) { return size }
-
-  // "king with a bathtub" doesn't begin "king with sofa", if "king" is a name too.
-  for end in reverse 1..size {
-    if not @is_listed(words[..end].join(" ")) { continue }
-    if are_all_small(words[end..size]) or @cuts_into_name(words[end..], size - end) { return end }
-  }
-
-  // Even if it isn't, "king a wing" doesn't begin "king accessible".
-  for end in 1..size {
-    if are_all_small(words[end..size]) and not @skips_first(words[end..]) { return end }
-  }
-
-  size
-}
-
-// How many of the words go on naming something. That stops short of a negation that it would part
-// from its feature, so the "no" of "sofa no smoking" isn't taken for the start of "sofa nook".
-fn reach(words: [Text], names_something: fn(Str) -> Bool) -> Int {
-  var size = 0
-  for at, word in words {
-    if names_something(words[..=at].join(" ")) {
-      size = at + 1
-    } else if at == 0 or not is_article(word) {
-      break
-    }
-  }
-
-  if are_all_small(words[size..]) { size } else { trailing_negation(words[..size]) else size }
+  denied = phrases.from_next_phrase(self, words_after_negation(words))
+  if denied.is_empty() { none } else { denied.join(" ") }
 }
 
 // "view" means any view, but "smoking" never means "non-smoking". A phrase can go on into a name's

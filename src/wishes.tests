@@ -1,23 +1,5 @@
 import random
-import ./app { Desk }
-import ./listings { listed, meaning }
-
-const mixed_rooms: List<Text> = [
-  "Walk-in shower;non-smoking",
-  "bathtub;Sea view",
-  "bathrobe;garden view;no view",
-  "bathtub;king;Café table",
-  "king sofa",
-]
-
-fn mixed() -> Desk { listed(mixed_rooms, [-1, 1, 2, 7, 8]) }
-
-test "wishes can be typed with commas or without" {
-  typed =
-    each("bathtub, high floor", "BATHTUB  high-floor", "a bathtub or a high floor", "batht;hi")
-  expect meaning(mixed(), typed) == "bathtub [1, 3], high floor [3, 4]"
-  expect meaning(mixed(), each("", " , ", "-")) == ""
-}
+import ./listings { listed, meaning, mixed, mixed_rooms }
 
 test "part of a name means every feature that it fits" {
   expect meaning(mixed(), "bath") == "bathtub/bathrobe [1, 2, 3]"
@@ -66,22 +48,6 @@ test "all four words find the room list's own name, whichever of them it uses" {
 test "a room that's listed both with and without something counts as having it" {
   expect meaning(mixed(), "no view") == "no view []"
   expect meaning(listed(mixed_rooms + ["no view"]), "no view") == "no view [5]"
-}
-
-test "a negation ends at a comma, a semicolon or a word that fits nothing" {
-  expect meaning(mixed(), "not{each(",", ";")} king") == "king [3], not?"
-  expect meaning(mixed(), "no sauna king") == "king [3], sauna?"
-}
-
-test "a negation with nothing after it is an ordinary word" {
-  expect meaning(mixed(), "no") == "non smoking/no view [0, 2]"
-  expect meaning(mixed(), "non") == "non smoking [0]"
-  expect meaning(mixed(), each("king without", "king without a")) == "king [3], without?"
-}
-
-test "of two negations, the second belongs to a listed name or else to the feature" {
-  expect meaning(mixed(), "not non-smoking") == "no non smoking [1, 2, 3, 4]"
-  expect meaning(mixed(), "not no king") == "no king/king sofa [0, 1, 2], not?"
 }
 
 test "a wish to avoid something counts once, and still takes both rooms" {

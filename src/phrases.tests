@@ -1,6 +1,29 @@
-// Types names that have small words, such as "on" and "the", at their start or in their middle.
+// Where phrases start and end, and names that have small words, such as "on" and "the".
 import random
-import ./listings { listed, requiring, wishing }
+import ./listings { listed, meaning, mixed, requiring, wishing }
+
+test "wishes can be typed with commas or without" {
+  typed =
+    each("bathtub, high floor", "BATHTUB  high-floor", "a bathtub or a high floor", "batht;hi")
+  expect meaning(mixed(), typed) == "bathtub [1, 3], high floor [3, 4]"
+  expect meaning(mixed(), each("", " , ", "-")) == ""
+}
+
+test "a negation ends at a comma, a semicolon or a word that fits nothing" {
+  expect meaning(mixed(), "not{each(",", ";")} king") == "king [3], not?"
+  expect meaning(mixed(), "no sauna king") == "king [3], sauna?"
+}
+
+test "a negation with nothing after it is an ordinary word" {
+  expect meaning(mixed(), "no") == "non smoking/no view [0, 2]"
+  expect meaning(mixed(), "non") == "non smoking [0]"
+  expect meaning(mixed(), each("king without", "king without a")) == "king [3], without?"
+}
+
+test "of two negations, the second belongs to a listed name or else to the feature" {
+  expect meaning(mixed(), "not non-smoking") == "no non smoking [1, 2, 3, 4]"
+  expect meaning(mixed(), "not no king") == "no king/king sofa [0, 1, 2], not?"
+}
 
 test "on-site parking isn't off-site parking" {
   desk = listed(["off-site parking", "on-site parking"])
