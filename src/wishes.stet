@@ -1,8 +1,8 @@
 // Turns what the receptionist types, such as "bath, high floor", into the features that it means.
+import ./avoiding
 import ./hotel { Hotel, Room, RoomIndex }
 import ./negation {
-  begins_with_denial, is_negation, stance_on, trailing_negation, undenied_words, with_denial_last,
-  words_after_negation,
+  Stance, is_negation, stance_on, undenied_words, with_denial_last, words_after_negation,
 }
 import ./phrases
 import ./places { Place }
@@ -52,13 +52,13 @@ fn Reading.add(edit self, take wish: Wish) {
 
 // Features are spelled as `plain_words` leaves them.
 pub type Catalog {
-  all_rooms: Set<RoomIndex> = Set(),
-  rooms_with: Map<Text, Set<RoomIndex>> = Map(),
+  pub readonly all_rooms: Set<RoomIndex> = Set(),
+  pub readonly rooms_with: Map<Text, Set<RoomIndex>> = Map(),
   // The room list's own names for being without something, such as "non smoking" for "smoking".
-  opposites: Map<Text, List<Text>> = Map(),
+  pub readonly opposites: Map<Text, List<Text>> = Map(),
 }
 
-spec fn Catalog.lists(self, feature: Text, room: RoomIndex) -> Bool {
+pub spec fn Catalog.lists(self, feature: Text, room: RoomIndex) -> Bool {
   @rooms_with.get(feature) is some(rooms) and rooms.has(room)
 }
 
@@ -129,10 +129,10 @@ pub fn Catalog.can_have(self, words: [Text]) -> Bool {
 
 pub fn Catalog.can_avoid(self, words: [Text]) -> Bool {
   phrase = words.join(" ")
-  not (@closest_to_avoid(phrase).is_empty() and @mentions(phrase).denying.is_empty())
+  not (@closest_to_avoid(phrase).is_empty() and @names_with(phrase, :denied_directly).is_empty())
 }
 
-fn Catalog.closest_to_avoid(self, phrase: Str) -> List<Text> {
+pub fn Catalog.closest_to_avoid(self, phrase: Str) -> List<Text> {
   unwanted_by(phrase, Set.of(@rooms_with.keys() + @opposites.keys()).into_list())
 }
 
@@ -154,7 +154,7 @@ fn Reading.add_item(edit self, catalog: Catalog, words: [Text]) {
         if not catalog.is_listed(name) { are_all_whole = false }
       }
       :unwanted(name) => {
-        found.push(catalog.wish_to_avoid(name.join(" "), catalog.closest_to_avoid(name.join(" "))))
+        found.push(avoiding.wish(catalog, name.join(" ")))
         if not catalog.is_whole_name(name) { are_all_whole = false }
       }
       :unknown(word) => @unknown_words.push(word)
@@ -178,7 +178,7 @@ fn Catalog.wish_for(self, phrase: Str) -> Wish {
 
   // As in "king non smoking", which a room lacks if it also has a "smoking balcony".
   if @name_denied_by(phrase) is some(unwanted) {
-    others = @mentions(unwanted).having.difference(Set.of(features))
+    others = Set.of(@names_with(unwanted, :undenied)).difference(Set.of(features))
     wish.rooms.remove_all(@rooms_with_any(others.keys()))
     wish.is_to_avoid = true
   }
@@ -186,12 +186,10 @@ fn Catalog.wish_for(self, phrase: Str) -> Wish {
   wish
 }
 
-// The listed names that have a phrase undenied, and those that have it straight after a negation.
-data Mentions { having: Set<Text> = Set(), denying: Set<Text> = Set() }
-
-// The last word is only taken to be shortened if no name has it whole.
-fn Catalog.mentions(self, phrase: Str) -> Mentions {
-  var found = List<(Text, Fit)>(), mentions = Mentions {}
+// The listed names that have a phrase, wherever in the name it is, and take this stance on it. Its
+// last word is only taken to be shortened if no name has it whole.
+pub fn Catalog.names_with(self, phrase: Str, stance: Stance) -> List<Text> {
+  var found = List<(Text, Fit)>()
   for name, _ in @rooms_with {
     for fit in fits(phrase, name) {
       // "wi" begins "without", but that isn't something that a room has.
@@ -199,105 +197,15 @@ fn Catalog.mentions(self, phrase: Str) -> Mentions {
     }
   }
 
-  has_whole_words = found.any(((_, fit)) => not fit.is_shortened)
-  for (name, fit) in found {
-    if has_whole_words and fit.is_shortened { continue }
-    match stance_on(fit.before, fit.before.size) {
-      :undenied => _ = mentions.having.add(name)
-      :denied_directly => _ = mentions.denying.add(name)
-      :denied_indirectly => {}
-    }
+  if found.any(((_, fit)) => not fit.is_shortened) {
+    found.retain(((_, fit)) => not fit.is_shortened)
   }
 
-  mentions
+  found.retain(((_, fit)) => stance_on(fit.before, fit.before.size) == stance)
+  found.map(((name, _)) => name)
 }
 
-// A room's own names come first. `closest`, the phrase's closest fits, settles the other rooms.
-fn Catalog.wish_to_avoid(self, phrase: Str, closest: [Text]) -> Wish {
-  // A room or a pair that has the thing never grants the wish.
-  claim every name in @mentions(phrase).having {
-    every place: Place {
-      if any room in place { @lists(name, room) } { not result.is_met_in(place) }
-    }
-  }
-
-  // Any other room that's listed as without it does.
-  claim every denial in @mentions(phrase).denying {
-    every room: RoomIndex {
-      if @lists(denial, room) {
-        result.is_met_in([room]) or any name in @mentions(phrase).having { @lists(name, room) }
-      }
-    }
-  }
-
-  mentions = @mentions(phrase)
-  var absence = @absence_of(phrase, closest)
-  rooms = @rooms_with_any(mentions.denying.keys())
-    .union(absence.rooms)
-    .difference(@rooms_with_any(mentions.having.keys()))
-
-  // A name that isn't a closest fit is only shown if it makes a difference to some room.
-  (gained, lost) = (rooms.difference(absence.rooms), absence.rooms.difference(rooms))
-  for name, listed in @rooms_with {
-    if mentions.denying.has(name) and gained.has_any(listed) { absence.own_names.add(name) }
-    if mentions.having.has(name) and lost.has_any(listed) { absence.unnamed.add(name) }
-  }
-
-  Wish { name: absence.name(), rooms, is_to_avoid: true }
-}
-
-// The rooms that are without some things. The room list has its `own_names` for that, except for
-// the things that are `unnamed`.
-data Absence { rooms: Set<RoomIndex>, own_names: Set<Text> = Set(), unnamed: Set<Text> = Set() }
-
-fn Absence.name(self) -> Text {
-  var names = @own_names.keys()
-  if not @unnamed.is_empty() { names.push("no {@unnamed.keys().join("/")}") }
-  names.join("/")
-}
-
-// A shortened name can fit several things, and a room has to be without them all.
-fn Catalog.absence_of(self, phrase: Str, things: [Text]) -> Absence {
-  // A name's second negation, as in "non smoking no pets", gives no closest fit to go by.
-  if things.is_empty() { return Absence { rooms: Set() } }
-  var absence = Absence { rooms: @all_rooms.difference(@rooms_with_any(things)) }
-
-  // "non smoking king" and "non smoking twin" are two ways to be without smoking, and either will
-  // do. Neither is a way to be without a king or a twin.
-  var ways = Map<Text, List<Text>>(), named = Set<Text>()
-  for thing in things {
-    own_names = (@opposites.get(thing) else []).filter(name => not things.has(name))
-    if not own_names.is_empty() {
-      ways.get_or_insert(as_far_as(phrase, thing), []).extend(own_names)
-      named.add(without_inner_articles(thing))
-    } else if @rooms_with.has(thing) {
-      absence.unnamed.add(thing)
-    }
-  }
-
-  absence.unnamed.retain(thing => not named.has(without_inner_articles(thing)))
-  for _, listed in ways {
-    absence.own_names.extend(listed)
-    absence.rooms.retain_all(@rooms_true_to(listed))
-  }
-
-  absence
-}
-
-// The name up to the last word that the phrase begins: "smoking" for "smok" and "smoking king".
-fn as_far_as(phrase: Str, name: Str) -> Text {
-  [fit, ..] = fits(phrase, name) else panic("the phrase fits the name")
-  without_inner_articles((fit.before + fit.words).join(" "))
-}
-
-// The rooms that have a feature such as "no view", unless they have a "garden view" as well.
-fn Catalog.rooms_true_to(self, features: [Text]) -> Set<RoomIndex> {
-  others = @rooms_with.keys().filter(other => not features.has(other))
-  unwanted = features.filter_map(denied_by).flat_map(thing => unwanted_by(thing, others))
-  @rooms_with_any(features).difference(@rooms_with_any(unwanted))
-}
-
-fn Catalog.rooms_with_any(self, features: [Text]) -> Set<RoomIndex> {
+pub fn Catalog.rooms_with_any(self, features: [Text]) -> Set<RoomIndex> {
   claim every room: RoomIndex {
     result.has(room) == any feature in features { @lists(feature, room) }
   }
@@ -328,7 +236,7 @@ fn Catalog.features_meant_by(self, phrase: Str) -> List<Text> {
   )
 }
 
-fn unwanted_by(phrase: Str, names: [Text]) -> List<Text> {
+pub fn unwanted_by(phrase: Str, names: [Text]) -> List<Text> {
   closest_fits(phrase, names, name => begins_later_word(phrase, name) and affirms(name, phrase))
 }
 
@@ -353,7 +261,7 @@ fn closest_fits(phrase: Str, names: [Text], fits_later_word: fn(Str) -> Bool) ->
 }
 
 // What a feature says that a room is without, such as "bathtub" for "without a bathtub".
-fn denied_by(feature: Str) -> Text? {
+pub fn denied_by(feature: Str) -> Text? {
   words = plain_words(feature)
   denied = without_small_start(words_after_negation(words))
   if denied.is_empty() { none } else { denied.join(" ") }
