@@ -1,12 +1,13 @@
 // The state of the interface, and what the receptionist can do to it.
+import ./catalog { Catalog }
 import ./dates
 import ./hotel { Headcount, Hotel }
 import ./last_night { Change }
 import ./nights { Night }
 import ./offers { Offer }
 import ./places { Arrangement, Need }
+import ./reading { Reading }
 import ./request { Request }
-import ./wishes { Catalog }
 
 // What stays the same while the program runs.
 pub data Desk { hotel: Hotel, catalog: Catalog, tonight: Night }
@@ -171,7 +172,7 @@ fn search(desk: Desk, form: Form) -> Outcome {
   }
 
   need = read_need(desk, form) catch problem { return :unreadable(problem) }
-  reading = desk.catalog.read(form.features)
+  reading = Reading(desk.catalog, form.features)
   request = Request { stay, need, wishes: reading.wishes, tonight: desk.tonight }
   is_year_in_doubt = dates.is_year_in_doubt(form.arrive, form.depart, desk.tonight, stay)
   var results = Results { request, is_year_in_doubt, unknown_words: reading.unknown_words }
@@ -189,7 +190,7 @@ fn search(desk: Desk, form: Form) -> Outcome {
 fn read_need(desk: Desk, form: Form) -> Need {
   claim if succeeds { is_typed_need(desk, form, result) }
 
-  reading = desk.catalog.read(form.must_have)
+  reading = Reading(desk.catalog, form.must_have)
   if not reading.unknown_words.is_empty() { fail Problem.unknown_must_haves(reading.unknown_words) }
   if reading.pieced_items.first() is some(item) { fail Problem.pieced_must_have(item) }
   guests = read_guests(desk.hotel, form.guests)
@@ -220,9 +221,9 @@ spec fn is_changed(before: App, after: App, change: Change) -> Bool {
 // The need has all that was typed, and nothing else.
 spec fn is_typed_need(desk: Desk, form: Form, need: Need) -> Bool {
   need.arrangement == form.arrangement
-    and desk.catalog.read(form.must_have).unknown_words.is_empty()
-    and desk.catalog.read(form.must_have).pieced_items.is_empty()
-    and identical(need.must_haves, desk.catalog.read(form.must_have).wishes)
+    and Reading(desk.catalog, form.must_have).unknown_words.is_empty()
+    and Reading(desk.catalog, form.must_have).pieced_items.is_empty()
+    and identical(need.must_haves, Reading(desk.catalog, form.must_have).wishes)
     and (need.guests is none) == form.guests.is_blank()
     and if need.guests is some(count) { form.guests.trim().parse_digits(10) == count }
 }
@@ -238,7 +239,7 @@ spec fn answers(desk: Desk, form: Form, outcome: Outcome) -> Bool {
           and stay == request.stay)
         and is_typed_need(desk, form, request.need)
         and request.tonight == desk.tonight
-        and identical(request.wishes, desk.catalog.read(form.features).wishes)
+        and identical(request.wishes, Reading(desk.catalog, form.features).wishes)
         and (every offer in results.offers { offer.is_sound(desk.hotel, request) })
         and if results.full_night is some(night) {
           results.offers.is_empty()

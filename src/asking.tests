@@ -2,9 +2,22 @@
 import random
 import ./app { Form }
 import ./hotels { loaded, rooms_with_denials }
-import ./listings { Listing, cells_of, drawn_listings, listed, negations, wishing }
+import ./listings { Listing, cells_of, drawn_listings, listed, meaning, mixed, negations, wishing }
+import ./reading { Reading }
 import ./screens { screen_for }
-import ./wishes { Reading }
+
+test "part of a name means every feature that it fits" {
+  expect meaning(mixed(), "bath") == "bathtub/bathrobe [1, 2, 3]"
+  expect meaning(mixed(), "view") == "sea view/garden view [1, 2]"
+  expect meaning(mixed(), "walk in") == "walk in shower [0]"
+  expect meaning(mixed(), "CAFÉ") == "café table [3]"
+}
+
+test "a whole name means only that feature" {
+  expect meaning(mixed(), "king") == "king [3]"
+  expect meaning(mixed(), "king sofa") == "king sofa [4]"
+  expect meaning(mixed(), "floor 1, floor -1") == "floor 1 [1], floor -1 [0]"
+}
 
 test "a room that's listed as not accessible lacks being accessible" {
   desk = loaded(rooms_with_denials)
@@ -56,7 +69,7 @@ test "just the rooms that have a thing grant it, and it's reported if none does"
     has_it = rooms.map(listings => listings.any(listing => listing.has.has(thing)))
     is_listed = has_it.has(true)
     for typed in [thing, thing[..3]] {
-      reading = catalog.read(typed)
+      reading = Reading(catalog, typed)
       expect reading.unknown_words.is_empty() == is_listed
       for room in 0..rooms.size {
         expect missed_by(reading, room) == Int(is_listed and not has_it[room])
@@ -76,7 +89,7 @@ test "listing a room as without something never helps it in a search for things"
     words = List.filled_by(1 + rng.below(3), _ => things[rng.below(things.size)])
     typed = words.join(if rng.below(2) == 0 { " " } else { ", " })
     for room in 0..rooms.size {
-      expect missed_by(after.read(typed), room) == missed_by(before.read(typed), room)
+      expect missed_by(Reading(after, typed), room) == missed_by(Reading(before, typed), room)
     }
   }
 }

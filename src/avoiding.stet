@@ -1,8 +1,9 @@
 // Decides which rooms grant a wish to avoid something, by README.md's three rules.
+import ./catalog { Catalog, denied_by, unwanted_by }
 import ./hotel { RoomIndex }
 import ./places { Place }
 import ./spelling { fits, without_inner_articles }
-import ./wishes { Catalog, Wish, denied_by, unwanted_by }
+import ./wishes { Wish }
 
 // The features that bear on the words after a "no".
 data Evidence {

@@ -9,6 +9,7 @@ import ./listings {
   wishing,
 }
 import ./places { Arrangement }
+import ./reading { Reading }
 import ./screens { screen_for }
 
 const one_smoking_room = """
@@ -365,10 +366,10 @@ test "a room's own names settle a wish to avoid, whatever other rooms are called
   catalog = listed(cells_of(rooms)).catalog
   for thing in plain_things {
     typed = "{negations[rng.below(negations.size)]}{thing[..thing.size - rng.below(2)]}"
-    alone = catalog.read(typed)
+    alone = Reading(catalog, typed)
 
     // Another wish may be shown by the same name, and mustn't take this one's place.
-    with_others = catalog.read("king, {typed}, no {plain_things[rng.below(plain_things.size)]}")
+    with_others = Reading(catalog, "king, {typed}, no {plain_things[rng.below(plain_things.size)]}")
     for room, listings in rooms {
       if listings.any(listing => listing.has.has(thing)) {
         for reading in [alone, with_others] {

@@ -3,6 +3,7 @@ import random
 import ./app { App, Desk, Form, Outcome, Results }
 import ./hotel { Door, Hotel, Room }
 import ./hotels { tonight }
+import ./reading { Reading }
 import ./wording
 
 // Each of `cells` is one room's features, with semicolons between them. The rooms are 101, 102 and
@@ -54,7 +55,7 @@ pub fn requiring(desk: Desk, must_have: Str) -> Text { answer(desk, Form { must_
 
 // Each wish with the positions of the rooms that grant it, and then each word that fits nothing.
 pub fn meaning(desk: Desk, typed: Str) -> Text {
-  reading = desk.catalog.read(typed)
+  reading = Reading(desk.catalog, typed)
   wishes = reading.wishes.map(wish => "{wish.name} {wish.rooms.keys().sorted()}")
   (wishes + reading.unknown_words.map(word => "{word}?")).join(", ")
 }

@@ -15,6 +15,7 @@ import ./hotel { Hotel }
 import ./load
 import ./nights { Night }
 import ./places { Leg }
+import ./reading { Reading }
 import ./sheet { Mistake }
 import ./slip
 import ./view

@@ -1,5 +1,6 @@
 // Lists names that have a negation inside them.
 import ./listings { listed, meaning }
+import ./reading { Reading }
 
 const room_types: List<Text> = [
   "king smoking",
@@ -21,7 +22,7 @@ test "such a name is the list's own for being without something that it has no o
 
 test "a typed name with a negation inside it never favors a room or a pair that has the thing" {
   expect meaning(listed(room_types), "king non-smoking") == "king non smoking [1]"
-  [wish] = listed(room_types).catalog.read("king non-smoking").wishes else panic("one wish")
+  [wish] = Reading(listed(room_types).catalog, "king non-smoking").wishes else panic("one wish")
   expect wish.is_granted_by([1]) and not wish.is_granted_by([0, 1])
 }
 

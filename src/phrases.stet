@@ -5,9 +5,9 @@
 // 2. It runs on for as long as its words fit a feature, but never parts a negation from the word
 //    that it denies.
 // 3. A run that's only part of a name gives words back, so as not to break up another name.
+import ./catalog { Catalog }
 import ./negation { begins_with_denial, is_negation, trailing_negation }
 import ./spelling { are_all_small, is_article, is_small }
-import ./wishes { Catalog }
 
 pub type Phrase =
   | wanted(List<Text>)

@@ -1,6 +1,7 @@
 // Where phrases start and end, and names that have small words, such as "on" and "the".
 import random
 import ./listings { listed, meaning, mixed, requiring, wishing }
+import ./reading { Reading }
 
 test "wishes can be typed with commas or without" {
   typed =
@@ -77,7 +78,7 @@ test "a name that's only a small word counts at the end of an item" {
 
 test "not near the elevator is one wish, if the list says near elevator" {
   desk = listed(["near pool", "near elevator"])
-  expect desk.catalog.read("not near the elevator").wishes.map(wish => wish.name)
+  expect Reading(desk.catalog, "not near the elevator").wishes.map(wish => wish.name)
     == ["no near elevator"]
   expect wishing(desk, "not near the elevator") == "101 102*"
   expect requiring(desk, "not near the elevator") == "101"
@@ -97,7 +98,7 @@ test "an A that ends a phrase isn't an article, and B never is" {
 
 test "the list's own name for being without something may differ from it by an article" {
   desk = listed(["near elevator", "not near the elevator", "quiet"])
-  expect desk.catalog.read("not near elevator").wishes.map(wish => wish.name)
+  expect Reading(desk.catalog, "not near elevator").wishes.map(wish => wish.name)
     == ["not near the elevator"]
   expect requiring(desk, "not near elevator") == "102"
 }

@@ -2,6 +2,7 @@
 // nothing of wishes to avoid things. The room lists do have those words.
 import random
 import ./listings { listed }
+import ./reading { Reading }
 
 const listed_features = [
   "smoking",
@@ -90,7 +91,7 @@ test "a search with no negation in it asks for features, and either of two rooms
   for _ in 0..20 {
     words = List.filled_by(1 + rng.below(4), _ => copy choices[rng.below(choices.size)])
     (meant, unknown) = model_reading(words, names)
-    reading = desk.catalog.read(words.join(" "))
+    reading = Reading(desk.catalog, words.join(" "))
     expect reading.unknown_words == unknown
     expect reading.wishes.map(wish => wish.name) == meant.map(features => features.join("/"))
     for at, wish in reading.wishes {

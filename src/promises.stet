@@ -20,7 +20,7 @@ pub proof fn slip_covers_the_typed_stay(state: App) {
 // place to sleep for as many as were typed in Guests.
 pub proof fn offers_suit_the_typed_party(state: App) {
   claim if state.outcome is :found(results) {
-    reading = state.desk.catalog.read(state.form.must_have)
+    reading = Reading(state.desk.catalog, state.form.must_have)
     reading.unknown_words.is_empty()
       and reading.pieced_items.is_empty()
       and every offer in results.offers {
