@@ -1,21 +1,22 @@
 // Decides which rooms grant a wish to avoid something, by README.md's three rules.
-import ./catalog { Catalog, denied_by, unwanted_by }
+import ./catalog { Catalog, FeatureIndex }
 import ./hotel { RoomIndex }
+import ./negation { words_after_negation }
 import ./places { Place }
-import ./spelling { fits, without_inner_articles }
+import ./spelling { fits, without_inner_articles, without_small_start }
 import ./wishes { Wish }
 
 // The features that bear on the words after a "no".
 data Evidence {
-  having: List<Text>,
-  denying: List<Text>,
-  closest: List<Text>,
+  having: List<FeatureIndex>,   // names that have the words undenied
+  denying: List<FeatureIndex>,  // names with a negation straight before them
+  closest: List<FeatureIndex>,  // their closest fits
   // The room list's own names for being without the closest fits. Any one of a group will do.
-  own_names: List<List<Text>>,
+  own_names: List<List<FeatureIndex>>,
 }
 
 // `phrase` is the words after the negation.
-pub fn wish(catalog: Catalog, phrase: Str) -> Wish {
+pub fn wish(catalog: Catalog, phrase: [Text]) -> Wish {
   // A room or a pair that has the thing never grants the wish.
   claim every name in catalog.names_with(phrase, :undenied) {
     every place: Place {
@@ -48,17 +49,19 @@ pub fn wish(catalog: Catalog, phrase: Str) -> Wish {
   Wish { name: evidence.shown_name(catalog, rooms, by_closest_fit), rooms, is_to_avoid: true }
 }
 
-fn Evidence.new(catalog: Catalog, phrase: Str) -> Evidence {
+fn Evidence.new(catalog: Catalog, phrase: [Text]) -> Evidence {
+  claim result.having == catalog.names_with(phrase, :undenied)
+  claim result.denying == catalog.names_with(phrase, :denied_directly)
+
   closest = catalog.closest_to_avoid(phrase)
 
   // "non smoking king" and "non smoking twin" are two ways to be without smoking, so they're one
   // group. A shortened phrase can fit different words, and each has a group of its own.
-  var groups = Map<Text, List<Text>>()
+  var groups = Map<List<Text>, List<FeatureIndex>>()
   for thing in closest {
     names = own_names_for(catalog, thing, closest)
-    if not names.is_empty() {
-      groups.get_or_insert(as_far_as(phrase, thing), []).extend(names)
-    }
+    if names.is_empty() { continue }
+    groups.get_or_insert(as_far_as(phrase, catalog.features[thing].words), []).extend(names)
   }
 
   Evidence {
@@ -70,14 +73,18 @@ fn Evidence.new(catalog: Catalog, phrase: Str) -> Evidence {
 }
 
 // A name that's being avoided itself is no way to be without something.
-fn own_names_for(catalog: Catalog, thing: Text, closest: [Text]) -> List<Text> {
-  (catalog.opposites.get(thing) else []).filter(name => not closest.has(name))
+fn own_names_for(
+  catalog: Catalog,
+  thing: FeatureIndex,
+  closest: [FeatureIndex],
+) -> List<FeatureIndex> {
+  catalog.features[thing].opposites.filter(name => not closest.has(name))
 }
 
 // The name up to the last word that the phrase begins: "smoking" for "smok" and "smoking king".
-fn as_far_as(phrase: Str, name: Str) -> Text {
+fn as_far_as(phrase: [Text], name: [Text]) -> List<Text> {
   [fit, ..] = fits(phrase, name) else panic("the phrase fits the name")
-  without_inner_articles((fit.before + fit.words).join(" "))
+  without_inner_articles(name[..fit.end])
 }
 
 // A room has to have none of the closest fits, and to be listed with the room list's own name for
@@ -92,9 +99,13 @@ fn Evidence.rooms_without_closest(self, catalog: Catalog) -> Set<RoomIndex> {
 }
 
 // The rooms that have a name such as "no view", unless they have a "garden view" as well.
-fn rooms_true_to(catalog: Catalog, names: [Text]) -> Set<RoomIndex> {
-  others = catalog.rooms_with.keys().filter(other => not names.has(other))
-  denied = names.filter_map(denied_by).flat_map(thing => unwanted_by(thing, others))
+fn rooms_true_to(catalog: Catalog, names: [FeatureIndex]) -> Set<RoomIndex> {
+  others = catalog.listed.filter(other => not names.has(other))
+  denied = names.flat_map(name => {
+    thing = without_small_start(words_after_negation(catalog.features[name].words))
+    catalog.closest_among(others, thing)
+  })
+
   catalog.rooms_with_any(names).difference(catalog.rooms_with_any(denied))
 }
 
@@ -108,22 +119,21 @@ fn Evidence.shown_name(
 ) -> Text {
   (gained, lost) = (granting.difference(by_closest_fit), by_closest_fit.difference(granting))
   own_names =
-    @own_names.flatten() + @denying.filter(name => gained.has_any(catalog.rooms_with[name]))
+    @own_names.flatten() + @denying.filter(name => gained.has_any(catalog.features[name].rooms))
   things = @closest_with_no_own_name(catalog)
-    + @having.filter(name => lost.has_any(catalog.rooms_with[name]))
-  var parts = Set.of(own_names).keys()
-  if not things.is_empty() { parts.push("no {Set.of(things).keys().join("/")}") }
+    + @having.filter(name => lost.has_any(catalog.features[name].rooms))
+  var parts = List<Text>()
+  if not own_names.is_empty() { parts.push(catalog.joined_names(own_names)) }
+  if not things.is_empty() { parts.push("no {catalog.joined_names(things)}") }
   parts.join("/")
 }
 
-// Names that differ only by an article share their own names.
-fn Evidence.closest_with_no_own_name(self, catalog: Catalog) -> List<Text> {
-  named = Set.of(
-    @closest
-      .filter(thing => not own_names_for(catalog, thing, @closest).is_empty())
-      .map(thing => without_inner_articles(thing))
-  )
-  @closest.filter(
-    thing => catalog.rooms_with.has(thing) and not named.has(without_inner_articles(thing))
-  )
+// Features that differ only by an article share their own names.
+fn Evidence.closest_with_no_own_name(self, catalog: Catalog) -> List<FeatureIndex> {
+  with_own_name = @closest.filter(thing => not own_names_for(catalog, thing, @closest).is_empty())
+  named = Set.of(with_own_name.map(thing => without_inner_articles(catalog.features[thing].words)))
+  @closest.filter(thing => {
+    feature = catalog.features[thing]
+    not feature.rooms.is_empty() and not named.has(without_inner_articles(feature.words))
+  })
 }

@@ -5,37 +5,56 @@ import ./negation {
 }
 import ./phrases
 import ./spelling {
-  Fit, begins, begins_later_word, fits, is_whole, plain_words, without_inner_articles,
-  without_small_start,
+  Fit, begins, fits, is_whole, plain_words, without_inner_articles, without_small_start,
 }
 
-// Features are spelled as `plain_words` leaves them.
+// A position in `Catalog.features`.
+pub type FeatureIndex = Size
+
+// Something that rooms are listed with, or that a listed name denies.
+pub data Feature {
+  words: List<Text>,
+  name: Text,    // the words, as they're shown
+  letters: u64,  // `letters_in(name)`
+  rooms: Set<RoomIndex> = Set(),
+  // The room list's own names for being without it, such as "non smoking" for "smoking".
+  opposites: List<FeatureIndex> = [],
+}
+
 pub type Catalog {
   pub readonly all_rooms: Set<RoomIndex> = Set(),
-  pub readonly rooms_with: Map<Text, Set<RoomIndex>> = Map(),
-  // The room list's own names for being without something, such as "non smoking" for "smoking".
-  pub readonly opposites: Map<Text, List<Text>> = Map(),
-}
-
-pub spec fn Catalog.lists(self, feature: Text, room: RoomIndex) -> Bool {
-  @rooms_with.get(feature) is some(rooms) and rooms.has(room)
+  pub readonly features: List<Feature> = [],
+  // The features that some room has. The others are only ever denied.
+  pub readonly listed: List<FeatureIndex> = [],
+  positions: Map<Text, FeatureIndex> = Map(),
 }
 
 pub fn Catalog.new(hotel: Hotel) -> Catalog {
   var catalog = Catalog {}
   for index, room in hotel.rooms {
     catalog.all_rooms.add(index)
-    for feature in room.features { catalog.add(with_denial_last(feature), index) }
-    catalog.add("floor {room.floor}", index)
+    for feature in room.features { catalog.list(with_denial_last(feature), index) }
+    catalog.list("floor {room.floor}", index)
   }
 
   catalog.add_heights(hotel.rooms)
-  catalog.add_opposites()
+  catalog.listed = catalog.all()
+  for name in copy catalog.listed { catalog.add_as_opposite(name) }
   catalog
 }
 
-fn Catalog.add(edit self, feature: Str, room: RoomIndex) {
-  _ = @rooms_with.get_or_insert(plain_words(feature).join(" "), Set()).add(room)
+fn Catalog.list(edit self, feature: Str, room: RoomIndex) {
+  at = @find_or_add(plain_words(feature))
+  @features[at].rooms.add(room)
+}
+
+fn Catalog.find_or_add(edit self, take words: List<Text>) -> FeatureIndex {
+  name = words.join(" ")
+  if @positions.get(name) is some(at) { return at }
+  @positions[name] = @features.size
+  letters = letters_in(name)
+  @features.push(Feature { words, name, letters })
+  @features.size - 1
 }
 
 // The top third of the floors are high and the bottom third are low, unless the room list has its
@@ -44,136 +63,147 @@ fn Catalog.add_heights(edit self, rooms: [Room]) {
   floors = Set.of(rooms.map(room => room.floor)).keys().sorted()
   third = (floors.size + 1) / 3
   for (name, among) in [("high floor", floors.last_items(third)), ("low floor", floors[..third])] {
-    if @rooms_with.has(name) { continue }
+    if @positions.has(name) { continue }
     for index, room in rooms {
-      if among.has(room.floor) { @add(name, index) }
+      if among.has(room.floor) { @list(name, index) }
     }
   }
 }
 
-// One room's "shower no bathtub" doesn't speak for the whole hotel if others list a "bathtub".
-fn Catalog.add_opposites(edit self) {
-  features = @rooms_with.keys()
-  for feature in features {
-    // "not on the beach" is what both "no beach" and "not on the beach" mean.
-    for thing in Set.of([denied_by(feature), @name_denied_by(feature)].filter_map(found => found)) {
-      if begins_with_negation(feature) or unwanted_by(thing, features).is_empty() {
-        @opposites.get_or_insert(thing, []).push(feature)
-      }
+// A name that begins with a negation is an opposite of what it denies. One such as "shower no
+// bathtub" is too, but it doesn't speak for the whole hotel if other rooms list a "bathtub".
+fn Catalog.add_as_opposite(edit self, name: FeatureIndex) {
+  denied = copy words_after_negation(@features[name].words)
+
+  // "not on the beach" is the opposite of "beach", and also of "on the beach" if that's listed.
+  things = Set.of([copy without_small_start(denied), copy phrases.from_next_phrase(self, denied)])
+  for thing in things {
+    if thing.is_empty() { continue }
+    if @begins_with_negation(name) or @closest_among(@listed, thing).is_empty() {
+      at = @find_or_add(thing)
+      @features[at].opposites.push(name)
     }
   }
 }
 
-pub fn Catalog.is_listed(self, words: [Text]) -> Bool {
-  phrase = words.join(" ")
-  @rooms_with.any((name, _) => is_whole(phrase, name))
+fn Catalog.begins_with_negation(self, name: FeatureIndex) -> Bool {
+  is_negation(@features[name].words[0])
 }
 
-// A listed name, or all that one denies. "smoking" is whole in "non smoking", but not in "king non
-// smoking".
-pub fn Catalog.is_whole_name(self, words: [Text]) -> Bool {
-  phrase = words.join(" ")
-  @is_listed(words)
-    or @opposites.any((thing, names) => is_whole(phrase, thing) and names.any(begins_with_negation))
+fn Catalog.all(self) -> List<FeatureIndex> { List.filled_by(@features.size, at => at) }
+
+pub spec fn Catalog.lists(self, feature: FeatureIndex, room: RoomIndex) -> Bool {
+  @features.get(feature) is some(found) and found.rooms.has(room)
 }
 
-pub fn Catalog.has_name_beginning(self, words: [Text]) -> Bool {
-  phrase = words.join(" ")
-  @rooms_with.any((name, _) => begins(phrase, name))
-}
-
-pub fn Catalog.can_have(self, words: [Text]) -> Bool {
-  not @features_meant_by(words.join(" ")).is_empty()
-}
-
-pub fn Catalog.can_avoid(self, words: [Text]) -> Bool {
-  phrase = words.join(" ")
-  not (@closest_to_avoid(phrase).is_empty() and @names_with(phrase, :denied_directly).is_empty())
-}
-
-pub fn Catalog.closest_to_avoid(self, phrase: Str) -> List<Text> {
-  unwanted_by(phrase, Set.of(@rooms_with.keys() + @opposites.keys()).into_list())
-}
-
-// The listed names that have a phrase, wherever in the name it is, and take this stance on it. Its
-// last word is only taken to be shortened if no name has it whole.
-pub fn Catalog.names_with(self, phrase: Str, stance: Stance) -> List<Text> {
-  var found = List<(Text, Fit)>()
-  for name, _ in @rooms_with {
-    for fit in fits(phrase, name) {
-      // "wi" begins "without", but that isn't something that a room has.
-      if not fit.words.all(word => is_negation(word)) { found.push((name, fit)) }
-    }
-  }
-
-  if found.any(((_, fit)) => not fit.is_shortened) {
-    found.retain(((_, fit)) => not fit.is_shortened)
-  }
-
-  found.retain(((_, fit)) => stance_on(fit.before, fit.before.size) == stance)
-  found.map(((name, _)) => name)
-}
-
-pub fn Catalog.rooms_with_any(self, features: [Text]) -> Set<RoomIndex> {
+pub fn Catalog.rooms_with_any(self, features: [FeatureIndex]) -> Set<RoomIndex> {
   claim every room: RoomIndex {
     result.has(room) == any feature in features { @lists(feature, room) }
   }
 
   var found = Set<RoomIndex>()
-  for feature in features {
-    if @rooms_with.get(feature) is some(rooms) { found.add_all(rooms) }
-  }
-
+  for feature in features { found.add_all(@features[feature].rooms) }
   found
 }
 
-// Like `denied_by`, but it keeps the small words that begin a listed name.
-pub fn Catalog.name_denied_by(self, feature: Str) -> Text? {
-  words = plain_words(feature)
-  denied = phrases.from_next_phrase(self, words_after_negation(words))
-  if denied.is_empty() { none } else { denied.join(" ") }
+// As in "bathtub/bathrobe", with each name once.
+pub fn Catalog.joined_names(self, features: [FeatureIndex]) -> Text {
+  Set.of(features).map(at => @features[at].name[..]).join("/")
 }
 
-// "view" means any view, but "smoking" never means "non-smoking". A phrase can go on into a name's
+pub fn Catalog.is_listed(self, phrase: [Text]) -> Bool {
+  @listed.any(at => is_whole(phrase, @features[at].words))
+}
+
+// Whether it's a listed name, with or without the negation that begins it. So "smoking" is the
+// whole of "non smoking", but not of "king non smoking".
+pub fn Catalog.is_whole_name(self, phrase: [Text]) -> Bool {
+  @features.any(feature => {
+    is_whole(phrase, feature.words)
+      and (not feature.rooms.is_empty()
+        or feature.opposites.any(name => @begins_with_negation(name)))
+  })
+}
+
+pub fn Catalog.has_name_beginning(self, phrase: [Text]) -> Bool {
+  @likely(@listed, phrase).any(at => begins(phrase, @features[at].words))
+}
+
+pub fn Catalog.can_have(self, phrase: [Text]) -> Bool { not @closest_to_have(phrase).is_empty() }
+
+pub fn Catalog.can_avoid(self, phrase: [Text]) -> Bool {
+  not (@closest_to_avoid(phrase).is_empty() and @names_with(phrase, :denied_directly).is_empty())
+}
+
+// "view" means any view, but "smoking" never means "non smoking". A phrase can go on into a name's
 // negation by having it too, as "king non smoking" does in "deluxe king non smoking".
-pub fn Catalog.features_meant_by(self, phrase: Str) -> List<Text> {
-  wanted = undenied_words(plain_words(without_inner_articles(phrase))).join(" ")
-  closest_fits(
-    phrase,
-    @rooms_with.keys(),
-    name => begins_later_word(phrase, name) and affirms(name, wanted),
-  )
+pub fn Catalog.closest_to_have(self, phrase: [Text]) -> List<FeatureIndex> {
+  @closest_fits(@listed, phrase, undenied: undenied_words(without_inner_articles(phrase)))
 }
 
-pub fn unwanted_by(phrase: Str, names: [Text]) -> List<Text> {
-  closest_fits(phrase, names, name => begins_later_word(phrase, name) and affirms(name, phrase))
+// A thing can be avoided even if the room list only ever denies it.
+pub fn Catalog.closest_to_avoid(self, phrase: [Text]) -> List<FeatureIndex> {
+  @closest_among(@all(), phrase)
 }
 
-// A room with "shower without a step" has a shower, but no step.
-fn affirms(name: Str, phrase: Str) -> Bool {
-  not fits(phrase, undenied_words(plain_words(name)).join(" ")).is_empty()
+pub fn Catalog.closest_among(self, features: [FeatureIndex], phrase: [Text]) -> List<FeatureIndex> {
+  @closest_fits(features, phrase, undenied: phrase)
 }
 
-// Takes the closest fit that there is: the whole name, the start of it, or the start of a later
-// word.
-fn closest_fits(phrase: Str, names: [Text], fits_later_word: fn(Str) -> Bool) -> List<Text> {
-  // Every fit has the last word, and that's much quicker to test.
-  last_word = phrase.words().last() else return []
-  likely = names.filter(name => name.contains(last_word))
-
-  whole = likely.filter(name => is_whole(phrase, name))
+// The features with that whole name, or else those that begin with it, or else those that have it
+// from a later word on, and don't deny the words `undenied`.
+fn Catalog.closest_fits(
+  self,
+  features: [FeatureIndex],
+  phrase: [Text],
+  undenied: [Text],
+) -> List<FeatureIndex> {
+  likely = @likely(features, phrase)
+  whole = likely.filter(at => is_whole(phrase, @features[at].words))
   if not whole.is_empty() { return whole }
 
-  begun = likely.filter(name => begins(phrase, name))
+  begun = likely.filter(at => begins(phrase, @features[at].words))
   if not begun.is_empty() { return begun }
-  likely.filter(name => fits_later_word(name))
+
+  likely.filter(at => {
+    name = @features[at].words
+    not fits(phrase, name).is_empty() and not fits(undenied, undenied_words(name)).is_empty()
+  })
 }
 
-// What a feature says that a room is without, such as "bathtub" for "without a bathtub".
-pub fn denied_by(feature: Str) -> Text? {
-  words = plain_words(feature)
-  denied = without_small_start(words_after_negation(words))
-  if denied.is_empty() { none } else { denied.join(" ") }
+// The listed names that have a phrase, wherever in the name it is, and take this stance on it. Its
+// last word is only taken to be shortened if no name has it whole.
+pub fn Catalog.names_with(self, phrase: [Text], stance: Stance) -> List<FeatureIndex> {
+  var found = List<(FeatureIndex, Fit)>()
+  for at in @likely(@listed, phrase) {
+    name = @features[at].words
+    for fit in fits(phrase, name) {
+      // "wi" begins "without", but that isn't something that a room has.
+      if not name[fit.start..fit.end].all(word => is_negation(word)) { found.push((at, fit)) }
+    }
+  }
+
+  has_whole_words = found.any(((_, fit)) => not fit.is_shortened)
+  found
+    .filter(((_, fit)) => not (has_whole_words and fit.is_shortened))
+    .filter(((at, fit)) => stance_on(@features[at].words, fit.start) == stance)
+    .map(((at, _)) => at)
 }
 
-fn begins_with_negation(name: Str) -> Bool { is_negation(name.cut(' ').0) }
+// Every name that a phrase fits has its last word, and so has that word's letters. Both are much
+// quicker to test than a fit, which matters because each listed negation looks through every name.
+fn Catalog.likely(self, features: [FeatureIndex], phrase: [Text]) -> List<FeatureIndex> {
+  last_word: Str = phrase.last() else return []
+  needed = letters_in(last_word)
+  features.filter(at => {
+    feature = @features[at]
+    (feature.letters & needed) == needed and feature.name.contains(last_word)
+  })
+}
+
+// A bit for each byte of the text. Different bytes may share one.
+fn letters_in(text: Str) -> u64 {
+  var letters = u64(0)
+  for byte in text.bytes { letters |= u64(1) << (byte % 64) }
+  letters
+}

@@ -36,11 +36,11 @@ fn Reading.add_item(edit self, catalog: Catalog, words: [Text]) {
   for phrase in phrases.cut(catalog, words) {
     match phrase {
       :wanted(name) => {
-        found.push(asking.wish(catalog, name.join(" ")))
+        found.push(asking.wish(catalog, name))
         if not catalog.is_listed(name) { are_all_whole = false }
       }
       :unwanted(name) => {
-        found.push(avoiding.wish(catalog, name.join(" ")))
+        found.push(avoiding.wish(catalog, name))
         if not catalog.is_whole_name(name) { are_all_whole = false }
       }
       :unknown(word) => @unknown_words.push(word)

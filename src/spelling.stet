@@ -23,63 +23,55 @@ pub fn without_small_start(words: [Text]) -> [Text] {
   words[words.find_where(word => not is_small(word)) else words.size..]
 }
 
-// A place where a name has a phrase. `words` are the name's own, so the last may be longer.
-pub data Fit { before: List<Text>, words: List<Text>, is_shortened: Bool }
+pub fn is_article(word: Str) -> Bool { word is "a" | "an" | "the" }
 
-// Both are spelled as `plain_words` leaves them, with one space between words. Either may have an
-// article between two words that the other doesn't.
-pub fn fits(phrase: Str, name: Str) -> List<Fit> {
-  // Most names can be ruled out without splitting them.
-  if not phrase.words().all(word => is_article(word) or name.contains(word)) { return [] }
-  typed = telling_words(phrase)
-  listed = name.words().map(word => copy word)
-  last = typed.last() else return []
+// An article at either end may tell one name from another, as in "a wing" and "type a".
+pub fn without_inner_articles(words: [Text]) -> List<Text> {
+  var kept = List<Text>()
+  for at, word in words {
+    if at == 0 or at == words.size - 1 or not is_article(word) { kept.push(word) }
+  }
+
+  kept
+}
+
+// A name has a phrase in its words `start..end`, of which the last may be longer than was typed.
+pub data Fit { start: Size, end: Size, is_shortened: Bool }
+
+// Either may have an article between two words that the other doesn't.
+pub fn fits(phrase: [Text], name: [Text]) -> List<Fit> {
+  last = phrase.last() else return []
   var found = List<Fit>()
-  for start in 0..listed.size {
+  for start in 0..name.size {
     var matched = 0
-    for at in start..listed.size {
-      if matched < typed.size - 1 and typed[matched] == listed[at] {
+    for at in start..name.size {
+      if matched < phrase.size - 1 and phrase[matched] == name[at] {
         matched += 1
+        while matched < phrase.size - 1 and is_article(phrase[matched]) { matched += 1 }
         continue
       }
 
-      if matched == typed.size - 1 and begins_word(last, listed[at]) {
-        is_shortened = last != listed[at]
-        found.push(Fit { before: listed[..start], words: listed[start..=at], is_shortened })
+      if matched == phrase.size - 1 and begins_word(last, name[at]) {
+        found.push(Fit { start, end: at + 1, is_shortened: last != name[at] })
       }
 
-      if matched == 0 or not is_article(listed[at]) { break }
+      if matched == 0 or not is_article(name[at]) { break }
     }
   }
 
   found
 }
 
-pub fn is_whole(phrase: Str, name: Str) -> Bool {
-  name.starts_with(phrase.cut(' ').0) and telling_words(phrase) == telling_words(name)
+// This and `begins` compare single words first, since that rules out most names quickly.
+pub fn is_whole(phrase: [Text], name: [Text]) -> Bool {
+  phrase.first() == name.first()
+    and phrase.last() == name.last()
+    and without_inner_articles(phrase) == without_inner_articles(name)
 }
 
-pub fn begins(phrase: Str, name: Str) -> Bool {
-  name.starts_with(phrase.cut(' ').0) and fits(phrase, name).any(fit => fit.before.is_empty())
-}
-
-pub fn begins_later_word(phrase: Str, name: Str) -> Bool {
-  fits(phrase, name).any(fit => not fit.before.is_empty())
-}
-
-pub fn is_article(word: Str) -> Bool { word is "a" | "an" | "the" }
-
-pub fn without_inner_articles(phrase: Str) -> Text { telling_words(phrase).join(" ") }
-
-// An article at either end may tell one name from another, as in "a wing" and "type a".
-fn telling_words(phrase: Str) -> List<Str> {
-  words = phrase.words().list()
-  var kept = List<Str>()
-  for at, word in words {
-    if at == 0 or at == words.size - 1 or not is_article(word) { kept.push(word) }
-  }
-
-  kept
+pub fn begins(phrase: [Text], name: [Text]) -> Bool {
+  ([typed, ..], [listed, ..]) = (phrase, name) else return false
+  listed.starts_with(typed) and fits(phrase, name).any(fit => fit.start == 0)
 }
 
 // A word may be shortened, but a number may not: "1" doesn't begin "10".
