@@ -1,5 +1,5 @@
 // Lists names that have a negation inside them.
-import ./listings { listed, meaning }
+import ./listings { listed, meaning, requiring }
 import ./reading { Reading }
 
 const room_types: List<Text> = [
@@ -46,4 +46,12 @@ test "a listed negation that's set off on both sides covers nothing after it" {
 
 test "a negation covers both sides of a slash" {
   expect meaning(listed(["no tea/coffee", ""]), "no coffee") == "no tea coffee [0]"
+}
+
+// Folding the case of these twice gives a different spelling than folding it once.
+test "a denied word is matched even if it has a letter with a separate accent" {
+  word = each("Ϊ\u{301}x", "ß\u{301}")
+  expect requiring(listed(["deluxe {word}", "king"]), "no {word}") == "102"
+  desk = listed(["king no {word};{word} deluxe", "king no {word}"])
+  expect requiring(desk, "king no {word}") == "102"
 }
