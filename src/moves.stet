@@ -29,6 +29,13 @@ pub spec fn forces_a_move(hotel: Hotel, need: Need, first: Int, last: Int) -> Bo
   }
 }
 
+// No suitable stay has fewer legs than `count`.
+pub spec fn has_fewest_legs(hotel: Hotel, need: Need, stay: Span, count: Int) -> Bool {
+  every other: List<Leg> {
+    if places.is_stay(hotel, need, other, stay.from, stay.to) { count <= other.size }
+  }
+}
+
 // The first night of each leg, for a party that always takes the place it can keep the longest. No
 // stay has fewer legs, and none with as few begins any of them later.
 pub fn latest_starts(hotel: Hotel, need: Need, stay: Span) -> List<Night> {
@@ -51,6 +58,8 @@ pub fn latest_starts(hotel: Hotel, need: Need, stay: Span) -> List<Night> {
     }
   }
 
+  claim if succeeds { has_fewest_legs(hotel, need, stay, result.size) }
+
   var starts = List<Night>(), night = stay.from
   while night < stay.to {
     invariant if starts.last() is some(last) and night < stay.to {
@@ -65,6 +74,12 @@ pub fn latest_starts(hotel: Hotel, need: Need, stay: Span) -> List<Night> {
     if furthest == night { fail Full { night } }
     starts.push(night)
     night = furthest
+  }
+
+  prove every legs: List<Leg> {
+    if places.is_stay(hotel, need, legs, stay.from, stay.to) { legs.size >= starts.size }
+  } by {
+    no_stay_has_fewer_legs(hotel, need, stay, starts, legs)
   }
 
   starts
@@ -92,7 +107,7 @@ fn furthest_without_moving(hotel: Hotel, need: Need, rest: Span) -> Night {
 }
 
 // Every stay has a different leg on each of these nights.
-pub proof fn no_stay_has_fewer_legs(
+proof fn no_stay_has_fewer_legs(
   hotel: Hotel,
   need: Need,
   stay: Span,

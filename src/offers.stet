@@ -14,11 +14,7 @@ pub spec fn Offer.is_sound(self, hotel: Hotel, request: Request) -> Bool {
   places.is_stay(hotel, request.need, @legs, request.stay.from, request.stay.to)
     and places.is_in_order(@legs, request.stay.from)
     and request.is_true_score(hotel, @legs, request.stay.from, @score)
-    and routes.has_fewest_legs(hotel, request, @legs.size)
-}
-
-spec fn is_better(one: Score, other: Score) -> Bool {
-  one.missed < other.missed or (one.missed == other.missed and one.stranded < other.stranded)
+    and moves.has_fewest_legs(hotel, request.need, request.stay, @legs.size)
 }
 
 // Goes by the legs alone, and doesn't look at the offers' scores.
@@ -39,23 +35,7 @@ spec fn is_as_good(hotel: Hotel, request: Request, one: [Leg], other: [Leg]) -> 
 pub fn find(hotel: Hotel, request: Request) -> List<Offer> {
   claim terminates
   claim if succeeds {
-    every offer in result {
-      places.is_stay(hotel, request.need, offer.legs, request.stay.from, request.stay.to)
-    }
-  }
-
-  claim if succeeds {
-    every offer in result { places.is_in_order(offer.legs, request.stay.from) }
-  }
-
-  claim if succeeds {
-    every offer in result {
-      request.is_true_score(hotel, offer.legs, request.stay.from, offer.score)
-    }
-  }
-
-  claim if succeeds {
-    every at in 1..result.size { not is_better(result[at].score, result[at - 1].score) }
+    every offer in result { offer.is_sound(hotel, request) }
   }
 
   // Better matches come first, and among equal matches, those that leave fewer stranded nights.
@@ -77,10 +57,6 @@ pub fn find(hotel: Hotel, request: Request) -> List<Offer> {
         }
       }
     }
-  }
-
-  claim if succeeds {
-    every offer in result { routes.has_fewest_legs(hotel, request, offer.legs.size) }
   }
 
   claim if succeeds { not result.is_empty() }
@@ -122,14 +98,6 @@ pub fn with_legs(hotel: Hotel, request: Request, legs: [Leg]) -> Offer? {
   score = try score_stay(hotel, request, legs)
   starts = moves.latest_starts(hotel, request.need, request.stay) catch _ {
     panic("the legs have a place for every night")
-  }
-
-  prove every other: List<Leg> {
-    if places.is_stay(hotel, request.need, other, request.stay.from, request.stay.to) {
-      other.size >= starts.size
-    }
-  } by {
-    moves.no_stay_has_fewer_legs(hotel, request.need, request.stay, starts, other)
   }
 
   if legs.size > starts.size { return none }

@@ -24,7 +24,9 @@ pub fn best(hotel: Hotel, request: Request) -> List<Route> {
   }
 
   claim if succeeds {
-    every route in result { has_fewest_legs(hotel, request, route.legs.size) }
+    every route in result {
+      moves.has_fewest_legs(hotel, request.need, request.stay, route.legs.size)
+    }
   }
 
   claim if succeeds { not result.is_empty() }
@@ -45,14 +47,6 @@ pub fn best(hotel: Hotel, request: Request) -> List<Route> {
   }
 
   starts = moves.latest_starts(hotel, request.need, request.stay)
-  prove every legs: List<Leg> {
-    if places.is_stay(hotel, request.need, legs, request.stay.from, request.stay.to) {
-      legs.size >= starts.size
-    }
-  } by {
-    moves.no_stay_has_fewer_legs(hotel, request.need, request.stay, starts, legs)
-  }
-
   var onward: List<Route> = [Route { from: request.stay.to, legs: [], score: Score {} }]
   for leg in reverse 1..starts.size {
     invariant every next in onward { next.legs.size == starts.size - leg }
@@ -250,14 +244,6 @@ spec fn can_reach(
 ) -> Bool {
   any next in onward {
     places.is_available(hotel, request.need, place, from, next.from)
-  }
-}
-
-pub spec fn has_fewest_legs(hotel: Hotel, request: Request, count: Int) -> Bool {
-  every other: List<Leg> {
-    if places.is_stay(hotel, request.need, other, request.stay.from, request.stay.to) {
-      count <= other.size
-    }
   }
 }
 
