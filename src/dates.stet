@@ -97,9 +97,11 @@ pub fn format(pattern: Str, night: Night) -> Text {
   zone.format(pattern, date_of(night).start_of_day())
 }
 
+// As in "Thu 7 Jan 2027".
+pub fn describe_day(night: Night) -> Text { format("%a %-d %b %Y", night) }
+
 // As in "Thu 7 Jan 2027 to Mon 11 Jan 2027, 4 nights".
 pub fn describe(stay: Span) -> Text {
-  pattern = "%a %-d %b %Y"
   length = stay.nights().with_noun("night", "nights")
-  "{format(pattern, stay.from)} to {format(pattern, stay.to)}, {length}"
+  "{describe_day(stay.from)} to {describe_day(stay.to)}, {length}"
 }

@@ -1,11 +1,11 @@
 // The screen for an offer that's been opened.
 import extra/term_ui as ui
-import extra/tui { Style }
 import ./app { Desk, Opened }
 import ./calendar { Grid }
 import ./dates
 import ./last_night { Change }
 import ./stranded { Outlook }
+import ./styles
 import ./wording
 
 // Two nights are enough to see whether the one before the stay is stranded.
@@ -23,8 +23,8 @@ pub fn show(desk: Desk, opened: Opened, refused: Change?, edit nights_scrolled: 
     facts(desk, opened)
     calendar_pane(desk, opened, nights_scrolled)
     ui.styled_text(calendar.legend(), wraps: false)
-    if refused is some(change) { ui.label(change.refusal, style: Style { color: :yellow }) }
-    ui.label(keys, style: Style { dim: true })
+    if refused is some(change) { ui.label(change.refusal, style: styles.warning) }
+    ui.label(keys, style: styles.muted)
 
     if ui.is_pressed(:left) { nights_scrolled -= 1 }
     if ui.is_pressed(:right) { nights_scrolled += 1 }
@@ -38,10 +38,10 @@ pub fn show(desk: Desk, opened: Opened, refused: Change?, edit nights_scrolled: 
 }
 
 fn facts(desk: Desk, opened: Opened) {
-  ui.label(dates.describe(opened.request.stay), style: Style { bold: true })
+  ui.label(dates.describe(opened.request.stay), style: styles.heading)
   ui.column(height: :at_most(6), () => {
     lacks = wording.lacks(opened.request, opened.offer)
-    if not lacks.is_empty() { ui.text("Lacks: {lacks}", style: Style { color: :yellow }) }
+    if not lacks.is_empty() { ui.text("Lacks: {lacks}", style: styles.warning) }
     ui.label("Strands: {wording.stranded(opened.offer)}")
     for room in Set.of(opened.offer.legs.flat_map(leg => leg.place)) {
       ui.label(wording.room_facts(desk.hotel.rooms[room]))

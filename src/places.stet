@@ -11,7 +11,7 @@ pub table Arrangement | title: Str {
 // What a party can't do without.
 pub data Need { arrangement: Arrangement, must_haves: List<Wish> = [], guests: Headcount? = none }
 
-// Whether it asks for more than one room or two.
+// Whether there are must-haves or guests, so that a free room may not be suitable.
 pub fn Need.is_particular(self) -> Bool { not @must_haves.is_empty() or @guests is not none }
 
 // The rooms that a party has at one time.

@@ -7,10 +7,8 @@ import ./detail
 import ./nights { Night }
 import ./offers { Offer }
 import ./places { Arrangement, Need }
+import ./styles { heading, muted, warning }
 import ./wording
-
-const warning = Style { color: :yellow }
-const muted = Style { dim: true }
 
 const offer_columns = [
   ui.TableColumn { title: "Room", width: :at_most(32) },
@@ -64,35 +62,34 @@ pub fn show(desk: Desk, edit state: App) {
 fn stay_form(edit form: Form) -> Bool {
   var is_submitted = false
   ui.panel("Front Desk Room Picker", height: :fit, padding: (1, 0), () => {
-    if text_field("Arrive", edit form.arrive, "tonight") { is_submitted = true }
-    if text_field("Depart", edit form.depart, "a date, or a number of nights") {
-      is_submitted = true
-    }
-
-    field("Rooms", () => {
-      var tab = Size(Int(form.arrangement))
-      ui.tabs("need", Arrangement.all.map(arrangement => arrangement.title), edit tab)
-      form.arrangement = Arrangement.all[tab]
-    })
-
-    if text_field("Features", edit form.features, "such as bathtub, high floor") {
-      is_submitted = true
-    }
-
-    if text_field("Must have", edit form.must_have, "such as accessible, no smoking") {
-      is_submitted = true
-    }
-
-    if text_field("Guests", edit form.guests, "how many people") { is_submitted = true }
+    text_field("Arrive", edit form.arrive, "tonight", edit is_submitted)
+    text_field("Depart", edit form.depart, "a date, or a number of nights", edit is_submitted)
+    arrangement_field("Rooms", edit form.arrangement)
+    text_field("Features", edit form.features, "such as bathtub, high floor", edit is_submitted)
+    text_field(
+      "Must have",
+      edit form.must_have,
+      "such as accessible, no smoking",
+      edit is_submitted,
+    )
+    text_field("Guests", edit form.guests, "how many people", edit is_submitted)
   })
 
   is_submitted
 }
 
-fn text_field(title: Str, edit value: Text, placeholder: Str) -> Bool {
-  var is_submitted = false
-  field(title, () => { is_submitted = ui.text_input(title, edit value, placeholder) })
-  is_submitted
+fn text_field(title: Str, edit value: Text, placeholder: Str, edit is_submitted: Bool) {
+  field(title, () => {
+    if ui.text_input(title, edit value, placeholder) { is_submitted = true }
+  })
+}
+
+fn arrangement_field(title: Str, edit chosen: Arrangement) {
+  field(title, () => {
+    var tab = Size(Int(chosen))
+    ui.tabs(title, Arrangement.all.map(arrangement => arrangement.title), edit tab)
+    chosen = Arrangement.all[tab]
+  })
 }
 
 fn field(title: Str, input: fn()) {
@@ -129,7 +126,7 @@ fn dates_runs(results: Results, columns: Int) -> List<Run> {
 
   // If only this warning doesn't fit, it goes on the next row in one piece.
   if 0 <= columns - stay.size - past.size < year.size { year = "\n{year.trim()}" }
-  [Run { text: stay, style: Style { bold: true } }, Run { text: "{past}{year}", style: warning }]
+  [Run { text: stay, style: heading }, Run { text: "{past}{year}", style: warning }]
 }
 
 // As in "Must have: accessible, no smoking. Guests: 3."
@@ -173,7 +170,7 @@ fn list_title(results: Results) -> Text {
 fn room_changes(count: Int) -> Text { count.with_noun("room change", "room changes") }
 
 fn why_nothing(desk: Desk, need: Need, full_night: Night) -> Text {
-  when = "on the night of {dates.format("%a %-d %b %Y", full_night)}"
+  when = "on the night of {dates.describe_day(full_night)}"
   is_none_suitable = places.all(desk.hotel, need).is_empty()
   match need.arrangement {
     :one_room if is_none_suitable => "No room is suitable."
