@@ -134,6 +134,6 @@ fn Evidence.closest_with_no_own_name(self, catalog: Catalog) -> List<FeatureInde
   named = Set.of(with_own_name.map(thing => without_inner_articles(catalog.features[thing].words)))
   @closest.filter(thing => {
     feature = catalog.features[thing]
-    not feature.rooms.is_empty() and not named.has(without_inner_articles(feature.words))
+    feature.is_listed() and not named.has(without_inner_articles(feature.words))
   })
 }

@@ -21,10 +21,13 @@ pub data Feature {
   opposites: List<FeatureIndex> = [],
 }
 
+// If it isn't, then it's only ever denied.
+pub fn Feature.is_listed(self) -> Bool { not @rooms.is_empty() }
+
 pub type Catalog {
   pub readonly all_rooms: Set<RoomIndex> = Set(),
   pub readonly features: List<Feature> = [],
-  // The features that some room has. The others are only ever denied.
+  // The features that some room has.
   pub readonly listed: List<FeatureIndex> = [],
   positions: Map<Text, FeatureIndex> = Map(),
 }
@@ -120,8 +123,7 @@ pub fn Catalog.is_listed(self, phrase: [Text]) -> Bool {
 pub fn Catalog.is_whole_name(self, phrase: [Text]) -> Bool {
   @features.any(feature => {
     is_whole(phrase, feature.words)
-      and (not feature.rooms.is_empty()
-        or feature.opposites.any(name => @begins_with_negation(name)))
+      and (feature.is_listed() or feature.opposites.any(name => @begins_with_negation(name)))
   })
 }
 
@@ -129,6 +131,7 @@ pub fn Catalog.has_name_beginning(self, phrase: [Text]) -> Bool {
   @likely(@listed, phrase).any(at => begins(phrase, @features[at].words))
 }
 
+// These two say whether a wish to have the phrase, or to avoid it, would mean anything.
 pub fn Catalog.can_have(self, phrase: [Text]) -> Bool { not @closest_to_have(phrase).is_empty() }
 
 pub fn Catalog.can_avoid(self, phrase: [Text]) -> Bool {
@@ -146,6 +149,7 @@ pub fn Catalog.closest_to_avoid(self, phrase: [Text]) -> List<FeatureIndex> {
   @closest_among(@all(), phrase)
 }
 
+// The closest fits for a thing that's avoided or denied, out of just these features.
 pub fn Catalog.closest_among(self, features: [FeatureIndex], phrase: [Text]) -> List<FeatureIndex> {
   @closest_fits(features, phrase, undenied: phrase)
 }

@@ -21,7 +21,7 @@ const listed_features = [
   "step stool",
 ]
 
-const fillers = ["a", "and", "with"]
+const small_words = ["a", "and", "with"]
 
 const typed_words = [
   "smoking", "smok", "king", "sofa", "s", "view", "n", "noo", "balcony", "witho", "accessible",
@@ -62,7 +62,7 @@ fn model_reading(words: [Text], names: [Text]) -> (List<List<Text>>, List<Text>)
   var meant = List<List<Text>>(), unknown = List<Text>(), start = 0
   while start < words.size {
     var end = start + 1
-    if fillers.has(words[start]) {
+    if small_words.has(words[start]) {
       // It's skipped.
     } else if fits(words[start], names).is_empty() {
       unknown.push(words[start])
@@ -87,7 +87,7 @@ test "a search with no negation in it asks for features, and either of two rooms
   desk = listed(List.filled_by(4, _ => listed_features.filter(_ => rng.below(4) == 0).join(";")))
   rooms = desk.hotel.rooms
   names = Set.of(rooms.flat_map(room => room.features)).keys()
-  choices = typed_words[..] + fillers
+  choices = typed_words[..] + small_words
   for _ in 0..20 {
     words = List.filled_by(1 + rng.below(4), _ => copy choices[rng.below(choices.size)])
     (meant, unknown) = model_reading(words, names)
