@@ -34,8 +34,10 @@ There are none.
 - A weekday, or a date with no year, is the next such day: from tonight for an arrival, and after the
   arrival for a departure.
 - A stay may begin in the past, with a warning. Its stranded nights are then counted from its arrival.
+  Neither that warning nor `Check the year!` stops an offer from being chosen.
 - Guests and `sleeps` are written in digits alone, so `02` is 2, and `+2` and `2.0` are refused.
-- If Guests isn't a number from 1 to 99 and there's no `sleeps` column either, the first is said.
+- If several fields have a problem, only the first one's is shown. If Guests isn't a number from 1 to
+  99 and there's no `sleeps` column either, the first is said.
 
 ### Offers
 - Offers are compared by how many stranded nights the whole hotel would be left with, so filling one
@@ -43,11 +45,14 @@ There are none.
 - A night that has gone can't be stranded. Tonight is stranded if it's empty and tomorrow is taken.
 - All wishes weigh the same, and a stay misses a wish once for each night without it. A room change
   is offered to get a must-have, but never just to get a wish.
+- An offer's spare places are what its room or pair sleeps, less the guests, summed over the nights.
 - Offers that tie on wishes, stranded nights and spare places are in order of floor and then room
   number. Each run of digits in a number is put in order as a number, so 1-9 comes before 1-10.
 - Stays with room changes are listed once for each room or pair that they can begin in, with the best
-  way to go on from there. So after `+` or `-`, the opened stay needn't be in the list for its new
-  dates.
+  way to go on from there, by the order that ranks offers. So after `+` or `-`, the opened stay needn't
+  be in the list for its new dates.
+- `-` takes a room change off along with the only night after it. If `+` or `-` is refused, nothing
+  changes, and a line says so until the next key.
 - A pair's move is one room change, even if it keeps one of its rooms. The kept room is printed as
   one reservation.
 - With a must-have or Guests, and nothing to offer, the screen says whether no room or pair is
@@ -57,17 +62,29 @@ There are none.
 ### Reading features
 - Punctuation in a feature counts as a space, whether it's typed or listed, except in a number or a
   word such as `a/c` or `children's`.
+- Only a phrase's last word can be shortened. After a negation, it's matched whole if any name has
+  it whole.
 - A number can't be shortened, so `floor 1` never means floor 10.
 - High floors are the top third of the floors that have rooms, and low floors the bottom third,
   unless the room list gives that feature itself.
+- Small words that begin a listed name are kept after a negation too, and in the start of such a
+  name once it's typed past them. An `A` at the end of a phrase counts, so `type A` isn't `type B`.
 - Whole names come before the start of a longer one that the typed words don't go on with. So
   `a sea view` doesn't begin `a seating area`, nor `king with a bathtub` a `king with sofa`, if
   `sea view` and `king` are listed.
 - Two wishes that are shown by the same name count once. So `king, no smoking` is one wish if the
   only name with either word is `non-smoking king`, and Must have accepts it without the comma.
 - A Must have with only punctuation or words such as `the` requires nothing, as if it were blank.
+- Of the must-haves that need whole names and don't have them, only the first run between commas or
+  semicolons is named, and words that fit nothing are reported instead of it. A negation makes no
+  difference to whether a name is whole, so `no smoking` is the whole name of `non-smoking`.
 
 ### Negation
+- A typed negation ends at a comma or a semicolon. If the word after it fits nothing, that's reported
+  and both are ignored.
+- With nothing after it, a negation is an ordinary word, which may be the start of a feature. So is a
+  part of one: `wi` finds `without wifi` before `free wifi`.
+- A word that's only listed as denied fits nothing when it's asked for.
 - A listed `no` ends with its brackets, or between two slashes, bars or dashes, so
   `king (no view) smoking` is shown as `king smoking no view`.
 - A negation is still straight before a word if only small words are between, as in `without a step`.
@@ -77,6 +94,7 @@ There are none.
   has the denied words, as `smoking balcony` does.
 - Such a name is the room list's own name for `no smoking` only if "smoking" fits nothing else.
 - A wish to avoid is shown by its closest fits, and by any other name that changes a room's answer.
+  It's shown as `no smoking` unless the room list has its own name for that.
 - `not non-smoking` avoids the rooms listed as `non-smoking`. If two negations in a row aren't part
   of a listed name, the first is reported and ignored.
 
@@ -87,5 +105,7 @@ There are none.
 - A quoted cell may take several lines. But if it joins two lines that each look like a row, with
   enough cells and a date under `arrive` or a number under `floor`, it's taken for a stray quote,
   and stops the load.
+- The reservations are read again against the room list as it was at the start. The message names the
+  offer's earliest night that's now taken, and of two rooms the first on the slip.
 - Whether the reservations are a pipe is settled at the start. A socket or a terminal counts as one.
 - Room numbers and headings ignore case. A byte that isn't UTF-8 is shown as a replacement character.
