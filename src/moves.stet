@@ -62,10 +62,12 @@ pub fn latest_starts(hotel: Hotel, need: Need, stay: Span) -> List<Night> {
 
   var starts = List<Night>(), night = stay.from
   while night < stay.to {
+    // No place is free from the last start through this night, so a move is forced by now.
     invariant if starts.last() is some(last) and night < stay.to {
       forces_a_move(hotel, need, last, night)
     }
 
+    // Each leg so far has a place that's free for all of it.
     invariant every at in 0..starts.size {
       places.has_vacancy(hotel, need, starts[at], starts.get(at + 1) else night)
     }
@@ -107,7 +109,7 @@ fn furthest_without_moving(hotel: Hotel, need: Need, rest: Span) -> Night {
 }
 
 // Every stay has a different leg on each of these nights.
-proof fn no_stay_has_fewer_legs(
+pub proof fn no_stay_has_fewer_legs(
   hotel: Hotel,
   need: Need,
   stay: Span,
